@@ -1,0 +1,142 @@
+// Writes any bytes as words that bash reads back exactly.
+//
+// A quoted word is always on one line and has no control characters. So a `#` disables all of a
+// command, and what a reviewer sees on her screen is what the shell will read.
+import ./shell_model { Reader, between, in_word, read_all, read_in_parts, words_of }
+
+// Quotes each word, and puts spaces between them.
+pub fn join(words: [List<u8>]) -> List<u8> {
+  // No argument can hold a NUL, since that's what ends one.
+  claim if every word in words { not word.has(0) } { words_of(result) == words }
+  claim every byte in result { byte >= ' ' and byte != 0x7f }
+
+  var line = List<u8>()
+  for at, word in words {
+    invariant every byte in line { byte >= ' ' and byte != 0x7f }
+    invariant if at == 0 { line.size == 0 }
+    invariant if at > 0 and every each in words { not each.has(0) } {
+      read_all(between([]), line) == in_word(words[..at - 1], words[at - 1])
+    }
+
+    if at > 0 { line.push(' ') }
+    quoted = quote(word)
+    proof read_in_parts(between([]), line, quoted)
+    proof reads_back(words[..at], word, quoted)
+    line.extend(quoted)
+  }
+
+  line
+}
+
+// Quotes one word in the most readable form that's exact.
+pub fn quote(word: [u8]) -> List<u8> {
+  claim is_spelling(result, word)
+  claim every byte in result { byte >= ' ' and byte != 0x7f }
+
+  // zsh would expand a word that begins with =.
+  if word.size > 0 and word[0] != '=' and word.all(is_plain) { return copy word }
+  if word.all(byte => byte >= ' ' and byte != 0x7f and byte != '\'') and is_readable(word) {
+    return concat(["'", word, "'"])
+  }
+
+  var text = copy "$'".bytes
+  for at, byte in word {
+    invariant text == ['$', '\''] + all_escaped(word[..at])
+    invariant every each in text { each >= ' ' and each != 0x7f }
+
+    text.extend(escape(byte))
+  }
+
+  text.push('\'')
+  text
+}
+
+fn is_plain(byte: u8) -> Bool {
+  byte.is_letter() or byte.is_digit() or byte is '%' | '+'..='/' | ':' | '=' | '@' | '_'
+}
+
+fn is_readable(word: [u8]) -> Bool {
+  word.utf8() is some(text) and not text.char_list().any(char => char.is_unsafe_to_print())
+}
+
+// Octal has a fixed width in every shell, where some would let a hex escape run on.
+fn escape(byte: u8) -> List<u8> {
+  claim result == escaped(byte)
+
+  match byte {
+    '\n' => ['\\', 'n']
+    '\t' => ['\\', 't']
+    '\\' | '\'' => ['\\', byte]
+    ' '..='~' => [byte]
+    else => ['\\', '0' + byte / 64, '0' + byte / 8 % 8, '0' + byte % 8]
+  }
+}
+
+// The rest of this file shows that the shell reads each of the three forms back.
+
+spec fn is_spelling(text: [u8], word: [u8]) -> Bool {
+  (text == word and word.size > 0 and every byte in word { shell_model.is_literal(byte) })
+    or (text == ['\''] + word + ['\''] and not word.has('\''))
+    or text == ['$', '\''] + all_escaped(word) + ['\'']
+}
+
+spec fn escaped(byte: u8) -> [u8] {
+  match byte {
+    '\n' => ['\\', 'n']
+    '\t' => ['\\', 't']
+    '\\' | '\'' => ['\\', byte]
+    ' '..='~' => [byte]
+    else => ['\\', '0' + byte / 64, '0' + byte / 8 % 8, '0' + byte % 8]
+  }
+}
+
+spec fn all_escaped(word: [u8]) -> [u8] {
+  last = word.last() else return []
+  all_escaped(word[..word.size - 1]) + escaped(last)
+}
+
+proof fn reads_back(words: [[u8]], word: [u8], text: [u8]) {
+  require is_spelling(text, word)
+  claim if not word.has(0) { read_all(between(words), text) == in_word(words, word) }
+
+  if word.has(0) { return }
+  if text == word and word.size > 0 and every byte in word { shell_model.is_literal(byte) } {
+    plain_reads_back(words, word)
+  } else if text == ['\''] + word + ['\''] and not word.has('\'') {
+    single_quoted_reads_back(words, word)
+  } else {
+    escaped_reads_back(words, word)
+  }
+}
+
+proof fn plain_reads_back(words: [[u8]], word: [u8]) {
+  require word.size > 0, every byte in word { shell_model.is_literal(byte) }
+  claim read_all(between(words), word) == in_word(words, word)
+
+  if word.size > 1 { plain_reads_back(words, word[..word.size - 1]) }
+}
+
+proof fn single_quoted_reads_back(words: [[u8]], word: [u8]) {
+  require not word.has(0), not word.has('\'')
+  claim read_all(between(words), ['\''] + word) == Reader { mode: :in_single_quotes, words, word }
+
+  if word.size > 0 { single_quoted_reads_back(words, word[..word.size - 1]) }
+}
+
+proof fn escaped_reads_back(words: [[u8]], word: [u8]) {
+  require not word.has(0)
+  claim read_all(between(words), ['$', '\''] + all_escaped(word))
+    == Reader { mode: :in_dollar_quotes, words, word }
+
+  last = word.last() else return
+  start = word[..word.size - 1]
+  escaped_reads_back(words, start)
+  read_in_parts(between(words), ['$', '\''] + all_escaped(start), escaped(last))
+  escape_reads_back(words, start, last)
+}
+
+proof fn escape_reads_back(words: [[u8]], word: [u8], byte: u8) {
+  require byte != 0
+  claim read_all(Reader { mode: :in_dollar_quotes, words, word }, escaped(byte))
+    == Reader { mode: :in_dollar_quotes, words, word: word + [byte] }
+}
