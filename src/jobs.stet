@@ -1,0 +1,157 @@
+// Sorts a terminal's processes into the commands that were typed and the helpers they started.
+import ./processes { Process }
+
+// One typed command line. It has several members if it's a pipeline.
+pub data Job { group: Int, members: List<Process>, helpers: List<Process> }
+
+pub data Terminal {
+  shell: Process,
+  // Shells that she started by typing their names, each from the one before, such as by `zsh`.
+  inner_shells: List<Process>,
+  jobs: List<Job>,
+  // Processes that belong to no job: the shell's own helpers, and those whose owner has ended.
+  strays: List<Process>,
+  // The sessions of the processes that opened this terminal.
+  outer_sessions: List<Int>,
+}
+
+// The shell whose prompt she sees.
+pub fn Terminal.current_shell(self) -> Process { @inner_shells.last() else @shell }
+
+pub type Tree { by_pid: Map<Int, Process>, children: Map<Int, List<Process>> }
+
+pub fn Tree.new(all: [Process]) -> Tree {
+  var tree = Tree { by_pid: Map(), children: Map() }
+  for process in all.sorted_by(process => (process.start_time, process.pid)) {
+    if process.state is :ended { continue }
+    tree.by_pid[process.pid] = process
+    tree.children.get_or_insert(process.parent, []).push(process)
+  }
+
+  tree
+}
+
+pub fn Tree.find(self, pid: Int) -> Process? { try @by_pid.get(pid) }
+
+// Returns none if the session has no interactive shell.
+pub fn Tree.terminal(self, session: Int) -> Terminal? {
+  // Every command was started by one of her shells, and never by another command.
+  claim if result is some(terminal) {
+    is_chain(terminal.shell, terminal.inner_shells) and every job in terminal.jobs {
+      every member in job.members { was_typed(member, [terminal.shell] + terminal.inner_shells) }
+    }
+  }
+
+  in_session = @by_pid.values().filter(process => process.session == session)
+  shell = try in_session.first_where(process => process.is_shell)  // They're oldest first.
+  inner_shells = find_inner_shells(shell, in_session)
+  var shells: List<Process> = [shell]
+  shells.extend(inner_shells)
+
+  typed = typed_processes(shells, in_session)
+  var jobs = List<Job>()
+  for group in Set.of(typed.map(process => process.group)) {
+    invariant every job in jobs {
+      every member in job.members { was_typed(member, shells) }
+    }
+
+    members = typed.filter(process => process.group == group)
+    jobs.push(Job { group, members, helpers: @helpers_of(members, group, in_session) })
+  }
+
+  ancestors = @ancestors_of(shell)
+  var placed = Set.of((ancestors + shells + typed).map(process => process.pid))
+  for job in jobs { placed.extend(job.helpers.map(process => process.pid)) }
+  Terminal {
+    shell,
+    inner_shells,
+    jobs,
+    strays: in_session.filter(process => not placed.has(process.pid)),
+    outer_sessions: ancestors.map(process => process.session).filter(outer => outer != session),
+  }
+}
+
+// Each shell is interactive, and was started by the one before it with nothing in between.
+spec fn is_chain(outer: Process, inner: [Process]) -> Bool {
+  outer.is_shell and every at, shell in inner {
+    shell.is_shell and shell.parent == if at == 0 { outer.pid } else { inner[at - 1].pid }
+  }
+}
+
+spec fn was_typed(process: Process, shells: [Process]) -> Bool {
+  (any shell in shells { process.parent == shell.pid and process.group != shell.group })
+    and every shell in shells { process.pid != shell.pid }
+}
+
+// A suspended shell counts as an ordinary job, since she has gone back to the one outside it.
+fn find_inner_shells(outer: Process, in_session: [Process]) -> List<Process> {
+  require outer.is_shell
+  claim is_chain(outer, result)
+
+  var chain = List<Process>()
+  loop {
+    invariant is_chain(outer, chain)
+
+    parent = if chain.last() is some(last) { last.pid } else { outer.pid }
+    inner = in_session.first_where(process => {
+      process.is_shell
+        and process.state is :running
+        and process.parent == parent
+        and process.pid != outer.pid  // See `ancestors_of`.
+    }) else return chain
+
+    chain.push(inner)
+  }
+}
+
+// A shell gives each command line a process group of its own. What it starts for itself, such as a
+// prompt's helper or a `<(…)`, stays in the shell's group.
+fn typed_processes(shells: [Process], in_session: [Process]) -> List<Process> {
+  claim every process in result { was_typed(process, shells) }
+  claim every process in in_session {
+    if was_typed(process, shells) { result.has(process) }
+  }
+
+  // The harm: a command and its own child are both started again.
+  claim every process in result {
+    every other in result { process.parent != other.pid }
+  }
+
+  in_session.filter(process => {
+    shells.any(shell => process.parent == shell.pid and process.group != shell.group)
+      and shells.all(shell => process.pid != shell.pid)
+  })
+}
+
+// A helper may leave the job's group or session, or lose its parent. Either tie is enough.
+fn Tree.helpers_of(self, members: [Process], group: Int, in_session: [Process]) -> List<Process> {
+  var family = copy members
+  var seen = Set.of(members.map(process => process.pid))
+  for process in in_session {
+    if process.group == group and seen.add(process.pid) { family.push(process) }
+  }
+
+  var next = 0
+  while next < family.size {
+    if @children.get(family[next].pid) is some(children) {
+      for child in children {
+        if seen.add(child.pid) { family.push(child) }
+      }
+    }
+
+    next += 1
+  }
+
+  family.split_off(members.size)
+}
+
+// The table isn't read all at once, so a process number that's reused meanwhile can make a cycle.
+fn Tree.ancestors_of(self, process: Process) -> List<Process> {
+  var ancestors = List<Process>(), seen = Set.of([process.pid]), pid = process.parent
+  while @by_pid.get(pid) is some(parent) and seen.add(pid) {
+    ancestors.push(parent)
+    pid = parent.parent
+  }
+
+  ancestors
+}
