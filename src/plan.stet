@@ -1,0 +1,16 @@
+// What's to be reopened.
+
+pub data Plan { terminals: List<Terminal>, skipped: List<Skipped> }
+
+pub data Terminal {
+  pid: Int,
+  folder: List<u8>?,  // none if it was removed, or can't be seen
+}
+
+// A process number that she gave, which led to no terminal.
+pub data Skipped { pid: Int, reason: SkipReason }
+
+pub table SkipReason | message: LogLine {
+  not_running        | "isn't running"
+  no_shell           | "isn't in a terminal with an interactive shell"
+}

@@ -1,0 +1,46 @@
+// Reads the running processes from /proc. They keep running meanwhile, so any of them may end
+// between two reads.
+import io
+import ./files
+import ./processes { Process }
+
+pub data BadStat { pid: Int }
+
+BadStat is Shown {
+  fn text(self) -> LogLine { "/proc/{@pid}/stat isn't in the form that Linux uses" }
+}
+
+// Leaves out the processes that this user may not see.
+pub fn list_processes() -> List<Process> {
+  var all = List<Process>()
+  for name in io.list_names("/proc") {
+    pid = name.parse_digits(10) else continue
+    var process = read_process(pid) else continue
+    if process.may_be_shell() and strings(pid, "cmdline") is some(arguments) {
+      process.is_shell = processes.is_interactive_shell(process, arguments)
+    }
+
+    all.push(process)
+  }
+
+  all
+}
+
+fn read_process(pid: Int) -> Process? {
+  line = io.read("/proc/{pid}/stat") catch e {
+    // If it ends after the file is opened, the error is ESRCH and not ENOENT.
+    if e.reason is :missing | :denied or not io.exists("/proc/{pid}") { return none }
+    fail e
+  }
+
+  processes.parse_stat(line) else fail BadStat { pid }
+}
+
+// Returns none if they can't be read, or were written over. Callers have to report that.
+fn strings(pid: Int, file: Str) -> List<List<u8>>? {
+  contents = io.read("/proc/{pid}/{file}") catch _ { return none }
+  processes.parse_strings(contents)
+}
+
+// Returns none if the folder has been removed, or can't be seen.
+pub fn folder(pid: Int) -> List<u8>? { files.real_path("/proc/{pid}/cwd") }

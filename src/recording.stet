@@ -1,0 +1,33 @@
+// Makes a plan from what's running now.
+import ./jobs
+import ./plan { Plan, Skipped }
+import ./proc
+
+pub fn record(pids: [Int]) -> Plan {
+  (found, skipped) = find_terminals(jobs.Tree(proc.list_processes()), pids)
+  Plan { terminals: found.map(terminal => record_terminal(terminal)), skipped }
+}
+
+// Any process stands for its whole terminal. So `pgrep bash`, which also finds scripts and inner
+// shells, names each terminal once, and a helper can't be taken for a terminal of its own.
+fn find_terminals(tree: jobs.Tree, pids: [Int]) -> (List<jobs.Terminal>, List<Skipped>) {
+  var by_session = Map<Int, jobs.Terminal>(), skipped = List<Skipped>()
+  for pid in Set.of(pids) {
+    process = tree.find(pid) else {
+      skipped.push(Skipped { pid, reason: :not_running })
+      continue
+    }
+
+    if by_session.has(process.session) { continue }
+    match tree.terminal(process.session) {
+      some(terminal) => by_session[process.session] = terminal
+      none => skipped.push(Skipped { pid, reason: :no_shell })
+    }
+  }
+
+  (by_session.values(), skipped)
+}
+
+fn record_terminal(terminal: jobs.Terminal) -> plan.Terminal {
+  plan.Terminal { pid: terminal.shell.pid, folder: proc.folder(terminal.current_shell().pid) }
+}

@@ -1,0 +1,121 @@
+"""Helpers for the tests: real shells on pseudo-terminals, and the built program."""
+import atexit
+import os
+import pty
+import signal
+import subprocess
+import threading
+import time
+
+HOME = os.path.realpath(".")
+ENVIRONMENT = {"HOME": HOME, "PATH": f"{HOME}/bin:/usr/bin:/bin", "TERM": "dumb", "LANG": "C.UTF-8"}
+
+
+def read(pid, file):
+    with open(f"/proc/{pid}/{file}", "rb") as opened:
+        return opened.read()
+
+
+def arguments(pid):
+    return read(pid, "cmdline").split(b"\0")[:-1]
+
+
+def processes(session):
+    """Returns the number, name and state of each live process in a session."""
+    found = []
+    for pid in sorted(int(name) for name in os.listdir("/proc") if name.isdigit()):
+        try:
+            name, _, rest = read(pid, "stat").partition(b" (")[2].rpartition(b")")
+        except OSError:
+            continue  # It has just ended.
+        fields = rest.decode().split()
+        if int(fields[3]) == session and fields[0] not in "ZX":
+            found.append((pid, os.fsdecode(name), fields[0]))
+    return found
+
+
+def wait_until(condition, what):
+    deadline = time.monotonic() + 40
+    while not (result := condition()):
+        assert time.monotonic() < deadline, f"gave up waiting for {what}"
+        time.sleep(0.02)
+    return result
+
+
+def wait_for(session, name, count=1, state="S"):
+    """Waits until `count` processes with this name have settled, and returns their numbers."""
+
+    def settled():
+        pids = [pid for pid, *rest in processes(session) if rest == [name, state]]
+        return len(pids) == count and pids
+
+    return wait_until(settled, f"{count} of {name} in session {session}")
+
+
+def end_session(session):
+    for pid, _, _ in processes(session):
+        try:
+            os.kill(pid, signal.SIGKILL)
+        except ProcessLookupError:
+            pass
+
+
+class Terminal:
+    def __init__(self, folder=HOME, shell=("bash", "--norc"), **variables):
+        self.output = b""
+        os.makedirs(folder, exist_ok=True)
+        self.master, slave = pty.openpty()
+        self.pid = subprocess.Popen(
+            ["setsid", "--ctty", "env", "--default-signal", *shell],
+            cwd=folder,
+            env={**ENVIRONMENT, "HISTFILE": "/dev/null", **variables},
+            stdin=slave,
+            stdout=slave,
+            stderr=slave,
+        ).pid
+        os.close(slave)
+        atexit.register(end_session, self.pid)
+        threading.Thread(target=self.drain, daemon=True).start()
+        self.run(":")
+
+    def drain(self):
+        try:
+            while chunk := os.read(self.master, 65536):
+                self.output += chunk
+        except OSError:
+            pass  # The terminal has closed.
+
+    def type(self, line):
+        os.write(self.master, os.fsencode(line) + b"\n")
+
+    def run(self, line):
+        """Types a line, and waits for the shell to finish it."""
+        before = self.output.count(b"done.")
+        self.type(f"{line}\necho done''.")
+        wait_until(lambda: self.output.count(b"done.") > before, line)
+
+    def start(self, line, name, count=1):
+        """Types a line, and waits for the processes that it starts."""
+        self.type(line)
+        return wait_for(self.pid, name, count)
+
+
+def write(path, contents, mode=0o644):
+    os.makedirs(os.path.dirname(path) or ".", exist_ok=True)
+    with open(path, "wb") as file:
+        file.write(os.fsencode(contents))
+    os.chmod(path, mode)
+
+
+def record(*terminals, options=()):
+    """Returns the plan, and also writes it to plan.sh."""
+    pids = [str(terminal.pid) for terminal in terminals]
+    plan = subprocess.check_output([os.environ["PROGRAM"], *options, *pids], env=ENVIRONMENT)
+    write("plan.sh", plan)
+    subprocess.check_call(["bash", "-n", "plan.sh"])
+    return plan.decode()
+
+
+def expect(plan, *parts):
+    for part in parts:
+        assert part in plan, f"expected {part!r} in:\n{plan}"
