@@ -64,6 +64,16 @@ test "a process that ends or is hidden during the scan is passed over" with scen
   })
 }
 
+test "a command whose files are closed to her is still in the plan" with scenarios {
+  with_machine(() => {
+    main_host().edit_disk(disk => disk.denied.push("/proc/11/cmdline"))
+    result = run_command("10")
+    expect result.exit_code == 0
+    expect result.stdout.contains("  # REVIEW: bash couldn't be read.")
+    expect result.stdout.contains("  # (UNKNOWN) &\n")
+  })
+}
+
 test "a table that can't be understood isn't half recorded" with scenarios {
   with_machine(() => {
     write_file("/proc/11/stat", "11 (bash) S")

@@ -1,10 +1,13 @@
 // What's to be reopened.
+import ./commands { Command }
 
 pub data Plan { terminals: List<Terminal>, skipped: List<Skipped> }
 
 pub data Terminal {
   pid: Int,
   folder: List<u8>?,  // none if it was removed, or can't be seen
+  commands: List<Command>,
+  strays: List<List<u8>>,  // the names of processes that belong to no command
 }
 
 // A process number that she gave, which led to no terminal.

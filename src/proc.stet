@@ -1,6 +1,7 @@
 // Reads the running processes from /proc. They keep running meanwhile, so any of them may end
 // between two reads.
 import io
+import ./commands { Sighting }
 import ./files
 import ./processes { Process }
 
@@ -34,6 +35,18 @@ fn read_process(pid: Int) -> Process? {
   }
 
   processes.parse_stat(line) else fail BadStat { pid }
+}
+
+pub fn sight(process: Process) -> Sighting {
+  sighting = Sighting {
+    process,
+    arguments: strings(process.pid, "cmdline") else [],
+    folder: folder(process.pid),
+  }
+
+  // If it has ended since it was listed, some of that may be about its number's next owner.
+  is_same = read_process(process.pid) is some(now) and now.start_time == process.start_time
+  if is_same { sighting } else { Sighting { process } }
 }
 
 // Returns none if they can't be read, or were written over. Callers have to report that.

@@ -1,11 +1,13 @@
 // Makes a plan from what's running now.
+import unix { Process }
+import ./commands
 import ./jobs
 import ./plan { Plan, Skipped }
 import ./proc
 
 pub fn record(pids: [Int]) -> Plan {
   (found, skipped) = find_terminals(jobs.Tree(proc.list_processes()), pids)
-  Plan { terminals: found.map(terminal => record_terminal(terminal)), skipped }
+  Plan { terminals: found.map(terminal => record_terminal(terminal, found)), skipped }
 }
 
 // Any process stands for its whole terminal. So `pgrep bash`, which also finds scripts and inner
@@ -28,6 +30,21 @@ fn find_terminals(tree: jobs.Tree, pids: [Int]) -> (List<jobs.Terminal>, List<Sk
   (by_session.values(), skipped)
 }
 
-fn record_terminal(terminal: jobs.Terminal) -> plan.Terminal {
-  plan.Terminal { pid: terminal.shell.pid, folder: proc.folder(terminal.current_shell().pid) }
+fn record_terminal(terminal: jobs.Terminal, all: [jobs.Terminal]) -> plan.Terminal {
+  opener = all.first_where(other => terminal.outer_sessions.has(other.shell.session))
+  context = commands.Context { shell: terminal.shell, opener: opener?.shell.pid }
+
+  var reviewed = List<commands.Command>()
+  for job in terminal.jobs {
+    sightings = job.members.map(member => proc.sight(member))
+    is_this_tool = job.members.any(member => member.pid == Process.pid())
+    if not is_this_tool { reviewed.push(commands.review(job, sightings, context)) }
+  }
+
+  plan.Terminal {
+    pid: terminal.shell.pid,
+    folder: proc.folder(terminal.current_shell().pid),
+    commands: reviewed,
+    strays: terminal.strays.map(stray => stray.name),
+  }
 }

@@ -1,4 +1,5 @@
 // Writes a plan as a bash script. Everything that was recorded goes through `quoting`.
+import ./commands { Command, Doubt, Stage }
 import ./plan { Plan, Terminal }
 import ./quoting { quote }
 
@@ -7,6 +8,8 @@ const header = """
   # A plan for reopening your terminals, written by forty. Read it before you run it.
   #
   #   . ./THIS_FILE 7    restores terminal 7 in the shell where you type that
+  #
+  # A doubtful command is disabled, below the reasons marked REVIEW. To enable it, remove its "#".
   """
 
 const footer = """
@@ -35,11 +38,83 @@ fn terminal_function(number: Int, terminal: Terminal) -> List<List<u8>> {
 }
 
 fn terminal_body(terminal: Terminal) -> List<List<u8>> {
-  match terminal.folder {
+  var lines: List<List<u8>> = match terminal.folder {
     // Some people replace `cd` with one that guesses, and nothing may run in the wrong folder.
     some(folder) => [concat(["builtin cd ", quote(folder), " || return"])]
     none => [": # Its folder was removed, or couldn't be seen.".bytes]
   }
+
+  if not terminal.strays.is_empty() {
+    lines.extend(comment("Part of no command, so not restarted: {tally(terminal.strays)}"))
+  }
+
+  // The foreground command comes last, since nothing after it runs until it ends.
+  for command in terminal.commands.sorted_by(command => command.is_foreground) {
+    lines.push([])
+    lines.extend(command_lines(command, terminal.folder))
+  }
+
+  lines
+}
+
+fn command_lines(command: Command, shell_folder: List<u8>?) -> List<List<u8>> {
+  // Whatever a doubtful command holds, none of it gets out of the comments.
+  claim if not command.doubts.is_empty() {
+    every line in result { is_comment(line) }
+  }
+
+  var lines = comment(if command.is_foreground { "In the foreground" } else { "Background job" })
+  if not command.helpers.is_empty() {
+    lines.extend(comment("Its helpers, which aren't restarted: {tally(command.helpers)}"))
+  }
+
+  for doubt in command.doubts { lines.extend(comment("REVIEW: {explain(doubt)}")) }
+
+  var code = command.stages.map(stage => stage_code(stage, shell_folder)).join(" | ")
+  if not command.is_foreground { code.extend(" &") }
+  if command.doubts.is_empty() { lines.push(code) } else { lines.extend(comment(code)) }
+  lines
+}
+
+// `exec` runs the program itself, and not an alias, a function or a builtin with the same name.
+fn stage_code(stage: Stage, shell_folder: List<u8>?) -> List<u8> {
+  if stage.arguments.is_empty() { return "(UNKNOWN)".bytes }
+
+  var steps = List<List<u8>>()
+  if stage.folder is some(folder) and stage.folder != shell_folder {
+    steps.push(concat(["builtin cd ", quote(folder)]))
+  }
+
+  // Without --, a program whose name begins with a dash would be taken for an option.
+  exec = if stage.arguments[0].starts_with("-") { "exec -- " } else { "exec " }
+  steps.push(concat([exec, quoting.join(stage.arguments)]))
+  concat(["(", steps.join(" && "), ")"])
+}
+
+fn explain(doubt: Doubt) -> Text {
+  match doubt {
+    :unlisted(program) => "{shown(program)} isn't on your safe list."
+    :subshell => "It's a loop, a function or a (group), whose text only the shell knows."
+    :unreadable(name) => "{shown(name)} couldn't be read. It may have ended, or be another user's."
+    :no_folder => "Its folder was removed, or couldn't be seen."
+    :suspended => "It was suspended, and this would set it running."
+    :passes_descriptor => "An argument names a pipe that the shell had opened, as for <(...)."
+    :may_be_adopted => "Its shell adopts orphans, so it may be a helper whose owner has ended."
+    :opened_by_command(shell) => "A command in shell {shell} opened this terminal, and may own it."
+  }
+}
+
+// Lists each name once, as in "sh (2), cc1".
+fn tally(names: [List<u8>]) -> Text {
+  var counts = Map<List<u8>, Int>()
+  for name in names { counts.increment(name) }
+  counts
+    .map((name, count) => if count == 1 { shown(name) } else { "{shown(name)} ({count})" })
+    .join(", ")
+}
+
+fn shown(name: [u8]) -> Text {
+  quote(name).into_text() else panic("a quoted word is valid text")
 }
 
 fn comment(text: [u8]) -> List<List<u8>> {

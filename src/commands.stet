@@ -1,0 +1,82 @@
+// Decides how a job would be started again, and whether that's sure enough to do unasked.
+import ./jobs { Job }
+import ./processes { Process }
+
+// What could be seen of one member of a job.
+pub data Sighting {
+  process: Process,
+  arguments: List<List<u8>> = [],  // empty if they couldn't be read
+  folder: List<u8>? = none,
+}
+
+// One program of a pipeline.
+pub data Stage {
+  arguments: List<List<u8>>,  // empty if they aren't known
+  folder: List<u8>?,
+}
+
+// Only `review` makes one. It's enabled if it has no doubts.
+pub type Command {
+  pub readonly stages: List<Stage>,
+  pub readonly is_foreground: Bool,
+  // Only their names are kept, so nothing could start them.
+  pub readonly helpers: List<List<u8>>,
+  pub readonly doubts: List<Doubt>,
+}
+
+pub type Doubt =
+  | unlisted(program: List<u8>)
+  | subshell
+  | unreadable(name: List<u8>)
+  | no_folder
+  | suspended
+  | passes_descriptor
+  | may_be_adopted
+  | opened_by_command(shell: Int)
+
+// What's known about the terminal that a job is in.
+pub data Context {
+  shell: Process,
+  // The shell of another recorded terminal, in which a command opened this one.
+  opener: Int? = none,
+}
+
+pub fn review(job: Job, sightings: [Sighting], context: Context) -> Command {
+  var doubts = List<Doubt>()
+  for sighting in sightings {
+    for doubt in doubts_about(sighting) { doubts.push_unique(doubt) }
+  }
+
+  // Process 1, such as a container's shell, becomes the parent of every orphaned helper.
+  if context.shell.pid == 1 { doubts.push(:may_be_adopted) }
+  if context.opener is some(shell) { doubts.push(:opened_by_command(shell)) }
+
+  Command {
+    stages: sightings.map(sighting => stage_of(sighting)),
+    is_foreground: job.group == context.shell.foreground_group,
+    helpers: job.helpers.map(helper => helper.name),
+    doubts,
+  }
+}
+
+fn stage_of(sighting: Sighting) -> Stage {
+  // A subshell has its shell's arguments, which say nothing of what it's doing.
+  arguments = if sighting.process.is_fork { [] } else { sighting.arguments }
+  Stage { arguments, folder: sighting.folder }
+}
+
+fn doubts_about(sighting: Sighting) -> List<Doubt> {
+  if sighting.process.is_fork { return [:subshell] }
+  program = sighting.arguments.first() else return [:unreadable(sighting.process.name)]
+
+  var doubts: List<Doubt> = [:unlisted(program)]
+  if sighting.folder is none { doubts.push(:no_folder) }
+  if sighting.process.state is :suspended { doubts.push(:suspended) }
+  if sighting.arguments.any(names_descriptor) { doubts.push(:passes_descriptor) }
+  doubts
+}
+
+// This is what the shell puts in place of `<(…)`.
+fn names_descriptor(argument: List<u8>) -> Bool {
+  argument.contains("/dev/fd/") or argument.contains("/proc/self/fd/")
+}

@@ -1,0 +1,41 @@
+fn process(pid: Int) -> Process {
+  Process { pid, name: "vim".bytes, parent: 10, group: 11, session: 10, foreground_group: 11 }
+}
+
+fn vim() -> Sighting {
+  Sighting { process: process(11), arguments: ["vim".bytes, "a.tex".bytes], folder: "/t".bytes }
+}
+
+fn context() -> Context { Context { shell: process(10) } }
+
+fn reviewed(sightings: [Sighting], around: Context = context()) -> Command {
+  members = sightings.map(sighting => sighting.process)
+  review(Job { group: 11, members, helpers: [] }, sightings, around)
+}
+
+fn doubts(sighting: Sighting) -> List<Doubt> { reviewed([sighting]).doubts }
+
+test "a command keeps its arguments and its folder" {
+  command = reviewed([vim()])
+  expect command.stages.map(stage => stage.arguments) == [vim().arguments]
+  expect command.stages[0].folder == vim().folder and command.is_foreground
+}
+
+test "a subshell's arguments are its shell's, so they aren't kept" {
+  command = reviewed([Sighting { ..vim(), process: Process { ..process(11), is_fork: true } }])
+  expect command.doubts == [:subshell] and command.stages[0].arguments.is_empty()
+}
+
+test "what can't be seen or repeated is doubtful" {
+  expect doubts(Sighting { ..vim(), arguments: [] }) == [:unreadable("vim".bytes)]
+  expect doubts(Sighting { ..vim(), folder: none }).has(:no_folder)
+  expect doubts(Sighting { ..vim(), arguments: ["vim".bytes, "/dev/fd/63".bytes] })
+    .has(:passes_descriptor)
+  expect doubts(Sighting { ..vim(), process: Process { ..process(11), state: :suspended } })
+    .has(:suspended)
+}
+
+test "so is a command that may be another's helper" {
+  expect reviewed([vim()], Context { ..context(), shell: process(1) }).doubts.has(:may_be_adopted)
+  expect reviewed([vim()], Context { ..context(), opener: 5 }).doubts.has(:opened_by_command(5))
+}
