@@ -1,12 +1,17 @@
 // Decides how a job would be started again, and whether that's sure enough to do unasked.
+import ./environment { Environment }
 import ./jobs { Job }
 import ./processes { Process }
+import ./programs { Program }
+import ./safe_list { SafeList }
 
 // What could be seen of one member of a job.
 pub data Sighting {
   process: Process,
   arguments: List<List<u8>> = [],  // empty if they couldn't be read
   folder: List<u8>? = none,
+  environment: Environment? = none,
+  program: Program? = none,  // none without its arguments and its folder
 }
 
 // One program of a pipeline.
@@ -26,9 +31,12 @@ pub type Command {
 
 pub type Doubt =
   | unlisted(program: List<u8>)
+  | mismatched(program: List<u8>)
+  | replaced(program: List<u8>)
   | subshell
   | unreadable(name: List<u8>)
   | no_folder
+  | no_environment
   | suspended
   | passes_descriptor
   | may_be_adopted
@@ -37,15 +45,24 @@ pub type Doubt =
 // What's known about the terminal that a job is in.
 pub data Context {
   shell: Process,
+  safe_list: SafeList,
   // The shell of another recorded terminal, in which a command opened this one.
   opener: Int? = none,
 }
 
 pub fn review(job: Job, sightings: [Sighting], context: Context) -> Command {
-  var doubts = List<Doubt>()
-  for sighting in sightings {
-    for doubt in doubts_about(sighting) { doubts.push_unique(doubt) }
+  // One program that isn't on her list disables the whole pipeline.
+  claim if result.doubts.is_empty() {
+    every sighting in sightings { is_listed(sighting, context.safe_list) }
   }
+
+  // What's enabled is exactly what was running.
+  claim if result.doubts.is_empty() {
+    result.stages.size == sightings.size
+      and every at, stage in result.stages { stage.arguments == sightings[at].arguments }
+  }
+
+  var doubts = sightings.flat_map(sighting => doubts_about(sighting, context.safe_list))
 
   // Process 1, such as a container's shell, becomes the parent of every orphaned helper.
   if context.shell.pid == 1 { doubts.push(:may_be_adopted) }
@@ -65,12 +82,27 @@ fn stage_of(sighting: Sighting) -> Stage {
   Stage { arguments, folder: sighting.folder }
 }
 
-fn doubts_about(sighting: Sighting) -> List<Doubt> {
-  if sighting.process.is_fork { return [:subshell] }
-  program = sighting.arguments.first() else return [:unreadable(sighting.process.name)]
+spec fn is_listed(sighting: Sighting, safe: SafeList) -> Bool {
+  sighting.program is some(:known(names)) and any name in names { safe.programs.has(name) }
+}
 
-  var doubts: List<Doubt> = [:unlisted(program)]
-  if sighting.folder is none { doubts.push(:no_folder) }
+fn doubts_about(sighting: Sighting, safe: SafeList) -> List<Doubt> {
+  claim if result.is_empty() { is_listed(sighting, safe) and not sighting.process.is_fork }
+
+  if sighting.process.is_fork { return [:subshell] }
+  word = sighting.arguments.first() else return [:unreadable(sighting.process.name)]
+
+  var doubts = List<Doubt>()
+  match sighting.program {
+    some(:known(names)) => if not names.any(name => safe.programs.has(name)) {
+      doubts.push(:unlisted(names[names.size - 1]))
+    }
+    some(:mismatched) => doubts.push(:mismatched(word))
+    some(:replaced) => doubts.push(:replaced(word))
+    none => doubts.push(:no_folder)
+  }
+
+  if sighting.environment is none { doubts.push(:no_environment) }
   if sighting.process.state is :suspended { doubts.push(:suspended) }
   if sighting.arguments.any(names_descriptor) { doubts.push(:passes_descriptor) }
   doubts

@@ -3,10 +3,18 @@ fn process(pid: Int) -> Process {
 }
 
 fn vim() -> Sighting {
-  Sighting { process: process(11), arguments: ["vim".bytes, "a.tex".bytes], folder: "/t".bytes }
+  Sighting {
+    process: process(11),
+    arguments: ["vim".bytes, "a.tex".bytes],
+    folder: "/t".bytes,
+    environment: environment.parse([]),
+    program: :known(["vim".bytes]),
+  }
 }
 
-fn context() -> Context { Context { shell: process(10) } }
+fn context() -> Context {
+  Context { shell: process(10), safe_list: safe_list.parse("less\nvim") }
+}
 
 fn reviewed(sightings: [Sighting], around: Context = context()) -> Command {
   members = sightings.map(sighting => sighting.process)
@@ -28,7 +36,8 @@ test "a subshell's arguments are its shell's, so they aren't kept" {
 
 test "what can't be seen or repeated is doubtful" {
   expect doubts(Sighting { ..vim(), arguments: [] }) == [:unreadable("vim".bytes)]
-  expect doubts(Sighting { ..vim(), folder: none }).has(:no_folder)
+  expect doubts(Sighting { ..vim(), folder: none, program: none }) == [:no_folder]
+  expect doubts(Sighting { ..vim(), environment: none }) == [:no_environment]
   expect doubts(Sighting { ..vim(), arguments: ["vim".bytes, "/dev/fd/63".bytes] })
     .has(:passes_descriptor)
   expect doubts(Sighting { ..vim(), process: Process { ..process(11), state: :suspended } })
@@ -38,4 +47,13 @@ test "what can't be seen or repeated is doubtful" {
 test "so is a command that may be another's helper" {
   expect reviewed([vim()], Context { ..context(), shell: process(1) }).doubts.has(:may_be_adopted)
   expect reviewed([vim()], Context { ..context(), opener: 5 }).doubts.has(:opened_by_command(5))
+}
+
+test "a command is enabled if its program is on the list by any of its names" {
+  expect doubts(vim()).is_empty()
+  expect doubts(Sighting { ..vim(), program: :known(["/bin/vim".bytes, "vim".bytes]) }).is_empty()
+  expect doubts(Sighting { ..vim(), program: :known(["./vim".bytes]) })
+    == [:unlisted("./vim".bytes)]
+  expect doubts(Sighting { ..vim(), program: :mismatched }) == [:mismatched("vim".bytes)]
+  expect doubts(Sighting { ..vim(), program: :replaced }) == [:replaced("vim".bytes)]
 }

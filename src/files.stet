@@ -3,13 +3,33 @@
 //
 // These calls return none for any failure. What can't be seen is never taken as safe: it disables a
 // command, or is reported in the plan.
+import file_details
 import io
 import system
+import unix { Metadata }
+
+const max_interpreter_line = 256  // The kernel reads no more of a #! line than this.
 
 // Returns the absolute path, with links resolved.
 pub fn real_path(name: [u8]) -> List<u8>? {
   found = io.real_path(path(name)) catch _ { return none }
   system.raw_name_bytes(found)
+}
+
+// Follows links.
+pub fn metadata(name: [u8]) -> Metadata? {
+  file_details.metadata(path(name), true) catch _ { none }
+}
+
+pub fn is_executable(name: [u8]) -> Bool {
+  metadata(name) is some(found) and found.kind is :file and found.mode & 0o111 != 0
+}
+
+// Never opens a pipe or a device, since reading one would take its data from someone else.
+pub fn first_line(name: [u8]) -> List<u8>? {
+  var start = List.filled(max_interpreter_line, u8(0))
+  size = file_details.open_regular_file(path(name)).read_at(0, edit start) catch _ { return none }
+  copy start[..size].cut('\n').0
 }
 
 // A process may be in any folder, and the links in /proc lead out of it on purpose.

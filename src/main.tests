@@ -20,6 +20,7 @@ fn add_process(pid: Int, parent: Int, session: Int, arguments: [Str], folder: Pa
 // Shells 10 and 20 have terminals. 11 is a script in the first, and 30 has no shell.
 fn with_machine(scene: fn()) {
   scenarios.run(main, autostart: false, settings: ["HOME=/home/ada"], () => {
+    write_file("/home/ada/.config/forty/safe", "bash\n")
     add_process(10, 1, 10, ["bash"], "/home/ada/thesis")
     add_process(11, 10, 10, ["bash", "build.sh"], "/home/ada/thesis")
     add_process(20, 1, 20, ["bash"], "/home/ada/old notes")
@@ -81,5 +82,19 @@ test "a table that can't be understood isn't half recorded" with scenarios {
       exit_code: 2,
       stderr: "forty: /proc/11/stat isn't in the form that Linux uses\n",
     }
+  })
+}
+
+test "a safe list that she names has to be there" with scenarios {
+  with_machine(() => {
+    expect run_command("--safe typo 10")
+      == CommandResult { exit_code: 2, stderr: "forty: \"typo\": no such file or folder\n" }
+  })
+}
+
+test "she's told if she has no safe list" with scenarios {
+  with_machine(() => {
+    result = run_command("XDG_CONFIG_HOME=/elsewhere 10")
+    expect result.exit_code == 0 and result.stderr.contains("there's no safe list")
   })
 }

@@ -2,8 +2,10 @@
 // between two reads.
 import io
 import ./commands { Sighting }
+import ./environment { Environment }
 import ./files
 import ./processes { Process }
+import ./programs
 
 pub data BadStat { pid: Int }
 
@@ -38,16 +40,25 @@ fn read_process(pid: Int) -> Process? {
 }
 
 pub fn sight(process: Process) -> Sighting {
-  sighting = Sighting {
+  var sighting = Sighting {
     process,
     arguments: strings(process.pid, "cmdline") else [],
     folder: folder(process.pid),
+    environment: start_environment(process.pid),
+  }
+
+  if not sighting.arguments.is_empty() and sighting.folder is some(found) {
+    lookup = programs.Lookup { folder: found, search_path: sighting.environment?.get("PATH") }
+    running = files.real_path("/proc/{process.pid}/exe")
+    sighting.program = programs.identify(sighting.arguments, running, lookup)
   }
 
   // If it has ended since it was listed, some of that may be about its number's next owner.
   is_same = read_process(process.pid) is some(now) and now.start_time == process.start_time
   if is_same { sighting } else { Sighting { process } }
 }
+
+fn start_environment(pid: Int) -> Environment? { environment.parse(try strings(pid, "environ")) }
 
 // Returns none if they can't be read, or were written over. Callers have to report that.
 fn strings(pid: Int, file: Str) -> List<List<u8>>? {

@@ -4,10 +4,11 @@ import ./commands
 import ./jobs
 import ./plan { Plan, Skipped }
 import ./proc
+import ./safe_list { SafeList }
 
-pub fn record(pids: [Int]) -> Plan {
+pub fn record(pids: [Int], safe: SafeList) -> Plan {
   (found, skipped) = find_terminals(jobs.Tree(proc.list_processes()), pids)
-  Plan { terminals: found.map(terminal => record_terminal(terminal, found)), skipped }
+  Plan { terminals: found.map(terminal => record_terminal(terminal, found, safe)), skipped }
 }
 
 // Any process stands for its whole terminal. So `pgrep bash`, which also finds scripts and inner
@@ -30,9 +31,9 @@ fn find_terminals(tree: jobs.Tree, pids: [Int]) -> (List<jobs.Terminal>, List<Sk
   (by_session.values(), skipped)
 }
 
-fn record_terminal(terminal: jobs.Terminal, all: [jobs.Terminal]) -> plan.Terminal {
+fn record_terminal(terminal: jobs.Terminal, all: [jobs.Terminal], safe: SafeList) -> plan.Terminal {
   opener = all.first_where(other => terminal.outer_sessions.has(other.shell.session))
-  context = commands.Context { shell: terminal.shell, opener: opener?.shell.pid }
+  context = commands.Context { shell: terminal.shell, safe_list: safe, opener: opener?.shell.pid }
 
   var reviewed = List<commands.Command>()
   for job in terminal.jobs {

@@ -68,7 +68,7 @@ fn command_lines(command: Command, shell_folder: List<u8>?) -> List<List<u8>> {
     lines.extend(comment("Its helpers, which aren't restarted: {tally(command.helpers)}"))
   }
 
-  for doubt in command.doubts { lines.extend(comment("REVIEW: {explain(doubt)}")) }
+  for doubt in Set.of(command.doubts) { lines.extend(comment("REVIEW: {explain(doubt)}")) }
 
   var code = command.stages.map(stage => stage_code(stage, shell_folder)).join(" | ")
   if not command.is_foreground { code.extend(" &") }
@@ -94,9 +94,14 @@ fn stage_code(stage: Stage, shell_folder: List<u8>?) -> List<u8> {
 fn explain(doubt: Doubt) -> Text {
   match doubt {
     :unlisted(program) => "{shown(program)} isn't on your safe list."
+    :mismatched(program) => {
+      "{shown(program)} doesn't lead to the file that's running. It may have rewritten its arguments."
+    }
+    :replaced(program) => "{shown(program)} has been replaced or removed since it started."
     :subshell => "It's a loop, a function or a (group), whose text only the shell knows."
     :unreadable(name) => "{shown(name)} couldn't be read. It may have ended, or be another user's."
     :no_folder => "Its folder was removed, or couldn't be seen."
+    :no_environment => "Its environment was written over, or couldn't be read."
     :suspended => "It was suspended, and this would set it running."
     :passes_descriptor => "An argument names a pipe that the shell had opened, as for <(...)."
     :may_be_adopted => "Its shell adopts orphans, so it may be a helper whose owner has ended."
@@ -107,7 +112,7 @@ fn explain(doubt: Doubt) -> Text {
 // Lists each name once, as in "sh (2), cc1".
 fn tally(names: [List<u8>]) -> Text {
   var counts = Map<List<u8>, Int>()
-  for name in names { counts.increment(name) }
+  for name in names.sorted() { counts.increment(name) }
   counts
     .map((name, count) => if count == 1 { shown(name) } else { "{shown(name)} ({count})" })
     .join(", ")

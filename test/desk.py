@@ -107,8 +107,9 @@ def write(path, contents, mode=0o644):
     os.chmod(path, mode)
 
 
-def record(*terminals, options=()):
+def record(*terminals, safe=(), options=()):
     """Returns the plan, and also writes it to plan.sh."""
+    write(".config/forty/safe", "\n".join(safe))
     pids = [str(terminal.pid) for terminal in terminals]
     plan = subprocess.check_output([os.environ["PROGRAM"], *options, *pids], env=ENVIRONMENT)
     write("plan.sh", plan)

@@ -1,0 +1,22 @@
+// The environment that a process started with.
+
+pub type Environment { values: Map<List<u8>, List<u8>> }
+
+// Returns none if an entry isn't NAME=VALUE, as when a process has written its title over them.
+pub fn parse(entries: [List<u8>]) -> Environment? {
+  var values = Map<List<u8>, List<u8>>()
+  for entry in entries {
+    (name, some(value)) = entry.cut('=') else return none
+    if not values.has(name) { values[name] = value }  // getenv finds the first of two.
+  }
+
+  Environment { values }
+}
+
+pub fn Environment.get(self, name: [u8]) -> List<u8>? { try @values.get(name) }
+
+test "a value runs from the first = to the end" {
+  parsed = parse(["A=b=c".bytes, "E=".bytes, "A=2".bytes]) else panic("it should parse")
+  expect parsed.get("A") == "b=c".bytes and parsed.get("E") == "".bytes and parsed.get("X") is none
+  expect parse(["A=1".bytes, "    ".bytes]) is none
+}

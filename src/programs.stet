@@ -1,0 +1,66 @@
+// Works out which program a command's arguments would start. A process can give itself any name,
+// so its first argument is only believed if it leads to the file that's really running.
+import ./files
+
+pub type Program =
+  // The names by which it may be on the safe list. The last is the shortest.
+  | known(Names)
+  | mismatched  // its first argument leads somewhere else, or nowhere
+  | replaced    // the file that it runs is gone, as after an upgrade
+
+pub type Names = List<List<u8>> where it.size > 0
+
+// How a shell finds a command: in this folder, with this PATH.
+pub data Lookup { folder: List<u8>, search_path: List<u8>? }
+
+pub fn identify(arguments: [List<u8>], running: List<u8>?, lookup: Lookup) -> Program {
+  require not arguments.is_empty()
+
+  if running is none { return :replaced }
+  if lookup.find(arguments[0]) != running { return :mismatched }
+
+  // ./vim isn't vim, but /usr/bin/vim is if that's where PATH leads.
+  word = script_in(arguments, lookup) else arguments[0]
+  (_, some(short)) = word.cut_last('/') else return :known([word])
+  if lookup.find(short) == lookup.find(word) { :known([word, short]) } else { :known([word]) }
+}
+
+// She types `jupyter lab`, and the kernel runs `/usr/bin/python3 /usr/bin/jupyter lab`. The program
+// to judge is the script, and not its interpreter.
+fn script_in(arguments: [List<u8>], lookup: Lookup) -> List<u8>? {
+  at = 1 + try arguments[1..].find_where(argument => argument.has('/'))
+  first_line = try files.first_line(try lookup.find(arguments[at]))
+  if runs_interpreter(first_line, arguments[..at]) { arguments[at] } else { none }
+}
+
+fn runs_interpreter(first_line: [u8], interpreter: [List<u8>]) -> Bool {
+  words = (first_line.strip_prefix("#!") else return false).words().list()
+  line = words.join(" ")
+  command = interpreter.join(" ")
+  is_by_env = words.first() is some(first) and first.ends_with("/env")
+  line == command or (is_by_env and line.ends_with(concat([" ", command])))
+}
+
+// Returns the real path of the file that this word would run.
+fn Lookup.find(self, word: [u8]) -> List<u8>? {
+  if word.has('/') { return @executable(word) }
+  for folder in (try @search_path).split(':') {
+    candidate = if folder.is_empty() { copy word } else { concat([folder, "/", word]) }
+    if @executable(candidate) is some(found) { return found }
+  }
+
+  none
+}
+
+fn Lookup.executable(self, name: [u8]) -> List<u8>? {
+  absolute = if name.starts_with("/") { copy name } else { concat([@folder, "/", name]) }
+  if files.is_executable(absolute) { files.real_path(absolute) } else { none }
+}
+
+test "a #! line names its interpreter directly, or through env" {
+  expect runs_interpreter("#! /bin/sh  -e", ["/bin/sh".bytes, "-e".bytes])
+  expect runs_interpreter("#!/usr/bin/env -S python3 -u", ["python3".bytes, "-u".bytes])
+  expect not runs_interpreter("#!/usr/bin/env python3", ["vim".bytes])
+  expect not runs_interpreter("#!/bin/sh vim", ["vim".bytes])
+  expect not runs_interpreter("/bin/sh", ["/bin/sh".bytes])
+}

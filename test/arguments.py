@@ -1,0 +1,26 @@
+#!/usr/bin/env python3
+"""Arguments come back byte for byte from a real bash, in any locale."""
+import random
+from desk import Terminal, arguments, record, write
+
+chance = random.Random(40)
+awkward = b"'\"\\$`!#~*?{}[]()<>|&; \n\t\r=-%a7\x01\x7f\x80\xc3\xa9\xff"
+words = [b"", b"\n", b"end\n\n", b"~", b"{a,b}", b"!!", b"$(touch pwned)", "thèse".encode()]
+words += [bytes([byte]) for byte in range(1, 256)]
+words += [bytes([byte]) + b"7'" for byte in range(1, 256)]
+words += [bytes(chance.choices(awkward, k=chance.randrange(12))) for _ in range(2000)]
+words += [bytes(range(1, 256)) * 514, b""]  # That's almost the longest that Linux allows.
+write("words", b"".join(word + b"\0" for word in words))
+
+before = Terminal()
+before.run("LC_ALL=C mapfile -d '' words < words")
+[pid] = before.start("""dash -c 'read line' "${words[@]}" """, "dash")
+expected = [b"dash", b"-c", b"read line", *words]
+assert arguments(pid) == expected
+record(before, safe=["dash"])
+
+for locale in ["C", "C.UTF-8"]:
+    after = Terminal(LC_ALL=locale)
+    after.run("dash() { false; }; alias dash=false")
+    [pid] = after.start(". ./plan.sh 1", "dash")
+    assert arguments(pid) == expected, locale

@@ -1,0 +1,43 @@
+#!/usr/bin/env python3
+"""Only the programs on the safe list are enabled, whatever a process calls itself."""
+import os
+import shutil
+from desk import HOME, Terminal, expect, record, wait_for, write
+
+write("bin/notebook", "#!/bin/sh\nsleep 700\n", 0o755)
+write("deploy", "#!/usr/bin/env dash\nsleep 700\n", 0o755)
+shutil.copy("/bin/sleep", "tail")
+shutil.copy("/bin/sleep", "bin/upgraded")
+
+terminal = Terminal()
+for line in [
+    "notebook lab &",
+    "./deploy &",
+    "dash deploy &",
+    "./tail 701 &",
+    "(exec -a tail sleep 702) &",
+    "upgraded 703 &",
+    "/usr/bin/tail -f ./deploy &",
+]:
+    terminal.run(line)
+wait_for(terminal.pid, "sleep", 4)
+wait_for(terminal.pid, "upgraded")
+wait_for(terminal.pid, "tail", 2)
+os.remove("bin/upgraded")
+shutil.copy("/bin/sleep", "bin/upgraded")
+
+plan = record(terminal, safe=["notebook", "dash", "tail", "upgraded"])
+enabled = [line.strip() for line in plan.splitlines() if line.startswith("  (")]
+assert enabled == [
+    f"(exec /bin/sh {HOME}/bin/notebook lab) &",
+    "(exec dash deploy) &",
+    "(exec /usr/bin/tail -f ./deploy) &",
+], plan
+expect(
+    plan,
+    "REVIEW: ./deploy isn't on your safe list.\n  # (exec dash ./deploy) &",
+    "REVIEW: ./tail isn't on your safe list.",
+    "REVIEW: tail doesn't lead to the file that's running.",
+    "REVIEW: upgraded has been replaced",
+)
+assert "\n  (" not in record(terminal, safe=[])
