@@ -4,6 +4,7 @@ import ./jobs { Job }
 import ./processes { Process }
 import ./programs { Program }
 import ./safe_list { SafeList }
+import ./streams { Redirection, Streams, Wiring }
 
 // What could be seen of one member of a job.
 pub data Sighting {
@@ -11,6 +12,7 @@ pub data Sighting {
   arguments: List<List<u8>> = [],  // empty if they couldn't be read
   folder: List<u8>? = none,
   environment: Environment? = none,
+  streams: Streams = Streams {},
   program: Program? = none,  // none without its arguments and its folder
 }
 
@@ -18,6 +20,7 @@ pub data Sighting {
 pub data Stage {
   arguments: List<List<u8>>,  // empty if they aren't known
   folder: List<u8>?,
+  redirections: List<Redirection>,
 }
 
 // Only `review` makes one. It's enabled if it has no doubts.
@@ -39,6 +42,8 @@ pub type Doubt =
   | no_environment
   | suspended
   | passes_descriptor
+  | redirected
+  | disconnected
   | may_be_adopted
   | opened_by_command(shell: Int)
 
@@ -64,22 +69,32 @@ pub fn review(job: Job, sightings: [Sighting], context: Context) -> Command {
 
   var doubts = sightings.flat_map(sighting => doubts_about(sighting, context.safe_list))
 
+  pipeline = sightings.map(sighting => sighting.streams)
+  wirings = List.filled_by(pipeline.size, at => streams.wiring(pipeline, at))
+
+  // A job's group is named after its first program.
+  has_first = job.members.any(member => member.pid == job.group)
+  if not has_first or wirings.any(wiring => not wiring.is_complete) { doubts.push(:disconnected) }
+  if wirings.any(wiring => wiring.redirections.any(each => each.uses_file())) {
+    doubts.push(:redirected)
+  }
+
   // Process 1, such as a container's shell, becomes the parent of every orphaned helper.
   if context.shell.pid == 1 { doubts.push(:may_be_adopted) }
   if context.opener is some(shell) { doubts.push(:opened_by_command(shell)) }
 
   Command {
-    stages: sightings.map(sighting => stage_of(sighting)),
+    stages: List.filled_by(sightings.size, at => stage_of(sightings[at], wirings[at])),
     is_foreground: job.group == context.shell.foreground_group,
     helpers: job.helpers.map(helper => helper.name),
     doubts,
   }
 }
 
-fn stage_of(sighting: Sighting) -> Stage {
+fn stage_of(sighting: Sighting, wiring: Wiring) -> Stage {
   // A subshell has its shell's arguments, which say nothing of what it's doing.
   arguments = if sighting.process.is_fork { [] } else { sighting.arguments }
-  Stage { arguments, folder: sighting.folder }
+  Stage { arguments, folder: sighting.folder, redirections: wiring.redirections }
 }
 
 spec fn is_listed(sighting: Sighting, safe: SafeList) -> Bool {

@@ -8,6 +8,7 @@ fn vim() -> Sighting {
     arguments: ["vim".bytes, "a.tex".bytes],
     folder: "/t".bytes,
     environment: environment.parse([]),
+    streams: Streams { input: :terminal, output: :terminal, error: :terminal },
     program: :known(["vim".bytes]),
   }
 }
@@ -56,4 +57,21 @@ test "a command is enabled if its program is on the list by any of its names" {
     == [:unlisted("./vim".bytes)]
   expect doubts(Sighting { ..vim(), program: :mismatched }) == [:mismatched("vim".bytes)]
   expect doubts(Sighting { ..vim(), program: :replaced }) == [:replaced("vim".bytes)]
+}
+
+test "one unlisted program disables its whole pipeline" {
+  first = Sighting { ..vim(), streams: Streams { ..vim().streams, output: :pipe(1) } }
+  second = Sighting {
+    ..vim(),
+    process: process(12),
+    streams: Streams { ..vim().streams, input: :pipe(1) },
+  }
+
+  expect reviewed([first, second]).doubts.is_empty()
+  expect reviewed([first, Sighting { ..second, program: :known(["sh".bytes]) }]).doubts
+    == [:unlisted("sh".bytes)]
+}
+
+test "a job whose first program has ended is doubtful, even if no pipe shows it" {
+  expect doubts(Sighting { ..vim(), process: process(12) }) == [:disconnected]
 }

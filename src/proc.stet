@@ -4,8 +4,11 @@ import io
 import ./commands { Sighting }
 import ./environment { Environment }
 import ./files
-import ./processes { Process }
+import ./processes { Device, Process }
 import ./programs
+import ./streams { Stream, Streams }
+
+const dev_tty = Device { major: 5, minor: 0 }  // It stands for a process's own terminal.
 
 pub data BadStat { pid: Int }
 
@@ -45,6 +48,11 @@ pub fn sight(process: Process) -> Sighting {
     arguments: strings(process.pid, "cmdline") else [],
     folder: folder(process.pid),
     environment: start_environment(process.pid),
+    streams: Streams {
+      input: stream(process, 0),
+      output: stream(process, 1),
+      error: stream(process, 2),
+    },
   }
 
   if not sighting.arguments.is_empty() and sighting.folder is some(found) {
@@ -56,6 +64,18 @@ pub fn sight(process: Process) -> Sighting {
   // If it has ended since it was listed, some of that may be about its number's next owner.
   is_same = read_process(process.pid) is some(now) and now.start_time == process.start_time
   if is_same { sighting } else { Sighting { process } }
+}
+
+fn stream(process: Process, number: Int) -> Stream {
+  link = "/proc/{process.pid}/fd/{number}"
+  target = files.metadata(link) else return :unknown
+  device = Device { major: target.major, minor: target.minor }
+  if target.kind is :char_device and (device == process.terminal or device == dev_tty) {
+    return :terminal
+  }
+
+  if files.real_path(link) is some(path) { return :file(path) }
+  if target.kind is :pipe { :pipe(target.inode) } else { :unknown }
 }
 
 fn start_environment(pid: Int) -> Environment? { environment.parse(try strings(pid, "environ")) }

@@ -2,6 +2,7 @@
 import ./commands { Command, Doubt, Stage }
 import ./plan { Plan, Terminal }
 import ./quoting { quote }
+import ./streams { Redirection }
 
 const header = """
   #!/usr/bin/env bash
@@ -87,8 +88,19 @@ fn stage_code(stage: Stage, shell_folder: List<u8>?) -> List<u8> {
 
   // Without --, a program whose name begins with a dash would be taken for an option.
   exec = if stage.arguments[0].starts_with("-") { "exec -- " } else { "exec " }
-  steps.push(concat([exec, quoting.join(stage.arguments)]))
+  redirections = stage.redirections.flat_map(redirection => redirection_code(redirection))
+  steps.push(concat([exec, quoting.join(stage.arguments), redirections]))
   concat(["(", steps.join(" && "), ")"])
+}
+
+// Output is always appended, since > would wipe out what the first run wrote.
+fn redirection_code(redirection: Redirection) -> List<u8> {
+  match redirection {
+    :input_from(path) => concat([" < ", quote(path)])
+    :output_to(path) => concat([" >> ", quote(path)])
+    :error_to(path) => concat([" 2>> ", quote(path)])
+    :error_to_output => " 2>&1".bytes
+  }
 }
 
 fn explain(doubt: Doubt) -> Text {
@@ -104,6 +116,8 @@ fn explain(doubt: Doubt) -> Text {
     :no_environment => "Its environment was written over, or couldn't be read."
     :suspended => "It was suspended, and this would set it running."
     :passes_descriptor => "An argument names a pipe that the shell had opened, as for <(...)."
+    :redirected => "It had a file as its input or output. Output would be added to the file's end."
+    :disconnected => "Part of its pipeline has ended, or its input or output can't be traced."
     :may_be_adopted => "Its shell adopts orphans, so it may be a helper whose owner has ended."
     :opened_by_command(shell) => "A command in shell {shell} opened this terminal, and may own it."
   }

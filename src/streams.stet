@@ -1,0 +1,58 @@
+// Works out a pipeline's pipes and redirections from where its standard streams lead.
+
+pub type Stream =
+  | terminal
+  | pipe(inode: Int)
+  | file(path: List<u8>)
+  | unknown  // closed, hidden, a socket or a removed file
+
+pub data Streams { input: Stream = :unknown, output: Stream = :unknown, error: Stream = :unknown }
+
+pub type Redirection =
+  | input_from(List<u8>)
+  | output_to(List<u8>)
+  | error_to(List<u8>)
+  | error_to_output
+
+pub data Wiring {
+  redirections: List<Redirection>,
+  // Pipes between neighbors and these redirections account for all three streams.
+  is_complete: Bool,
+}
+
+// Returns the wiring of the program at this place in a pipeline.
+pub fn wiring(pipeline: [Streams], at: Int) -> Wiring {
+  require 0 <= at < pipeline.size
+
+  own = pipeline[at]
+  var redirections = List<Redirection>()
+  if own.input is :file(path) { redirections.push(:input_from(path)) }
+  if own.output is :file(path) { redirections.push(:output_to(path)) }
+
+  follows_output = own.error == own.output and own.error is :pipe(_) | :file(_)
+  if follows_output {
+    redirections.push(:error_to_output)
+  } else if own.error is :file(path) {
+    redirections.push(:error_to(path))
+  }
+
+  has_input = if at == 0 { can_reopen(own.input) } else { feeds(pipeline[at - 1], own) }
+  is_last = at == pipeline.size - 1
+  has_output = if is_last { can_reopen(own.output) } else { feeds(own, pipeline[at + 1]) }
+  has_error = follows_output or can_reopen(own.error)
+  Wiring { redirections, is_complete: has_input and has_output and has_error }
+}
+
+fn can_reopen(stream: Stream) -> Bool { stream is :terminal | :file(_) }
+
+fn feeds(writer: Streams, reader: Streams) -> Bool {
+  writer.output is :pipe(_) and writer.output == reader.input
+}
+
+// Whether it touches a real file, which may hold work that a restart would spoil.
+pub fn Redirection.uses_file(self) -> Bool {
+  match self {
+    :input_from(path) | :output_to(path) | :error_to(path) => path != "/dev/null".bytes
+    :error_to_output => false
+  }
+}
