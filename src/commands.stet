@@ -4,6 +4,7 @@ import ./jobs { Job }
 import ./processes { Process }
 import ./programs { Program }
 import ./safe_list { SafeList }
+import ./secrets { Secrets }
 import ./streams { Redirection, Streams, Wiring }
 
 // What could be seen of one member of a job.
@@ -42,6 +43,7 @@ pub type Doubt =
   | no_environment
   | suspended
   | passes_descriptor
+  | secret_in_arguments(name: List<u8>)
   | redirected
   | disconnected
   | may_be_adopted
@@ -51,6 +53,7 @@ pub type Doubt =
 pub data Context {
   shell: Process,
   safe_list: SafeList,
+  secrets: Secrets,
   // The shell of another recorded terminal, in which a command opened this one.
   opener: Int? = none,
 }
@@ -67,7 +70,7 @@ pub fn review(job: Job, sightings: [Sighting], context: Context) -> Command {
       and every at, stage in result.stages { stage.arguments == sightings[at].arguments }
   }
 
-  var doubts = sightings.flat_map(sighting => doubts_about(sighting, context.safe_list))
+  var doubts = sightings.flat_map(sighting => doubts_about(sighting, context))
 
   pipeline = sightings.map(sighting => sighting.streams)
   wirings = List.filled_by(pipeline.size, at => streams.wiring(pipeline, at))
@@ -84,33 +87,42 @@ pub fn review(job: Job, sightings: [Sighting], context: Context) -> Command {
   if context.opener is some(shell) { doubts.push(:opened_by_command(shell)) }
 
   Command {
-    stages: List.filled_by(sightings.size, at => stage_of(sightings[at], wirings[at])),
+    stages: List.filled_by(sightings.size, at => stage_of(sightings[at], wirings[at], context)),
     is_foreground: job.group == context.shell.foreground_group,
     helpers: job.helpers.map(helper => helper.name),
     doubts,
   }
 }
 
-fn stage_of(sighting: Sighting, wiring: Wiring) -> Stage {
-  // A subshell has its shell's arguments, which say nothing of what it's doing.
-  arguments = if sighting.process.is_fork { [] } else { sighting.arguments }
+fn stage_of(sighting: Sighting, wiring: Wiring, context: Context) -> Stage {
+  arguments = known_arguments(sighting).map(argument => context.secrets.mask(argument))
   Stage { arguments, folder: sighting.folder, redirections: wiring.redirections }
+}
+
+// A subshell has its shell's arguments, which say nothing of what it's doing.
+fn known_arguments(sighting: Sighting) -> List<List<u8>> {
+  if sighting.process.is_fork { [] } else { sighting.arguments }
 }
 
 spec fn is_listed(sighting: Sighting, safe: SafeList) -> Bool {
   sighting.program is some(:known(names)) and any name in names { safe.programs.has(name) }
 }
 
-fn doubts_about(sighting: Sighting, safe: SafeList) -> List<Doubt> {
-  claim if result.is_empty() { is_listed(sighting, safe) and not sighting.process.is_fork }
+fn doubts_about(sighting: Sighting, context: Context) -> List<Doubt> {
+  claim if result.is_empty() {
+    is_listed(sighting, context.safe_list)
+      and not sighting.process.is_fork
+      and every argument in sighting.arguments { secrets.is_clean(argument, context.secrets) }
+  }
 
   if sighting.process.is_fork { return [:subshell] }
-  word = sighting.arguments.first() else return [:unreadable(sighting.process.name)]
+  first = sighting.arguments.first() else return [:unreadable(sighting.process.name)]
+  word = context.secrets.mask(first)
 
   var doubts = List<Doubt>()
   match sighting.program {
-    some(:known(names)) => if not names.any(name => safe.programs.has(name)) {
-      doubts.push(:unlisted(names[names.size - 1]))
+    some(:known(names)) => if not names.any(name => context.safe_list.programs.has(name)) {
+      doubts.push(:unlisted(context.secrets.mask(names[names.size - 1])))
     }
     some(:mismatched) => doubts.push(:mismatched(word))
     some(:replaced) => doubts.push(:replaced(word))
@@ -120,6 +132,8 @@ fn doubts_about(sighting: Sighting, safe: SafeList) -> List<Doubt> {
   if sighting.environment is none { doubts.push(:no_environment) }
   if sighting.process.state is :suspended { doubts.push(:suspended) }
   if sighting.arguments.any(names_descriptor) { doubts.push(:passes_descriptor) }
+  exposed = sighting.arguments.flat_map(argument => context.secrets.found_in(argument))
+  doubts.extend(exposed.map(name => Doubt.secret_in_arguments(name)))
   doubts
 }
 

@@ -14,7 +14,11 @@ fn vim() -> Sighting {
 }
 
 fn context() -> Context {
-  Context { shell: process(10), safe_list: safe_list.parse("less\nvim") }
+  Context {
+    shell: process(10),
+    safe_list: safe_list.parse("less\nvim"),
+    secrets: secrets.find([], []),
+  }
 }
 
 fn reviewed(sightings: [Sighting], around: Context = context()) -> Command {

@@ -1,5 +1,6 @@
 // The environment that a process started with.
 
+pub data Variable { name: List<u8>, value: List<u8> }
 pub type Environment { values: Map<List<u8>, List<u8>> }
 
 // Returns none if an entry isn't NAME=VALUE, as when a process has written its title over them.
@@ -14,6 +15,10 @@ pub fn parse(entries: [List<u8>]) -> Environment? {
 }
 
 pub fn Environment.get(self, name: [u8]) -> List<u8>? { try @values.get(name) }
+
+pub fn Environment.variables(self) -> List<Variable> {
+  @values.map((name, value) => Variable { name, value })
+}
 
 test "a value runs from the first = to the end" {
   parsed = parse(["A=b=c".bytes, "E=".bytes, "A=2".bytes]) else panic("it should parse")

@@ -1,10 +1,11 @@
-// forty [--safe FILE] PID...
+// forty [--safe FILE] [--secret NAME]... PID...
 //
 // Exits with 0 if every terminal was recorded, with 1 if some were skipped, and with 2 if there's
 // no plan.
 import cli
 import io
 import settings
+import system
 import ./processes { Pid }
 import ./recording
 import ./safe_list { SafeList }
@@ -12,13 +13,16 @@ import ./script
 
 // Records what's running in your terminals, and writes a script that reopens them.
 data Options {
-  pids: Pids,       // the process numbers of the terminals' shells
-  safe: cli.File?,  // the programs to enable, one on each line (default: ~/.config/forty/safe)
+  pids: Pids,           // the process numbers of the terminals' shells
+  safe: cli.File?,      // the programs to enable, one on each line (default: ~/.config/forty/safe)
+  secrets: List<Text>,  // leave this variable out, as well as those that look secret
 }
 
 type Pids = List<Pid> where it.size > 0
 
-Options is cli.Cli { pids as "PID", safe as "--safe FILE" }
+Options is cli.Cli {
+  pids as "PID", safe as "--safe FILE", secrets as "--secret NAME"
+}
 
 fn read_safe_list(given: cli.File?) -> SafeList {
   if given is some(file) { return safe_list.parse(io.read(file.path())) }
@@ -31,7 +35,12 @@ fn read_safe_list(given: cli.File?) -> SafeList {
 }
 
 fn run(options: Options) -> u8 {
-  plan = recording.record(options.pids.map(pid => Int(pid)), read_safe_list(options.safe))
+  policy = recording.Policy {
+    safe_list: read_safe_list(options.safe),
+    secret_names: options.secrets.map(name => system.raw_name_bytes(name)),
+  }
+
+  plan = recording.record(options.pids.map(pid => Int(pid)), policy)
   for skipped in plan.skipped {
     Log.line("forty: process {skipped.pid} {skipped.reason.message}")
   }

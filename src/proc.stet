@@ -78,7 +78,9 @@ fn stream(process: Process, number: Int) -> Stream {
   if target.kind is :pipe { :pipe(target.inode) } else { :unknown }
 }
 
-fn start_environment(pid: Int) -> Environment? { environment.parse(try strings(pid, "environ")) }
+pub fn start_environment(pid: Int) -> Environment? {
+  environment.parse(try strings(pid, "environ"))
+}
 
 // Returns none if they can't be read, or were written over. Callers have to report that.
 fn strings(pid: Int, file: Str) -> List<List<u8>>? {

@@ -5,10 +5,13 @@ import ./jobs
 import ./plan { Plan, Skipped }
 import ./proc
 import ./safe_list { SafeList }
+import ./secrets
 
-pub fn record(pids: [Int], safe: SafeList) -> Plan {
+pub data Policy { safe_list: SafeList, secret_names: List<List<u8>> }
+
+pub fn record(pids: [Int], policy: Policy) -> Plan {
   (found, skipped) = find_terminals(jobs.Tree(proc.list_processes()), pids)
-  Plan { terminals: found.map(terminal => record_terminal(terminal, found, safe)), skipped }
+  Plan { terminals: found.map(terminal => record_terminal(terminal, found, policy)), skipped }
 }
 
 // Any process stands for its whole terminal. So `pgrep bash`, which also finds scripts and inner
@@ -31,15 +34,26 @@ fn find_terminals(tree: jobs.Tree, pids: [Int]) -> (List<jobs.Terminal>, List<Sk
   (by_session.values(), skipped)
 }
 
-fn record_terminal(terminal: jobs.Terminal, all: [jobs.Terminal], safe: SafeList) -> plan.Terminal {
+fn record_terminal(terminal: jobs.Terminal, all: [jobs.Terminal], policy: Policy) -> plan.Terminal {
+  sightings = terminal.jobs.map(job => job.members.map(member => proc.sight(member)))
+
+  var environments = sightings.flat_map(members => members.filter_map(each => each.environment))
+  for shell in [terminal.shell] + terminal.inner_shells {
+    if proc.start_environment(shell.pid) is some(found) { environments.push(found) }
+  }
+
   opener = all.first_where(other => terminal.outer_sessions.has(other.shell.session))
-  context = commands.Context { shell: terminal.shell, safe_list: safe, opener: opener?.shell.pid }
+  context = commands.Context {
+    shell: terminal.shell,
+    safe_list: policy.safe_list,
+    secrets: secrets.find(environments, policy.secret_names),
+    opener: opener?.shell.pid,
+  }
 
   var reviewed = List<commands.Command>()
-  for job in terminal.jobs {
-    sightings = job.members.map(member => proc.sight(member))
+  for at, job in terminal.jobs {
     is_this_tool = job.members.any(member => member.pid == Process.pid())
-    if not is_this_tool { reviewed.push(commands.review(job, sightings, context)) }
+    if not is_this_tool { reviewed.push(commands.review(job, sightings[at], context)) }
   }
 
   plan.Terminal {

@@ -116,6 +116,9 @@ fn explain(doubt: Doubt) -> Text {
     :no_environment => "Its environment was written over, or couldn't be read."
     :suspended => "It was suspended, and this would set it running."
     :passes_descriptor => "An argument names a pipe that the shell had opened, as for <(...)."
+    :secret_in_arguments(name) => {
+      "Its arguments held the secret in {shown(name)}. Put that back in place of <{shown(name)}>."
+    }
     :redirected => "It had a file as its input or output. Output would be added to the file's end."
     :disconnected => "Part of its pipeline has ended, or its input or output can't be traced."
     :may_be_adopted => "Its shell adopts orphans, so it may be a helper whose owner has ended."

@@ -1,0 +1,110 @@
+// Decides which variables are secret. It leans toward secrecy, since the plan names what it leaves
+// out, and she can put that back.
+import ./environment { Environment, Variable }
+
+// A shorter value, such as "1" or "false", would be found inside all sorts of harmless text.
+const min_traced_size = 6
+
+// These make a name secret: a fragment anywhere, a prefix at its start, an ending at the end of any
+// of its words, or a whole word. So GIT_AUTHOR_NAME and TOKENIZERS_PARALLELISM aren't secret.
+const secret_fragments: List<Text> = [
+  "SECRET", "PASSW", "PASSPHRASE", "PASSCODE", "CREDENTIAL", "PRIVATE", "WEBHOOK",
+]
+
+const secret_prefixes: List<Text> = ["BW_SESSION", "OP_SESSION"]  // password managers' keys
+const secret_endings: List<Text> = ["KEY", "KEYS", "TOKEN", "TOKENS", "PASS", "AUTH", "COOKIE"]
+
+const secret_words: List<Text> = [
+  "AUTHORIZATION", "BEARER", "CREDS", "DSN", "JWT", "PAT", "PIN", "PW", "PWD", "SALT",
+]
+
+// With an absolute path as its value, a name that ends like this only says where a secret is kept.
+const location_endings: List<Text> = ["_DIR", "_FILE", "_HOME", "_PATH", "_SOCK"]
+
+const token_prefixes: List<Text> = [
+  "AKIA", "AIza", "ASIA", "eyJ", "gho_", "ghp_", "ghs_", "github_pat_", "glpat-", "hf_", "pypi-",
+  "sk-", "sk_live_", "xoxb-", "xoxp-",
+]
+
+const value_fragments: List<Text> = [
+  "-----BEGIN", "BEARER ", "PASSWORD=", "SECRET=", "TOKEN=", "API_KEY=", "APIKEY=",
+]
+
+const non_letters = ascii_set_where(c => c is not 'A'..='Z')
+
+// The secrets of one terminal.
+pub type Secrets { pub readonly variables: List<Variable> }
+
+// `declared` has the names that she has said are secret.
+pub fn find(environments: [Environment], declared: [List<u8>]) -> Secrets {
+  var variables = List<Variable>()
+  for each in environments {
+    for variable in each.variables() {
+      if declared.has(variable.name) or looks_secret(variable) { variables.push_unique(variable) }
+    }
+  }
+
+  // Longest first, so that masking a secret that's part of another doesn't leave the rest showing.
+  Secrets { variables: variables.sorted_by(variable => -variable.value.size) }
+}
+
+// Returns the names of the secrets whose values are in this text.
+pub fn Secrets.found_in(self, text: [u8]) -> List<List<u8>> {
+  claim result.is_empty() == is_clean(text, self)
+
+  @variables
+    .filter(secret => is_traced(secret) and text.contains(secret.value))
+    .map(secret => secret.name)
+}
+
+pub spec fn is_clean(text: [u8], secrets: Secrets) -> Bool {
+  every secret in secrets.variables { secret.value.size < 6 or not text.contains(secret.value) }
+}
+
+// Puts <NAME> in place of each secret's value.
+pub fn Secrets.mask(self, text: [u8]) -> List<u8> {
+  claim if is_clean(text, self) { result == text }
+
+  var masked = copy text
+  for secret in @variables {
+    invariant if is_clean(text, self) { masked == text }
+
+    if is_traced(secret) and masked.contains(secret.value) {
+      masked = masked.replace(secret.value, concat(["<", secret.name, ">"]))
+    }
+  }
+
+  masked
+}
+
+fn is_traced(secret: Variable) -> Bool { secret.value.size >= min_traced_size }
+
+fn looks_secret(variable: Variable) -> Bool {
+  name = variable.name.upper_ascii()
+  is_location = variable.value.starts_with("/")
+    and (name == "PWD".bytes or location_endings.any(ending => name.ends_with(ending)))
+  (is_secret_name(name) and not is_location) or is_secret_value(variable.value)
+}
+
+fn is_secret_name(name: [u8]) -> Bool {
+  secret_fragments.any(fragment => name.contains(fragment))
+    or secret_prefixes.any(prefix => name.starts_with(prefix))
+    or name.split_in(non_letters).any(word => {
+      secret_endings.any(ending => word.ends_with(ending))
+        or secret_words.any(each => each.bytes == word)
+    })
+}
+
+fn is_secret_value(value: [u8]) -> Bool {
+  upper = value.upper_ascii()
+  token_prefixes.any(prefix => value.starts_with(prefix))
+    or value_fragments.any(fragment => upper.contains(fragment))
+    or value.split_bytes("://")[1..].any(address => has_login(address))
+}
+
+// A token may stand alone before the @, as in https://TOKEN@github.com. A password may have a slash
+// in it, so an @ counts after one too, if there's a colon before it.
+fn has_login(address: [u8]) -> Bool {
+  (before, some(_)) = address.cut('@') else return false
+  before.has(':') or not before.has('/')
+}

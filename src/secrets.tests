@@ -1,0 +1,70 @@
+fn secrets_of(entries: [Str], declared: [List<u8>] = []) -> Secrets {
+  find([environment.parse(entries.map(entry => copy entry.bytes)) else panic("no =")], declared)
+}
+
+fn is_secret(entry: Str) -> Bool { not secrets_of([entry]).variables.is_empty() }
+
+test "a secret is known by its name" {
+  name = each(
+    "OPENAI_API_KEY",
+    "AWS_SECRET_ACCESS_KEY",
+    "GH_TOKEN",
+    "PGPASSWORD",
+    "MYSQL_PWD",
+    "SSHPASS",
+    "db_pass",
+    "APIKEY2",
+    "BW_SESSION",
+    "npm_config__authToken",
+    "SENTRY_DSN",
+    "TOKEN_FILE",
+  )
+  expect is_secret("{name}=x")
+}
+
+test "or by its value" {
+  value = each(
+    "postgres://ada:pa/ss@db/thesis",
+    "https://abc123@github.com/a",
+    "ghp_abc",
+    "sk-abc",
+    "host=db password=x",
+    "-----BEGIN RSA",
+    "https://a.example https://b:c@d.example",
+  )
+  expect is_secret("THING={value}")
+}
+
+test "ordinary variables aren't secret" {
+  entry = each(
+    "PATH=/usr/bin",
+    "PWD=/home/ada",
+    "OLDPWD=/home",
+    "GIT_AUTHOR_NAME=Ada",
+    "KEYBOARD=de",
+    "TOKENIZERS_PARALLELISM=false",
+    "PASSWORD_STORE_DIR=/home/ada",
+    "DESKTOP_SESSION=ubuntu",
+    "REGISTRY=https://npm.example/@lab",
+    "EMAIL=ada@lab.example",
+    "EMPTY=",
+  )
+  expect not is_secret(entry)
+}
+
+test "she can name more" {
+  expect secrets_of(["LAB=x", "A=y"], ["LAB".bytes]).variables.map(each => each.name)
+    == ["LAB".bytes]
+}
+
+test "a secret's value is masked wherever it is, unless it's very short" {
+  secrets = secrets_of(["PW=hunter2", "KEY=hunter2-long", "USE_AUTH=1"])
+  expect secrets.mask("-p1 hunter2-long,hunter2") == "-p1 <KEY>,<PW>".bytes
+  expect secrets.found_in("x=hunter2") == ["PW".bytes]
+}
+
+test "no secret survives masking" (pieces: List<u8>) {
+  secrets = secrets_of(["KEY1=aaaaaa", "KEY2=aaabbb", "KEY3=bbbaaabbb"])
+  masked = secrets.mask(pieces.map(piece => ["aaa", "bbb", "a"][piece % 3]).join(""))
+  expect not masked.contains("aaaaaa") and not masked.contains("aaabbb")
+}
