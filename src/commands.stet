@@ -1,4 +1,5 @@
 // Decides how a job would be started again, and whether that's sure enough to do unasked.
+import ./changes { Change }
 import ./environment { Environment }
 import ./jobs { Job }
 import ./processes { Process }
@@ -11,7 +12,8 @@ import ./streams { Redirection, Streams, Wiring }
 pub data Sighting {
   process: Process,
   arguments: List<List<u8>> = [],  // empty if they couldn't be read
-  folder: List<u8>? = none,
+  folder: List<u8>? = none,        // where it was started
+  moved_to: List<u8>? = none,      // where it is now, if that's somewhere else
   environment: Environment? = none,
   streams: Streams = Streams {},
   program: Program? = none,  // none without its arguments and its folder
@@ -21,6 +23,7 @@ pub data Sighting {
 pub data Stage {
   arguments: List<List<u8>>,  // empty if they aren't known
   folder: List<u8>?,
+  changes: List<Change>,
   redirections: List<Redirection>,
 }
 
@@ -40,7 +43,9 @@ pub type Doubt =
   | subshell
   | unreadable(name: List<u8>)
   | no_folder
+  | moved(to: List<u8>)
   | no_environment
+  | secret_replaced(name: List<u8>)
   | suspended
   | passes_descriptor
   | secret_in_arguments(name: List<u8>)
@@ -52,6 +57,7 @@ pub type Doubt =
 // What's known about the terminal that a job is in.
 pub data Context {
   shell: Process,
+  baseline: Environment?,  // what the shell started with
   safe_list: SafeList,
   secrets: Secrets,
   // The shell of another recorded terminal, in which a command opened this one.
@@ -96,7 +102,18 @@ pub fn review(job: Job, sightings: [Sighting], context: Context) -> Command {
 
 fn stage_of(sighting: Sighting, wiring: Wiring, context: Context) -> Stage {
   arguments = known_arguments(sighting).map(argument => context.secrets.mask(argument))
-  Stage { arguments, folder: sighting.folder, redirections: wiring.redirections }
+  Stage {
+    arguments,
+    folder: sighting.folder,
+    changes: changes_seen(sighting, context) else [],
+    redirections: wiring.redirections,
+  }
+}
+
+// Returns none if there's no telling. A subshell only shows what its shell started with.
+pub fn changes_seen(sighting: Sighting, context: Context) -> List<Change>? {
+  if sighting.process.is_fork { return none }
+  changes.between(try context.baseline, try sighting.environment, context.secrets)
 }
 
 // A subshell has its shell's arguments, which say nothing of what it's doing.
@@ -129,12 +146,24 @@ fn doubts_about(sighting: Sighting, context: Context) -> List<Doubt> {
     none => doubts.push(:no_folder)
   }
 
-  if sighting.environment is none { doubts.push(:no_environment) }
+  doubts.extend(environment_doubts(sighting, context))
+  if sighting.moved_to is some(folder) { doubts.push(:moved(folder)) }
   if sighting.process.state is :suspended { doubts.push(:suspended) }
   if sighting.arguments.any(names_descriptor) { doubts.push(:passes_descriptor) }
   exposed = sighting.arguments.flat_map(argument => context.secrets.found_in(argument))
   doubts.extend(exposed.map(name => Doubt.secret_in_arguments(name)))
   doubts
+}
+
+// The script can test that a secret is set, but not that it's the one that the command had. If a
+// new shell starts with another value, the command might run against the wrong account.
+fn environment_doubts(sighting: Sighting, context: Context) -> List<Doubt> {
+  seen = changes_seen(sighting, context) else return [:no_environment]
+  seen.filter_map(change => {
+    :secret(name) = change else return none
+    _ = try context.baseline?.get(name)
+    Doubt.secret_replaced(name)
+  })
 }
 
 // This is what the shell puts in place of `<(…)`.

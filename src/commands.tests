@@ -16,6 +16,7 @@ fn vim() -> Sighting {
 fn context() -> Context {
   Context {
     shell: process(10),
+    baseline: environment.parse([]),
     safe_list: safe_list.parse("less\nvim"),
     secrets: secrets.find([], []),
   }
@@ -78,4 +79,14 @@ test "one unlisted program disables its whole pipeline" {
 
 test "a job whose first program has ended is doubtful, even if no pipe shows it" {
   expect doubts(Sighting { ..vim(), process: process(12) }) == [:disconnected]
+}
+
+test "a command is doubtful if a new shell would give it a different secret" {
+  before = environment.parse(["DB_PASS=test".bytes]) else panic("it should parse")
+  after = environment.parse(["DB_PASS=live".bytes]) else panic("it should parse")
+  sighting = Sighting { ..vim(), environment: after }
+  around = Context { ..context(), secrets: secrets.find([before, after], []) }
+  expect reviewed([sighting], around).doubts.is_empty()
+  expect reviewed([sighting], Context { ..around, baseline: before }).doubts
+    == [:secret_replaced("DB_PASS".bytes)]
 }

@@ -1,14 +1,18 @@
 // What's to be reopened.
+import ./changes { Change }
 import ./commands { Command }
 
 pub data Plan { terminals: List<Terminal>, skipped: List<Skipped> }
 
 pub data Terminal {
   pid: Int,
-  folder: List<u8>?,  // none if it was removed, or can't be seen
+  folder: List<u8>?,       // none if it was removed, or can't be seen
+  changes: List<Change>?,  // none if nothing was running that would show them
   commands: List<Command>,
   strays: List<List<u8>>,  // the names of processes that belong to no command
 }
+
+pub fn Terminal.shares(self, change: Change) -> Bool { @changes is some(seen) and seen.has(change) }
 
 // A process number that she gave, which led to no terminal.
 pub data Skipped { pid: Int, reason: SkipReason }

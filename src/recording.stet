@@ -1,6 +1,7 @@
 // Makes a plan from what's running now.
 import unix { Process }
-import ./commands
+import ./changes
+import ./commands { Sighting }
 import ./jobs
 import ./plan { Plan, Skipped }
 import ./proc
@@ -37,14 +38,17 @@ fn find_terminals(tree: jobs.Tree, pids: [Int]) -> (List<jobs.Terminal>, List<Sk
 fn record_terminal(terminal: jobs.Terminal, all: [jobs.Terminal], policy: Policy) -> plan.Terminal {
   sightings = terminal.jobs.map(job => job.members.map(member => proc.sight(member)))
 
-  var environments = sightings.flat_map(members => members.filter_map(each => each.environment))
-  for shell in [terminal.shell] + terminal.inner_shells {
-    if proc.start_environment(shell.pid) is some(found) { environments.push(found) }
-  }
+  all_sightings = sightings.flat_map(members => members)
+  baseline = proc.start_environment(terminal.shell.pid)
+  inner_shells = terminal.inner_shells.map(shell => proc.sight(shell))
+
+  var environments = (all_sightings + inner_shells).filter_map(sighting => sighting.environment)
+  if baseline is some(found) { environments.push(found) }
 
   opener = all.first_where(other => terminal.outer_sessions.has(other.shell.session))
   context = commands.Context {
     shell: terminal.shell,
+    baseline,
     safe_list: policy.safe_list,
     secrets: secrets.find(environments, policy.secret_names),
     opener: opener?.shell.pid,
@@ -59,7 +63,15 @@ fn record_terminal(terminal: jobs.Terminal, all: [jobs.Terminal], policy: Policy
   plan.Terminal {
     pid: terminal.shell.pid,
     folder: proc.folder(terminal.current_shell().pid),
+    changes: shared_changes(all_sightings, context)
+      else shared_changes(inner_shells.last_items(1), context),
     commands: reviewed,
     strays: terminal.strays.map(stray => stray.name),
   }
+}
+
+// Linux doesn't show a shell's present environment, so that's inferred from what it has started.
+fn shared_changes(witnesses: [Sighting], context: commands.Context) -> List<changes.Change>? {
+  seen = witnesses.filter_map(witness => commands.changes_seen(witness, context))
+  if seen.is_empty() { none } else { changes.shared(seen) }
 }

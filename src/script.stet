@@ -1,5 +1,7 @@
 // Writes a plan as a bash script. Everything that was recorded goes through `quoting`.
+import ./changes { Change }
 import ./commands { Command, Doubt, Stage }
+import ./environment { Variable }
 import ./plan { Plan, Terminal }
 import ./quoting { quote }
 import ./streams { Redirection }
@@ -45,6 +47,11 @@ fn terminal_body(terminal: Terminal) -> List<List<u8>> {
     none => [": # Its folder was removed, or couldn't be seen.".bytes]
   }
 
+  match terminal.changes {
+    some(seen) => for change in seen { lines.extend(change_lines(change)) }
+    none => lines.extend(comment("Changes to its environment couldn't be seen."))
+  }
+
   if not terminal.strays.is_empty() {
     lines.extend(comment("Part of no command, so not restarted: {tally(terminal.strays)}"))
   }
@@ -52,13 +59,28 @@ fn terminal_body(terminal: Terminal) -> List<List<u8>> {
   // The foreground command comes last, since nothing after it runs until it ends.
   for command in terminal.commands.sorted_by(command => command.is_foreground) {
     lines.push([])
-    lines.extend(command_lines(command, terminal.folder))
+    lines.extend(command_lines(command, terminal))
   }
 
   lines
 }
 
-fn command_lines(command: Command, shell_folder: List<u8>?) -> List<List<u8>> {
+fn change_lines(change: Change) -> List<List<u8>> {
+  match change {
+    :set(variable) => [export_code(variable)]
+    :unset(name) => [unset_code(name)]
+    :secret(name) => comment("Left out, as it may be secret: {shown(name)}")
+    :unsupported(name) => comment("Left out, as it can't be exported: {shown(name)}")
+  }
+}
+
+fn export_code(variable: Variable) -> List<u8> {
+  concat(["export ", variable.name, "=", quote(variable.value)])
+}
+
+fn unset_code(name: [u8]) -> List<u8> { concat(["unset -v ", name]) }
+
+fn command_lines(command: Command, terminal: Terminal) -> List<List<u8>> {
   // Whatever a doubtful command holds, none of it gets out of the comments.
   claim if not command.doubts.is_empty() {
     every line in result { is_comment(line) }
@@ -69,21 +91,37 @@ fn command_lines(command: Command, shell_folder: List<u8>?) -> List<List<u8>> {
     lines.extend(comment("Its helpers, which aren't restarted: {tally(command.helpers)}"))
   }
 
+  for change in Set.of(command.stages.flat_map(stage => stage.changes)) {
+    if change is :secret(_) | :unsupported(_) and not terminal.shares(change) {
+      lines.extend(change_lines(change))
+    }
+  }
+
   for doubt in Set.of(command.doubts) { lines.extend(comment("REVIEW: {explain(doubt)}")) }
 
-  var code = command.stages.map(stage => stage_code(stage, shell_folder)).join(" | ")
+  var code = command.stages.map(stage => stage_code(stage, terminal)).join(" | ")
   if not command.is_foreground { code.extend(" &") }
   if command.doubts.is_empty() { lines.push(code) } else { lines.extend(comment(code)) }
   lines
 }
 
 // `exec` runs the program itself, and not an alias, a function or a builtin with the same name.
-fn stage_code(stage: Stage, shell_folder: List<u8>?) -> List<u8> {
+fn stage_code(stage: Stage, terminal: Terminal) -> List<u8> {
   if stage.arguments.is_empty() { return "(UNKNOWN)".bytes }
 
   var steps = List<List<u8>>()
-  if stage.folder is some(folder) and stage.folder != shell_folder {
+  if stage.folder is some(folder) and stage.folder != terminal.folder {
     steps.push(concat(["builtin cd ", quote(folder)]))
+  }
+
+  for change in stage.changes {
+    match change {
+      :set(variable) => if not terminal.shares(change) { steps.push(export_code(variable)) }
+      :unset(name) => steps.push(unset_code(name))
+      // Her startup files may have set it again. If not, this says so and stops the program.
+      :secret(name) => steps.push(concat([`: "${`, name, `?}"`]))
+      :unsupported(_) => {}
+    }
   }
 
   // Without --, a program whose name begins with a dash would be taken for an option.
@@ -113,6 +151,9 @@ fn explain(doubt: Doubt) -> Text {
     :subshell => "It's a loop, a function or a (group), whose text only the shell knows."
     :unreadable(name) => "{shown(name)} couldn't be read. It may have ended, or be another user's."
     :no_folder => "Its folder was removed, or couldn't be seen."
+    :moved(folder) => "It has moved to {shown(folder)} since it started."
+    :secret_replaced(name) =>
+      "It had its own value of {shown(name)}, which is left out. Set that first."
     :no_environment => "Its environment was written over, or couldn't be read."
     :suspended => "It was suspended, and this would set it running."
     :passes_descriptor => "An argument names a pipe that the shell had opened, as for <(...)."

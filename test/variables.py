@@ -1,6 +1,40 @@
 #!/usr/bin/env python3
-"""Secrets stay out of the plan."""
-from desk import Terminal, expect, record
+"""Changed variables come back, and secrets stay out of the plan."""
+from desk import Terminal, expect, processes, read, record, wait_for
+
+
+def changed(pid):
+    names = (b"VENV=", b"ODD=", b"SEED=", b"GONE=", b"API_KEY=")
+    return sorted(entry for entry in read(pid, "environ").split(b"\0") if entry.startswith(names))
+
+
+before = Terminal(GONE="1")
+before.run(r"export VENV=/opt/venv ODD=$'a\n\xff\'$(x)' API_KEY=hush-0")
+[background] = before.start("SEED=4 env -u GONE sleep 700 &", "sleep")
+[foreground] = before.start("cat", "cat")
+idle, nested, wanderer = Terminal(), Terminal(), Terminal()
+nested.run("IN_NIX_SHELL=pure bash --norc")
+wanderer.start("env -C / sleep 701", "sleep")
+
+plan = record(before, idle, nested, wanderer, safe=["sleep", "cat"])
+assert "hush" not in plan, plan
+expect(
+    plan,
+    "\n  export VENV=/opt/venv\n",
+    "# Left out, as it may be secret: API_KEY\n",
+    "# Changes to its environment couldn't be seen.\n}",
+    "\n  export IN_NIX_SHELL=pure\n",
+    "# REVIEW: It has moved to / since it started.\n  # (exec sleep 701)\n",
+)
+
+after = Terminal(GONE="1", API_KEY="hush-0")
+assert changed(after.start(". ./plan.sh 1", "cat")[0]) == changed(foreground)
+assert changed(wait_for(after.pid, "sleep")[0]) == changed(background)
+
+# Without the secret, the commands that had it don't start.
+without = Terminal()
+without.run(". ./plan.sh 1; wait")
+assert b"API_KEY" in without.output and len(processes(without.pid)) == 1, without.output
 
 careless = Terminal(OLD_TOKEN="hush-1")
 careless.run("export LAB=hush-2 DB=postgres://ada:hush-3@db")
@@ -8,4 +42,9 @@ careless.start("""dash -c 'sleep 700; :' "-t$OLD_TOKEN" $LAB $DB""", "sleep")
 
 plan = record(careless, safe=["dash"], options=["--secret", "LAB"])
 assert "hush" not in plan, plan
-expect(plan, "held the secret in LAB", "  # (exec dash -c 'sleep 700; :' '-t<OLD_TOKEN>' '<LAB>' '<DB>')")
+expect(
+    plan,
+    "held the secret in LAB",
+    "&& exec dash -c 'sleep 700; :' '-t<OLD_TOKEN>' '<LAB>' '<DB>')",
+)
+assert "\n  (" not in plan, plan

@@ -1,0 +1,79 @@
+// How a command's environment differs from the one that its shell started with.
+import ./environment { Environment, Variable }
+import ./secrets { Secrets }
+
+pub type Change =
+  | set(Variable)
+  | unset(name: List<u8>)
+  | secret(name: List<u8>)       // set, to a value that the plan mustn't hold
+  | unsupported(name: List<u8>)  // not a name that `export` takes, as for an exported function
+
+// A new shell or a new login sets these for itself, and the old values would be stale. Those for
+// prompts and hooks, and the shell's numbers, could also run programs that aren't on the safe list.
+const transient_names = """
+  _ PWD OLDPWD SHLVL LINES COLUMNS TERM COLORTERM LS_COLORS GPG_TTY WINDOWID TMUX TMUX_PANE STY
+  DISPLAY WAYLAND_DISPLAY XAUTHORITY DBUS_SESSION_BUS_ADDRESS SESSION_MANAGER XDG_SESSION_ID
+  SSH_AUTH_SOCK SSH_AGENT_PID SSH_CLIENT SSH_CONNECTION SSH_TTY GPG_AGENT_INFO
+  STARSHIP_SESSION_KEY ATUIN_SESSION ATUIN_HISTORY_ID DIRENV_DIFF DIRENV_DIR DIRENV_FILE DIRENV_WATCHES
+  PS0 PS1 PS2 PS3 PS4 PROMPT RPROMPT PROMPT_COMMAND MAILPATH BASH_ENV
+  SHELLOPTS BASHOPTS BASHPID PPID UID EUID RANDOM SRANDOM SECONDS OPTIND HISTCMD MAILCHECK
+  """
+
+pub fn between(before: Environment, after: Environment, hidden: Secrets) -> List<Change> {
+  claim every change in result { is_discreet(change, hidden) }
+
+  var found = List<Change>()
+  for variable in after.variables() {
+    invariant every change in found { is_discreet(change, hidden) }
+
+    if before.get(variable.name) != variable.value and not is_transient(variable.name) {
+      found.push(setting(variable, hidden))
+    }
+  }
+
+  for variable in before.variables() {
+    invariant every change in found { is_discreet(change, hidden) }
+
+    name = variable.name
+    if after.get(name) is none and is_shell_name(name) and not is_transient(name) {
+      found.push(:unset(name))
+    }
+  }
+
+  found
+}
+
+// It isn't a secret variable, and doesn't hold a copy of one.
+pub spec fn is_discreet(change: Change, hidden: Secrets) -> Bool {
+  if change is :set(variable) {
+    not hidden.variables.has(variable) and secrets.is_clean(variable.value, hidden)
+  } else {
+    true
+  }
+}
+
+// Returns what every command saw, which she probably exported. The rest was probably typed before
+// one command. A missing variable is never shared, or one `env -i` would empty her whole shell.
+pub fn shared(by_command: [List<Change>]) -> List<Change> {
+  claim every change in result {
+    every changes in by_command { changes.has(change) }
+  }
+
+  first = by_command.first() else return []
+  first.filter(change => change is not :unset(_) and by_command.all(each => each.has(change)))
+}
+
+fn setting(variable: Variable, hidden: Secrets) -> Change {
+  if not is_shell_name(variable.name) { return :unsupported(variable.name) }
+  is_secret = hidden.variables.has(variable) or not hidden.found_in(variable.value).is_empty()
+  if is_secret { :secret(variable.name) } else { :set(variable) }
+}
+
+fn is_transient(name: [u8]) -> Bool { transient_names.words().any(each => each.bytes == name) }
+
+// A name that passes can go in the script without quotes.
+fn is_shell_name(name: [u8]) -> Bool {
+  name.first() is some(first)
+    and not first.is_digit()
+    and name.all(byte => byte.is_letter() or byte.is_digit() or byte == '_')
+}
