@@ -6,6 +6,7 @@ import cli
 import io
 import settings
 import system
+import ./files
 import ./processes { Pid }
 import ./recording
 import ./safe_list { SafeList }
@@ -34,10 +35,13 @@ fn read_safe_list(given: cli.File?) -> SafeList {
   SafeList {}
 }
 
+fn home_folder() -> List<u8>? { files.real_path(system.raw_name_bytes(try Env.get("HOME"))) }
+
 fn run(options: Options) -> u8 {
   policy = recording.Policy {
     safe_list: read_safe_list(options.safe),
     secret_names: options.secrets.map(name => system.raw_name_bytes(name)),
+    home: home_folder(),
   }
 
   plan = recording.record(options.pids.map(pid => Int(pid)), policy)
@@ -45,7 +49,7 @@ fn run(options: Options) -> u8 {
     Log.line("forty: process {skipped.pid} {skipped.reason.message}")
   }
 
-  if plan.terminals.is_empty() {
+  if plan.projects.is_empty() {
     return io.report(2, "forty: found no terminal, so there's no plan")
   }
 

@@ -2,11 +2,18 @@
 import ./changes { Change }
 import ./commands { Command }
 
-pub data Plan { terminals: List<Terminal>, skipped: List<Skipped> }
+pub data Plan { projects: List<Project>, skipped: List<Skipped> }
+
+pub data Project {
+  name: Text,       // unique, and only of ASCII letters, digits, - and _
+  root: List<u8>?,  // none for the terminals that have no folder
+  terminals: List<Terminal>,
+}
 
 pub data Terminal {
   pid: Int,
-  folder: List<u8>?,       // none if it was removed, or can't be seen
+  folder: List<u8>?,  // none if it was removed, or can't be seen
+  project_root: List<u8>?,
   changes: List<Change>?,  // none if nothing was running that would show them
   commands: List<Command>,
   strays: List<List<u8>>,  // the names of processes that belong to no command

@@ -5,14 +5,16 @@ import ./commands { Sighting }
 import ./jobs
 import ./plan { Plan, Skipped }
 import ./proc
+import ./projects
 import ./safe_list { SafeList }
 import ./secrets
 
-pub data Policy { safe_list: SafeList, secret_names: List<List<u8>> }
+pub data Policy { safe_list: SafeList, secret_names: List<List<u8>>, home: List<u8>? }
 
 pub fn record(pids: [Int], policy: Policy) -> Plan {
   (found, skipped) = find_terminals(jobs.Tree(proc.list_processes()), pids)
-  Plan { terminals: found.map(terminal => record_terminal(terminal, found, policy)), skipped }
+  terminals = found.map(terminal => record_terminal(terminal, found, policy))
+  Plan { projects: projects.group(terminals), skipped }
 }
 
 // Any process stands for its whole terminal. So `pgrep bash`, which also finds scripts and inner
@@ -60,9 +62,11 @@ fn record_terminal(terminal: jobs.Terminal, all: [jobs.Terminal], policy: Policy
     if not is_this_tool { reviewed.push(commands.review(job, sightings[at], context)) }
   }
 
+  folder = proc.folder(terminal.current_shell().pid)
   plan.Terminal {
     pid: terminal.shell.pid,
-    folder: proc.folder(terminal.current_shell().pid),
+    folder,
+    project_root: folder.map(found => projects.find_root(found, policy.home)),
     changes: shared_changes(all_sightings, context)
       else shared_changes(inner_shells.last_items(1), context),
     commands: reviewed,

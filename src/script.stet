@@ -26,7 +26,17 @@ pub fn write(recorded: Plan) -> List<u8> {
     lines.extend(comment("NOT RECORDED: process {skipped.pid} {skipped.reason.message}."))
   }
 
-  for at, terminal in recorded.terminals { lines.extend(terminal_function(at + 1, terminal)) }
+  var count = 0
+  for project in recorded.projects {
+    place = if project.root is some(root) { shown(root) } else { "no folder" }
+    lines.push([])
+    lines.extend(comment("======== Project {project.name}: {place}"))
+    for terminal in project.terminals {
+      count += 1
+      lines.extend(terminal_function(count, terminal))
+    }
+  }
+
   concat([lines.join("\n"), "\n\n", footer, "\n"])
 }
 

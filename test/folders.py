@@ -10,7 +10,7 @@ in_dash.run("bash --norc")
 in_dash.run("mkdir inner; cd inner")
 
 plan = record(in_odd, in_dash, in_removed)
-expect(plan, f"builtin cd {HOME}/a/inner || return", "Its folder was removed")
+expect(plan, f"builtin cd {HOME}/a/inner || return", "Its folder was removed", "Project unknown")
 
 fresh = Terminal()
 fresh.run(". ./plan.sh 1")
