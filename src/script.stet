@@ -10,14 +10,13 @@ const header = """
   #!/usr/bin/env bash
   # A plan for reopening your terminals, written by forty. Read it before you run it.
   #
-  #   . ./THIS_FILE 7    restores terminal 7 in the shell where you type that
+  #   bash THIS_FILE     opens them all in tmux, with a session for each project
+  #   . ./THIS_FILE 7    restores just terminal 7, in the shell where you type that
   #
   # A doubtful command is disabled, below the reasons marked REVIEW. To enable it, remove its "#".
   """
 
-const footer = """
-  "terminal_$1"
-  """
+const launcher: [u8] = embed "launcher.sh"
 
 pub fn write(recorded: Plan) -> List<u8> {
   var lines: List<List<u8>> = [header.bytes]
@@ -26,18 +25,27 @@ pub fn write(recorded: Plan) -> List<u8> {
     lines.extend(comment("NOT RECORDED: process {skipped.pid} {skipped.reason.message}."))
   }
 
-  var count = 0
+  var count = 0, openings = ""
   for project in recorded.projects {
     place = if project.root is some(root) { shown(root) } else { "no folder" }
     lines.push([])
     lines.extend(comment("======== Project {project.name}: {place}"))
+    openings.add("  open_project {project.name}")
     for terminal in project.terminals {
       count += 1
       lines.extend(terminal_function(count, terminal))
+      openings.add(" {count}")
     }
+
+    openings.add("\n")
   }
 
-  concat([lines.join("\n"), "\n\n", footer, "\n"])
+  concat([
+    lines.join("\n"),
+    "\n\n# ======== To leave a terminal closed, take its number out of this list.\n\n",
+    "open_projects() \{\n{openings}}\n\n",
+    launcher,
+  ])
 }
 
 fn terminal_function(number: Int, terminal: Terminal) -> List<List<u8>> {
