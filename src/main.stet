@@ -1,4 +1,4 @@
-// forty [--safe FILE] [--secret NAME]... PID...
+// forty [-o FILE] [--safe FILE] [--secret NAME]... PID...
 //
 // Exits with 0 if every terminal was recorded, with 1 if some were skipped, and with 2 if there's
 // no plan.
@@ -7,6 +7,7 @@ import io
 import settings
 import system
 import ./files
+import ./plan { Plan }
 import ./processes { Pid }
 import ./recording
 import ./safe_list { SafeList }
@@ -15,6 +16,7 @@ import ./script
 // Records what's running in your terminals, and writes a script that reopens them.
 data Options {
   pids: Pids,           // the process numbers of the terminals' shells
+  output: cli.File?,    // save the script in this new file, in place of printing it
   safe: cli.File?,      // the programs to enable, one on each line (default: ~/.config/forty/safe)
   secrets: List<Text>,  // leave this variable out, as well as those that look secret
 }
@@ -22,7 +24,7 @@ data Options {
 type Pids = List<Pid> where it.size > 0
 
 Options is cli.Cli {
-  pids as "PID", safe as "--safe FILE", secrets as "--secret NAME"
+  pids as "PID", output as "-o --output FILE", safe as "--safe FILE", secrets as "--secret NAME"
 }
 
 fn read_safe_list(given: cli.File?) -> SafeList {
@@ -37,6 +39,13 @@ fn read_safe_list(given: cli.File?) -> SafeList {
 
 fn home_folder() -> List<u8>? { files.real_path(system.raw_name_bytes(try Env.get("HOME"))) }
 
+fn print_summary(recorded: Plan) {
+  terminals = recorded.projects.flat_map(project => project.terminals)
+  commands = terminals.flat_map(terminal => terminal.commands)
+  doubtful = commands.count(command => not command.doubts.is_empty())
+  Log.line("forty: terminals: {terminals.size}, commands: {commands.size}, to review: {doubtful}")
+}
+
 fn run(options: Options) -> u8 {
   policy = recording.Policy {
     safe_list: read_safe_list(options.safe),
@@ -44,20 +53,32 @@ fn run(options: Options) -> u8 {
     home: home_folder(),
   }
 
-  plan = recording.record(options.pids.map(pid => Int(pid)), policy)
-  for skipped in plan.skipped {
+  recorded = recording.record(options.pids.map(pid => Int(pid)), policy)
+  for skipped in recorded.skipped {
     Log.line("forty: process {skipped.pid} {skipped.reason.message}")
   }
 
-  if plan.projects.is_empty() {
+  if recorded.projects.is_empty() {
     return io.report(2, "forty: found no terminal, so there's no plan")
   }
 
-  io.write_stdout(script.write(plan))
-  if plan.skipped.is_empty() { 0 } else { 1 }
+  text = script.write(recorded)
+  match options.output {
+    // An older plan may be the only record of her work before the last reboot, so it's never
+    // replaced. The save is synced, since she's about to turn the machine off.
+    some(file) => io.save_new_private(file.path(), text)
+    none => io.write_stdout(text)
+  }
+
+  print_summary(recorded)
+  if recorded.skipped.is_empty() { 0 } else { 1 }
 }
 
 fn main() -> u8 {
+  // Recording disturbs nothing.
+  claim never uses programs
+  claim never uses files except [files.read, io.save_new_private]
+
   options = cli.read<Options>("forty") catch e { return cli.report(e) }
   run(options) catch e { io.report(2, "forty: {e}") }
 }

@@ -2,7 +2,8 @@
 // real one. The scripts in test/ use real shells.
 import file_details
 import io
-import server/scenarios { CommandResult, main_host, run_command, write_file }
+import tasks
+import server/scenarios { CommandResult, main_host, read_file, run_command, write_file }
 
 fn add_process(pid: Int, parent: Int, session: Int, arguments: [Str], folder: Path) {
   // Each ignores SIGTTOU, so that only its name and arguments say whether it's a shell.
@@ -96,5 +97,42 @@ test "she's told if she has no safe list" with scenarios {
   with_machine(() => {
     result = run_command("XDG_CONFIG_HOME=/elsewhere 10")
     expect result.exit_code == 0 and result.stderr.contains("there's no safe list")
+  })
+}
+
+test "a saved plan is private, and is never replaced" with scenarios {
+  with_machine(() => {
+    expect run_command("-o plan.sh 10 20")
+      == CommandResult { stderr: "forty: terminals: 2, commands: 1, to review: 1\n" }
+
+    expect file_details.metadata("plan.sh", true)?.mode == 0o600
+    expect run_command("-o plan.sh 20").exit_code == 2
+    expect read_file("plan.sh") == run_command("10 20").stdout
+  })
+}
+
+test "of two runs that save to one name, just one succeeds" with scenarios {
+  with_machine(() => {
+    codes = tasks.map([10, 20], pid => run_command("-o plan.sh {pid}").exit_code)
+    expect codes.sorted() == [0, 2]
+    expect read_file("plan.sh") == run_command(if codes[0] == 0 { "10" } else { "20" }).stdout
+  })
+}
+
+test "a plan is whole or absent, and survives the reboot once it's reported saved" with scenarios {
+  with_machine(() => {
+    whole = run_command("10 20").stdout
+    main_host().edit_disk(disk => { disk.power_loss_after = each(0..12) })
+    code = run_command("-o plan.sh 10 20").exit_code
+    main_host().edit_disk(disk => disk.restart(each(0..10)))
+    saved = read_file("plan.sh")
+    expect saved == whole or (saved is none and code != 0)
+  })
+}
+
+test "a full disk is reported" with scenarios {
+  with_machine(() => {
+    main_host().edit_disk(disk => { disk.free_bytes = 100 })
+    expect run_command("-o plan.sh 10").exit_code == 2 and read_file("plan.sh") is none
   })
 }
