@@ -32,7 +32,6 @@ const value_fragments: List<Text> = [
 
 const non_letters = ascii_set_where(c => c is not 'A'..='Z')
 
-// The secrets of one terminal.
 pub type Secrets { pub readonly variables: List<Variable> }
 
 // `declared` has the names that she has said are secret.

@@ -48,3 +48,9 @@ expect(
     "&& exec dash -c 'sleep 700; :' '-t<OLD_TOKEN>' '<LAB>' '<DB>')",
 )
 assert "\n  (" not in plan, plan
+
+# A secret is hidden even where the command's own environment doesn't show that it is one.
+stripped = Terminal()
+stripped.start("env -i /bin/dash -c 'sleep 700; :' hush-0", "sleep")
+plan = record(stripped, before)
+assert "hush" not in plan and "'<API_KEY>'" in plan, plan
