@@ -55,13 +55,20 @@ pub spec fn is_discreet(change: Change, hidden: Secrets) -> Bool {
 
 // Returns what every command saw, which she probably exported. The rest was probably typed before
 // one command. A missing variable is never shared, or one `env -i` would empty her whole shell.
-pub fn shared(by_command: [List<Change>]) -> List<Change> {
+pub fn shared(by_command: [Set<Change>]) -> Set<Change> {
   claim every change in result {
     every changes in by_command { changes.has(change) }
   }
 
-  first = by_command.first() else return []
-  first.filter(change => change is not :unset(_) and by_command.all(each => each.has(change)))
+  first = by_command.first() else return Set()
+  var common = Set<Change>()
+  for change in first {
+    if change is not :unset(_) and by_command.all(each => each.has(change)) {
+      _ = common.add(change)
+    }
+  }
+
+  common
 }
 
 fn setting(variable: Variable, hidden: Secrets) -> Change {

@@ -31,6 +31,7 @@ test "a name that isn't a shell's is never set or unset" {
 
 test "the terminal gets the settings that all of its commands saw" {
   gone = Change.unset("C".bytes)
-  expect shared([[set("A", "1"), set("B", "1"), gone], [set("B", "2"), set("A", "1"), gone]])
-    == [set("A", "1")]
+  first = Set.of([set("A", "1"), set("B", "1"), gone])
+  second = Set.of([set("B", "2"), set("A", "1"), gone])
+  expect shared([first, second]).keys() == [set("A", "1")]
 }

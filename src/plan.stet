@@ -14,7 +14,7 @@ pub data Terminal {
   pid: Int,
   folder: List<u8>?,  // none if it was removed, or can't be seen
   project_root: List<u8>?,
-  changes: List<Change>?,  // none if nothing was running that would show them
+  changes: Set<Change>?,  // none if nothing was running that would show them
   commands: List<Command>,
   strays: List<List<u8>>,  // the names of processes that belong to no command
 }

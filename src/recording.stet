@@ -109,7 +109,7 @@ fn plan_terminal(
 }
 
 // Linux doesn't show a shell's present environment, so that's inferred from what it has started.
-fn shared_changes(witnesses: [Sighting], context: commands.Context) -> List<changes.Change>? {
+fn shared_changes(witnesses: [Sighting], context: commands.Context) -> Set<changes.Change>? {
   seen = witnesses.filter_map(witness => commands.changes_seen(witness, context))
-  if seen.is_empty() { none } else { changes.shared(seen) }
+  if seen.is_empty() { none } else { changes.shared(seen.map(each => Set.of(each))) }
 }
