@@ -70,6 +70,13 @@ pub fn review(job: Job, sightings: [Sighting], context: Context) -> Command {
     every sighting in sightings { is_listed(sighting, context.safe_list) }
   }
 
+  // Enabled or not, a program keeps its arguments, unless a secret is in them.
+  claim every at, sighting in sightings {
+    if not sighting.process.is_fork and has_clean_arguments(sighting, context.secrets) {
+      result.stages[at].arguments == sighting.arguments
+    }
+  }
+
   // What's enabled is exactly what was running.
   claim if result.doubts.is_empty() {
     result.stages.size == sightings.size
@@ -121,6 +128,10 @@ fn known_arguments(sighting: Sighting) -> List<List<u8>> {
   if sighting.process.is_fork { [] } else { sighting.arguments }
 }
 
+spec fn has_clean_arguments(sighting: Sighting, hidden: Secrets) -> Bool {
+  every argument in sighting.arguments { secrets.is_clean(argument, hidden) }
+}
+
 spec fn is_listed(sighting: Sighting, safe: SafeList) -> Bool {
   sighting.program is some(:known(names)) and any name in names { safe.programs.has(name) }
 }
@@ -129,7 +140,7 @@ fn doubts_about(sighting: Sighting, context: Context) -> List<Doubt> {
   claim if result.is_empty() {
     is_listed(sighting, context.safe_list)
       and not sighting.process.is_fork
-      and every argument in sighting.arguments { secrets.is_clean(argument, context.secrets) }
+      and has_clean_arguments(sighting, context.secrets)
   }
 
   if sighting.process.is_fork { return [:subshell] }
