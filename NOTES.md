@@ -21,3 +21,49 @@
 5. My secret variables aren't in the plan.
 6. Every terminal that I name is in the plan, or I'm told why it isn't.
 7. Recording disturbs nothing: it signals no process, runs no program and overwrites no file.
+
+## Other rules
+
+Terminals and commands:
+
+- Any process number in a terminal stands for that whole terminal, which is recorded once.
+- A shell that she started by typing its name belongs to the same terminal, and what she types there
+  is a command. A shell that a command started, as by `sudo -i` or vim's `:sh`, is a helper.
+- Helpers are listed only by name. So are the shell's own helpers, and processes whose owner ended.
+- The job that runs this tool is left out, though its environment counts as evidence.
+- A project is the nearest repository, or else the nearest folder with a build file, or else the
+  terminal's own folder. The search stops below her home folder.
+
+The safe list:
+
+- It has one program on each line, and `#` begins a comment line. With no list, nothing is enabled.
+- `vim` matches what PATH finds by that name, and not `./vim`. A line with a slash matches a command
+  that's spelled that way, in any folder.
+- A script that's run by its `#!` line has to be listed itself. Listing `python3` enables
+  `python3 x.py`, but not `./x.py`.
+
+A listed command is still disabled if:
+
+- it's suspended, a subshell or unreadable, or its folder is gone or has changed since it started;
+- its first argument doesn't lead to the file that's running, or that file has been replaced;
+- part of its pipeline has ended, it uses `<(…)`, or it's redirected to anything but /dev/null
+  (output is written as `>>`, so enabling it never wipes a log);
+- its terminal was opened by a command in another recorded terminal, or its shell is process 1;
+- a secret that's left out had replaced a value that the shell started with.
+
+Variables:
+
+- A change is a difference from the environment that the shell started with, so exports from startup
+  files count. Changes that all of a terminal's commands share are exported there, and the rest go
+  with their own command. With only one command, `A=1 command` looks the same as `export A=1`.
+- Variables that belong to the old shell or login, such as SHLVL, PS1 and SSH_AUTH_SOCK, are dropped
+  without a note. Exported functions are dropped with one.
+- A secret's value is also hidden in other variables and in arguments, if it has six bytes or more.
+  Folders and the names of redirected files are never masked.
+- A command that had a secret only starts if that variable is set again, as by a startup file.
+
+Restoring:
+
+- If a terminal's folder is missing by then, none of its commands run.
+- A project whose name is already a tmux session is skipped, so a second run starts nothing twice.
+- Windows open in her `$SHELL` if that's bash or zsh, and otherwise in bash.
