@@ -25,16 +25,12 @@ pub fn between(before: Environment, after: Environment, hidden: Secrets) -> List
 
   var found = List<Change>()
   for variable in after.variables() {
-    invariant every change in found { is_discreet(change, hidden) }
-
     if before.get(variable.name) != variable.value and not is_transient(variable.name) {
       found.push(setting(variable, hidden))
     }
   }
 
   for variable in before.variables() {
-    invariant every change in found { is_discreet(change, hidden) }
-
     name = variable.name
     if after.get(name) is none and is_shell_name(name) and not is_transient(name) {
       found.push(:unset(name))

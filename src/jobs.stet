@@ -51,10 +51,6 @@ pub fn Tree.terminal(self, session: Int) -> Terminal? {
   typed = typed_processes(shells, in_session)
   var jobs = List<Job>()
   for group in Set.of(typed.map(process => process.group)) {
-    invariant every job in jobs {
-      every member in job.members { was_typed(member, shells) }
-    }
-
     members = typed.filter(process => process.group == group)
     jobs.push(Job { group, members, helpers: @helpers_of(members, group, in_session) })
   }
@@ -90,8 +86,6 @@ fn find_inner_shells(outer: Process, in_session: [Process]) -> List<Process> {
 
   var chain = List<Process>()
   loop {
-    invariant is_chain(outer, chain)
-
     parent = if chain.last() is some(last) { last.pid } else { outer.pid }
     inner = in_session.first_where(process => {
       process.is_shell

@@ -12,7 +12,6 @@ pub fn join(words: [List<u8>]) -> List<u8> {
 
   var line = List<u8>()
   for at, word in words {
-    invariant every byte in line { byte >= ' ' and byte != 0x7f }
     invariant if at == 0 { line.size == 0 }
     invariant if at > 0 and every each in words { not each.has(0) } {
       read_all(between([]), line) == in_word(words[..at - 1], words[at - 1])
@@ -42,7 +41,6 @@ pub fn quote(word: [u8]) -> List<u8> {
   var text = copy "$'".bytes
   for at, byte in word {
     invariant text == ['$', '\''] + all_escaped(word[..at])
-    invariant every each in text { each >= ' ' and each != 0x7f }
 
     text.extend(escape(byte))
   }

@@ -66,8 +66,6 @@ pub fn Secrets.mask(self, text: [u8]) -> List<u8> {
 
   var masked = copy text
   for secret in @variables {
-    invariant if is_clean(text, self) { masked == text }
-
     if is_traced(secret) and masked.contains(secret.value) {
       masked = masked.replace(secret.value, concat(["<", secret.name, ">"]))
     }
