@@ -30,12 +30,21 @@ const value_fragments: List<Text> = [
   "-----BEGIN", "BEARER ", "PASSWORD=", "SECRET=", "TOKEN=", "API_KEY=", "APIKEY=",
 ]
 
+// This stands for a text that couldn't be masked. It's too short to hold a traced secret.
+const withheld: [u8] = "<...>".bytes
+
 const non_letters = ascii_set_where(c => c is not 'A'..='Z')
 
 pub type Secrets { pub readonly variables: List<Variable> }
 
 // `declared` has the names that she has said are secret.
 pub fn find(environments: [Environment], declared: [List<u8>]) -> Secrets {
+  claim every each in environments {
+    every variable in each.variables() {
+      if declared.has(variable.name) or looks_secret(variable) { result.variables.has(variable) }
+    }
+  }
+
   var variables = List<Variable>()
   for each in environments {
     for variable in each.variables() {
@@ -62,6 +71,7 @@ pub spec fn is_clean(text: [u8], secrets: Secrets) -> Bool {
 
 // Puts <NAME> in place of each secret's value.
 pub fn Secrets.mask(self, text: [u8]) -> List<u8> {
+  claim is_clean(result, self)
   claim if is_clean(text, self) { result == text }
 
   var masked = copy text
@@ -71,7 +81,8 @@ pub fn Secrets.mask(self, text: [u8]) -> List<u8> {
     }
   }
 
-  masked
+  // A label can spell a secret itself, as it does for DB_PASSWORD=PASSWORD.
+  if @found_in(masked).is_empty() { masked } else { copy withheld }
 }
 
 fn is_traced(secret: Variable) -> Bool { secret.value.size >= min_traced_size }

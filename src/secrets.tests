@@ -68,3 +68,8 @@ test "no secret survives masking" (pieces: List<u8>) {
   masked = secrets.mask(pieces.map(piece => ["aaa", "bbb", "a"][piece % 3]).join(""))
   expect not masked.contains("aaaaaa") and not masked.contains("aaabbb")
 }
+
+test "a text is withheld if masking it would spell a secret" {
+  expect secrets_of(["DB_PASSWORD=PASSWORD"]).mask("-pPASSWORD") == "<...>".bytes
+  expect secrets_of(["PW=hunter2", "KEY=ab<PW>cd"]).mask("abhunter2cd") == "<...>".bytes
+}
