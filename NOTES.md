@@ -59,6 +59,8 @@ Variables:
 - Variables that belong to the old shell or login, such as SHLVL, PS1 and SSH_AUTH_SOCK, are dropped
   without a note. Exported functions are dropped with one.
 - A secret's value is also hidden in other variables and in arguments, if it has six bytes or more.
+  That includes a value that the shell split at its whitespace. Where masking would still leave it
+  showing, the argument, or else the whole command, becomes `<...>`.
   Folders and the names of redirected files are never masked.
 - A command that had a secret only starts if that variable is set again, as by a startup file.
 

@@ -108,9 +108,8 @@ pub fn review(job: Job, sightings: [Sighting], context: Context) -> Command {
 }
 
 fn stage_of(sighting: Sighting, wiring: Wiring, context: Context) -> Stage {
-  arguments = known_arguments(sighting).map(argument => context.secrets.mask(argument))
   Stage {
-    arguments,
+    arguments: context.secrets.mask_arguments(known_arguments(sighting)),
     folder: sighting.folder,
     changes: changes_seen(sighting, context) else [],
     redirections: wiring.redirections,
@@ -129,7 +128,7 @@ fn known_arguments(sighting: Sighting) -> List<List<u8>> {
 }
 
 spec fn has_clean_arguments(sighting: Sighting, hidden: Secrets) -> Bool {
-  every argument in sighting.arguments { secrets.is_clean(argument, hidden) }
+  secrets.are_clean(sighting.arguments, hidden)
 }
 
 spec fn is_listed(sighting: Sighting, safe: SafeList) -> Bool {
@@ -161,7 +160,7 @@ fn doubts_about(sighting: Sighting, context: Context) -> List<Doubt> {
   if sighting.moved_to is some(folder) { doubts.push(:moved(folder)) }
   if sighting.process.state is :suspended { doubts.push(:suspended) }
   if sighting.arguments.any(names_descriptor) { doubts.push(:passes_descriptor) }
-  exposed = sighting.arguments.flat_map(argument => context.secrets.found_in(argument))
+  exposed = context.secrets.found_in_arguments(sighting.arguments)
   doubts.extend(exposed.map(name => Doubt.secret_in_arguments(name)))
   doubts
 }

@@ -35,6 +35,7 @@ const withheld: [u8] = "<...>".bytes
 
 const non_letters = ascii_set_where(c => c is not 'A'..='Z')
 
+// A value with whitespace is here twice: as it is, and as a shell would split it.
 pub type Secrets { pub readonly variables: List<Variable> }
 
 // `declared` has the names that she has said are secret.
@@ -48,12 +49,20 @@ pub fn find(environments: [Environment], declared: [List<u8>]) -> Secrets {
   var variables = List<Variable>()
   for each in environments {
     for variable in each.variables() {
-      if declared.has(variable.name) or looks_secret(variable) { variables.push_unique(variable) }
+      if declared.has(variable.name) or looks_secret(variable) {
+        variables.push_unique(variable)
+        variables.push_unique(as_unquoted(variable))
+      }
     }
   }
 
   // Longest first, so that masking a secret that's part of another doesn't leave the rest showing.
   Secrets { variables: variables.sorted_by(variable => -variable.value.size) }
+}
+
+// What's left of a value after `$NAME` without quotes, which keeps only its words.
+fn as_unquoted(variable: Variable) -> Variable {
+  Variable { name: variable.name, value: variable.value.words().list().join(" ") }
 }
 
 // Returns the names of the secrets whose values are in this text.
@@ -65,8 +74,55 @@ pub fn Secrets.found_in(self, text: [u8]) -> List<List<u8>> {
     .map(secret => secret.name)
 }
 
+// The same for a command, where a passphrase may be spread over several arguments.
+pub fn Secrets.found_in_arguments(self, arguments: [List<u8>]) -> List<List<u8>> {
+  claim result.is_empty() == are_clean(arguments, self)
+
+  line = arguments.join(" ")
+  proof parts_are_clean(arguments, self)
+  @found_in(line)
+}
+
 pub spec fn is_clean(text: [u8], secrets: Secrets) -> Bool {
   every secret in secrets.variables { secret.value.size < 6 or not text.contains(secret.value) }
+}
+
+pub spec fn are_clean(arguments: [[u8]], secrets: Secrets) -> Bool {
+  is_clean(arguments.join(" "), secrets)
+    and every argument in arguments { is_clean(argument, secrets) }
+}
+
+proof fn parts_are_clean(parts: [[u8]], secrets: Secrets) {
+  claim if is_clean(parts.join(" "), secrets) {
+    every part in parts { is_clean(part, secrets) }
+  }
+
+  last = parts.last() else return
+  start = parts[..parts.size - 1]
+  parts_are_clean(start, secrets)
+  halves_are_clean(start.join(" "), " " + last, secrets)
+  halves_are_clean(start.join(" ") + " ", last, secrets)
+}
+
+proof fn halves_are_clean(first: [u8], second: [u8], secrets: Secrets) {
+  claim if is_clean(first + second, secrets) {
+    is_clean(first, secrets) and is_clean(second, secrets)
+  }
+
+  prove every secret in secrets.variables {
+    if first.contains(secret.value) or second.contains(secret.value) {
+      (first + second).contains(secret.value)
+    }
+  } by {
+    still_contains(first, second, secret.value)
+  }
+}
+
+proof fn still_contains(first: [u8], second: [u8], part: [u8]) {
+  claim if first.contains(part) or second.contains(part) { (first + second).contains(part) }
+
+  if first.find_bytes(part) is some(at) { prove appears_at(first + second, part, at) }
+  if second.find_bytes(part) is some(at) { prove appears_at(first + second, part, first.size + at) }
 }
 
 // Puts <NAME> in place of each secret's value.
@@ -74,15 +130,33 @@ pub fn Secrets.mask(self, text: [u8]) -> List<u8> {
   claim is_clean(result, self)
   claim if is_clean(text, self) { result == text }
 
-  var masked = copy text
-  for secret in @variables {
-    if is_traced(secret) and masked.contains(secret.value) {
-      masked = masked.replace(secret.value, concat(["<", secret.name, ">"]))
-    }
-  }
+  if @found_in(text).is_empty() { return copy text }
+  masked = @label(text)
 
   // A label can spell a secret itself, as it does for DB_PASSWORD=PASSWORD.
   if @found_in(masked).is_empty() { masked } else { copy withheld }
+}
+
+// A secret that was spread over several arguments becomes one.
+pub fn Secrets.mask_arguments(self, arguments: [List<u8>]) -> List<List<u8>> {
+  claim are_clean(result, self)
+  claim if are_clean(arguments, self) { result == arguments }
+
+  if @found_in_arguments(arguments).is_empty() { return copy arguments }
+  masked = @label(arguments.join([0])).split(0).map(argument => @mask(argument))
+  if @found_in_arguments(masked).is_empty() { masked } else { [copy withheld] }
+}
+
+// A NUL, which ends an argument, can stand for the spaces in a value.
+fn Secrets.label(self, text: [u8]) -> List<u8> {
+  var labeled = copy text
+  for secret in @variables {
+    if not is_traced(secret) { continue }
+    name = concat(["<", secret.name, ">"])
+    labeled = labeled.replace(secret.value, name).replace(secret.value.replace(" ", [0]), name)
+  }
+
+  labeled
 }
 
 fn is_traced(secret: Variable) -> Bool { secret.value.size >= min_traced_size }

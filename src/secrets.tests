@@ -73,3 +73,21 @@ test "a text is withheld if masking it would spell a secret" {
   expect secrets_of(["DB_PASSWORD=PASSWORD"]).mask("-pPASSWORD") == "<...>".bytes
   expect secrets_of(["PW=hunter2", "KEY=ab<PW>cd"]).mask("abhunter2cd") == "<...>".bytes
 }
+
+fn masked_arguments(entry: Str, arguments: [Str]) -> List<Text> {
+  secrets_of([entry])
+    .mask_arguments(arguments.map(argument => copy argument.bytes))
+    .map(argument => argument.utf8_lossy())
+}
+
+test "a secret is masked after the shell has split it, and the other arguments are kept" {
+  value = each("correct horse battery", " correct  horse\nbattery\n")
+  expect masked_arguments("PW={value}", ["gpg", "", "a b", "-pcorrect", "horse", "battery", "x"])
+    == ["gpg", "", "a b", "-p<PW>", "x"]
+  expect masked_arguments("TOKEN=hunter2\n", ["gh", "hunter2"]) == ["gh", "<TOKEN>"]
+}
+
+test "all of a command is withheld if a secret is only partly split" {
+  expect masked_arguments("PW=correct horse battery", ["gpg", "correct horse", "battery"])
+    == ["<...>"]
+}

@@ -54,3 +54,11 @@ stripped = Terminal()
 stripped.start("env -i /bin/dash -c 'sleep 700; :' hush-0", "sleep")
 plan = record(stripped, before)
 assert "hush" not in plan and "'<API_KEY>'" in plan, plan
+
+# Without quotes, the shell spreads a passphrase over several arguments.
+unquoted = Terminal()
+unquoted.run("export PASSPHRASE='correct  horse battery'")
+unquoted.start("dash -c 'sleep 700; :' -p $PASSPHRASE", "sleep")
+plan = record(unquoted, safe=["dash"])
+assert "horse" not in plan and "\n  (" not in plan, plan
+expect(plan, "held the secret in PASSPHRASE", "-p '<PASSPHRASE>')")
