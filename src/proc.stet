@@ -56,11 +56,15 @@ pub fn sight(process: Process) -> Sighting {
   }
 
   // A program such as `make -C` changes folder, but its arguments go with the one it started in.
+  // If that one is gone, it may only have been renamed, so the present one is the best guess.
   if sighting.folder is some(current)
-      and start_folder(sighting.environment) is some(start)
-      and start != current {
-    sighting.moved_to = current
-    sighting.folder = start
+      and sighting.environment?.get("PWD") is some(name)
+      and name.starts_with("/") {
+    start = files.real_path(name)
+    if start != current {
+      sighting.moved_to = current
+      sighting.folder = start else current
+    }
   }
 
   if not sighting.arguments.is_empty() and sighting.folder is some(found) {
@@ -72,11 +76,6 @@ pub fn sight(process: Process) -> Sighting {
   // If it has ended since it was listed, some of that may be about its number's next owner.
   is_same = read_process(process.pid) is some(now) and now.start_time == process.start_time
   if is_same { sighting } else { Sighting { process } }
-}
-
-fn start_folder(variables: Environment?) -> List<u8>? {
-  name = try variables?.get("PWD")
-  if name.starts_with("/") { files.real_path(name) } else { none }
 }
 
 fn stream(process: Process, number: Int) -> Stream {

@@ -1,5 +1,5 @@
 #!/usr/bin/env python3
-"""A terminal comes back in its folder, whatever that's called."""
+"""A terminal comes back in its folder, whatever that's called, and no command in another."""
 import os
 from desk import HOME, Terminal, expect, record
 
@@ -16,3 +16,12 @@ fresh = Terminal()
 fresh.run(". ./plan.sh 1")
 assert os.readlink(b"/proc/%d/cwd" % fresh.pid) == odd
 assert not os.path.exists("pwned")
+
+# This command left the folder that its arguments go with, and that folder has since been removed.
+wandered = Terminal("start")
+wandered.start("env -C / sleep 700 &", "sleep")
+wandered.run("cd ..; rmdir start")
+expect(
+    record(wandered, safe=["sleep"]),
+    "# REVIEW: It has moved to / since it started.\n  # (builtin cd / && exec sleep 700) &\n",
+)
