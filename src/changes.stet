@@ -23,6 +23,23 @@ const transient_names = """
 pub fn between(before: Environment, after: Environment, hidden: Secrets) -> List<Change> {
   claim every change in result { is_discreet(change, hidden) }
 
+  // Nothing is made up, and nothing is lost.
+  claim every change in result { is_real(change, before, after, hidden) }
+  claim every variable in after.variables() {
+    if before.get(variable.name) != variable.value and not is_transient(variable.name) {
+      result.has(:set(variable))
+        or result.has(:secret(variable.name))
+        or result.has(:unsupported(variable.name))
+    }
+  }
+
+  claim every variable in before.variables() {
+    name = variable.name
+    if after.get(name) is none and is_shell_name(name) and not is_transient(name) {
+      result.has(:unset(name))
+    }
+  }
+
   var found = List<Change>()
   for variable in after.variables() {
     if before.get(variable.name) != variable.value and not is_transient(variable.name) {
@@ -49,11 +66,39 @@ pub spec fn is_discreet(change: Change, hidden: Secrets) -> Bool {
   }
 }
 
+// The environments do differ in this way, and a value is only left out for the reason that's given.
+pub spec fn is_real(
+  change: Change,
+  before: Environment,
+  after: Environment,
+  hidden: Secrets,
+) -> Bool {
+  match change {
+    :set(variable) => is_shell_name(variable.name)
+      and after.get(variable.name) == variable.value
+      and before.get(variable.name) != variable.value
+    :unset(name) => is_shell_name(name) and before.get(name) is not none and after.get(name) is none
+    :secret(name) => is_shell_name(name)
+      and after.get(name) is some(value)
+      and before.get(name) != value
+      and not is_discreet(:set(Variable { name, value }), hidden)
+    :unsupported(name) => not is_shell_name(name) and after.get(name) is not none
+  }
+}
+
 // Returns what every command saw, which she probably exported. The rest was probably typed before
 // one command. A missing variable is never shared, or one `env -i` would empty her whole shell.
 pub fn shared(by_command: [Set<Change>]) -> Set<Change> {
   claim every change in result {
-    every changes in by_command { changes.has(change) }
+    change is not :unset(_) and every changes in by_command { changes.has(change) }
+  }
+
+  claim if by_command.first() is some(first) {
+    every change in first {
+      if change is not :unset(_) and by_command.all(each => each.has(change)) { result.has(change) }
+    }
+  } else {
+    result.is_empty()
   }
 
   first = by_command.first() else return Set()

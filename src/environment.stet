@@ -5,6 +5,14 @@ pub type Environment { values: Map<List<u8>, List<u8>> }
 
 // Returns none if an entry isn't NAME=VALUE, as when a process has written its title over them.
 pub fn parse(entries: [List<u8>]) -> Environment? {
+  claim (result is none) == any entry in entries { not entry.has('=') }
+  claim if result is some(parsed) {
+    (every entry in entries { parsed.get(entry.cut('=').0) is not none })
+      and every name, value in parsed.values {
+        entries.has(name + "=" + value) and not name.has('=')
+      }
+  }
+
   var values = Map<List<u8>, List<u8>>()
   for entry in entries {
     (name, some(value)) = entry.cut('=') else return none
@@ -17,6 +25,9 @@ pub fn parse(entries: [List<u8>]) -> Environment? {
 pub fn Environment.get(self, name: [u8]) -> List<u8>? { try @values.get(name) }
 
 pub fn Environment.variables(self) -> List<Variable> {
+  claim every variable in result { @get(variable.name) == variable.value }
+  claim every name, value in @values { result.has(Variable { name, value }) }
+
   @values.map((name, value) => Variable { name, value })
 }
 

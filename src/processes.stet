@@ -73,8 +73,18 @@ fn decode_device(number: Int) -> Device {
 // Reads /proc/PID/cmdline or environ, where a NUL ends each string. Returns none if the last one
 // has no end, which means that the process has written over them.
 pub fn parse_strings(contents: [u8]) -> List<List<u8>>? {
+  claim (result is none) == (contents.last() is some(last) and last != 0)
+  claim if result is some(strings) {
+    contents == (if strings.is_empty() { [] } else { strings.join([0]) + [0] })
+      and every string in strings { not string.has(0) }
+  }
+
   if contents.is_empty() { return [] }
-  (try contents.strip_suffix([0])).split(0).map(string => copy string)
+  joined = try contents.strip_suffix([0])
+  strings = joined.split(0).map(string => copy string)
+  prove strings == joined.parts(0)
+  proof parts_rejoin(joined, strings, [0])
+  strings
 }
 
 // Whether it's worth reading this process's arguments to see if it's an interactive shell.
