@@ -65,6 +65,9 @@ pub data Context {
 }
 
 pub fn review(job: Job, sightings: [Sighting], context: Context) -> Command {
+  // It's enabled if all of its programs are listed and nothing is in doubt, and only then.
+  claim result.doubts.is_empty() == may_enable(job, sightings, context)
+
   // One program that isn't on her list disables the whole pipeline.
   claim if result.doubts.is_empty() {
     every sighting in sightings { is_listed(sighting, context.safe_list) }
@@ -135,12 +138,45 @@ spec fn is_listed(sighting: Sighting, safe: SafeList) -> Bool {
   sighting.program is some(:known(names)) and any name in names { safe.programs.has(name) }
 }
 
+// NOTES.md's conditions for starting a job unasked.
+pub spec fn may_enable(job: Job, sightings: [Sighting], context: Context) -> Bool {
+  pipeline = sightings.map(sighting => sighting.streams)
+  context.shell.pid != 1
+    and context.opener is none
+    and (any member in job.members { member.pid == job.group })
+    and every at, sighting in sightings {
+      is_listed(sighting, context.safe_list)
+        and is_certain(sighting, context)
+        and streams.is_connected(pipeline, at)
+        and not sighting.streams.has_real_file()
+    }
+}
+
+spec fn is_certain(sighting: Sighting, context: Context) -> Bool {
+  not sighting.process.is_fork
+    and sighting.process.state is not :suspended
+    and sighting.folder is not none
+    and sighting.moved_to is none
+    and not sighting.arguments.is_empty()
+    and has_clean_arguments(sighting, context.secrets)
+    and (every argument in sighting.arguments {
+      not argument.contains("/dev/fd/") and not argument.contains("/proc/self/fd/")
+    })
+    and has_repeatable_environment(sighting, context)
+}
+
+// Both environments were read, and no value that's left out had replaced one of the shell's.
+spec fn has_repeatable_environment(sighting: Sighting, context: Context) -> Bool {
+  context.baseline is some(before)
+    and sighting.environment is some(after)
+    and every change in changes.between(before, after, context.secrets) {
+      if change is :secret(name) { before.get(name) is none }
+    }
+}
+
 fn doubts_about(sighting: Sighting, context: Context) -> List<Doubt> {
-  claim if result.is_empty() {
-    is_listed(sighting, context.safe_list)
-      and not sighting.process.is_fork
-      and has_clean_arguments(sighting, context.secrets)
-  }
+  claim result.is_empty()
+    == (is_listed(sighting, context.safe_list) and is_certain(sighting, context))
 
   if sighting.process.is_fork { return [:subshell] }
   first = sighting.arguments.first() else return [:unreadable(sighting.process.name)]
@@ -153,9 +189,10 @@ fn doubts_about(sighting: Sighting, context: Context) -> List<Doubt> {
     }
     some(:mismatched) => doubts.push(:mismatched(word))
     some(:replaced) => doubts.push(:replaced(word))
-    none => doubts.push(:no_folder)
+    none => {}
   }
 
+  if sighting.folder is none or sighting.program is none { doubts.push(:no_folder) }
   doubts.extend(environment_doubts(sighting, context))
   if sighting.moved_to is some(folder) { doubts.push(:moved(folder)) }
   if sighting.process.state is :suspended { doubts.push(:suspended) }
@@ -168,6 +205,10 @@ fn doubts_about(sighting: Sighting, context: Context) -> List<Doubt> {
 // The script can test that a secret is set, but not that it's the one that the command had. If a
 // new shell starts with another value, the command might run against the wrong account.
 fn environment_doubts(sighting: Sighting, context: Context) -> List<Doubt> {
+  claim if not sighting.process.is_fork {
+    result.is_empty() == has_repeatable_environment(sighting, context)
+  }
+
   seen = changes_seen(sighting, context) else return [:no_environment]
   seen.filter_map(change => {
     :secret(name) = change else return none

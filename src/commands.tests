@@ -43,6 +43,8 @@ test "a subshell's arguments are its shell's, so they aren't kept" {
 test "what can't be seen or repeated is doubtful" {
   expect doubts(Sighting { ..vim(), arguments: [] }) == [:unreadable("vim".bytes)]
   expect doubts(Sighting { ..vim(), folder: none, program: none }) == [:no_folder]
+  expect doubts(Sighting { ..vim(), folder: none }) == [:no_folder]
+  expect doubts(Sighting { ..vim(), moved_to: "/".bytes }) == [:moved("/".bytes)]
   expect doubts(Sighting { ..vim(), environment: none }) == [:no_environment]
   expect doubts(Sighting { ..vim(), arguments: ["vim".bytes, "/dev/fd/63".bytes] })
     .has(:passes_descriptor)

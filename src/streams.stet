@@ -23,6 +23,11 @@ pub data Wiring {
 // Returns the wiring of the program at this place in a pipeline.
 pub fn wiring(pipeline: [Streams], at: Int) -> Wiring {
   require 0 <= at < pipeline.size
+  claim result.is_complete == is_connected(pipeline, at)
+  claim result.redirections.any(each => each.uses_file()) == pipeline[at].has_real_file()
+
+  // Each stream that led to a file leads there again.
+  claim result.redirections == redirections_of(pipeline[at])
 
   own = pipeline[at]
   var redirections = List<Redirection>()
@@ -41,6 +46,40 @@ pub fn wiring(pipeline: [Streams], at: Int) -> Wiring {
   has_output = if is_last { can_reopen(own.output) } else { feeds(own, pipeline[at + 1]) }
   has_error = follows_output or can_reopen(own.error)
   Wiring { redirections, is_complete: has_input and has_output and has_error }
+}
+
+// Pipes join it to its neighbors, and every other stream leads to the terminal or a file.
+pub spec fn is_connected(pipeline: [Streams], at: Int) -> Bool {
+  0 <= at < pipeline.size
+    and (if at == 0 {
+      pipeline[at].input is :terminal | :file(_)
+    } else {
+      pipeline[at].input is :pipe(_) and pipeline[at].input == pipeline[at - 1].output
+    })
+    and (if at == pipeline.size - 1 {
+      pipeline[at].output is :terminal | :file(_)
+    } else {
+      pipeline[at].output is :pipe(_) and pipeline[at].output == pipeline[at + 1].input
+    })
+    and (pipeline[at].error is :terminal | :file(_) or pipeline[at].error == pipeline[at].output)
+}
+
+pub spec fn Streams.has_real_file(self) -> Bool {
+  is_real_file(@input) or is_real_file(@output) or is_real_file(@error)
+}
+
+spec fn is_real_file(stream: Stream) -> Bool { stream is :file(path) and path != "/dev/null".bytes }
+
+pub spec fn redirections_of(own: Streams) -> [Redirection] {
+  input: [Redirection] = if own.input is :file(path) { [:input_from(path)] } else { [] }
+  output: [Redirection] = if own.output is :file(path) { [:output_to(path)] } else { [] }
+  error: [Redirection] = match own.error {
+    :file(_) | :pipe(_) if own.error == own.output => [:error_to_output]
+    :file(path) => [:error_to(path)]
+    else => []
+  }
+
+  input + output + error
 }
 
 fn can_reopen(stream: Stream) -> Bool { stream is :terminal | :file(_) }
