@@ -9,6 +9,9 @@
 - **What if an argument holds a secret variable's value?** The spec wants arguments kept byte for
   byte, and secrets left out. The secret wins: its value becomes `<NAME>`, and the command is
   disabled and says why.
+- **What if a folder's path, or a variable's name, holds a secret's value?** They're written as they
+  are. With `POSTGRES_PASSWORD=thesis`, masking `~/thesis` would leave every terminal there unable to
+  reopen, and the gap in a familiar path would give the password away too.
 - **What reopens a terminal?** The spec doesn't say. The plan uses tmux, with a session for each
   project, and can also restore one terminal into any shell that she has opened herself.
 
@@ -58,10 +61,10 @@ Variables:
   with their own command. With only one command, `A=1 command` looks the same as `export A=1`.
 - Variables that belong to the old shell or login, such as SHLVL, PS1 and SSH_AUTH_SOCK, are dropped
   without a note. Exported functions are dropped with one.
-- A secret's value is also hidden in other variables and in arguments, if it has six bytes or more.
-  That includes a value that the shell split at its whitespace. Where masking would still leave it
-  showing, the argument, or else the whole command, becomes `<...>`.
-  Folders and the names of redirected files are never masked.
+- A secret's value is also hidden in other variables, in arguments, and in the names of processes
+  and redirected files, if it has six bytes or more. That includes a value that the shell split at
+  its whitespace. Where masking would still leave it showing, the argument, or else the whole
+  command, becomes `<...>`.
 - A command that had a secret only starts if that variable is set again, as by a startup file.
 
 Restoring:

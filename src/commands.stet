@@ -86,6 +86,8 @@ pub fn review(job: Job, sightings: [Sighting], context: Context) -> Command {
       and every at, stage in result.stages { stage.arguments == sightings[at].arguments }
   }
 
+  claim result.is_discreet(context.secrets)
+
   var doubts = sightings.flat_map(sighting => doubts_about(sighting, context))
 
   pipeline = sightings.map(sighting => sighting.streams)
@@ -94,9 +96,7 @@ pub fn review(job: Job, sightings: [Sighting], context: Context) -> Command {
   // A job's group is named after its first program.
   has_first = job.members.any(member => member.pid == job.group)
   if not has_first or wirings.any(wiring => not wiring.is_complete) { doubts.push(:disconnected) }
-  if wirings.any(wiring => wiring.redirections.any(each => each.uses_file())) {
-    doubts.push(:redirected)
-  }
+  doubts.extend(wirings.flat_map(wiring => file_doubts(wiring, context.secrets)))
 
   // Process 1, such as a container's shell, becomes the parent of every orphaned helper.
   if context.shell.pid == 1 { doubts.push(:may_be_adopted) }
@@ -105,17 +105,63 @@ pub fn review(job: Job, sightings: [Sighting], context: Context) -> Command {
   Command {
     stages: List.filled_by(sightings.size, at => stage_of(sightings[at], wirings[at], context)),
     is_foreground: job.group == context.shell.foreground_group,
-    helpers: job.helpers.map(helper => helper.name),
+    helpers: job.helpers.map(helper => context.secrets.mask(helper.name)),
     doubts,
   }
 }
 
 fn stage_of(sighting: Sighting, wiring: Wiring, context: Context) -> Stage {
+  claim result.is_discreet(context.secrets)
+
   Stage {
     arguments: context.secrets.mask_arguments(known_arguments(sighting)),
     folder: sighting.folder,
     changes: changes_seen(sighting, context) else [],
-    redirections: wiring.redirections,
+    redirections: wiring.redirections.map(each => {
+      if each.file() is some(path) { each.with_file(context.secrets.mask(path)) } else { each }
+    }),
+  }
+}
+
+fn file_doubts(wiring: Wiring, hidden: Secrets) -> List<Doubt> {
+  claim result.is_empty() == every each in wiring.redirections { each.file() is none }
+  claim every doubt in result { doubt is :redirected | :secret_in_arguments(_) }
+
+  var doubts = List<Doubt>()
+  for redirection in wiring.redirections {
+    path = redirection.file() else continue
+    doubts.push(:redirected)
+    doubts.extend(hidden.found_in(path).map(name => Doubt.secret_in_arguments(name)))
+  }
+
+  doubts
+}
+
+// No secret is in anything that it holds, apart from folders and the names of variables. These
+// patterns name every field and case, so that a new one can't be overlooked.
+pub spec fn Command.is_discreet(self, hidden: Secrets) -> Bool {
+  Command { stages, is_foreground: _, helpers, doubts } = self
+  (every stage in stages { stage.is_discreet(hidden) })
+    and (every name in helpers { secrets.is_clean(name, hidden) })
+    and every doubt in doubts { doubt.is_discreet(hidden) }
+}
+
+spec fn Stage.is_discreet(self, hidden: Secrets) -> Bool {
+  Stage { arguments, folder: _, changes: changed, redirections } = self
+  secrets.are_clean(arguments, hidden)
+    and (every change in changed { changes.is_discreet(change, hidden) })
+    and every each in redirections {
+      if each.file() is some(path) { secrets.is_clean(path, hidden) }
+    }
+}
+
+spec fn Doubt.is_discreet(self, hidden: Secrets) -> Bool {
+  match self {
+    :unlisted(text) | :mismatched(text) | :replaced(text) | :unreadable(text) =>
+      secrets.is_clean(text, hidden)
+    :moved(_) | :secret_replaced(_) | :secret_in_arguments(_) | :opened_by_command(_) => true
+    :subshell | :no_folder | :no_environment | :suspended | :passes_descriptor | :redirected
+      | :disconnected | :may_be_adopted => true
   }
 }
 
@@ -177,9 +223,11 @@ spec fn has_repeatable_environment(sighting: Sighting, context: Context) -> Bool
 fn doubts_about(sighting: Sighting, context: Context) -> List<Doubt> {
   claim result.is_empty()
     == (is_listed(sighting, context.safe_list) and is_certain(sighting, context))
+  claim every doubt in result { doubt.is_discreet(context.secrets) }
 
   if sighting.process.is_fork { return [:subshell] }
-  first = sighting.arguments.first() else return [:unreadable(sighting.process.name)]
+  first = sighting.arguments.first()
+    else return [:unreadable(context.secrets.mask(sighting.process.name))]
   word = context.secrets.mask(first)
 
   var doubts = List<Doubt>()
@@ -208,6 +256,8 @@ fn environment_doubts(sighting: Sighting, context: Context) -> List<Doubt> {
   claim if not sighting.process.is_fork {
     result.is_empty() == has_repeatable_environment(sighting, context)
   }
+
+  claim every doubt in result { doubt is :no_environment | :secret_replaced(_) }
 
   seen = changes_seen(sighting, context) else return [:no_environment]
   seen.filter_map(change => {

@@ -92,3 +92,22 @@ test "a command is doubtful if a new shell would give it a different secret" {
   expect reviewed([sighting], Context { ..around, baseline: before }).doubts
     == [:secret_replaced("DB_PASS".bytes)]
 }
+
+test "a secret is masked in the name of a process or of a redirected file" {
+  after = environment.parse(["KEY=hunter2".bytes]) else panic("it should parse")
+  around = Context { ..context(), secrets: secrets.find([after], []) }
+  named = Process { ..process(11), name: "hunter2".bytes }
+  streams = Streams {
+    ..vim().streams,
+    input: :file("/dev/null".bytes),
+    output: :file("/hunter2.log".bytes),
+  }
+
+  job = Job { group: 11, members: [named], helpers: [named] }
+  command = review(job, [Sighting { ..vim(), process: named, arguments: [], streams }], around)
+  expect command.helpers == ["<KEY>".bytes]
+  expect command.stages[0].redirections
+    == [:input_from("/dev/null".bytes), :output_to("/<KEY>.log".bytes)]
+  expect command.doubts
+    == [:unreadable("<KEY>".bytes), :redirected, :secret_in_arguments("KEY".bytes)]
+}

@@ -104,7 +104,7 @@ fn plan_terminal(
     changes: shared_changes(seen.members(), context)
       else shared_changes(seen.inner_shells.last_items(1), context),
     commands: reviewed,
-    strays: terminal.strays.map(stray => stray.name),
+    strays: terminal.strays.map(stray => hidden.mask(stray.name)),
   }
 }
 

@@ -24,7 +24,7 @@ pub data Wiring {
 pub fn wiring(pipeline: [Streams], at: Int) -> Wiring {
   require 0 <= at < pipeline.size
   claim result.is_complete == is_connected(pipeline, at)
-  claim result.redirections.any(each => each.uses_file()) == pipeline[at].has_real_file()
+  claim result.redirections.any(each => each.file() is not none) == pipeline[at].has_real_file()
 
   // Each stream that led to a file leads there again.
   claim result.redirections == redirections_of(pipeline[at])
@@ -88,10 +88,19 @@ fn feeds(writer: Streams, reader: Streams) -> Bool {
   writer.output is :pipe(_) and writer.output == reader.input
 }
 
-// Whether it touches a real file, which may hold work that a restart would spoil.
-pub fn Redirection.uses_file(self) -> Bool {
+// Returns the real file that it touches, which may hold work that a restart would spoil.
+pub fn Redirection.file(self) -> List<u8>? {
   match self {
-    :input_from(path) | :output_to(path) | :error_to(path) => path != "/dev/null".bytes
-    :error_to_output => false
+    :input_from(path) | :output_to(path) | :error_to(path) if path != "/dev/null".bytes => path
+    else => none
+  }
+}
+
+pub fn Redirection.with_file(self, path: [u8]) -> Redirection {
+  match self {
+    :input_from(_) => :input_from(path)
+    :output_to(_) => :output_to(path)
+    :error_to(_) => :error_to(path)
+    :error_to_output => self
   }
 }

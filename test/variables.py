@@ -62,3 +62,11 @@ unquoted.start("dash -c 'sleep 700; :' -p $PASSPHRASE", "sleep")
 plan = record(unquoted, safe=["dash"])
 assert "horse" not in plan and "\n  (" not in plan, plan
 expect(plan, "held the secret in PASSPHRASE", "-p '<PASSPHRASE>')")
+
+# A helper, a stray and a log may all be named after a secret.
+named = Terminal()
+named.run("export KEY=hush-4; cp /bin/sleep $KEY; (./$KEY 700 &)")
+named.start("dash -c './$KEY 700; :' > $KEY.log", "hush-4", 2)
+plan = record(named, safe=["dash"])
+assert "hush" not in plan, plan
+expect(plan, "so not restarted: '<KEY>'\n", "aren't restarted: '<KEY>'\n", "/<KEY>.log')\n")
