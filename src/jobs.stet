@@ -19,8 +19,15 @@ pub data Terminal {
 pub fn Terminal.current_shell(self) -> Process { @inner_shells.last() else @shell }
 
 pub type Tree { by_pid: Map<Int, Process>, children: Map<Int, List<Process>> }
+  claim every pid, process in @by_pid { process.pid == pid }
 
 pub fn Tree.new(all: [Process]) -> Tree {
+  claim every process in all {
+    process.state is :ended or result.find(process.pid) is not none
+  }
+
+  claim every _, process in result.by_pid { process.state is not :ended and all.has(process) }
+
   var tree = Tree { by_pid: Map(), children: Map() }
   for process in all.sorted_by(process => (process.start_time, process.pid)) {
     if process.state is :ended { continue }
@@ -33,8 +40,17 @@ pub fn Tree.new(all: [Process]) -> Tree {
 
 pub fn Tree.find(self, pid: Int) -> Process? { try @by_pid.get(pid) }
 
+pub spec fn Tree.has_shell(self, session: Int) -> Bool {
+  any _, process in @by_pid { process.session == session and process.is_shell }
+}
+
 // Returns none if the session has no interactive shell.
 pub fn Tree.terminal(self, session: Int) -> Terminal? {
+  claim (result is not none) == @has_shell(session)
+  claim if result is some(terminal) {
+    terminal.shell.session == session and @find(terminal.shell.pid) == terminal.shell
+  }
+
   // Every command was started by one of her shells, and never by another command.
   claim if result is some(terminal) {
     is_chain(terminal.shell, terminal.inner_shells) and every job in terminal.jobs {
@@ -42,18 +58,37 @@ pub fn Tree.terminal(self, session: Int) -> Terminal? {
     }
   }
 
-  in_session = @by_pid.values().filter(process => process.session == session)
+  // Each process that she typed is in exactly one job, even if she typed it in an inner shell.
+  claim if result is some(terminal) {
+    every _, process in @by_pid {
+      if process.session == session {
+        not continues_chain(process, terminal.shell, terminal.inner_shells)
+          and if was_typed(process, [terminal.shell] + terminal.inner_shells) {
+            terminal.jobs.count(job => job.members.has(process)) == 1
+          }
+      }
+    }
+  }
+
+  // A job is made of running processes of one group, and has each of them once.
+  claim if result is some(terminal) {
+    every job in terminal.jobs {
+      job.members.size > 0
+        and job.members.all_distinct(member => member.pid)
+        and every member in job.members {
+          member.group == job.group and member.session == session and @find(member.pid) == member
+        }
+    }
+  }
+
+  in_session = @processes_in(session)
   shell = try in_session.first_where(process => process.is_shell)  // They're oldest first.
   inner_shells = find_inner_shells(shell, in_session)
   var shells: List<Process> = [shell]
   shells.extend(inner_shells)
 
   typed = typed_processes(shells, in_session)
-  var jobs = List<Job>()
-  for group in Set.of(typed.map(process => process.group)) {
-    members = typed.filter(process => process.group == group)
-    jobs.push(Job { group, members, helpers: @helpers_of(members, group, in_session) })
-  }
+  jobs = @jobs_of(typed, in_session)
 
   ancestors = @ancestors_of(shell)
   var placed = Set.of((ancestors + shells + typed).map(process => process.pid))
@@ -67,11 +102,58 @@ pub fn Tree.terminal(self, session: Int) -> Terminal? {
   }
 }
 
+fn Tree.processes_in(self, session: Int) -> List<Process> {
+  claim every _, process in @by_pid {
+    if process.session == session { result.has(process) }
+  }
+
+  claim every process in result { process.session == session and @find(process.pid) == process }
+  claim result.all_distinct(process => process.pid)
+
+  all = @by_pid.values()
+  prove all.all_distinct(process => process.pid)
+  all.filter(process => process.session == session)
+}
+
+fn Tree.jobs_of(self, typed: [Process], in_session: [Process]) -> List<Job> {
+  claim every process in typed { result.count(job => job.members.has(process)) == 1 }
+  claim every job in result {
+    job.members.size > 0
+      and every member in job.members { member.group == job.group and typed.has(member) }
+  }
+
+  claim if typed.all_distinct(process => process.pid) {
+    every job in result { job.members.all_distinct(member => member.pid) }
+  }
+
+  groups = Set.of(typed.map(process => process.group)).keys()
+  var jobs = List<Job>()
+  for at, group in groups {
+    invariant every process in typed {
+      jobs.count(job => job.members.has(process))
+        == if groups[..at].has(process.group) { 1 } else { 0 }
+    }
+
+    members = typed.filter(process => process.group == group)
+    jobs.push(Job { group, members, helpers: @helpers_of(members, group, in_session) })
+  }
+
+  jobs
+}
+
 // Each shell is interactive, and was started by the one before it with nothing in between.
 spec fn is_chain(outer: Process, inner: [Process]) -> Bool {
   outer.is_shell and every at, shell in inner {
     shell.is_shell and shell.parent == if at == 0 { outer.pid } else { inner[at - 1].pid }
   }
+}
+
+// It's a running shell that she started from the innermost one.
+spec fn continues_chain(process: Process, outer: Process, inner: [Process]) -> Bool {
+  process.is_shell
+    and process.state is :running
+    and process.pid != outer.pid
+    and process.parent == (inner.last() else outer).pid
 }
 
 spec fn was_typed(process: Process, shells: [Process]) -> Bool {
@@ -83,6 +165,7 @@ spec fn was_typed(process: Process, shells: [Process]) -> Bool {
 fn find_inner_shells(outer: Process, in_session: [Process]) -> List<Process> {
   require outer.is_shell
   claim is_chain(outer, result)
+  claim every process in in_session { not continues_chain(process, outer, result) }
 
   var chain = List<Process>()
   loop {
@@ -101,7 +184,11 @@ fn find_inner_shells(outer: Process, in_session: [Process]) -> List<Process> {
 // A shell gives each command line a process group of its own. What it starts for itself, such as a
 // prompt's helper or a `<(…)`, stays in the shell's group.
 fn typed_processes(shells: [Process], in_session: [Process]) -> List<Process> {
-  claim every process in result { was_typed(process, shells) }
+  claim every process in result { was_typed(process, shells) and in_session.has(process) }
+  claim if in_session.all_distinct(process => process.pid) {
+    result.all_distinct(process => process.pid)
+  }
+
   claim every process in in_session {
     if was_typed(process, shells) { result.has(process) }
   }
