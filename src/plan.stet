@@ -21,6 +21,11 @@ pub data Terminal {
 
 pub fn Terminal.shares(self, change: Change) -> Bool { @changes is some(seen) and seen.has(change) }
 
+// How many of these projects' terminals are the one that has this shell.
+pub spec fn times_in(projects: [Project], shell: Int) -> Int {
+  projects.sum(project => project.terminals.count(terminal => terminal.pid == shell))
+}
+
 // A process number that she gave, which led to no terminal.
 pub data Skipped { pid: Int, reason: SkipReason }
 

@@ -34,10 +34,31 @@ fn has_any(folder: [u8], markers: [Text]) -> Bool {
 
 // Keeps the order in which she gave the terminals, as far as grouping allows.
 pub fn group(terminals: [Terminal]) -> List<Project> {
+  // None is lost, doubled or changed.
+  claim every pid: Int {
+    plan.times_in(result, pid) == terminals.count(terminal => terminal.pid == pid)
+  }
+
+  claim every project in result {
+    project.terminals.size > 0 and every terminal in project.terminals {
+      terminal.project_root == project.root
+        and any given in terminals { identical(terminal, given) }
+    }
+  }
+
+  claim result.all_distinct(project => project.root)
+
+  // The launcher would skip a second project with the same name.
+  claim result.all_distinct(project => project.name)
+
   var projects = List<Project>()
-  for terminal in terminals {
+  for at, terminal in terminals {
+    invariant every pid: Int {
+      plan.times_in(projects, pid) == terminals[..at].count(each => each.pid == pid)
+    }
+
     match projects.find_where(project => project.root == terminal.project_root) {
-      some(at) => projects[at].terminals.push(terminal)
+      some(found) => projects[found].terminals.push(terminal)
       none => {
         name = unused_name(short_name(terminal.project_root), projects)
         projects.push(Project { name, root: terminal.project_root, terminals: [terminal] })

@@ -16,49 +16,130 @@ pub data Policy { safe_list: SafeList, secret_names: List<List<u8>>, home: List<
 data Observation {
   terminal: jobs.Terminal,
   folder: List<u8>?,
+  project_root: List<u8>?,
   baseline: Environment?,
   by_job: List<List<Sighting>>,
   inner_shells: List<Sighting>,
 }
 
+// All that was read from the machine.
+data Survey { observations: List<Observation>, own_pid: Int, own_environment: Environment? }
+
 pub fn record(pids: [Int], policy: Policy) -> Plan {
-  (found, skipped) = find_terminals(jobs.Tree(proc.list_processes()), pids)
-  observations = found.map(terminal => observe(terminal))
+  // Every terminal that she names is in the plan once, or the plan has the reason why it isn't.
+  claim if succeeds {
+    last jobs.Tree.new returned tree
+      and (every pid in pids {
+        is_planned(pid, result, tree) or result.skipped.any(each => each.pid == pid)
+      })
+      and every each in result.skipped { pids.has(each.pid) and is_true(each, tree) }
+  }
 
-  // A secret that shows in one place is hidden everywhere. It may be an argument of a command such
-  // as sudo, whose own environment can't be read.
-  var environments = observations.flat_map(seen => seen.environments())
-  if proc.start_environment(Process.pid()) is some(own) { environments.push(own) }
-  hidden = secrets.find(environments, policy.secret_names)
+  tree = jobs.Tree(proc.list_processes())
+  (found, skipped) = find_terminals(tree, pids)
+  recorded = Plan { projects: decide(take_survey(found, policy.home), policy), skipped }
+  prove every terminal in found { plan.times_in(recorded.projects, terminal.shell.pid) == 1 }
+  recorded
+}
 
-  terminals = observations.map(seen => plan_terminal(seen, found, hidden, policy))
-  Plan { projects: projects.group(terminals), skipped }
+spec fn is_planned(pid: Int, recorded: Plan, tree: jobs.Tree) -> Bool {
+  any shell: Int {
+    is_shell_of(shell, pid, tree) and plan.times_in(recorded.projects, shell) == 1
+  }
+}
+
+spec fn is_shell_of(shell: Int, pid: Int, tree: jobs.Tree) -> Bool {
+  tree.find(shell) is some(leader)
+    and leader.is_shell
+    and tree.find(pid) is some(process)
+    and process.session == leader.session
+}
+
+spec fn is_true(skipped: Skipped, tree: jobs.Tree) -> Bool {
+  match skipped.reason {
+    :not_running => tree.find(skipped.pid) is none
+    :no_shell => tree.find(skipped.pid) is some(process) and not tree.has_shell(process.session)
+  }
+}
+
+fn take_survey(found: [jobs.Terminal], home: List<u8>?) -> Survey {
+  claim if succeeds { result.observations.map(seen => seen.terminal) == found }
+
+  var observations = List<Observation>()
+  for terminal in found { observations.push(observe(terminal, home)) }
+  own_pid = Process.pid()
+  Survey { observations, own_pid, own_environment: proc.start_environment(own_pid) }
+}
+
+fn decide(survey: Survey, policy: Policy) -> List<plan.Project> {
+  claim every shell: Int {
+    plan.times_in(result, shell)
+      == survey.observations.count(seen => seen.terminal.shell.pid == shell)
+  }
+
+  hidden = survey.secrets(policy)
+  terminals = survey.observations.map(seen => plan_terminal(seen, survey, hidden, policy))
+  projects.group(terminals)
+}
+
+// A secret that shows in one place is hidden everywhere. It may be an argument of a command such
+// as sudo, whose own environment can't be read.
+fn Survey.secrets(self, policy: Policy) -> Secrets {
+  var environments = @observations.flat_map(seen => seen.environments())
+  if @own_environment is some(own) { environments.push(own) }
+  secrets.find(environments, policy.secret_names)
 }
 
 // Any process stands for its whole terminal. So `pgrep bash`, which also finds scripts and inner
 // shells, names each terminal once, and a helper can't be taken for a terminal of its own.
 fn find_terminals(tree: jobs.Tree, pids: [Int]) -> (List<jobs.Terminal>, List<Skipped>) {
-  var by_session = Map<Int, jobs.Terminal>(), skipped = List<Skipped>()
-  for pid in Set.of(pids) {
+  claim every pid in pids {
+    result.0.any(terminal => is_shell_of(terminal.shell.pid, pid, tree))
+      or result.1.any(each => each.pid == pid)
+  }
+
+  claim every terminal in result.0 {
+    result.0.count(other => other.shell.pid == terminal.shell.pid) == 1
+  }
+
+  claim result.0.all_distinct(terminal => terminal.shell.session)
+  claim every each in result.1 { pids.has(each.pid) and is_true(each, tree) }
+
+  var found = List<jobs.Terminal>(), skipped = List<Skipped>()
+  distinct = Set.of(pids).keys()
+  for at, pid in distinct {
+    invariant every terminal in found {
+      terminal.shell.is_shell and tree.find(terminal.shell.pid) == terminal.shell
+    }
+
+    invariant every done in distinct[..at] {
+      found.any(terminal => is_shell_of(terminal.shell.pid, done, tree))
+        or skipped.any(each => each.pid == done)
+    }
+
     process = tree.find(pid) else {
       skipped.push(Skipped { pid, reason: :not_running })
       continue
     }
 
-    if by_session.has(process.session) { continue }
+    if found.any(terminal => terminal.shell.session == process.session) { continue }
     match tree.terminal(process.session) {
-      some(terminal) => by_session[process.session] = terminal
+      some(terminal) => found.push(terminal)
       none => skipped.push(Skipped { pid, reason: :no_shell })
     }
   }
 
-  (by_session.values(), skipped)
+  (found, skipped)
 }
 
-fn observe(terminal: jobs.Terminal) -> Observation {
+fn observe(terminal: jobs.Terminal, home: List<u8>?) -> Observation {
+  claim if succeeds { result.terminal == terminal }
+
+  folder = proc.folder(terminal.current_shell().pid)
   Observation {
     terminal,
-    folder: proc.folder(terminal.current_shell().pid),
+    folder,
+    project_root: folder.map(found => projects.find_root(found, home)),
     baseline: proc.start_environment(terminal.shell.pid),
     by_job: terminal.jobs.map(job => job.members.map(member => proc.sight(member))),
     inner_shells: terminal.inner_shells.map(shell => proc.sight(shell)),
@@ -75,23 +156,27 @@ fn Observation.environments(self) -> List<Environment> {
 
 fn plan_terminal(
   seen: Observation,
-  all: [jobs.Terminal],
+  survey: Survey,
   hidden: Secrets,
   policy: Policy,
 ) -> plan.Terminal {
+  claim result.pid == seen.terminal.shell.pid
+
   terminal = seen.terminal
-  opener = all.first_where(other => terminal.outer_sessions.has(other.shell.session))
+  opener = survey.observations.first_where(
+    other => terminal.outer_sessions.has(other.terminal.shell.session)
+  )
   context = commands.Context {
     shell: terminal.shell,
     baseline: seen.baseline,
     safe_list: policy.safe_list,
     secrets: hidden,
-    opener: opener?.shell.pid,
+    opener: opener?.terminal.shell.pid,
   }
 
   var reviewed = List<commands.Command>()
   for at, job in terminal.jobs {
-    is_this_tool = job.members.any(member => member.pid == Process.pid())
+    is_this_tool = job.members.any(member => member.pid == survey.own_pid)
     if not is_this_tool {
       reviewed.push(commands.review(job, seen.by_job[at], context))
     }
@@ -100,7 +185,7 @@ fn plan_terminal(
   plan.Terminal {
     pid: terminal.shell.pid,
     folder: seen.folder,
-    project_root: seen.folder.map(folder => projects.find_root(folder, policy.home)),
+    project_root: seen.project_root,
     changes: shared_changes(seen.members(), context)
       else shared_changes(seen.inner_shells.last_items(1), context),
     commands: reviewed,
