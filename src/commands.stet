@@ -65,8 +65,9 @@ pub data Context {
 }
 
 pub fn review(job: Job, sightings: [Sighting], context: Context) -> Command {
-  // It's enabled if all of its programs are listed and nothing is in doubt, and only then.
-  claim result.doubts.is_empty() == may_enable(job, sightings, context)
+  // What's judged is the job's own members, all of them and in order.
+  proved require sightings.map(sighting => sighting.process) == job.members
+  claim result.is_record_of(job, sightings, context)
 
   // One program that isn't on her list disables the whole pipeline.
   claim if result.doubts.is_empty() {
@@ -111,6 +112,10 @@ pub fn review(job: Job, sightings: [Sighting], context: Context) -> Command {
 }
 
 fn stage_of(sighting: Sighting, wiring: Wiring, context: Context) -> Stage {
+  claim if wiring.redirections == streams.redirections_of(sighting.streams) {
+    result.is_record_of(sighting, context)
+  }
+
   claim result.is_discreet(context.secrets)
 
   Stage {
@@ -137,6 +142,32 @@ fn file_doubts(wiring: Wiring, hidden: Secrets) -> List<Doubt> {
   doubts
 }
 
+// It has a stage for each member. It's enabled if all are listed and nothing is in doubt, and only
+// then.
+pub spec fn Command.is_record_of(self, job: Job, sightings: [Sighting], context: Context) -> Bool {
+  @doubts.is_empty() == may_enable(job, sightings, context)
+    and @is_foreground == (job.group == context.shell.foreground_group)
+    and @stages.size == sightings.size
+    and every at, sighting in sightings { @stages[at].is_record_of(sighting, context) }
+}
+
+// It has what was read, except where that holds a secret.
+spec fn Stage.is_record_of(self, sighting: Sighting, context: Context) -> Bool {
+  redirections = streams.redirections_of(sighting.streams)
+  @folder == sighting.folder
+    and @changes == (changes_seen(sighting, context) else [])
+    and (if not sighting.process.is_fork and has_clean_arguments(sighting, context.secrets) {
+      @arguments == sighting.arguments
+    })
+    and if redirections.all(each => has_clean_file(each, context.secrets)) {
+      @redirections == redirections
+    }
+}
+
+spec fn has_clean_file(redirection: Redirection, hidden: Secrets) -> Bool {
+  if redirection.file() is some(path) { secrets.is_clean(path, hidden) }
+}
+
 // No secret is in anything that it holds, apart from folders and the names of variables. These
 // patterns name every field and case, so that a new one can't be overlooked.
 pub spec fn Command.is_discreet(self, hidden: Secrets) -> Bool {
@@ -150,9 +181,7 @@ spec fn Stage.is_discreet(self, hidden: Secrets) -> Bool {
   Stage { arguments, folder: _, changes: changed, redirections } = self
   secrets.are_clean(arguments, hidden)
     and (every change in changed { changes.is_discreet(change, hidden) })
-    and every each in redirections {
-      if each.file() is some(path) { secrets.is_clean(path, hidden) }
-    }
+    and every each in redirections { has_clean_file(each, hidden) }
 }
 
 spec fn Doubt.is_discreet(self, hidden: Secrets) -> Bool {

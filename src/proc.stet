@@ -43,6 +43,8 @@ fn read_process(pid: Int) -> Process? {
 }
 
 pub fn sight(process: Process) -> Sighting {
+  claim if succeeds { result.process == process }
+
   var sighting = Sighting {
     process,
     arguments: strings(process.pid, "cmdline") else [],

@@ -13,14 +13,18 @@ import ./secrets { Secrets }
 pub data Policy { safe_list: SafeList, secret_names: List<List<u8>>, home: List<u8>? }
 
 // What could be seen of a terminal, before anything is decided.
-data Observation {
+type Observation {
   terminal: jobs.Terminal,
   folder: List<u8>?,
   project_root: List<u8>?,
   baseline: Environment?,
-  by_job: List<List<Sighting>>,
+  by_job: List<JobSighting>,
   inner_shells: List<Sighting>,
 }
+  claim @by_job.map(seen => seen.job) == @terminal.jobs
+
+type JobSighting { job: jobs.Job, members: List<Sighting> }
+  claim @members.map(member => member.process) == @job.members
 
 // All that was read from the machine.
 data Survey { observations: List<Observation>, own_pid: Int, own_environment: Environment? }
@@ -33,6 +37,10 @@ pub fn record(pids: [Int], policy: Policy) -> Plan {
         is_planned(pid, result, tree) or result.skipped.any(each => each.pid == pid)
       })
       and every each in result.skipped { pids.has(each.pid) and is_true(each, tree) }
+  }
+
+  claim if succeeds {
+    last take_survey returned survey and identical(result.projects, decide(survey, policy))
   }
 
   tree = jobs.Tree(proc.list_processes())
@@ -77,8 +85,23 @@ fn decide(survey: Survey, policy: Policy) -> List<plan.Project> {
       == survey.observations.count(seen => seen.terminal.shell.pid == shell)
   }
 
+  claim every project in result {
+    every terminal in project.terminals {
+      any seen in survey.observations {
+        is_record_of(
+          terminal,
+          seen,
+          survey.own_pid,
+          survey.context(seen, survey.secrets(policy), policy),
+        )
+      }
+    }
+  }
+
   hidden = survey.secrets(policy)
-  terminals = survey.observations.map(seen => plan_terminal(seen, survey, hidden, policy))
+  terminals = survey.observations.map(
+    seen => plan_terminal(seen, survey.own_pid, survey.context(seen, hidden, policy))
+  )
   projects.group(terminals)
 }
 
@@ -136,17 +159,27 @@ fn observe(terminal: jobs.Terminal, home: List<u8>?) -> Observation {
   claim if succeeds { result.terminal == terminal }
 
   folder = proc.folder(terminal.current_shell().pid)
+  var by_job = List<JobSighting>()
+  for job in terminal.jobs { by_job.push(sight_job(job)) }
   Observation {
     terminal,
     folder,
     project_root: folder.map(found => projects.find_root(found, home)),
     baseline: proc.start_environment(terminal.shell.pid),
-    by_job: terminal.jobs.map(job => job.members.map(member => proc.sight(member))),
+    by_job,
     inner_shells: terminal.inner_shells.map(shell => proc.sight(shell)),
   }
 }
 
-fn Observation.members(self) -> List<Sighting> { @by_job.flat_map(members => members) }
+fn sight_job(job: jobs.Job) -> JobSighting {
+  claim if succeeds { result.job == job }
+
+  var members = List<Sighting>()
+  for member in job.members { members.push(proc.sight(member)) }
+  JobSighting { job, members }
+}
+
+fn Observation.members(self) -> List<Sighting> { @by_job.flat_map(seen => seen.members) }
 
 fn Observation.environments(self) -> List<Environment> {
   var all = (@members() + @inner_shells).filter_map(sighting => sighting.environment)
@@ -154,42 +187,53 @@ fn Observation.environments(self) -> List<Environment> {
   all
 }
 
-fn plan_terminal(
-  seen: Observation,
-  survey: Survey,
-  hidden: Secrets,
-  policy: Policy,
-) -> plan.Terminal {
-  claim result.pid == seen.terminal.shell.pid
+fn Survey.context(self, seen: Observation, hidden: Secrets, policy: Policy) -> commands.Context {
+  claim result.safe_list == policy.safe_list and result.shell == seen.terminal.shell
+  claim identical(result.secrets, hidden) and identical(result.baseline, seen.baseline)
+  claim (result.opener is none) == every other in @observations {
+    not seen.terminal.outer_sessions.has(other.terminal.shell.session)
+  }
 
-  terminal = seen.terminal
-  opener = survey.observations.first_where(
-    other => terminal.outer_sessions.has(other.terminal.shell.session)
-  )
-  context = commands.Context {
-    shell: terminal.shell,
+  outer = seen.terminal.outer_sessions
+  opener = @observations.first_where(other => outer.has(other.terminal.shell.session))
+  commands.Context {
+    shell: seen.terminal.shell,
     baseline: seen.baseline,
     safe_list: policy.safe_list,
     secrets: hidden,
     opener: opener?.terminal.shell.pid,
   }
+}
 
-  var reviewed = List<commands.Command>()
-  for at, job in terminal.jobs {
-    is_this_tool = job.members.any(member => member.pid == survey.own_pid)
-    if not is_this_tool {
-      reviewed.push(commands.review(job, seen.by_job[at], context))
+// It has the shell's folder, and one command for each job but the one that this tool is part of.
+spec fn is_record_of(
+  terminal: plan.Terminal,
+  seen: Observation,
+  own_pid: Int,
+  context: commands.Context,
+) -> Bool {
+  hers = seen.by_job.filter(each => every member in each.job.members { member.pid != own_pid })
+  terminal.pid == seen.terminal.shell.pid
+    and terminal.folder == seen.folder
+    and terminal.commands.size == hers.size
+    and every at, each in hers {
+      terminal.commands[at].is_record_of(each.job, each.members, context)
     }
-  }
+}
 
+fn plan_terminal(seen: Observation, own_pid: Int, context: commands.Context) -> plan.Terminal {
+  claim is_record_of(result, seen, own_pid, context)
+
+  terminal = seen.terminal
+  hers = seen.by_job.filter(each => each.job.members.all(member => member.pid != own_pid))
   plan.Terminal {
     pid: terminal.shell.pid,
     folder: seen.folder,
     project_root: seen.project_root,
     changes: shared_changes(seen.members(), context)
       else shared_changes(seen.inner_shells.last_items(1), context),
-    commands: reviewed,
-    strays: terminal.strays.map(stray => hidden.mask(stray.name)),
+    commands: hers.map(each => commands.review(each.job, each.members, context)),
+    strays: terminal.strays.map(stray => context.secrets.mask(stray.name)),
   }
 }
 
