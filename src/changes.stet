@@ -66,6 +66,10 @@ pub spec fn is_discreet(change: Change, hidden: Secrets) -> Bool {
   }
 }
 
+pub spec fn omits(change: Change, names: [List<u8>]) -> Bool {
+  if change is :set(variable) { not names.has(variable.name) }
+}
+
 // The environments do differ in this way, and a value is only left out for the reason that's given.
 pub spec fn is_real(
   change: Change,
@@ -75,6 +79,7 @@ pub spec fn is_real(
 ) -> Bool {
   match change {
     :set(variable) => is_shell_name(variable.name)
+      and after.variables().has(variable)
       and after.get(variable.name) == variable.value
       and before.get(variable.name) != variable.value
     :unset(name) => is_shell_name(name) and before.get(name) is not none and after.get(name) is none

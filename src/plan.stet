@@ -1,6 +1,7 @@
 // What's to be reopened.
 import ./changes { Change }
 import ./commands { Command }
+import ./secrets { Secrets }
 
 pub data Plan { projects: List<Project>, skipped: List<Skipped> }
 
@@ -20,6 +21,28 @@ pub data Terminal {
 }
 
 pub fn Terminal.shares(self, change: Change) -> Bool { @changes is some(seen) and seen.has(change) }
+
+// No secret's value is in anything that's recorded of it, apart from folders and variables' names.
+pub spec fn Terminal.is_discreet(self, hidden: Secrets) -> Bool {
+  Terminal { pid: _, folder: _, project_root: _, changes: exported, commands: typed, strays } = self
+  (if exported is some(all) {
+    every change in all { changes.is_discreet(change, hidden) }
+  })
+    and (every command in typed { command.is_discreet(hidden) })
+    and every name in strays { secrets.is_clean(name, hidden) }
+}
+
+// It sets none of these variables, for the whole terminal or for a command.
+pub spec fn Terminal.omits(self, names: [List<u8>]) -> Bool {
+  (if @changes is some(shared) {
+    every change in shared { changes.omits(change, names) }
+  })
+    and every command in @commands {
+      every stage in command.stages {
+        every change in stage.changes { changes.omits(change, names) }
+      }
+    }
+}
 
 // How many of these projects' terminals are the one that has this shell.
 pub spec fn times_in(projects: [Project], shell: Int) -> Int {

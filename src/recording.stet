@@ -43,6 +43,13 @@ pub fn record(pids: [Int], policy: Policy) -> Plan {
     last take_survey returned survey and identical(result.projects, decide(survey, policy))
   }
 
+  // The harm: a variable that she named by --secret is written with its value.
+  claim if succeeds {
+    every project in result.projects {
+      every terminal in project.terminals { terminal.omits(policy.secret_names) }
+    }
+  }
+
   tree = jobs.Tree(proc.list_processes())
   (found, skipped) = find_terminals(tree, pids)
   recorded = Plan { projects: decide(take_survey(found, policy.home), policy), skipped }
@@ -98,16 +105,40 @@ fn decide(survey: Survey, policy: Policy) -> List<plan.Project> {
     }
   }
 
+  // A secret that's seen in any terminal is in none of them.
+  claim every project in result {
+    every terminal in project.terminals { terminal.is_discreet(survey.secrets(policy)) }
+  }
+
+  claim every project in result {
+    every terminal in project.terminals { terminal.omits(policy.secret_names) }
+  }
+
   hidden = survey.secrets(policy)
   terminals = survey.observations.map(
     seen => plan_terminal(seen, survey.own_pid, survey.context(seen, hidden, policy))
   )
+  prove every at, seen in survey.observations { terminals[at].omits(policy.secret_names) } by {
+    terminal_omits(
+      terminals[at],
+      seen,
+      survey.own_pid,
+      survey.context(seen, hidden, policy),
+      policy.secret_names,
+    )
+  }
+
   projects.group(terminals)
 }
 
 // A secret that shows in one place is hidden everywhere. It may be an argument of a command such
 // as sudo, whose own environment can't be read.
 fn Survey.secrets(self, policy: Policy) -> Secrets {
+  claim if @own_environment is some(own) { result.covers(own, policy.secret_names) }
+  claim every seen in @observations {
+    every found in seen.environments() { result.covers(found, policy.secret_names) }
+  }
+
   var environments = @observations.flat_map(seen => seen.environments())
   if @own_environment is some(own) { environments.push(own) }
   secrets.find(environments, policy.secret_names)
@@ -182,6 +213,11 @@ fn sight_job(job: jobs.Job) -> JobSighting {
 fn Observation.members(self) -> List<Sighting> { @by_job.flat_map(seen => seen.members) }
 
 fn Observation.environments(self) -> List<Environment> {
+  claim if @baseline is some(found) { result.any(each => identical(each, found)) }
+  claim every sighting in @members() + @inner_shells {
+    if sighting.environment is some(found) { result.any(each => identical(each, found)) }
+  }
+
   var all = (@members() + @inner_shells).filter_map(sighting => sighting.environment)
   if @baseline is some(found) { all.push(found) }
   all
@@ -215,14 +251,36 @@ spec fn is_record_of(
   hers = seen.by_job.filter(each => every member in each.job.members { member.pid != own_pid })
   terminal.pid == seen.terminal.shell.pid
     and terminal.folder == seen.folder
+    and (if terminal.changes is some(shared) {
+      every change in shared { was_shared(change, seen, context) }
+    })
     and terminal.commands.size == hers.size
     and every at, each in hers {
       terminal.commands[at].is_record_of(each.job, each.members, context)
     }
 }
 
+// Something that the shell started had it, and no command is given a change that it didn't have.
+spec fn was_shared(change: changes.Change, seen: Observation, context: commands.Context) -> Bool {
+  is_attested(change, seen.members(), context)
+    or (is_attested(change, seen.inner_shells.last_items(1), context)
+      and every member in seen.members() { commands.changes_seen(member, context) is none })
+}
+
+spec fn is_attested(
+  change: changes.Change,
+  witnesses: [Sighting],
+  context: commands.Context,
+) -> Bool {
+  (any witness in witnesses { commands.changes_seen(witness, context) is not none })
+    and every witness in witnesses {
+      if commands.changes_seen(witness, context) is some(found) { found.has(change) }
+    }
+}
+
 fn plan_terminal(seen: Observation, own_pid: Int, context: commands.Context) -> plan.Terminal {
   claim is_record_of(result, seen, own_pid, context)
+  claim result.is_discreet(context.secrets)
 
   terminal = seen.terminal
   hers = seen.by_job.filter(each => each.job.members.all(member => member.pid != own_pid))
@@ -239,6 +297,56 @@ fn plan_terminal(seen: Observation, own_pid: Int, context: commands.Context) -> 
 
 // Linux doesn't show a shell's present environment, so that's inferred from what it has started.
 fn shared_changes(witnesses: [Sighting], context: commands.Context) -> Set<changes.Change>? {
+  claim (result is none)
+    == every witness in witnesses { commands.changes_seen(witness, context) is none }
+  claim if result is some(shared) {
+    every change in shared {
+      is_attested(change, witnesses, context) and changes.is_discreet(change, context.secrets)
+    }
+  }
+
   seen = witnesses.filter_map(witness => commands.changes_seen(witness, context))
   if seen.is_empty() { none } else { changes.shared(seen.map(each => Set.of(each))) }
+}
+
+// Whatever a terminal sets was seen in one of its environments, where it would have been found
+// secret.
+proof fn terminal_omits(
+  terminal: plan.Terminal,
+  seen: Observation,
+  own_pid: Int,
+  context: commands.Context,
+  names: [List<u8>],
+) {
+  require is_record_of(terminal, seen, own_pid, context)
+  require every sighting in seen.members() + seen.inner_shells {
+    if sighting.environment is some(found) { context.secrets.covers(found, names) }
+  }
+
+  claim terminal.omits(names)
+
+  prove every sighting in seen.members() + seen.inner_shells {
+    sighting_omits(sighting, context, names)
+  } by {
+    covered_is_omitted(sighting, context, names)
+  }
+
+  prove every each in seen.by_job {
+    every sighting in each.members { sighting_omits(sighting, context, names) }
+  }
+
+  prove every sighting in seen.inner_shells.last_items(1) {
+    sighting_omits(sighting, context, names)
+  }
+}
+
+spec fn sighting_omits(sighting: Sighting, context: commands.Context, names: [List<u8>]) -> Bool {
+  if commands.changes_seen(sighting, context) is some(found) {
+    every change in found { changes.omits(change, names) }
+  }
+}
+
+proof fn covered_is_omitted(sighting: Sighting, context: commands.Context, names: [List<u8>]) {
+  require if sighting.environment is some(found) { context.secrets.covers(found, names) }
+  claim sighting_omits(sighting, context, names)
 }

@@ -40,11 +40,7 @@ pub type Secrets { pub readonly variables: List<Variable> }
 
 // `declared` has the names that she has said are secret.
 pub fn find(environments: [Environment], declared: [List<u8>]) -> Secrets {
-  claim every each in environments {
-    every variable in each.variables() {
-      if declared.has(variable.name) or looks_secret(variable) { result.variables.has(variable) }
-    }
-  }
+  claim every each in environments { result.covers(each, declared) }
 
   var variables = List<Variable>()
   for each in environments {
@@ -58,6 +54,13 @@ pub fn find(environments: [Environment], declared: [List<u8>]) -> Secrets {
 
   // Longest first, so that masking a secret that's part of another doesn't leave the rest showing.
   Secrets { variables: variables.sorted_by(variable => -variable.value.size) }
+}
+
+// It has every variable there that she named, or that looks secret.
+pub spec fn Secrets.covers(self, found: Environment, declared: [List<u8>]) -> Bool {
+  every variable in found.variables() {
+    if declared.has(variable.name) or looks_secret(variable) { @variables.has(variable) }
+  }
 }
 
 // What's left of a value after `$NAME` without quotes, which keeps only its words.
