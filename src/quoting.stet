@@ -20,11 +20,23 @@ pub fn join(words: [List<u8>]) -> List<u8> {
     if at > 0 { line.push(' ') }
     quoted = quote(word)
     proof read_in_parts(between([]), line, quoted)
-    proof reads_back(words[..at], word, quoted)
+    proof reads_back(between(words[..at]), word, quoted)
     line.extend(quoted)
   }
 
   line
+}
+
+// Writes NAME=VALUE as one word.
+pub fn assignment(name: [u8], value: [u8]) -> List<u8> {
+  claim if not name.has(0) and not value.has(0) { words_of(result) == [name + "=" + value] }
+  claim every byte in result { byte >= ' ' and byte != 0x7f }
+
+  (left, right) = (quote(name), quote(value))
+  proof reads_back(between([]), name, left)
+  proof read_in_parts(between([]), left + "=", right)
+  proof reads_back(in_word([], name + "="), value, right)
+  concat([left, "=", right])
 }
 
 // Quotes one word in the most readable form that's exact.
@@ -93,44 +105,48 @@ spec fn all_escaped(word: [u8]) -> [u8] {
   all_escaped(word[..word.size - 1]) + escaped(last)
 }
 
-proof fn reads_back(words: [[u8]], word: [u8], text: [u8]) {
-  require is_spelling(text, word)
-  claim if not word.has(0) { read_all(between(words), text) == in_word(words, word) }
+proof fn reads_back(from: Reader, word: [u8], text: [u8]) {
+  require from.mode is :between_words | :unquoted, is_spelling(text, word)
+  claim if not word.has(0) {
+    read_all(from, text) == in_word(from.words, from.word + word)
+  }
 
   if word.has(0) { return }
   if text == word and word.size > 0 and every byte in word { shell_model.is_literal(byte) } {
-    plain_reads_back(words, word)
+    plain_reads_back(from, word)
   } else if text == ['\''] + word + ['\''] and not word.has('\'') {
-    single_quoted_reads_back(words, word)
+    single_quoted_reads_back(from, word)
   } else {
-    escaped_reads_back(words, word)
+    escaped_reads_back(from, word)
   }
 }
 
-proof fn plain_reads_back(words: [[u8]], word: [u8]) {
+proof fn plain_reads_back(from: Reader, word: [u8]) {
+  require from.mode is :between_words | :unquoted
   require word.size > 0, every byte in word { shell_model.is_literal(byte) }
-  claim read_all(between(words), word) == in_word(words, word)
+  claim read_all(from, word) == in_word(from.words, from.word + word)
 
-  if word.size > 1 { plain_reads_back(words, word[..word.size - 1]) }
+  if word.size > 1 { plain_reads_back(from, word[..word.size - 1]) }
 }
 
-proof fn single_quoted_reads_back(words: [[u8]], word: [u8]) {
-  require not word.has(0), not word.has('\'')
-  claim read_all(between(words), ['\''] + word) == Reader { mode: :in_single_quotes, words, word }
+proof fn single_quoted_reads_back(from: Reader, word: [u8]) {
+  require from.mode is :between_words | :unquoted, not word.has(0), not word.has('\'')
+  claim read_all(from, ['\''] + word)
+    == Reader { mode: :in_single_quotes, words: from.words, word: from.word + word }
 
-  if word.size > 0 { single_quoted_reads_back(words, word[..word.size - 1]) }
+  if word.size > 0 { single_quoted_reads_back(from, word[..word.size - 1]) }
 }
 
-proof fn escaped_reads_back(words: [[u8]], word: [u8]) {
-  require not word.has(0)
-  claim read_all(between(words), ['$', '\''] + all_escaped(word))
-    == Reader { mode: :in_dollar_quotes, words, word }
+proof fn escaped_reads_back(from: Reader, word: [u8]) {
+  require from.mode is :between_words | :unquoted, not word.has(0)
+  claim read_all(from, ['$', '\''] + all_escaped(word))
+    == Reader { mode: :in_dollar_quotes, words: from.words, word: from.word + word }
 
   last = word.last() else return
   start = word[..word.size - 1]
-  escaped_reads_back(words, start)
-  read_in_parts(between(words), ['$', '\''] + all_escaped(start), escaped(last))
-  escape_reads_back(words, start, last)
+  escaped_reads_back(from, start)
+  read_in_parts(from, ['$', '\''] + all_escaped(start), escaped(last))
+  escape_reads_back(from.words, from.word + start, last)
 }
 
 proof fn escape_reads_back(words: [[u8]], word: [u8], byte: u8) {

@@ -1,0 +1,14 @@
+fn shown(built: Code) -> Text { built.text.utf8_lossy() }
+
+test "tokens are separated by spaces, except at parentheses" {
+  steps = empty().then(assignment("A", "b c")).then(operator(:and_then)).then(test_if_set("KEY"))
+  expect shown(steps.then(empty()).in_subshell()) == `(A='b c' && "${KEY?}")`
+  expect shown(function_start("terminal_1")) == `terminal_1() {`
+}
+
+test "a word that's spelled like an operator is quoted" {
+  given = each(Operator.all)
+  expect shown(word(given.text)) == "'{given.text}'"
+}
+
+test "an odd name is quoted too" { expect shown(assignment("a;b", "")) == "'a;b'=''" }
