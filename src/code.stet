@@ -6,7 +6,7 @@ import ./script_model { Scanner, Token, after, is_complete, scan, tokens_of, wor
 import ./shell_model { Reader, between, is_literal, read_all }
 
 // Some tokens on one line.
-pub type Code { text: List<u8> }
+pub type Code { pub readonly text: List<u8> }
   claim is_complete(@text)
 
 pub spec fn Code.tokens(self) -> [Token] {

@@ -1,9 +1,11 @@
 // Writes a plan as a bash script. Everything that was recorded goes through `quoting`.
 import ./changes { Change }
+import ./code { Code, operator, word }
 import ./commands { Command, Doubt, Stage }
 import ./environment { Variable }
 import ./plan { Plan, Terminal }
 import ./quoting { quote }
+import ./restoration
 import ./streams { Redirection }
 
 const header = """
@@ -60,8 +62,7 @@ fn terminal_function(number: Int, terminal: Terminal) -> List<List<u8>> {
 
 fn terminal_body(terminal: Terminal) -> List<List<u8>> {
   var lines: List<List<u8>> = match terminal.folder {
-    // Some people replace `cd` with one that guesses, and nothing may run in the wrong folder.
-    some(folder) => [concat(["builtin cd ", quote(folder), " || return"])]
+    some(folder) => [cd_code(folder).then(operator(:or_else)).then(word("return")).text]
     none => [": # Its folder was removed, or couldn't be seen.".bytes]
   }
 
@@ -85,18 +86,12 @@ fn terminal_body(terminal: Terminal) -> List<List<u8>> {
 
 fn change_lines(change: Change) -> List<List<u8>> {
   match change {
-    :set(variable) => [export_code(variable)]
-    :unset(name) => [unset_code(name)]
+    :set(variable) => [export_code(variable).text]
+    :unset(name) => [unset_code(name).text]
     :secret(name) => comment("Left out, as it may be secret: {shown(name)}")
     :unsupported(name) => comment("Left out, as it can't be exported: {shown(name)}")
   }
 }
-
-fn export_code(variable: Variable) -> List<u8> {
-  concat(["export ", variable.name, "=", quote(variable.value)])
-}
-
-fn unset_code(name: [u8]) -> List<u8> { concat(["unset -v ", name]) }
 
 fn command_lines(command: Command, terminal: Terminal) -> List<List<u8>> {
   // Whatever a doubtful command holds, none of it gets out of the comments.
@@ -117,46 +112,122 @@ fn command_lines(command: Command, terminal: Terminal) -> List<List<u8>> {
 
   for doubt in Set.of(command.doubts) { lines.extend(comment("REVIEW: {explain(doubt)}")) }
 
-  var code = command.stages.map(stage => stage_code(stage, terminal)).join(" | ")
-  if not command.is_foreground { code.extend(" &") }
-  if command.doubts.is_empty() { lines.push(code) } else { lines.extend(comment(code)) }
+  line = command_code(command, terminal).text
+  if command.doubts.is_empty() { lines.push(line) } else { lines.extend(comment(line)) }
   lines
 }
 
-// `exec` runs the program itself, and not an alias, a function or a builtin with the same name.
-fn stage_code(stage: Stage, terminal: Terminal) -> List<u8> {
-  if stage.arguments.is_empty() { return "(UNKNOWN)".bytes }
+fn command_code(command: Command, terminal: Terminal) -> Code {
+  claim result.tokens() == restoration.command(command, terminal)
 
-  var steps = List<List<u8>>()
+  var line = code.empty()
+  for at, stage in command.stages {
+    invariant line.tokens() == restoration.pipeline(command.stages[..at], terminal)
+
+    if at > 0 { line = line.then(operator(:pipe)) }
+    line = line.then(stage_code(stage, terminal))
+  }
+
+  if command.is_foreground { line } else { line.then(operator(:background)) }
+}
+
+fn stage_code(stage: Stage, terminal: Terminal) -> Code {
+  claim result.tokens() == restoration.stage(stage, terminal)
+
+  if stage.arguments.is_empty() { return word("UNKNOWN").in_subshell() }
+  preparation_code(stage, terminal).then(launch_code(stage)).in_subshell()
+}
+
+fn preparation_code(stage: Stage, terminal: Terminal) -> Code {
+  claim result.tokens() == restoration.preparation(stage, terminal)
+
+  var steps = code.empty()
   if stage.folder is some(folder) and stage.folder != terminal.folder {
-    steps.push(concat(["builtin cd ", quote(folder)]))
+    steps = cd_code(folder).then(operator(:and_then))
   }
 
-  for change in stage.changes {
-    match change {
-      :set(variable) => if not terminal.shares(change) { steps.push(export_code(variable)) }
-      :unset(name) => steps.push(unset_code(name))
-      // Her startup files may have set it again. If not, this says so and stops the program.
-      :secret(name) => steps.push(concat([`: "${`, name, `?}"`]))
-      :unsupported(_) => {}
-    }
+  spec first = steps.tokens()
+  for at, change in stage.changes {
+    invariant steps.tokens()
+      == first + stage.changes[..at].flat_map(each => restoration.step(each, terminal))
+
+    steps = steps.then(step_code(change, terminal))
   }
+
+  steps
+}
+
+fn step_code(change: Change, terminal: Terminal) -> Code {
+  claim result.tokens() == restoration.step(change, terminal)
+
+  step = match change {
+    :set(variable) => if terminal.shares(change) {
+      return code.empty()
+    } else {
+      export_code(variable)
+    }
+    :unset(name) => unset_code(name)
+    // Her startup files may have set it again. If not, this says so and stops the program.
+    :secret(name) => word(":").then(code.test_if_set(name))
+    :unsupported(_) => return code.empty()
+  }
+
+  step.then(operator(:and_then))
+}
+
+// `exec` runs the program itself, and not an alias, a function or a builtin with the same name.
+fn launch_code(stage: Stage) -> Code {
+  claim result.tokens() == restoration.launch(stage)
+
+  var launch = word("exec")
 
   // Without --, a program whose name begins with a dash would be taken for an option.
-  exec = if stage.arguments[0].starts_with("-") { "exec -- " } else { "exec " }
-  redirections = stage.redirections.flat_map(redirection => redirection_code(redirection))
-  steps.push(concat([exec, quoting.join(stage.arguments), redirections]))
-  concat(["(", steps.join(" && "), ")"])
+  if stage.arguments.first() is some(first) and first.starts_with("-") {
+    launch = launch.then(word("--"))
+  }
+
+  launch = launch.then(code.words(stage.arguments))
+
+  spec first_tokens = launch.tokens()
+  for at, redirection in stage.redirections {
+    invariant launch.tokens()
+      == first_tokens + stage.redirections[..at].flat_map(each => restoration.redirection(each))
+
+    launch = launch.then(redirection_code(redirection))
+  }
+
+  launch
 }
 
 // Output is always appended, since > would wipe out what the first run wrote.
-fn redirection_code(redirection: Redirection) -> List<u8> {
+fn redirection_code(redirection: Redirection) -> Code {
+  claim result.tokens() == restoration.redirection(redirection)
+
   match redirection {
-    :input_from(path) => concat([" < ", quote(path)])
-    :output_to(path) => concat([" >> ", quote(path)])
-    :error_to(path) => concat([" 2>> ", quote(path)])
-    :error_to_output => " 2>&1".bytes
+    :input_from(path) => operator(:input_from).then(word(path))
+    :output_to(path) => operator(:output_to).then(word(path))
+    :error_to(path) => operator(:error_to).then(word(path))
+    :error_to_output => operator(:error_to_output)
   }
+}
+
+// Some people replace `cd` with one that guesses, and nothing may run in the wrong folder.
+fn cd_code(folder: [u8]) -> Code {
+  claim result.tokens() == restoration.change_folder(folder)
+
+  word("builtin").then(word("cd")).then(word(folder))
+}
+
+fn export_code(variable: Variable) -> Code {
+  claim result.tokens() == restoration.export(variable.name, variable.value)
+
+  word("export").then(code.assignment(variable.name, variable.value))
+}
+
+fn unset_code(name: [u8]) -> Code {
+  claim result.tokens() == restoration.unset(name)
+
+  word("unset").then(word("-v")).then(word(name))
 }
 
 fn explain(doubt: Doubt) -> Text {
