@@ -2,7 +2,9 @@
 part proofs/code
 
 import ./quoting
-import ./script_model { Scanner, Token, after, is_complete, scan, tokens_of, word_tokens }
+import ./script_model {
+  Scanner, Token, after, is_complete, scan, statements_in, statements_of, tokens_of, word_tokens,
+}
 import ./shell_model { Reader, between, is_literal, read_all }
 
 // Some tokens on one line.
@@ -102,4 +104,81 @@ pub fn function_start(name: [u8]) -> Code {
   proof joined_are_scanned(start, '(', [])
   proof joined_are_scanned(start + "(", ')', [])
   Code { text: concat([start, "()"]) }.then(operator(:begin))
+}
+
+pub table Place | margin: Str {
+  top           | ""
+  in_function   | "  "
+}
+
+pub fn Code.line(self, place: Place) -> List<u8> {
+  claim if @tokens().size > 0 { statements_of(result) == [@tokens()] }
+
+  proof margin_is_ignored(place.margin, @text)
+  proof one_line_is_scanned(place.margin + @text)
+  concat([place.margin, @text])
+}
+
+pub fn Code.line_with_comment(self, place: Place, remark: [u8]) -> List<u8> {
+  require not remark.has('\n')
+  claim if @tokens().size > 0 { statements_of(result) == [@tokens()] }
+
+  start = concat([place.margin, @text])
+  proof margin_is_ignored(place.margin, @text)
+  proof joined_are_scanned(start, ' ', [])
+  proof comment_is_ignored(start + " ", " " + remark)
+  prove start + " " + " #" + (" " + remark) == start + "  # " + remark
+  concat([start, "  # ", remark])
+}
+
+// Whatever it holds, none of it gets out of the comment.
+pub fn Code.disabled_line(self) -> List<u8> {
+  claim statements_of(result) == []
+  claim script_model.is_disabled(result, @tokens())
+
+  line = comment_line(:in_function, concat([" ", @text]))
+  proof joined_are_scanned([], ' ', @text)
+  prove line[3..] == " " + @text
+  line
+}
+
+pub fn comment(place: Place, text: [u8]) -> List<List<u8>> {
+  claim statements_in(result) == []
+
+  lines = text.split('\n').map(line => comment_line(place, concat([" ", line])))
+  proof nothing_is_stated(lines)
+  lines
+}
+
+// Takes lines that each begin with "#" already.
+pub fn comment_block(text: [u8]) -> List<List<u8>> {
+  claim statements_in(result) == []
+
+  lines = text.split('\n')
+    .map(line => comment_line(:top, line.strip_prefix("#") else panic("it's a comment")))
+  proof nothing_is_stated(lines)
+  lines
+}
+
+pub fn comment_line(place: Place, text: [u8]) -> List<u8> {
+  proved require not text.has('\n')
+  claim result == place.margin + "#" + text and statements_of(result) == []
+
+  proof comment_line_is_ignored(place.margin, text)
+  concat([place.margin, "#", text])
+}
+
+pub fn blank_line() -> List<u8> {
+  claim statements_of(result) == []
+
+  proof one_line_is_scanned([])
+  []
+}
+
+pub fn join_lines(lines: [List<u8>]) -> List<u8> {
+  claim statements_of(result) == statements_in(lines)
+  claim every line in lines { line.has('\n') or result.parts('\n').has(line) }
+
+  proof lines_are_scanned(lines)
+  lines.join("\n")
 }

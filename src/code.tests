@@ -12,3 +12,9 @@ test "a word that's spelled like an operator is quoted" {
 }
 
 test "an odd name is quoted too" { expect shown(assignment("a;b", "")) == "'a;b'=''" }
+
+test "each line of a comment is marked" {
+  expect join_lines(comment(:in_function, "a\nrm x")).utf8_lossy() == "  # a\n  # rm x"
+  expect word("a\nb").disabled_line().utf8_lossy() == `  # $'a\nb'`
+  expect word(":").line_with_comment(:in_function, "why").utf8_lossy() == "  :  # why"
+}

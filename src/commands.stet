@@ -35,6 +35,7 @@ pub type Command {
   pub readonly helpers: List<List<u8>>,
   pub readonly doubts: List<Doubt>,
 }
+  claim if @doubts.is_empty() { @stages.size > 0 }
 
 pub type Doubt =
   | unlisted(program: List<u8>)

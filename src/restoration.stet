@@ -1,12 +1,88 @@
 // The statements that the script for a plan has to consist of. Only claims use this.
 import ./changes { Change }
 import ./commands { Command, Stage }
-import ./plan { Terminal }
+import ./plan { Project, Terminal }
 import ./script_model { Token, word_tokens }
 import ./streams { Redirection }
 
+// There's a function for each terminal, and then one that opens them all by their numbers.
+pub spec fn statements(projects: [Project]) -> [[Token]] {
+  project_functions(projects) + opening_function(projects)
+}
+
+pub spec fn opening_function(projects: [Project]) -> [[Token]] {
+  [function_start("open_projects")] + openings(projects) + [[:operator(`}`)]]
+}
+
+pub spec fn project_functions(projects: [Project]) -> [[Token]] {
+  last = projects.last() else return []
+  earlier = projects[..projects.size - 1]
+  project_functions(earlier) + terminal_functions(last.terminals, terminal_count(earlier))
+}
+
+pub spec fn openings(projects: [Project]) -> [[Token]] {
+  last = projects.last() else return []
+  earlier = projects[..projects.size - 1]
+  openings(earlier) + [opening(last, terminal_count(earlier))]
+}
+
+pub spec fn terminal_count(projects: [Project]) -> Int {
+  projects.sum(project => project.terminals.size)
+}
+
+// In these, `earlier` counts the terminals of the projects above. Numbers start at 1.
+pub spec fn opening(project: Project, earlier: Int) -> [Token] {
+  [:word("open_project"), :word(project.name)] + numbers(earlier, project.terminals.size)
+}
+
+pub spec fn numbers(earlier: Int, count: Int) -> [Token] {
+  if count <= 0 {
+    []
+  } else {
+    numbers(earlier, count - 1) + [:word(signed_decimal(earlier + count))]
+  }
+}
+
+pub spec fn terminal_functions(terminals: [Terminal], earlier: Int) -> [[Token]] {
+  last = terminals.last() else return []
+  terminal_functions(terminals[..terminals.size - 1], earlier)
+    + terminal_function(earlier + terminals.size, last)
+}
+
+pub spec fn terminal_function(number: Int, terminal: Terminal) -> [[Token]] {
+  [function_start("terminal_" + signed_decimal(number))]
+    + setup(terminal)
+    + enabled(terminal.commands.filter(each => not each.is_foreground), terminal)
+    + enabled(terminal.commands.filter(each => each.is_foreground), terminal)
+    + [[:operator(`}`)]]
+}
+
+spec fn function_start(name: [u8]) -> [Token] {
+  [:word(name), :operator("("), :operator(")"), :operator(`{`)]
+}
+
+pub spec fn setup(terminal: Terminal) -> [[Token]] {
+  shared = terminal.changes else return [entry(terminal)]
+  [entry(terminal)] + shared.keys().flat_map(change => change_statements(change))
+}
+
+pub spec fn entry(terminal: Terminal) -> [Token] {
+  match terminal.folder {
+    some(folder) => change_folder(folder) + [:operator("||"), :word("return")]
+    none => [:word(":")]
+  }
+}
+
 pub spec fn change_folder(folder: [u8]) -> [Token] {
   [:word("builtin"), :word("cd"), :word(folder)]
+}
+
+pub spec fn change_statements(change: Change) -> [[Token]] {
+  match change {
+    :set(variable) => [export(variable.name, variable.value)]
+    :unset(name) => [unset(name)]
+    :secret(_) | :unsupported(_) => []
+  }
 }
 
 pub spec fn export(name: [u8], value: [u8]) -> [Token] {
@@ -14,6 +90,11 @@ pub spec fn export(name: [u8], value: [u8]) -> [Token] {
 }
 
 pub spec fn unset(name: [u8]) -> [Token] { [:word("unset"), :word("-v"), :word(name)] }
+
+// A command with any doubt adds nothing.
+pub spec fn enabled(all: [Command], terminal: Terminal) -> [[Token]] {
+  all.flat_map(each => if each.doubts.is_empty() { [command(each, terminal)] } else { [] })
+}
 
 pub spec fn command(recorded: Command, terminal: Terminal) -> [Token] {
   pipeline(recorded.stages, terminal) + if recorded.is_foreground { [] } else { [:operator("&")] }

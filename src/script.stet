@@ -1,11 +1,12 @@
-// Writes a plan as a bash script. Everything that was recorded goes through `quoting`.
+// Writes a plan as a bash script. It's given the plan and nothing else, so it knows no secret.
 import ./changes { Change }
-import ./code { Code, operator, word }
+import ./code { Code, comment, operator, word }
 import ./commands { Command, Doubt, Stage }
 import ./environment { Variable }
-import ./plan { Plan, Terminal }
+import ./plan { Plan, Project, Skipped, Terminal }
 import ./quoting { quote }
 import ./restoration
+import ./script_model { has_disabled, statements_in, statements_of }
 import ./streams { Redirection }
 
 const header = """
@@ -20,88 +21,228 @@ const header = """
 
 const launcher: [u8] = embed "launcher.sh"
 
+type Lines = List<List<u8>>
+
 pub fn write(recorded: Plan) -> List<u8> {
-  var lines: List<List<u8>> = [header.bytes]
-  if not recorded.skipped.is_empty() { lines.push([]) }
-  for skipped in recorded.skipped {
-    lines.extend(comment("NOT RECORDED: process {skipped.pid} {skipped.reason.message}."))
-  }
+  claim result.strip_suffix(launcher) is some(text) and is_script_for(text, recorded)
 
-  var count = 0, openings = ""
-  for project in recorded.projects {
-    place = if project.root is some(root) { shown(root) } else { "no folder" }
-    lines.push([])
-    lines.extend(comment("======== Project {project.name}: {place}"))
-    openings.add("  open_project {project.name}")
-    for terminal in project.terminals {
-      count += 1
-      lines.extend(terminal_function(count, terminal))
-      openings.add(" {count}")
-    }
-
-    openings.add("\n")
-  }
-
-  concat([
-    lines.join("\n"),
-    "\n\n# ======== To leave a terminal closed, take its number out of this list.\n\n",
-    "open_projects() \{\n{openings}}\n\n",
-    launcher,
-  ])
+  text = definitions(recorded)
+  script = concat([text, launcher])
+  prove script.strip_suffix(launcher) == text
+  script
 }
 
-fn terminal_function(number: Int, terminal: Terminal) -> List<List<u8>> {
-  var lines: List<List<u8>> = [[], "terminal_{number}() \{  # was shell {terminal.pid}".bytes]
-  for line in terminal_body(terminal) {
-    lines.push(if line.is_empty() { [] } else { concat(["  ", line]) })
+// Bash reads it as the plan's statements and no others. Each doubtful command is there too, for her
+// to enable, and so is the reason for each number that was skipped.
+spec fn is_script_for(text: [u8], recorded: Plan) -> Bool {
+  lines = text.parts('\n')
+  statements_of(text) == restoration.statements(recorded.projects)
+    and (every project in recorded.projects {
+      every terminal in project.terminals { offers(lines, terminal.commands, terminal) }
+    })
+    and every skipped in recorded.skipped { lines.has(skip_line(skipped)) }
+}
+
+spec fn offers(lines: [[u8]], all: [Command], terminal: Terminal) -> Bool {
+  every command in all {
+    command.doubts.is_empty() or has_disabled(lines, restoration.command(command, terminal))
+  }
+}
+
+fn definitions(recorded: Plan) -> List<u8> {
+  claim is_script_for(result, recorded)
+
+  start = preamble(recorded.skipped)
+  middle = project_functions(recorded.projects)
+  end = opening_function(recorded.projects)
+  code.join_lines(start + middle + end)
+}
+
+fn preamble(all: [Skipped]) -> Lines {
+  claim statements_in(result) == []
+  claim every skipped in all {
+    result.has(skip_line(skipped)) and not skip_line(skipped).has('\n')
   }
 
-  lines.push("}".bytes)
+  var lines = code.comment_block(header)
+  if not all.is_empty() { lines.push(code.blank_line()) }
+  for skipped in all { lines.push(skip_line(skipped)) }
   lines
 }
 
-fn terminal_body(terminal: Terminal) -> List<List<u8>> {
-  var lines: List<List<u8>> = match terminal.folder {
-    some(folder) => [cd_code(folder).then(operator(:or_else)).then(word("return")).text]
-    none => [": # Its folder was removed, or couldn't be seen.".bytes]
+fn skip_line(skipped: Skipped) -> List<u8> {
+  claim statements_of(result) == [] and not result.has('\n')
+
+  code.comment_line(:top, " NOT RECORDED: process {skipped.pid} {skipped.reason.message}.")
+}
+
+fn project_functions(projects: [Project]) -> Lines {
+  claim statements_in(result) == restoration.project_functions(projects)
+  claim every project in projects {
+    every terminal in project.terminals { offers(result, terminal.commands, terminal) }
   }
 
+  var lines: Lines = [], count = 0
+  for at, project in projects {
+    invariant count == restoration.terminal_count(projects[..at])
+    invariant statements_in(lines) == restoration.project_functions(projects[..at])
+
+    place = if project.root is some(root) { shown(root) } else { "no folder" }
+    lines.push(code.blank_line())
+    lines.extend(comment(:top, "======== Project {project.name}: {place}"))
+    lines.extend(terminal_functions(project.terminals, count))
+    count += project.terminals.size
+  }
+
+  lines
+}
+
+fn terminal_functions(terminals: [Terminal], earlier: Int) -> Lines {
+  claim statements_in(result) == restoration.terminal_functions(terminals, earlier)
+  claim every terminal in terminals { offers(result, terminal.commands, terminal) }
+
+  var lines: Lines = []
+  for at, terminal in terminals {
+    invariant statements_in(lines) == restoration.terminal_functions(terminals[..at], earlier)
+
+    lines.extend(terminal_function(earlier + at + 1, terminal))
+  }
+
+  lines
+}
+
+fn opening_function(projects: [Project]) -> Lines {
+  claim statements_in(result) == restoration.opening_function(projects)
+
+  var lines: Lines = [code.blank_line()]
+  lines.extend(
+    comment(:top, "======== To leave a terminal closed, take its number out of this list.")
+  )
+  lines.push(code.blank_line())
+  lines.push(code.function_start("open_projects").line(:top))
+  spec start = statements_in(lines)
+
+  var count = 0
+  for at, project in projects {
+    invariant count == restoration.terminal_count(projects[..at])
+    invariant statements_in(lines) == start + restoration.openings(projects[..at])
+
+    lines.push(opening_code(project, count).line(:in_function))
+    count += project.terminals.size
+  }
+
+  lines.push(operator(:end).line(:top))
+  lines.push(code.blank_line())
+  lines.push(code.blank_line())
+  lines
+}
+
+fn opening_code(project: Project, earlier: Int) -> Code {
+  claim result.tokens() == restoration.opening(project, earlier)
+
+  var numbers = code.empty()
+  for at in 0..project.terminals.size {
+    invariant numbers.tokens() == restoration.numbers(earlier, at)
+
+    numbers = numbers.then(word("{earlier + at + 1}"))
+  }
+
+  word("open_project").then(word(project.name)).then(numbers)
+}
+
+fn terminal_function(number: Int, terminal: Terminal) -> Lines {
+  claim statements_in(result) == restoration.terminal_function(number, terminal)
+  claim offers(result, terminal.commands, terminal)
+
+  var lines: Lines = [code.blank_line()]
+  lines.push(
+    code.function_start("terminal_{number}").line_with_comment(:top, "was shell {terminal.pid}")
+  )
+  lines.extend(setup_lines(terminal))
+
+  // The foreground command comes last, since nothing after it runs until it ends.
+  lines.extend(job_lines(terminal.commands.filter(command => not command.is_foreground), terminal))
+  lines.extend(job_lines(terminal.commands.filter(command => command.is_foreground), terminal))
+  lines.push(operator(:end).line(:top))
+  lines
+}
+
+fn setup_lines(terminal: Terminal) -> Lines {
+  claim statements_in(result) == restoration.setup(terminal)
+
+  var lines: Lines = [entry_line(terminal)]
   match terminal.changes {
-    some(seen) => for change in seen { lines.extend(change_lines(change)) }
-    none => lines.extend(comment("Changes to its environment couldn't be seen."))
+    some(seen) => lines.extend(export_lines(seen.keys()))
+    none => lines.extend(note("Changes to its environment couldn't be seen."))
   }
 
   if not terminal.strays.is_empty() {
-    lines.extend(comment("Part of no command, so not restarted: {tally(terminal.strays)}"))
-  }
-
-  // The foreground command comes last, since nothing after it runs until it ends.
-  for command in terminal.commands.sorted_by(command => command.is_foreground) {
-    lines.push([])
-    lines.extend(command_lines(command, terminal))
+    lines.extend(note("Part of no command, so not restarted: {tally(terminal.strays)}"))
   }
 
   lines
 }
 
-fn change_lines(change: Change) -> List<List<u8>> {
-  match change {
-    :set(variable) => [export_code(variable).text]
-    :unset(name) => [unset_code(name).text]
-    :secret(name) => comment("Left out, as it may be secret: {shown(name)}")
-    :unsupported(name) => comment("Left out, as it can't be exported: {shown(name)}")
+fn entry_line(terminal: Terminal) -> List<u8> {
+  claim statements_of(result) == [restoration.entry(terminal)]
+
+  match terminal.folder {
+    some(folder) => cd_code(folder).then(operator(:or_else)).then(word("return")).line(:in_function)
+    none =>
+      word(":").line_with_comment(:in_function, "Its folder was removed, or couldn't be seen.")
   }
 }
 
-fn command_lines(command: Command, terminal: Terminal) -> List<List<u8>> {
-  // Whatever a doubtful command holds, none of it gets out of the comments.
-  claim if not command.doubts.is_empty() {
-    every line in result { is_comment(line) }
+fn export_lines(all: [Change]) -> Lines {
+  claim statements_in(result) == all.flat_map(change => restoration.change_statements(change))
+
+  var lines: Lines = []
+  for at, change in all {
+    invariant statements_in(lines)
+      == all[..at].flat_map(each => restoration.change_statements(each))
+
+    lines.extend(change_lines(change))
   }
 
-  var lines = comment(if command.is_foreground { "In the foreground" } else { "Background job" })
+  lines
+}
+
+fn change_lines(change: Change) -> Lines {
+  claim statements_in(result) == restoration.change_statements(change)
+
+  match change {
+    :set(variable) => [export_code(variable).line(:in_function)]
+    :unset(name) => [unset_code(name).line(:in_function)]
+    :secret(name) => note("Left out, as it may be secret: {shown(name)}")
+    :unsupported(name) => note("Left out, as it can't be exported: {shown(name)}")
+  }
+}
+
+fn job_lines(all: [Command], terminal: Terminal) -> Lines {
+  claim statements_in(result) == restoration.enabled(all, terminal)
+  claim offers(result, all, terminal)
+
+  var lines: Lines = []
+  for at, command in all {
+    invariant statements_in(lines) == restoration.enabled(all[..at], terminal)
+
+    lines.push(code.blank_line())
+    lines.extend(command_notes(command, terminal))
+    line = command_code(command, terminal)
+    lines.push(
+      if command.doubts.is_empty() { line.line(:in_function) } else { line.disabled_line() }
+    )
+  }
+
+  lines
+}
+
+fn command_notes(command: Command, terminal: Terminal) -> Lines {
+  claim statements_in(result) == []
+
+  var lines = note(if command.is_foreground { "In the foreground" } else { "Background job" })
   if not command.helpers.is_empty() {
-    lines.extend(comment("Its helpers, which aren't restarted: {tally(command.helpers)}"))
+    lines.extend(note("Its helpers, which aren't restarted: {tally(command.helpers)}"))
   }
 
   for change in Set.of(command.stages.flat_map(stage => stage.changes)) {
@@ -110,10 +251,7 @@ fn command_lines(command: Command, terminal: Terminal) -> List<List<u8>> {
     }
   }
 
-  for doubt in Set.of(command.doubts) { lines.extend(comment("REVIEW: {explain(doubt)}")) }
-
-  line = command_code(command, terminal).text
-  if command.doubts.is_empty() { lines.push(line) } else { lines.extend(comment(line)) }
+  for doubt in Set.of(command.doubts) { lines.extend(note("REVIEW: {explain(doubt)}")) }
   lines
 }
 
@@ -269,10 +407,4 @@ fn shown(name: [u8]) -> Text {
   quote(name).into_text() else panic("a quoted word is valid text")
 }
 
-fn comment(text: [u8]) -> List<List<u8>> {
-  claim every line in result { is_comment(line) }
-
-  text.split('\n').map(line => concat(["# ", line]))
-}
-
-spec fn is_comment(line: [u8]) -> Bool { line.size > 0 and line[0] == '#' and not line.has('\n') }
+fn note(text: [u8]) -> Lines { comment(:in_function, text) }

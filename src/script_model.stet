@@ -90,3 +90,16 @@ pub spec fn is_name(name: [u8]) -> Bool {
 }
 
 pub spec fn word_tokens(words: [[u8]]) -> [Token] { words.map(word => Token.word(word)) }
+
+pub spec fn statements_in(lines: [[u8]]) -> [[Token]] {
+  lines.flat_map(line => statements_of(line))
+}
+
+// One of these lines is a comment, and would have these tokens without its "#".
+pub spec fn has_disabled(lines: [[u8]], tokens: [Token]) -> Bool {
+  any line in lines { is_disabled(line, tokens) }
+}
+
+pub spec fn is_disabled(line: [u8], tokens: [Token]) -> Bool {
+  line.size >= 3 and line[..3] == "  #" and not line.has('\n') and tokens_of(line[3..]) == tokens
+}

@@ -81,3 +81,71 @@ proof fn test_is_scanned(name: [u8]) {
   unbroken_is_one_token(text)
   prove text[0] == '"' and text[3..text.size - 3] == name
 }
+
+proof fn margin_is_ignored(margin: [u8], text: [u8]) {
+  require margin == "" or margin == "  ", is_complete(text)
+  claim is_complete(margin + text) and tokens_of(margin + text) == tokens_of(text)
+
+  joined_are_scanned([], ' ', text)
+  joined_are_scanned([], ' ', " " + text)
+  prove "  " + text == " " + (" " + text)
+}
+
+proof fn one_line_is_scanned(line: [u8]) {
+  require not line.has('\n')
+  claim statements_of(line) == script_model.statements_in_line(line)
+
+  parts_one(line, '\n')
+}
+
+proof fn comment_runs_on(tokens: [Token], text: [u8]) {
+  claim scan(after(tokens), "#" + text) == Scanner { tokens, pending: [], in_comment: true }
+
+  if text.size > 0 { comment_runs_on(tokens, text[..text.size - 1]) }
+}
+
+proof fn comment_is_ignored(text: [u8], remark: [u8]) {
+  require is_complete(text), not remark.has('\n')
+  claim statements_of(text + " #" + remark) == script_model.statements_in_line(text)
+
+  prove scan(after([]), text + " ") == after(tokens_of(text))
+  prove text + " #" + remark == (text + " ") + ("#" + remark)
+
+  scan_in_parts(after([]), text + " ", "#" + remark)
+  comment_runs_on(tokens_of(text), remark)
+  one_line_is_scanned(text + " #" + remark)
+}
+
+proof fn comment_line_is_ignored(margin: [u8], text: [u8]) {
+  require margin == "" or margin == "  ", not text.has('\n')
+  claim statements_of(margin + "#" + text) == []
+
+  comment_runs_on([], text)
+  one_line_is_scanned("#" + text)
+  joined_are_scanned([], ' ', [])
+  comment_is_ignored(" ", text)
+  prove "  " + "#" + text == " " + " #" + text
+}
+
+proof fn nothing_is_stated(lines: [[u8]]) {
+  require every line in lines { statements_of(line) == [] }
+  claim statements_in(lines) == []
+
+  if lines.size > 0 { nothing_is_stated(lines[..lines.size - 1]) }
+}
+
+proof fn lines_are_scanned(lines: [[u8]]) {
+  spec text = lines.join("\n")
+  claim statements_of(text) == statements_in(lines)
+  claim every line in lines { line.has('\n') or text.parts('\n').has(line) }
+
+  last = lines.last() else return
+  start = lines[..lines.size - 1]
+  lines_are_scanned(start)
+  parts_join(start.join("\n"), '\n', last)
+  flat_map_join(
+    start.join("\n").parts('\n'),
+    last.parts('\n'),
+    line => script_model.statements_in_line(line),
+  )
+}
