@@ -47,6 +47,29 @@ fn print_summary(recorded: Plan) {
 }
 
 fn run(options: Options) -> u8 {
+  // The recording is of what she asked for.
+  claim before recording.record(pids, policy) {
+    pids == options.pids.map(pid => Int(pid))
+      and (every name in options.secrets { policy.secret_names.has(system.raw_name_bytes(name)) })
+      and last read_safe_list returned safe
+      and policy.safe_list == safe
+  }
+
+  // What's saved or printed is the script for that recording.
+  claim before io.save_new_private(_, text, _) {
+    last recording.record returned recorded and text == script.write(recorded)
+  }
+
+  claim before io.write_stdout(text) {
+    last recording.record returned recorded and text == script.write(recorded)
+  }
+
+  // It only exits with 0 if the plan was delivered, and no number was skipped.
+  claim if succeeds and result != 2 { io.save_new_private returned _ or io.write_stdout returned _ }
+  claim if succeeds and result == 0 {
+    last recording.record returned recorded and recorded.skipped.is_empty()
+  }
+
   policy = recording.Policy {
     safe_list: read_safe_list(options.safe),
     secret_names: options.secrets.map(name => system.raw_name_bytes(name)),
