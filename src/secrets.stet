@@ -42,6 +42,16 @@ pub type Secrets { pub readonly variables: List<Variable> }
 pub fn find(environments: [Environment], declared: [List<u8>]) -> Secrets {
   claim every each in environments { result.covers(each, declared) }
 
+  // Nothing else is kept from her.
+  claim every secret in result.variables {
+    any each in environments {
+      any variable in each.variables() {
+        (declared.has(variable.name) or looks_secret(variable))
+          and (secret == variable or secret == as_unquoted(variable))
+      }
+    }
+  }
+
   var variables = List<Variable>()
   for each in environments {
     for variable in each.variables() {
