@@ -274,7 +274,10 @@ fn doubts_about(sighting: Sighting, context: Context) -> List<Doubt> {
   doubts.extend(environment_doubts(sighting, context))
   if sighting.moved_to is some(folder) { doubts.push(:moved(folder)) }
   if sighting.process.state is :suspended { doubts.push(:suspended) }
-  if sighting.arguments.any(names_descriptor) { doubts.push(:passes_descriptor) }
+
+  // Unmasked, they'd let this doubt tell her reader something about a secret's value.
+  arguments = context.secrets.mask_arguments(sighting.arguments)
+  if arguments.any(names_descriptor) { doubts.push(:passes_descriptor) }
   exposed = context.secrets.found_in_arguments(sighting.arguments)
   doubts.extend(exposed.map(name => Doubt.secret_in_arguments(name)))
   doubts

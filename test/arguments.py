@@ -1,7 +1,9 @@
 #!/usr/bin/env python3
 """Arguments come back byte for byte from a real bash, in any locale."""
+import os
 import random
-from desk import Terminal, arguments, record, write
+import shutil
+from desk import Terminal, arguments, read, record, write
 
 chance = random.Random(40)
 awkward = b"'\"\\$`!#~*?{}[]()<>|&; \n\t\r=-%a7\x01\x7f\x80\xc3\xa9\xff"
@@ -24,3 +26,16 @@ for locale in ["C", "C.UTF-8"]:
     after.run("dash() { false; }; alias dash=false")
     [pid] = after.start(". ./plan.sh 1", "dash")
     assert arguments(pid) == expected, locale
+
+# So do a variable's value, a name that `exec` could take for an option, and words that are operators.
+value = bytes(range(1, 256))
+write("value", value + b"\0")
+os.mkdir("bin")
+shutil.copy("/bin/dash", "bin/-l")
+before = Terminal()
+before.run("LC_ALL=C mapfile -d '' value < value; export ODD=$value")
+[pid] = before.start("-l -c 'read line' '&&' '2>&1' '}' '#' 2 2> /dev/null", "-l")
+record(before, safe=["-l"])
+[again] = Terminal().start(". ./plan.sh 1", "-l")
+assert arguments(again) == arguments(pid)
+assert b"ODD=" + value in read(again, "environ").split(b"\0")

@@ -1,7 +1,7 @@
 #!/usr/bin/env python3
 """A terminal comes back in its folder, whatever that's called, and no command in another."""
 import os
-from desk import HOME, Terminal, expect, record
+from desk import HOME, Terminal, expect, processes, record
 
 odd = os.fsencode(HOME) + b"/it's\n$(touch pwned) \xff (deleted)"
 in_odd, in_dash, in_removed = Terminal(odd), Terminal("a", shell=["dash"]), Terminal("removed")
@@ -25,3 +25,12 @@ expect(
     record(wandered, safe=["sleep"]),
     "# REVIEW: It has moved to / since it started.\n  # (builtin cd / && exec sleep 700) &\n",
 )
+
+# If a terminal's folder is missing after the reboot, nothing of it runs in some other one.
+doomed = Terminal("doomed")
+doomed.start("sleep 700 &", "sleep")
+expect(record(doomed, safe=["sleep"]), "\n  (exec sleep 700) &\n")
+os.rmdir("doomed")
+fresh = Terminal()
+fresh.run(". ./plan.sh 1")
+assert len(processes(fresh.pid)) == 1

@@ -1,0 +1,137 @@
+// These tests follow a made-up survey all the way to the script, including its comments, which no
+// claim describes.
+import ./environment
+import ./processes
+import ./safe_list
+import ./script
+import ./streams { Streams }
+
+// Where a secret variable is set.
+type Source = shell | command | inner_shell | other_terminal | this_tool
+
+// Where a copy of its value turns up.
+type Copied =
+  | nowhere
+  | argument
+  | unquoted_argument
+  | program
+  | variable
+  | redirected_file
+  | helper_name
+  | stray_name
+  | unreadable_name
+
+fn process(pid: Int, name: [u8] = "vim") -> processes.Process {
+  processes.Process { pid, name, parent: 1, group: pid, session: pid }
+}
+
+fn parsed(entries: [List<u8>]) -> Environment {
+  environment.parse(entries) else panic("an entry has no =")
+}
+
+fn idle(shell: Int, baseline: Environment) -> Observation {
+  Observation {
+    terminal: jobs.Terminal {
+      shell: process(shell),
+      inner_shells: [],
+      jobs: [],
+      strays: [],
+      outer_sessions: [],
+    },
+    folder: "/thesis".bytes,
+    project_root: "/thesis".bytes,
+    baseline,
+    by_job: [],
+    inner_shells: [],
+  }
+}
+
+fn vim_with(copied: Copied, value: [u8], variables: [List<u8>]) -> Sighting {
+  var sighting = Sighting {
+    process: process(11),
+    arguments: ["vim".bytes],
+    folder: "/thesis".bytes,
+    environment: parsed(variables),
+    streams: Streams { input: :terminal, output: :terminal, error: :terminal },
+    program: :known(["vim".bytes]),
+  }
+
+  match copied {
+    :argument => sighting.arguments.push(concat(["--with=", value]))
+    :unquoted_argument => sighting.arguments.extend(value.words().map(word => copy word))
+    :program => {
+      sighting.arguments = [copy value]
+      sighting.program = :known([copy value])
+    }
+    :variable => sighting.environment = parsed(variables + [concat(["FLAGS=-p", value])])
+    :redirected_file => sighting.streams.output = :file(concat(["/logs/", value]))
+    :unreadable_name => sighting = Sighting {
+      process: process(11, value),
+      environment: parsed(variables),
+    }
+    :nowhere | :helper_name | :stray_name => {}
+  }
+
+  sighting
+}
+
+// Terminal 10 is running vim, which is safe, and terminal 20 is idle. LAB is named by --secret.
+fn script_with(source: Source, copied: Copied, value: [u8]) -> List<u8> {
+  var set_in = List.filled(Source.all.size, List<List<u8>>())
+  set_in[Int(source)].push(concat(["LAB=", value]))
+
+  vim = vim_with(copied, value, set_in[Int(Source.shell)] + set_in[Int(Source.command)])
+  named = process(12, value)
+  job = jobs.Job {
+    group: 11,
+    members: [vim.process],
+    helpers: if copied is :helper_name { [named] } else { [] },
+  }
+
+  quiet = idle(10, parsed(set_in[Int(Source.shell)]))
+  busy = Observation {
+    ..quiet,
+    terminal: jobs.Terminal {
+      ..quiet.terminal,
+      jobs: [job],
+      strays: if copied is :stray_name { [named] } else { [] },
+    },
+    by_job: [JobSighting { job, members: [vim] }],
+    inner_shells: [
+      Sighting { process: process(13), environment: parsed(set_in[Int(Source.inner_shell)]) },
+    ],
+  }
+
+  survey = Survey {
+    observations: [busy, idle(20, parsed(set_in[Int(Source.other_terminal)]))],
+    own_pid: 99,
+    own_environment: parsed(set_in[Int(Source.this_tool)]),
+  }
+
+  policy = Policy { safe_list: safe_list.parse("vim"), secret_names: ["LAB".bytes], home: none }
+  script.write(Plan { projects: decide(survey, policy), skipped: [] })
+}
+
+test "the script is the same whatever a secret's value is, wherever that turns up" {
+  (source, copied) = (each(Source.all), each(Copied.all))
+  value =
+    each("correct  horse\nbattery", "it's \"$quoted\"", "hunter2\n", "thèse-7", "/proc/self/fd/3")
+  expect script_with(source, copied, value).utf8_lossy()
+    == script_with(source, copied, "hunter3").utf8_lossy()
+}
+
+test "that holds for any value that the plan has no other reason to contain" (
+  source: Source,
+  copied: Copied,
+  ending: List<u8>,
+) {
+  value = concat(["hush-hush", ending.filter(byte => byte != 0)])
+  expect script_with(source, copied, value).utf8_lossy()
+    == script_with(source, copied, "hunter3").utf8_lossy()
+}
+
+test "a secret only disables the command that would need it written out" {
+  copied = each(Copied.all)
+  is_enabled = script_with(:shell, copied, "hunter2").contains("\n  (")
+  expect is_enabled == (copied is :nowhere | :variable | :helper_name | :stray_name)
+}
