@@ -104,8 +104,11 @@ pub fn review(job: Job, sightings: [Sighting], context: Context) -> Command {
   if context.shell.pid == 1 { doubts.push(:may_be_adopted) }
   if context.opener is some(shell) { doubts.push(:opened_by_command(shell)) }
 
+  prove doubts.is_empty() == may_enable(job, sightings, context)
+  stages = List.filled_by(sightings.size, at => stage_of(sightings[at], wirings[at], context))
+  prove every at, sighting in sightings { stages[at].is_record_of(sighting, context) }
   Command {
-    stages: List.filled_by(sightings.size, at => stage_of(sightings[at], wirings[at], context)),
+    stages,
     is_foreground: job.group == context.shell.foreground_group,
     helpers: job.helpers.map(helper => context.secrets.mask(helper.name)),
     doubts,

@@ -284,13 +284,25 @@ fn plan_terminal(seen: Observation, own_pid: Int, context: commands.Context) -> 
 
   terminal = seen.terminal
   hers = seen.by_job.filter(each => each.job.members.all(member => member.pid != own_pid))
+  var reviewed = List<commands.Command>()
+  for at, each in hers {
+    invariant reviewed.size == at
+    invariant every done in 0..at {
+      reviewed[done].is_record_of(hers[done].job, hers[done].members, context)
+    }
+
+    invariant every command in reviewed { command.is_discreet(context.secrets) }
+
+    reviewed.push(commands.review(each.job, each.members, context))
+  }
+
   plan.Terminal {
     pid: terminal.shell.pid,
     folder: seen.folder,
     project_root: seen.project_root,
     changes: shared_changes(seen.members(), context)
       else shared_changes(seen.inner_shells.last_items(1), context),
-    commands: hers.map(each => commands.review(each.job, each.members, context)),
+    commands: reviewed,
     strays: terminal.strays.map(stray => context.secrets.mask(stray.name)),
   }
 }

@@ -57,7 +57,7 @@ pub spec fn terminal_function(number: Int, terminal: Terminal) -> [[Token]] {
     + [[:operator(`}`)]]
 }
 
-spec fn function_start(name: [u8]) -> [Token] {
+pub spec fn function_start(name: [u8]) -> [Token] {
   [:word(name), :operator("("), :operator(")"), :operator(`{`)]
 }
 

@@ -154,17 +154,22 @@ fn terminal_function(number: Int, terminal: Terminal) -> Lines {
   claim statements_in(result) == restoration.terminal_function(number, terminal)
   claim offers(result, terminal.commands, terminal)
 
-  var lines: Lines = [code.blank_line()]
-  lines.push(
-    code.function_start("terminal_{number}").line_with_comment(:top, "was shell {terminal.pid}")
-  )
-  lines.extend(setup_lines(terminal))
+  start = function_start_lines(number, terminal.pid)
+  setup = setup_lines(terminal)
 
   // The foreground command comes last, since nothing after it runs until it ends.
-  lines.extend(job_lines(terminal.commands.filter(command => not command.is_foreground), terminal))
-  lines.extend(job_lines(terminal.commands.filter(command => command.is_foreground), terminal))
-  lines.push(operator(:end).line(:top))
-  lines
+  background = job_lines(terminal.commands.filter(command => not command.is_foreground), terminal)
+  foreground = job_lines(terminal.commands.filter(command => command.is_foreground), terminal)
+  end: Lines = [operator(:end).line(:top)]
+  prove statements_in(end) == [[:operator(`}`)]]
+  start + setup + background + foreground + end
+}
+
+fn function_start_lines(number: Int, shell: Int) -> Lines {
+  claim statements_in(result) == [restoration.function_start("terminal_" + signed_decimal(number))]
+
+  start = code.function_start("terminal_{number}")
+  [code.blank_line(), start.line_with_comment(:top, "was shell {shell}")]
 }
 
 fn setup_lines(terminal: Terminal) -> Lines {
