@@ -115,7 +115,6 @@ pub fn Code.line(self, place: Place) -> List<u8> {
   claim if @tokens().size > 0 { statements_of(result) == [@tokens()] }
 
   proof margin_is_ignored(place.margin, @text)
-  proof one_line_is_scanned(place.margin + @text)
   concat([place.margin, @text])
 }
 
@@ -127,7 +126,6 @@ pub fn Code.line_with_comment(self, place: Place, remark: [u8]) -> List<u8> {
   proof margin_is_ignored(place.margin, @text)
   proof joined_are_scanned(start, ' ', [])
   proof comment_is_ignored(start + " ", " " + remark)
-  prove start + " " + " #" + (" " + remark) == start + "  # " + remark
   concat([start, "  # ", remark])
 }
 
@@ -136,28 +134,22 @@ pub fn Code.disabled_line(self) -> List<u8> {
   claim statements_of(result) == []
   claim script_model.is_disabled(result, @tokens())
 
-  line = comment_line(:in_function, concat([" ", @text]))
   proof joined_are_scanned([], ' ', @text)
-  prove line[3..] == " " + @text
-  line
+  comment_line(:in_function, concat([" ", @text]))
 }
 
 pub fn comment(place: Place, text: [u8]) -> List<List<u8>> {
   claim statements_in(result) == []
 
-  lines = text.split('\n').map(line => comment_line(place, concat([" ", line])))
-  proof nothing_is_stated(lines)
-  lines
+  text.split('\n').map(line => comment_line(place, concat([" ", line])))
 }
 
 // Takes lines that each begin with "#" already.
 pub fn comment_block(text: [u8]) -> List<List<u8>> {
   claim statements_in(result) == []
 
-  lines = text.split('\n')
+  text.split('\n')
     .map(line => comment_line(:top, line.strip_prefix("#") else panic("it's a comment")))
-  proof nothing_is_stated(lines)
-  lines
 }
 
 pub fn comment_line(place: Place, text: [u8]) -> List<u8> {
@@ -171,7 +163,6 @@ pub fn comment_line(place: Place, text: [u8]) -> List<u8> {
 pub fn blank_line() -> List<u8> {
   claim statements_of(result) == []
 
-  proof one_line_is_scanned([])
   []
 }
 

@@ -110,9 +110,7 @@ fn Tree.processes_in(self, session: Int) -> List<Process> {
   claim every process in result { process.session == session and @find(process.pid) == process }
   claim result.all_distinct(process => process.pid)
 
-  all = @by_pid.values()
-  prove all.all_distinct(process => process.pid)
-  all.filter(process => process.session == session)
+  @by_pid.values().filter(process => process.session == session)
 }
 
 fn Tree.jobs_of(self, typed: [Process], in_session: [Process]) -> List<Job> {

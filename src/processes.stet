@@ -83,7 +83,6 @@ pub fn parse_strings(contents: [u8]) -> List<List<u8>>? {
   joined = try contents.strip_suffix([0])
   strings = joined.split(0).map(string => copy string)
   prove strings == joined.parts(0)
-  proof parts_rejoin(joined, strings, [0])
   strings
 }
 

@@ -52,9 +52,7 @@ pub fn record(pids: [Int], policy: Policy) -> Plan {
 
   tree = jobs.Tree(proc.list_processes())
   (found, skipped) = find_terminals(tree, pids)
-  recorded = Plan { projects: decide(take_survey(found, policy.home), policy), skipped }
-  prove every terminal in found { plan.times_in(recorded.projects, terminal.shell.pid) == 1 }
-  recorded
+  Plan { projects: decide(take_survey(found, policy.home), policy), skipped }
 }
 
 spec fn is_planned(pid: Int, recorded: Plan, tree: jobs.Tree) -> Bool {
@@ -291,8 +289,6 @@ fn plan_terminal(seen: Observation, own_pid: Int, context: commands.Context) -> 
       reviewed[done].is_record_of(hers[done].job, hers[done].members, context)
     }
 
-    invariant every command in reviewed { command.is_discreet(context.secrets) }
-
     reviewed.push(commands.review(each.job, each.members, context))
   }
 
@@ -339,8 +335,6 @@ proof fn terminal_omits(
 
   prove every sighting in seen.members() + seen.inner_shells {
     sighting_omits(sighting, context, names)
-  } by {
-    covered_is_omitted(sighting, context, names)
   }
 
   prove every each in seen.by_job {
@@ -356,9 +350,4 @@ spec fn sighting_omits(sighting: Sighting, context: commands.Context, names: [Li
   if commands.changes_seen(sighting, context) is some(found) {
     every change in found { changes.omits(change, names) }
   }
-}
-
-proof fn covered_is_omitted(sighting: Sighting, context: commands.Context, names: [List<u8>]) {
-  require if sighting.environment is some(found) { context.secrets.covers(found, names) }
-  claim sighting_omits(sighting, context, names)
 }

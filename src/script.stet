@@ -26,10 +26,7 @@ type Lines = List<List<u8>>
 pub fn write(recorded: Plan) -> List<u8> {
   claim result.strip_suffix(launcher) is some(text) and is_script_for(text, recorded)
 
-  text = definitions(recorded)
-  script = concat([text, launcher])
-  prove script.strip_suffix(launcher) == text
-  script
+  concat([definitions(recorded), launcher])
 }
 
 // Bash reads it as the plan's statements and no others. Each doubtful command is there too, for her
@@ -102,11 +99,7 @@ fn terminal_functions(terminals: [Terminal], earlier: Int) -> Lines {
   claim every terminal in terminals { offers(result, terminal.commands, terminal) }
 
   var lines: Lines = []
-  for at, terminal in terminals {
-    invariant statements_in(lines) == restoration.terminal_functions(terminals[..at], earlier)
-
-    lines.extend(terminal_function(earlier + at + 1, terminal))
-  }
+  for at, terminal in terminals { lines.extend(terminal_function(earlier + at + 1, terminal)) }
 
   lines
 }
@@ -202,12 +195,7 @@ fn export_lines(all: [Change]) -> Lines {
   claim statements_in(result) == all.flat_map(change => restoration.change_statements(change))
 
   var lines: Lines = []
-  for at, change in all {
-    invariant statements_in(lines)
-      == all[..at].flat_map(each => restoration.change_statements(each))
-
-    lines.extend(change_lines(change))
-  }
+  for change in all { lines.extend(change_lines(change)) }
 
   lines
 }

@@ -91,9 +91,7 @@ pub fn Secrets.found_in(self, text: [u8]) -> List<List<u8>> {
 pub fn Secrets.found_in_arguments(self, arguments: [List<u8>]) -> List<List<u8>> {
   claim result.is_empty() == are_clean(arguments, self)
 
-  line = arguments.join(" ")
-  proof parts_are_clean(arguments, self)
-  @found_in(line)
+  @found_in(arguments.join(" "))
 }
 
 pub spec fn is_clean(text: [u8], secrets: Secrets) -> Bool {
@@ -103,39 +101,6 @@ pub spec fn is_clean(text: [u8], secrets: Secrets) -> Bool {
 pub spec fn are_clean(arguments: [[u8]], secrets: Secrets) -> Bool {
   is_clean(arguments.join(" "), secrets)
     and every argument in arguments { is_clean(argument, secrets) }
-}
-
-proof fn parts_are_clean(parts: [[u8]], secrets: Secrets) {
-  claim if is_clean(parts.join(" "), secrets) {
-    every part in parts { is_clean(part, secrets) }
-  }
-
-  last = parts.last() else return
-  start = parts[..parts.size - 1]
-  parts_are_clean(start, secrets)
-  halves_are_clean(start.join(" "), " " + last, secrets)
-  halves_are_clean(start.join(" ") + " ", last, secrets)
-}
-
-proof fn halves_are_clean(first: [u8], second: [u8], secrets: Secrets) {
-  claim if is_clean(first + second, secrets) {
-    is_clean(first, secrets) and is_clean(second, secrets)
-  }
-
-  prove every secret in secrets.variables {
-    if first.contains(secret.value) or second.contains(secret.value) {
-      (first + second).contains(secret.value)
-    }
-  } by {
-    still_contains(first, second, secret.value)
-  }
-}
-
-proof fn still_contains(first: [u8], second: [u8], part: [u8]) {
-  claim if first.contains(part) or second.contains(part) { (first + second).contains(part) }
-
-  if first.find_bytes(part) is some(at) { prove appears_at(first + second, part, at) }
-  if second.find_bytes(part) is some(at) { prove appears_at(first + second, part, first.size + at) }
 }
 
 // Puts <NAME> in place of each secret's value.

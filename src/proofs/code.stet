@@ -69,7 +69,6 @@ proof fn operator_is_scanned(text: [u8]) {
   claim is_complete(text) and tokens_of(text) == [:operator(text)]
 
   unbroken_is_one_token(text)
-  prove not is_literal(text[0]) or not is_literal(text[1])
 }
 
 proof fn test_is_scanned(name: [u8]) {
@@ -79,7 +78,6 @@ proof fn test_is_scanned(name: [u8]) {
   claim is_complete(text) and tokens_of(text) == [:test_if_set(name)]
 
   unbroken_is_one_token(text)
-  prove text[0] == '"' and text[3..text.size - 3] == name
 }
 
 proof fn margin_is_ignored(margin: [u8], text: [u8]) {
@@ -88,14 +86,11 @@ proof fn margin_is_ignored(margin: [u8], text: [u8]) {
 
   joined_are_scanned([], ' ', text)
   joined_are_scanned([], ' ', " " + text)
-  prove "  " + text == " " + (" " + text)
 }
 
 proof fn one_line_is_scanned(line: [u8]) {
   require not line.has('\n')
   claim statements_of(line) == script_model.statements_in_line(line)
-
-  parts_one(line, '\n')
 }
 
 proof fn comment_runs_on(tokens: [Token], text: [u8]) {
@@ -108,9 +103,6 @@ proof fn comment_is_ignored(text: [u8], remark: [u8]) {
   require is_complete(text), not remark.has('\n')
   claim statements_of(text + " #" + remark) == script_model.statements_in_line(text)
 
-  prove scan(after([]), text + " ") == after(tokens_of(text))
-  prove text + " #" + remark == (text + " ") + ("#" + remark)
-
   scan_in_parts(after([]), text + " ", "#" + remark)
   comment_runs_on(tokens_of(text), remark)
   one_line_is_scanned(text + " #" + remark)
@@ -121,17 +113,7 @@ proof fn comment_line_is_ignored(margin: [u8], text: [u8]) {
   claim statements_of(margin + "#" + text) == []
 
   comment_runs_on([], text)
-  one_line_is_scanned("#" + text)
-  joined_are_scanned([], ' ', [])
   comment_is_ignored(" ", text)
-  prove "  " + "#" + text == " " + " #" + text
-}
-
-proof fn nothing_is_stated(lines: [[u8]]) {
-  require every line in lines { statements_of(line) == [] }
-  claim statements_in(lines) == []
-
-  if lines.size > 0 { nothing_is_stated(lines[..lines.size - 1]) }
 }
 
 proof fn lines_are_scanned(lines: [[u8]]) {
