@@ -169,7 +169,11 @@ spec fn Stage.is_record_of(self, sighting: Sighting, context: Context) -> Bool {
 }
 
 spec fn has_clean_file(redirection: Redirection, hidden: Secrets) -> Bool {
-  if redirection.file() is some(path) { secrets.is_clean(path, hidden) }
+  match redirection {
+    :input_from(path) | :output_to(path) | :error_to(path) =>
+      path == "/dev/null".bytes or secrets.is_clean(path, hidden)
+    :error_to_output => true
+  }
 }
 
 // No secret is in anything that it holds, apart from folders and the names of variables. These
@@ -200,6 +204,14 @@ spec fn Doubt.is_discreet(self, hidden: Secrets) -> Bool {
 
 // Returns none if there's no telling. A subshell only shows what its shell started with.
 pub fn changes_seen(sighting: Sighting, context: Context) -> List<Change>? {
+  claim if not sighting.process.is_fork
+      and context.baseline is some(before)
+      and sighting.environment is some(after) {
+    result == changes.between(before, after, context.secrets)
+  } else {
+    result is none
+  }
+
   if sighting.process.is_fork { return none }
   changes.between(try context.baseline, try sighting.environment, context.secrets)
 }

@@ -127,7 +127,7 @@ pub spec fn preparation(recorded: Stage, terminal: Terminal) -> [Token] {
 
 pub spec fn step(change: Change, terminal: Terminal) -> [Token] {
   match change {
-    :set(_) if terminal.shares(change) => []
+    :set(_) if terminal.changes is some(shared) and shared.has(change) => []
     :set(variable) => export(variable.name, variable.value) + [:operator("&&")]
     :unset(name) => unset(name) + [:operator("&&")]
     :secret(name) => [:word(":"), :test_if_set(name), :operator("&&")]
