@@ -161,13 +161,13 @@ pub fn comment_line(place: Place, text: [u8]) -> List<u8> {
 }
 
 pub fn blank_line() -> List<u8> {
-  claim statements_of(result) == []
+  claim result.is_empty() and statements_of(result) == []
 
   []
 }
 
 pub fn join_lines(lines: [List<u8>]) -> List<u8> {
-  claim statements_of(result) == statements_in(lines)
+  claim result == lines.join("\n") and statements_of(result) == statements_in(lines)
   claim every line in lines { line.has('\n') or result.parts('\n').has(line) }
 
   proof lines_are_scanned(lines)

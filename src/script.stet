@@ -34,6 +34,7 @@ pub fn write(recorded: Plan) -> List<u8> {
 spec fn is_script_for(text: [u8], recorded: Plan) -> Bool {
   lines = text.parts('\n')
   statements_of(text) == restoration.statements(recorded.projects)
+    and text.last() == '\n'  // So the launcher begins on a line of its own.
     and (every project in recorded.projects {
       every terminal in project.terminals { offers(lines, terminal.commands, terminal) }
     })
@@ -100,12 +101,12 @@ fn terminal_functions(terminals: [Terminal], earlier: Int) -> Lines {
 
   var lines: Lines = []
   for at, terminal in terminals { lines.extend(terminal_function(earlier + at + 1, terminal)) }
-
   lines
 }
 
 fn opening_function(projects: [Project]) -> Lines {
   claim statements_in(result) == restoration.opening_function(projects)
+  claim result.size > 1 and result[result.size - 1].is_empty()
 
   var lines: Lines = [code.blank_line()]
   lines.extend(
