@@ -33,7 +33,8 @@ Terminals and commands:
 - A shell that she started by typing its name belongs to the same terminal, and what she types there
   is a command. A shell that a command started, as by `sudo -i` or vim's `:sh`, is a helper.
 - Helpers are listed only by name. So are the shell's own helpers, and processes whose owner ended.
-- The job that runs this tool is left out, though its environment counts as evidence.
+- The job that runs this tool is left out, though its environment counts as evidence. If another
+  command started the tool, as `xargs` would, that command is recorded like any other.
 - A project is the nearest repository, or else the nearest folder with a build file, or else the
   terminal's own folder. The search stops below her home folder.
 
@@ -47,7 +48,9 @@ The safe list:
 
 A listed command is still disabled if:
 
-- it's suspended, a subshell or unreadable, or its folder is gone or has changed since it started;
+- it's suspended, a subshell or unreadable, or its folder is gone, or has changed or been renamed
+  since it started;
+- its environment or its shell's couldn't be read, or its arguments hold a secret;
 - its first argument doesn't lead to the file that's running, or that file has been replaced;
 - part of its pipeline has ended, it uses `<(…)`, or it's redirected to anything but /dev/null
   (output is written as `>>`, so enabling it never wipes a log);
