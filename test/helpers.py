@@ -42,3 +42,13 @@ fresh.run(f"'{os.environ['PROGRAM']}' $$ | cat > own.sh")
 with open("own.sh") as own:
     function = own.read().partition("terminal_1()")[2].partition("}")[0]
 assert "builtin cd" in function and "exec" not in function, function
+
+# A foreground command may hand the terminal to a helper, as gdb and vim's :sh do.
+lender = Terminal()
+lender.start("bash --norc -ic 'sleep 708; :'", "sleep")
+expect(
+    record(lender, safe=["bash"]),
+    "  # In the foreground\n"
+    "  # Its helpers, which aren't restarted: sleep\n"
+    "  (exec bash --norc -ic 'sleep 708; :')\n",
+)
