@@ -147,10 +147,12 @@ fn file_doubts(wiring: Wiring, hidden: Secrets) -> List<Doubt> {
 }
 
 // It has a stage for each member. It's enabled if all are listed and nothing is in doubt, and only
-// then.
+// then. It's in the foreground if what she types goes to any of its processes.
 pub spec fn Command.is_record_of(self, job: Job, sightings: [Sighting], context: Context) -> Bool {
   @doubts.is_empty() == may_enable(job, sightings, context)
-    and @is_foreground == (job.group == context.shell.foreground_group)
+    and @is_foreground == any process in job.members + job.helpers {
+      process.group == context.shell.foreground_group
+    }
     and @stages.size == sightings.size
     and every at, sighting in sightings { @stages[at].is_record_of(sighting, context) }
 }
