@@ -105,14 +105,13 @@ pub fn review(job: Job, sightings: [Sighting], context: Context) -> Command {
   if context.opener is some(shell) { doubts.push(:opened_by_command(shell)) }
 
   prove doubts.is_empty() == may_enable(job, sightings, context)
+  prove every doubt in doubts { doubt.is_discreet(context.secrets) }
   stages = List.filled_by(sightings.size, at => stage_of(sightings[at], wirings[at], context))
   prove every at, sighting in sightings { stages[at].is_record_of(sighting, context) }
-  Command {
-    stages,
-    is_foreground: job.group == context.shell.foreground_group,
-    helpers: job.helpers.map(helper => context.secrets.mask(helper.name)),
-    doubts,
-  }
+  prove every stage in stages { stage.is_discreet(context.secrets) }
+  helpers = job.helpers.map(helper => context.secrets.mask(helper.name))
+  prove every name in helpers { secrets.is_clean(name, context.secrets) }
+  Command { stages, is_foreground: job.has_group(context.shell.foreground_group), helpers, doubts }
 }
 
 fn stage_of(sighting: Sighting, wiring: Wiring, context: Context) -> Stage {

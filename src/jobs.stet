@@ -4,6 +4,13 @@ import ./processes { Process }
 // One typed command line. It has several members if it's a pipeline.
 pub data Job { group: Int, members: List<Process>, helpers: List<Process> }
 
+// A helper may have a group of its own, and be handed the terminal, as gdb's program is.
+pub fn Job.has_group(self, group: Int) -> Bool {
+  claim result == any process in @members + @helpers { process.group == group }
+
+  (@members + @helpers).any(process => process.group == group)
+}
+
 pub data Terminal {
   shell: Process,
   // Shells that she started by typing their names, each from the one before, such as by `zsh`.
