@@ -32,3 +32,9 @@ for name in ["cat", "grep", "tail"]:
 expect(record(after, safe=safe), whole, logged, foreground)
 with open("log") as log:
     assert log.read() == "a month of results\n"
+
+# Once it's connected, ssh keeps a copy of its output and opens /dev/null in its place, like this.
+like_ssh = "dash -c 'exec 6>&1 1<> /dev/null; sleep 703; :'"
+remote = Terminal()
+remote.start(like_ssh, "sleep")
+expect(record(remote, safe=["dash"]), f"can't be traced.\n  # (exec {like_ssh})\n")
