@@ -52,8 +52,10 @@ A listed command is still disabled if:
   since it started;
 - its environment or its shell's couldn't be read, or its arguments hold a secret;
 - its first argument doesn't lead to the file that's running, or that file has been replaced;
-- part of its pipeline has ended, it uses `<(…)`, or it's redirected to anything but /dev/null
-  (output is written as `>>`, so enabling it never wipes a log);
+- part of its pipeline has ended, it uses `<(…)`, or its input, output or errors are redirected to
+  anything but /dev/null (output is written as `>>`, so enabling it never wipes a log);
+- one of those three is a file that's open for both reading and writing. A connected `ssh` does that
+  to its own output, so it's written without the redirection, and always left for review;
 - its terminal was opened by a command in another recorded terminal, or its shell is process 1;
 - a secret that's left out had replaced a value that the shell started with.
 

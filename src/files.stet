@@ -21,6 +21,11 @@ pub fn metadata(name: [u8]) -> Metadata? {
   file_details.metadata(path(name), true) catch _ { none }
 }
 
+// Returns the mode of a link itself.
+pub fn link_mode(name: [u8]) -> Int? {
+  (file_details.metadata(path(name), false) catch _ { none })?.mode
+}
+
 pub fn is_executable(name: [u8]) -> Bool {
   metadata(name) is some(found) and found.kind is :file and found.mode & 0o111 != 0
 }

@@ -9,6 +9,7 @@ import ./programs
 import ./streams { Stream, Streams }
 
 const dev_tty = Device { major: 5, minor: 0 }  // It stands for a process's own terminal.
+const read_and_write = 0o600  // A descriptor's link has the mode that it was opened with.
 
 pub data BadStat { pid: Int }
 
@@ -88,7 +89,13 @@ fn stream(process: Process, number: Int) -> Stream {
     return :terminal
   }
 
-  if files.real_path(link) is some(path) { return :file(path) }
+  if files.real_path(link) is some(path) {
+    // A shell's < and > open a file one way. If it's open both ways, the program probably put it
+    // there itself, as ssh does with /dev/null once it has moved its real output elsewhere.
+    is_one_way = files.link_mode(link) is some(mode) and mode & read_and_write != read_and_write
+    return if is_one_way { :file(path) } else { :unknown }
+  }
+
   if target.kind is :pipe { :pipe(target.inode) } else { :unknown }
 }
 

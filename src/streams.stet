@@ -4,7 +4,7 @@ pub type Stream =
   | terminal
   | pipe(inode: Int)
   | file(path: List<u8>)
-  | unknown  // closed, hidden, a socket or a removed file
+  | unknown  // closed, hidden, a socket, or a file that's removed or is open both ways
 
 pub data Streams { input: Stream = :unknown, output: Stream = :unknown, error: Stream = :unknown }
 
