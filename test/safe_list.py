@@ -41,3 +41,14 @@ expect(
     "REVIEW: upgraded has been replaced",
 )
 assert "\n  (" not in record(terminal, safe=[])
+
+# A script isn't taken for its interpreter if an option has a slash, or if a shim like pyenv's has
+# started the interpreter by its whole path.
+write("with_option", "#!/usr/bin/env -S bash --rcfile /dev/null\nsleep 700; :\n", 0o755)
+write("shims/dash", '#!/bin/sh\nPATH=/usr/bin exec /usr/bin/dash "$@"\n', 0o755)
+terminal = Terminal()
+terminal.run("./with_option &")
+terminal.start("PATH=$PWD/shims:$PATH ./deploy &", "sleep", 2)
+plan = record(terminal, safe=["bash", "dash"])
+assert "\n  (" not in plan, plan
+expect(plan, "./with_option isn't on your safe list.", "./deploy isn't on your safe list.")
