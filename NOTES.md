@@ -44,7 +44,8 @@ The safe list:
 - `vim` matches what PATH finds by that name, and not `./vim`. A line with a slash matches a command
   that's spelled that way, in any folder.
 - A script that's run by its `#!` line has to be listed itself. Listing `python3` enables
-  `python3 x.py`, but not `./x.py`.
+  `python3 x.py`, but not `./x.py`. If that file has since been removed, lost its x bit or been
+  given another `#!` line, the command looks like `python3 ./x.py`, and is judged as that.
 
 A listed command is still disabled if:
 

@@ -8,7 +8,7 @@ import io
 import system
 import unix { Metadata }
 
-const max_interpreter_line = 256  // The kernel reads no more of a #! line than this.
+pub const max_interpreter_line = 256  // The kernel reads no more of a #! line than this.
 
 // Returns the absolute path, with links resolved.
 pub fn real_path(name: [u8]) -> List<u8>? {

@@ -19,18 +19,23 @@ pub fn identify(arguments: [List<u8>], running: List<u8>?, lookup: Lookup) -> Pr
   if running is none { return :replaced }
   if lookup.find(arguments[0]) != running { return :mismatched }
 
-  // ./vim isn't vim, but /usr/bin/vim is if that's where PATH leads.
-  word = script_in(arguments, lookup) else arguments[0]
-  (_, some(short)) = word.cut_last('/') else return :known([word])
-  if lookup.find(short) == lookup.find(word) { :known([word, short]) } else { :known([word]) }
+  :known(lookup.names(script_in(arguments, lookup) else arguments[0]))
 }
 
 // She types `jupyter lab`, and the kernel runs `/usr/bin/python3 /usr/bin/jupyter lab`. The program
-// to judge is the script, and not its interpreter.
+// to judge is the script, and not its interpreter. Only the words of its #! line come before it.
 fn script_in(arguments: [List<u8>], lookup: Lookup) -> List<u8>? {
-  at = 1 + try arguments[1..].find_where(argument => argument.has('/'))
-  first_line = try files.first_line(try lookup.find(arguments[at]))
-  if runs_interpreter(first_line, arguments[..at]) { arguments[at] } else { none }
+  // A shim such as pyenv's turns `python3` into a whole path.
+  interpreters = lookup.names(try arguments.first())
+  for at, argument in arguments.first_items(files.max_interpreter_line) {
+    if at == 0 or not argument.has('/') { continue }
+    first_line = files.first_line(lookup.find(argument) else continue) else continue
+    if interpreters.any(name => runs_interpreter(first_line, [copy name] + arguments[1..at])) {
+      return argument
+    }
+  }
+
+  none
 }
 
 fn runs_interpreter(first_line: [u8], interpreter: [List<u8>]) -> Bool {
@@ -39,6 +44,12 @@ fn runs_interpreter(first_line: [u8], interpreter: [List<u8>]) -> Bool {
   command = interpreter.join(" ")
   is_by_env = words.first() is some(first) and first.ends_with("/env")
   line == command or (is_by_env and line.ends_with(concat([" ", command])))
+}
+
+// ./vim isn't vim, but /usr/bin/vim is if that's where PATH leads.
+fn Lookup.names(self, word: [u8]) -> Names {
+  (_, some(short)) = word.cut_last('/') else return [word]
+  if @find(short) == @find(word) { [word, short] } else { [word] }
 }
 
 // Returns the real path of the file that this word would run.
