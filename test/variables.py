@@ -70,3 +70,17 @@ named.start("dash -c './$KEY 700; :' > $KEY.log", "hush-4", 2)
 plan = record(named, safe=["dash"])
 assert "hush" not in plan, plan
 expect(plan, "so not restarted: '<KEY>'\n", "aren't restarted: '<KEY>'\n", "/<KEY>.log')\n")
+
+# A command may set a secret variable for a helper, or, like docker and sudo, for one out of sight.
+passing = Terminal()
+passing.run("timeout 700 env API_KEY=hush-5 sleep 700 &")
+passing.run("dash -c 'TOKEN=hush-6 sleep 700; :' &")
+passing.start("dash -c 'sleep 700; :' run -e DB_PASSWORD=hush-7 -e lab=hush-8", "sleep", 3)
+plan = record(passing, safe=["timeout", "dash"], options=["--secret", "lab"])
+assert "hush" not in plan and "\n  (" not in plan, plan
+expect(
+    plan,
+    "env 'API_KEY=<API_KEY>' sleep",
+    "'TOKEN=<TOKEN> sleep 700; :'",
+    "-e 'DB_PASSWORD=<DB_PASSWORD>' -e 'lab=<lab>')",
+)
