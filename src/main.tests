@@ -76,6 +76,19 @@ test "a command whose files are closed to her is still in the plan" with scenari
   })
 }
 
+test "a secret is hidden whichever process of a recorded terminal has it" with scenarios {
+  with_machine(() => {
+    add_process(12, 10, 10, ["bash"], "/")    // an inner shell
+    add_process(13, 11, 10, ["make"], "/")    // a helper
+    add_process(14, 13, 14, ["server"], "/")  // a helper's helper, in a session of its own
+    add_process(15, 1, 10, ["orphan"], "/")   // a stray
+    add_process(21, 20, 20, ["login", "hunter2"], "/")
+    write_file("/proc/{each(10, 11, 12, 13, 14, 15, 20, 21)}/environ", "API_KEY=hunter2\0")
+    plan = run_command("10 20").stdout
+    expect plan.contains("exec login '<API_KEY>')") and not plan.contains("hunter2")
+  })
+}
+
 test "a table that can't be understood isn't half recorded" with scenarios {
   with_machine(() => {
     write_file("/proc/11/stat", "11 (bash) S")

@@ -2,7 +2,7 @@
 import unix { Process }
 import ./changes
 import ./commands { Sighting }
-import ./environment { Environment }
+import ./environment { Environment, Variable }
 import ./jobs
 import ./plan { Plan, Skipped }
 import ./proc
@@ -135,6 +135,17 @@ fn Survey.secrets(self, policy: Policy) -> Secrets {
   claim if @own_environment is some(own) { result.covers(own, policy.secret_names) }
   claim every seen in @observations {
     every found in seen.environments() { result.covers(found, policy.secret_names) }
+  }
+
+  // A variable that she named is just as secret when it's an argument, as in `sudo KEY=x cmd`.
+  claim every seen in @observations {
+    every member in seen.members() {
+      every argument in member.arguments {
+        if argument.cut('=') is (name, some(value)) and policy.secret_names.has(name) {
+          result.variables.has(Variable { name, value })
+        }
+      }
+    }
   }
 
   var environments = @observations.flat_map(seen => seen.environments())
