@@ -71,6 +71,8 @@ Variables:
   and redirected files, if it has six bytes or more. That includes a value that the shell split at
   its whitespace. Where masking would still leave it showing, the argument, or else the whole
   command, becomes `<...>`.
+- An argument such as `API_KEY=…`, as for `env`, `make` or `docker -e`, counts as a variable if its
+  name is given by `--secret`. So does one whose name is in capitals, up to its first space.
 - A command that had a secret only starts if that variable is set again, as by a startup file.
 
 Restoring:

@@ -22,6 +22,14 @@ pub fn parse(entries: [List<u8>]) -> Environment? {
   Environment { values }
 }
 
+pub fn only(variable: Variable) -> Environment {
+  claim result.variables().has(variable)
+
+  var values = Map<List<u8>, List<u8>>()
+  values[variable.name] = variable.value
+  Environment { values }
+}
+
 pub fn Environment.get(self, name: [u8]) -> List<u8>? { try @values.get(name) }
 
 pub fn Environment.variables(self) -> List<Variable> {

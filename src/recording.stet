@@ -20,6 +20,8 @@ type Observation {
   baseline: Environment?,
   by_job: List<JobSighting>,
   inner_shells: List<Sighting>,
+  // Those of its helpers and strays, which are only searched for secrets.
+  other_environments: List<Environment>,
 }
   claim @by_job.map(seen => seen.job) == @terminal.jobs
 
@@ -138,19 +140,36 @@ fn Survey.secrets(self, policy: Policy) -> Secrets {
   }
 
   // A variable that she named is just as secret when it's an argument, as in `sudo KEY=x cmd`.
-  claim every seen in @observations {
-    every member in seen.members() {
-      every argument in member.arguments {
-        if argument.cut('=') is (name, some(value)) and policy.secret_names.has(name) {
-          result.variables.has(Variable { name, value })
-        }
-      }
+  claim every argument in @arguments() {
+    if argument.cut('=') is (name, some(value)) and policy.secret_names.has(name) {
+      result.variables.has(Variable { name, value })
     }
   }
 
-  var environments = @observations.flat_map(seen => seen.environments())
-  if @own_environment is some(own) { environments.push(own) }
-  secrets.find(environments, policy.secret_names)
+  assigned = @arguments().filter_map(each => secrets.assignment(each, policy.secret_names))
+  secrets.find(@environments() + assigned, policy.secret_names)
+}
+
+fn Survey.environments(self) -> List<Environment> {
+  claim if @own_environment is some(own) { result.any(each => identical(each, own)) }
+  claim every seen in @observations {
+    every found in seen.environments() { result.any(each => identical(each, found)) }
+  }
+
+  var all = @observations.flat_map(seen => seen.environments())
+  if @own_environment is some(own) { all.push(own) }
+  all
+}
+
+// Those of every command, in every terminal.
+fn Survey.arguments(self) -> List<List<u8>> {
+  claim every seen in @observations {
+    every member in seen.members() {
+      every argument in member.arguments { result.has(argument) }
+    }
+  }
+
+  @observations.flat_map(seen => seen.members()).flat_map(member => member.arguments)
 }
 
 // Any process stands for its whole terminal. So `pgrep bash`, which also finds scripts and inner
@@ -201,6 +220,7 @@ fn observe(terminal: jobs.Terminal, home: List<u8>?) -> Observation {
   folder = proc.folder(terminal.current_shell().pid)
   var by_job = List<JobSighting>()
   for job in terminal.jobs { by_job.push(sight_job(job)) }
+  others = terminal.jobs.flat_map(job => job.helpers) + terminal.strays
   Observation {
     terminal,
     folder,
@@ -208,6 +228,7 @@ fn observe(terminal: jobs.Terminal, home: List<u8>?) -> Observation {
     baseline: proc.start_environment(terminal.shell.pid),
     by_job,
     inner_shells: terminal.inner_shells.map(shell => proc.sight(shell)),
+    other_environments: others.filter_map(other => proc.start_environment(other.pid)),
   }
 }
 
@@ -223,13 +244,14 @@ fn Observation.members(self) -> List<Sighting> { @by_job.flat_map(seen => seen.m
 
 fn Observation.environments(self) -> List<Environment> {
   claim if @baseline is some(found) { result.any(each => identical(each, found)) }
+  claim every found in @other_environments { result.any(each => identical(each, found)) }
   claim every sighting in @members() + @inner_shells {
     if sighting.environment is some(found) { result.any(each => identical(each, found)) }
   }
 
   var all = (@members() + @inner_shells).filter_map(sighting => sighting.environment)
   if @baseline is some(found) { all.push(found) }
-  all
+  all + @other_environments
 }
 
 fn Survey.context(self, seen: Observation, hidden: Secrets, policy: Policy) -> commands.Context {

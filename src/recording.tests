@@ -7,7 +7,7 @@ import ./script
 import ./streams { Streams }
 
 // Where a secret variable is set.
-type Source = shell | command | inner_shell | other_terminal | this_tool
+type Source = shell | command | helper | inner_shell | other_terminal | this_tool
 
 // Where a copy of its value turns up.
 type Copied =
@@ -43,6 +43,7 @@ fn idle(shell: Int, baseline: Environment) -> Observation {
     baseline,
     by_job: [],
     inner_shells: [],
+    other_environments: [],
   }
 }
 
@@ -100,6 +101,7 @@ fn script_with(source: Source, copied: Copied, value: [u8]) -> List<u8> {
     inner_shells: [
       Sighting { process: process(13), environment: parsed(set_in[Int(Source.inner_shell)]) },
     ],
+    other_environments: [parsed(set_in[Int(Source.helper)])],
   }
 
   survey = Survey {

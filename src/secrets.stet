@@ -66,6 +66,22 @@ pub fn find(environments: [Environment], declared: [List<u8>]) -> Secrets {
   Secrets { variables: variables.sorted_by(variable => -variable.value.size) }
 }
 
+// Returns the variable that an argument may set, as in `sudo KEY=x cmd` or `docker run -e KEY=x`.
+pub fn assignment(argument: [u8], declared: [List<u8>]) -> Environment? {
+  claim if argument.cut('=') is (name, some(value)) and declared.has(name) {
+    result is some(found) and found.variables().has(Variable { name, value })
+  }
+
+  (name, some(value)) = argument.cut('=') else return none
+  if declared.has(name) { return environment.only(Variable { name, value }) }
+
+  // A name with small letters is more often a program's own option, such as sort_key=date.
+  if name.is_empty() or not name.all(byte => byte is 'A'..='Z' | '0'..='9' | '_') { return none }
+
+  // After a space there may be a command, as in `sh -c 'KEY=x make'`, which she'd want to keep.
+  environment.only(Variable { name, value: value.cut(' ').0 })
+}
+
 // It has every variable there that she named, or that looks secret.
 pub spec fn Secrets.covers(self, found: Environment, declared: [List<u8>]) -> Bool {
   every variable in found.variables() {

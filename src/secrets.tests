@@ -57,6 +57,14 @@ test "she can name more" {
     == ["LAB".bytes]
 }
 
+test "an argument sets a variable if its name is in capitals, or she has named it" {
+  declared: List<List<u8>> = ["lab".bytes]
+  expect assignment("API_KEY2=a=b", declared)?.get("API_KEY2") == "a=b".bytes
+  expect assignment("KEY=x make all", declared)?.get("KEY") == "x".bytes
+  expect assignment("lab=x y", declared)?.get("lab") == "x y".bytes
+  expect assignment(each("sort_key=date", "--KEY=x", "KEY", "=x", ""), declared) is none
+}
+
 test "a secret's value is masked wherever it is, unless it's very short" {
   secrets = secrets_of(["PW=hunter2", "KEY=hunter2-long", "USE_AUTH=1"])
   expect secrets.mask("-p1 hunter2-long,hunter2") == "-p1 <KEY>,<PW>".bytes
