@@ -36,6 +36,12 @@ without = Terminal()
 without.run(". ./plan.sh 1; wait")
 assert b"API_KEY" in without.output and len(processes(without.pid)) == 1, without.output
 
+# An inner shell's variables come back even though an older job didn't have them.
+layered = Terminal()
+layered.start("sleep 700 &", "sleep")
+layered.run("IN_NIX_SHELL=pure bash --norc")
+expect(record(layered, safe=["sleep"]), "\n  export IN_NIX_SHELL=pure\n")
+
 careless = Terminal(OLD_TOKEN="hush-1")
 careless.run("export LAB=hush-2 DB=postgres://ada:hush-3@db")
 careless.start("""dash -c 'sleep 700; :' "-t$OLD_TOKEN" $LAB $DB""", "sleep")
