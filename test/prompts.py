@@ -1,0 +1,39 @@
+#!/usr/bin/env python3
+"""What could be seen of a prompt's variables comes back there, and older jobs keep their own."""
+import itertools
+import os
+from desk import Terminal, read, record, wait_for, write
+
+write(".config/forty/safe", "sleep")
+older_jobs = [[], [None], ["old"], ["new"], ["old", None]]  # each one's value of VENV
+witnesses = [["inner shell"], ["this tool"], ["inner shell", "this tool"]]
+
+
+def venv(pid):
+    entries = read(pid, "environ").decode().split("\0")
+    return next((entry[5:] for entry in entries if entry.startswith("VENV=")), None)
+
+
+for older, seen_by in itertools.product(older_jobs, witnesses):
+    before = Terminal()
+    for value in older:
+        before.run(f"VENV={value} sleep 700 &" if value else "sleep 700 &")
+    if older:
+        wait_for(before.pid, "sleep", len(older))
+    before.run("export VENV=new API_KEY=hush-0")
+    if "inner shell" in seen_by:
+        before.run("bash --norc")
+    if "this tool" in seen_by:
+        before.run(f"'{os.environ['PROGRAM']}' $$ > plan.sh")
+    else:
+        record(before, safe=["sleep"])
+    with open("plan.sh") as file:
+        plan = file.read()
+    assert "hush" not in plan and "may be secret: API_KEY\n" in plan, (older, seen_by, plan)
+
+    after = Terminal()
+    [probe] = after.start(". ./plan.sh 1; cat", "cat")
+    assert venv(probe) == "new", (older, seen_by, plan)
+    if older:
+        jobs = wait_for(after.pid, "sleep", len(older))
+        assert sorted(map(venv, jobs), key=str) == sorted(older, key=str), (older, seen_by, plan)
