@@ -65,6 +65,9 @@ Variables:
 - A change is a difference from the environment that the shell started with, so exports from startup
   files count. Changes that all of a terminal's commands share are exported there, and the rest go
   with their own command. With only one command, `A=1 command` looks the same as `export A=1`.
+  An `unset` only ever goes with a command.
+- This tool's own variables, in the terminal where she types it, and those of an inner shell with no
+  command, are exported too. That comes after any older command that didn't have them has started.
 - Variables that belong to the old shell or login, such as SHLVL, PS1 and SSH_AUTH_SOCK, are dropped
   without a note. Exported functions are dropped with one.
 - A secret's value is also hidden in other variables, in arguments, and in the names of processes

@@ -17,6 +17,8 @@ pub data Terminal {
   project_root: List<u8>?,
   changes: Set<Change>?,  // none if nothing was running that would show them
   commands: List<Command>,
+  // What its prompt had besides. They're made last, since some command didn't have them.
+  later_changes: List<Change>,
   strays: List<List<u8>>,  // the names of processes that belong to no command
 }
 
@@ -24,10 +26,20 @@ pub fn Terminal.shares(self, change: Change) -> Bool { @changes is some(seen) an
 
 // No secret's value is in anything that's recorded of it, apart from folders and variables' names.
 pub spec fn Terminal.is_discreet(self, hidden: Secrets) -> Bool {
-  Terminal { pid: _, folder: _, project_root: _, changes: exported, commands: typed, strays } = self
+  Terminal {
+    pid: _,
+    folder: _,
+    project_root: _,
+    changes: exported,
+    commands: typed,
+    later_changes,
+    strays,
+  } = self
+
   (if exported is some(all) {
     every change in all { changes.is_discreet(change, hidden) }
   })
+    and (every change in later_changes { changes.is_discreet(change, hidden) })
     and (every command in typed { command.is_discreet(hidden) })
     and every name in strays { secrets.is_clean(name, hidden) }
 }
@@ -37,6 +49,7 @@ pub spec fn Terminal.omits(self, names: [List<u8>]) -> Bool {
   (if @changes is some(shared) {
     every change in shared { changes.omits(change, names) }
   })
+    and (every change in @later_changes { changes.omits(change, names) })
     and every command in @commands {
       every stage in command.stages {
         every change in stage.changes { changes.omits(change, names) }

@@ -5,7 +5,15 @@ with Fs, Disk, FileInfo, FileControl = FakeDisk.new()
 fn root(folder: Str) -> Text { find_root(folder, "/home/ada".bytes).utf8_lossy() }
 
 fn terminal(pid: Int, project_root: List<u8>?) -> Terminal {
-  Terminal { pid, folder: project_root, project_root, changes: none, commands: [], strays: [] }
+  Terminal {
+    pid,
+    folder: project_root,
+    project_root,
+    changes: none,
+    commands: [],
+    later_changes: [],
+    strays: [],
+  }
 }
 
 test "a project is the nearest repository, or else has a build file" {

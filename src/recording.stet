@@ -272,7 +272,8 @@ fn Survey.context(self, seen: Observation, hidden: Secrets, policy: Policy) -> c
   }
 }
 
-// It has the shell's folder, and one command for each job but the one that this tool is part of.
+// It has the shell's folder, what was seen of its prompt's variables, and one command for each job
+// but the one that this tool is part of.
 spec fn is_record_of(
   terminal: plan.Terminal,
   seen: Observation,
@@ -284,6 +285,10 @@ spec fn is_record_of(
     and terminal.folder == seen.folder
     and (if terminal.changes is some(shared) {
       every change in shared { was_shared(change, seen, context) }
+    })
+    and terminal.later_changes.all(change => prompt_changes(seen, own_pid, context).has(change))
+    and prompt_changes(seen, own_pid, context).all(change => {
+      terminal.shares(change) or terminal.later_changes.has(change)
     })
     and terminal.commands.size == hers.size
     and every at, each in hers {
@@ -325,15 +330,51 @@ fn plan_terminal(seen: Observation, own_pid: Int, context: commands.Context) -> 
     reviewed.push(commands.review(each.job, each.members, context))
   }
 
+  shared = shared_changes(seen.members(), context)
+    else shared_changes(seen.inner_shells.last_items(1), context)
+  at_prompt = prompt_changes(seen, own_pid, context)
   plan.Terminal {
     pid: terminal.shell.pid,
     folder: seen.folder,
     project_root: seen.project_root,
-    changes: shared_changes(seen.members(), context)
-      else shared_changes(seen.inner_shells.last_items(1), context),
+    changes: shared,
     commands: reviewed,
+    later_changes: at_prompt.filter(change => not (shared is some(all) and all.has(change))),
     strays: terminal.strays.map(stray => context.secrets.mask(stray.name)),
   }
+}
+
+// Returns what can be seen of its prompt's variables, apart from what the plan's commands show.
+fn prompt_changes(
+  seen: Observation,
+  own_pid: Int,
+  context: commands.Context,
+) -> List<changes.Change> {
+  claim every change in result {
+    changes.is_discreet(change, context.secrets)
+      and any witness in seen.members() + seen.inner_shells {
+        commands.changes_seen(witness, context) is some(found) and found.has(change)
+      }
+  }
+
+  shared_changes(seen.prompt_witnesses(own_pid), context)?.keys() else []
+}
+
+// This tool has just been typed there. Failing that, an inner shell shows what it started with,
+// unless a command that she typed in it shows something newer.
+fn Observation.prompt_witnesses(self, own_pid: Int) -> List<Sighting> {
+  claim every witness in result { (@members() + @inner_shells).has(witness) }
+
+  members = @members()
+  if members.first_where(member => member.process.pid == own_pid) is some(own) { return [own] }
+  inner = @inner_shells.last() else return []
+  has_newer = members.any(member => {
+    member.process.parent == inner.process.pid
+      and not member.process.is_fork
+      and member.environment is not none
+  })
+
+  if has_newer { [] } else { [inner] }
 }
 
 // Linux doesn't show a shell's present environment, so that's inferred from what it has started.

@@ -54,6 +54,7 @@ pub spec fn terminal_function(number: Int, terminal: Terminal) -> [[Token]] {
     + setup(terminal)
     + enabled(terminal.commands.filter(each => not each.is_foreground), terminal)
     + enabled(terminal.commands.filter(each => each.is_foreground), terminal)
+    + terminal.later_changes.flat_map(change => change_statements(change))
     + [[:operator(`}`)]]
 }
 

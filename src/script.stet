@@ -154,9 +154,18 @@ fn terminal_function(number: Int, terminal: Terminal) -> Lines {
   // The foreground command comes last, since nothing after it runs until it ends.
   background = job_lines(terminal.commands.filter(command => not command.is_foreground), terminal)
   foreground = job_lines(terminal.commands.filter(command => command.is_foreground), terminal)
-  end: Lines = [operator(:end).line(:top)]
-  prove statements_in(end) == [[:operator(`}`)]]
+  end = end_lines(terminal.later_changes)
   start + setup + background + foreground + end
+}
+
+fn end_lines(later: [Change]) -> Lines {
+  claim statements_in(result)
+    == later.flat_map(change => restoration.change_statements(change)) + [[:operator(`}`)]]
+
+  end: Lines = [operator(:end).line(:top)]
+  if later.is_empty() { return end }
+  heading = [code.blank_line()] + note("For its prompt, since not every command had these")
+  heading + export_lines(later) + end
 }
 
 fn function_start_lines(number: Int, shell: Int) -> Lines {

@@ -37,3 +37,10 @@ for older, seen_by in itertools.product(older_jobs, witnesses):
     if older:
         jobs = wait_for(after.pid, "sleep", len(older))
         assert sorted(map(venv, jobs), key=str) == sorted(older, key=str), (older, seen_by, plan)
+
+# A command that's typed in an inner shell is newer than what that shell started with.
+before = Terminal()
+before.run("VENV=old bash --norc")
+before.start("export VENV=new; sleep 700 &", "sleep")
+record(before, safe=["sleep"])
+assert venv(Terminal().start(". ./plan.sh 1; cat", "cat")[0]) == "new"
