@@ -6,6 +6,7 @@ import ./environment { Environment, Variable }
 import ./jobs
 import ./plan { Plan, Skipped }
 import ./proc
+import ./processes
 import ./projects
 import ./safe_list { SafeList }
 import ./secrets { Secrets }
@@ -20,7 +21,7 @@ type Observation {
   baseline: Environment?,
   by_job: List<JobSighting>,
   inner_shells: List<Sighting>,
-  // Those of its helpers and strays, which are only searched for secrets.
+  // One for each variable of its helpers and strays. They're only searched for secrets.
   other_environments: List<Environment>,
 }
   claim @by_job.map(seen => seen.job) == @terminal.jobs
@@ -228,8 +229,19 @@ fn observe(terminal: jobs.Terminal, home: List<u8>?) -> Observation {
     baseline: proc.start_environment(terminal.shell.pid),
     by_job,
     inner_shells: terminal.inner_shells.map(shell => proc.sight(shell)),
-    other_environments: others.filter_map(other => proc.start_environment(other.pid)),
+    other_environments: distinct_variables(others).map(variable => environment.only(variable)),
   }
+}
+
+// A crowd of helpers mostly has the same ones, so keeping each one's environment would waste
+// memory.
+fn distinct_variables(all: [processes.Process]) -> Set<Variable> {
+  var found = Set<Variable>()
+  for process in all {
+    if proc.start_environment(process.pid) is some(started) { found.extend(started.variables()) }
+  }
+
+  found
 }
 
 fn sight_job(job: jobs.Job) -> JobSighting {

@@ -1,7 +1,6 @@
 // These tests follow a made-up survey all the way to the script, including its comments, which no
 // claim describes.
 import ./environment
-import ./processes
 import ./safe_list
 import ./script
 import ./streams { Streams }
