@@ -14,6 +14,23 @@
   reopen, and the gap in a familiar path would give the password away too.
 - **What reopens a terminal?** The spec doesn't say. The plan uses tmux, with a session for each
   project, and can also restore one terminal into any shell that she has opened herself.
+- **What if a startup file asks a question?** Each window is restored by typing a line into it, and
+  a prompt such as keychain's takes that line as its answer. The window then stays empty, though the
+  plan exits with 0. The alternative is a startup file of our own for each kind of shell.
+- **Should a password that's only in an argument be hidden?** `--password=…` is written as it is,
+  since it's no variable and arguments are kept. Masking by shape would disable more commands.
+- **What if a secret comes back with another value?** The script only tests that it's set, so a
+  command that had a staging DB_URL starts with the one from her startup file. Disabling commands
+  whenever two values are seen would catch some of these, but also all that predate a new token.
+- **What if a program writes over its own arguments?** `curl -u ada:…` blanks its password, and is
+  enabled with the blanks, since they look typed. Only a changed first argument is noticed. The
+  alternative is to doubt every argument that's empty or blank.
+- **Should `DISPLAY=:99 cmd` or `PROMPT='a cat' cmd` keep its variable?** Those names usually belong
+  to the old login or shell, so they're dropped, and the command is enabled without them. A note for
+  each would also appear wherever a virtualenv or an ssh agent is in use.
+- **What if the terminal's first program isn't a shell?** After `exec vim` and `:sh`, that shell is
+  taken for the terminal's own: its commands can be enabled, and vim isn't mentioned. vim looks just
+  like `login` there. The alternative is to list or doubt both.
 
 ## Rules that must always hold
 
@@ -33,6 +50,8 @@ Terminals and commands:
 - A shell that she started by typing its name belongs to the same terminal, and what she types there
   is a command. A shell that a command started, as by `sudo -i` or vim's `:sh`, is a helper.
 - Helpers are listed only by name. So are the shell's own helpers, and processes whose owner ended.
+- A program that leaves its job's process group, as `timeout` does in `a | timeout 9 b` or inside
+  `<(…)`, is shown as a command of its own. Its loose pipe disables it.
 - The job that runs this tool is left out, though its environment counts as evidence. If another
   command started the tool, as `xargs` would, that command is recorded like any other.
 - A project is the nearest repository, or else the nearest folder with a build file, or else the
