@@ -2,23 +2,9 @@
 
 ## Open questions
 
-- **What is an idle terminal's changed environment?** Linux shows only the environment that a
-  program *started* with, so a shell's later `export`s can be seen only in the commands that it's
-  running. For a terminal with no command, the plan says that the changes couldn't be seen. Seeing
-  them would mean typing into her shell or reading its memory, and this tool does neither.
-- **What if an argument holds a secret variable's value?** The spec wants arguments kept byte for
-  byte, and secrets left out. The secret wins: its value becomes `<NAME>`, and the command is
-  disabled and says why.
-- **What if a folder's path, or a variable's name, holds a secret's value?** They're written as they
-  are. With `POSTGRES_PASSWORD=thesis`, masking `~/thesis` would leave every terminal there unable to
-  reopen, and the gap in a familiar path would give the password away too.
-- **What reopens a terminal?** The spec doesn't say. The plan uses tmux, with a session for each
-  project, and can also restore one terminal into any shell that she has opened herself.
 - **What if a startup file asks a question?** Each window is restored by typing a line into it, and
   a prompt such as keychain's takes that line as its answer. The window then stays empty, though the
   plan exits with 0. The alternative is a startup file of our own for each kind of shell.
-- **Should a password that's only in an argument be hidden?** `--password=…` is written as it is,
-  since it's no variable and arguments are kept. Masking by shape would disable more commands.
 - **What if a secret comes back with another value?** The script only tests that it's set, so a
   command that had a staging DB_URL starts with the one from her startup file. Disabling commands
   whenever two values are seen would catch some of these, but also all that predate a new token.
@@ -81,6 +67,7 @@ A listed command is still disabled if:
 
 Variables:
 
+- If nothing in a terminal shows its variables, the plan says that its changes couldn't be seen.
 - A change is a difference from the environment that the shell started with, so exports from startup
   files count. Changes that all of a terminal's commands share are exported there, and the rest go
   with their own command. With only one command, `A=1 command` looks the same as `export A=1`.
