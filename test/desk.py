@@ -107,11 +107,12 @@ def write(path, contents, mode=0o644):
     os.chmod(path, mode)
 
 
-def record(*terminals, safe=(), options=()):
-    """Returns the plan, and also writes it to plan.sh."""
+def record(*terminals, safe=(), options=(), **variables):
+    """Returns the plan, and also writes it to plan.sh. The tool is started with these variables."""
     write(".config/forty/safe", "\n".join(safe))
     pids = [str(terminal.pid) for terminal in terminals]
-    plan = subprocess.check_output([os.environ["PROGRAM"], *options, *pids], env=ENVIRONMENT)
+    command = [os.environ["PROGRAM"], *options, *pids]
+    plan = subprocess.check_output(command, env={**ENVIRONMENT, **variables})
     write("plan.sh", plan)
     subprocess.check_call(["bash", "-n", "plan.sh"])
     return plan.decode()
