@@ -26,7 +26,7 @@ pub fn between(before: Environment, after: Environment, hidden: Secrets) -> List
   // Nothing is made up, and nothing is lost.
   claim every change in result { is_real(change, before, after, hidden) }
   claim every variable in after.variables() {
-    if before.get(variable.name) != variable.value and not is_transient(variable.name) {
+    if is_change(variable, before) {
       result.has(:set(variable))
         or result.has(:secret(variable.name))
         or result.has(:unsupported(variable.name))
@@ -55,6 +55,10 @@ pub fn between(before: Environment, after: Environment, hidden: Secrets) -> List
   }
 
   found
+}
+
+pub spec fn is_change(variable: Variable, before: Environment) -> Bool {
+  before.get(variable.name) != variable.value and not is_transient(variable.name)
 }
 
 // It isn't a secret variable, and doesn't hold a copy of one.

@@ -61,6 +61,8 @@ pub data Context {
   baseline: Environment?,  // what the shell started with
   safe_list: SafeList,
   secrets: Secrets,
+  // What this tool started with, which stands for what her startup files will set again.
+  own_environment: Environment? = none,
   // The shell of another recorded terminal, in which a command opened this one.
   opener: Int? = none,
 }
@@ -73,6 +75,11 @@ pub fn review(job: Job, sightings: [Sighting], context: Context) -> Command {
   // One program that isn't on her list disables the whole pipeline.
   claim if result.doubts.is_empty() {
     every sighting in sightings { is_listed(sighting, context.safe_list) }
+  }
+
+  // The harm: it's started unasked, and gets another secret than it had, or none.
+  claim if result.doubts.is_empty() {
+    every sighting in sightings { has_only_own_secrets(sighting, context) }
   }
 
   // Enabled or not, a program keeps its arguments, unless a secret is in them.
@@ -228,6 +235,18 @@ spec fn has_clean_arguments(sighting: Sighting, hidden: Secrets) -> Bool {
 
 spec fn is_listed(sighting: Sighting, safe: SafeList) -> Bool {
   sighting.program is some(:known(names)) and any name in names { safe.programs.has(name) }
+}
+
+// This tool was started with each of its changed variables that the plan can't hold.
+spec fn has_only_own_secrets(sighting: Sighting, context: Context) -> Bool {
+  context.baseline is some(before)
+    and sighting.environment is some(after)
+    and every variable in after.variables() {
+      if changes.is_change(variable, before)
+          and not changes.is_discreet(:set(variable), context.secrets) {
+        context.own_environment?.get(variable.name) == variable.value
+      }
+    }
 }
 
 // NOTES.md's conditions for starting a job unasked.
