@@ -5,9 +5,6 @@
 - **What if a startup file asks a question?** Each window is restored by typing a line into it, and
   a prompt such as keychain's takes that line as its answer. The window then stays empty, though the
   plan exits with 0. The alternative is a startup file of our own for each kind of shell.
-- **What if a secret comes back with another value?** The script only tests that it's set, so a
-  command that had a staging DB_URL starts with the one from her startup file. Disabling commands
-  whenever two values are seen would catch some of these, but also all that predate a new token.
 - **What if a program writes over its own arguments?** `curl -u ada:…` blanks its password, and is
   enabled with the blanks, since they look typed. Only a changed first argument is noticed. The
   alternative is to doubt every argument that's empty or blank.
@@ -27,6 +24,7 @@
 5. My secret variables aren't in the plan.
 6. Every terminal that I name is in the plan, or I'm told why it isn't.
 7. Recording disturbs nothing: it signals no process, runs no program and overwrites no file.
+8. No command is enabled if it had a changed secret whose value forty itself didn't have.
 
 ## Other rules
 
@@ -63,7 +61,9 @@ A listed command is still disabled if:
 - one of those three is a file that's open for both reading and writing. A connected `ssh` does that
   to its own output, so it's written without the redirection, and always left for review;
 - its terminal was opened by a command in another recorded terminal, or its shell is process 1;
-- a secret that's left out had replaced a value that the shell started with.
+- a secret that's left out had replaced a value that the shell started with;
+- one of its changed variables is a secret or holds one, and this tool wasn't started with the same
+  value. That includes a name that can't be exported, but not one that belongs to the old login.
 
 Variables:
 

@@ -25,6 +25,12 @@ pub fn between(before: Environment, after: Environment, hidden: Secrets) -> List
 
   // Nothing is made up, and nothing is lost.
   claim every change in result { is_real(change, before, after, hidden) }
+  claim every change in result {
+    if change is :secret(name) | :unsupported(name) {
+      any variable in after.variables() { variable.name == name and is_change(variable, before) }
+    }
+  }
+
   claim every variable in after.variables() {
     if is_change(variable, before) {
       result.has(:set(variable))
@@ -123,8 +129,11 @@ pub fn shared(by_command: [Set<Change>]) -> Set<Change> {
 
 fn setting(variable: Variable, hidden: Secrets) -> Change {
   if not is_shell_name(variable.name) { return :unsupported(variable.name) }
-  is_secret = hidden.variables.has(variable) or not hidden.found_in(variable.value).is_empty()
-  if is_secret { :secret(variable.name) } else { :set(variable) }
+  if is_secret(variable, hidden) { :secret(variable.name) } else { :set(variable) }
+}
+
+pub fn is_secret(variable: Variable, hidden: Secrets) -> Bool {
+  hidden.variables.has(variable) or not hidden.found_in(variable.value).is_empty()
 }
 
 fn is_transient(name: [u8]) -> Bool { transient_names.words().any(each => each.bytes == name) }

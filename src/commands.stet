@@ -1,6 +1,6 @@
 // Decides how a job would be started again, and whether that's sure enough to do unasked.
 import ./changes { Change }
-import ./environment { Environment }
+import ./environment { Environment, Variable }
 import ./jobs { Job }
 import ./processes { Process }
 import ./programs { Program }
@@ -47,6 +47,7 @@ pub type Doubt =
   | moved(to: List<u8>)
   | no_environment
   | secret_replaced(name: List<u8>)
+  | secret_unmatched(name: List<u8>)
   | suspended
   | passes_descriptor
   | secret_in_arguments(name: List<u8>)
@@ -204,7 +205,11 @@ spec fn Doubt.is_discreet(self, hidden: Secrets) -> Bool {
   match self {
     :unlisted(text) | :mismatched(text) | :replaced(text) | :unreadable(text) =>
       secrets.is_clean(text, hidden)
-    :moved(_) | :secret_replaced(_) | :secret_in_arguments(_) | :opened_by_command(_) => true
+    :moved(_)
+      | :secret_replaced(_)
+      | :secret_unmatched(_)
+      | :secret_in_arguments(_)
+      | :opened_by_command(_) => true
     :subshell | :no_folder | :no_environment | :suspended | :passes_descriptor | :redirected
       | :disconnected | :may_be_adopted => true
   }
@@ -274,6 +279,7 @@ spec fn is_certain(sighting: Sighting, context: Context) -> Bool {
       not argument.contains("/dev/fd/") and not argument.contains("/proc/self/fd/")
     })
     and has_repeatable_environment(sighting, context)
+    and has_only_own_secrets(sighting, context)
 }
 
 // Both environments were read, and no value that's left out had replaced one of the shell's.
@@ -322,17 +328,29 @@ fn doubts_about(sighting: Sighting, context: Context) -> List<Doubt> {
 // new shell starts with another value, the command might run against the wrong account.
 fn environment_doubts(sighting: Sighting, context: Context) -> List<Doubt> {
   claim if not sighting.process.is_fork {
-    result.is_empty() == has_repeatable_environment(sighting, context)
+    result.is_empty()
+      == (has_repeatable_environment(sighting, context) and has_only_own_secrets(sighting, context))
   }
 
-  claim every doubt in result { doubt is :no_environment | :secret_replaced(_) }
+  claim every doubt in result {
+    doubt is :no_environment | :secret_replaced(_) | :secret_unmatched(_)
+  }
 
   seen = changes_seen(sighting, context) else return [:no_environment]
-  seen.filter_map(change => {
+  replaced = seen.filter_map(change => {
     :secret(name) = change else return none
     _ = try context.baseline?.get(name)
     Doubt.secret_replaced(name)
   })
+
+  unmatched = seen.filter_map(change => {
+    :secret(name) | :unsupported(name) = change else return none
+    value = try sighting.environment?.get(name)
+    if not changes.is_secret(Variable { name, value }, context.secrets) { return none }
+    if context.own_environment?.get(name) == value { none } else { Doubt.secret_unmatched(name) }
+  })
+
+  replaced + unmatched
 }
 
 // This is what the shell puts in place of `<(…)`.

@@ -87,8 +87,16 @@ test "a command is doubtful if a new shell would give it a different secret" {
   before = environment.parse(["DB_PASS=test".bytes]) else panic("it should parse")
   after = environment.parse(["DB_PASS=live".bytes]) else panic("it should parse")
   sighting = Sighting { ..vim(), environment: after }
-  around = Context { ..context(), secrets: secrets.find([before, after], []) }
+  around = Context {
+    ..context(),
+    secrets: secrets.find([before, after], []),
+    own_environment: after,
+  }
+
   expect reviewed([sighting], around).doubts.is_empty()
+  own_environment = each(before, environment.parse([]), none)
+  expect reviewed([sighting], Context { ..around, own_environment }).doubts
+    == [:secret_unmatched("DB_PASS".bytes)]
   expect reviewed([sighting], Context { ..around, baseline: before }).doubts
     == [:secret_replaced("DB_PASS".bytes)]
 }

@@ -129,6 +129,12 @@ fn decide(survey: Survey, policy: Policy) -> List<plan.Project> {
     )
   }
 
+  prove every terminal in terminals {
+    any seen in survey.observations {
+      is_record_of(terminal, seen, survey.own_pid, survey.context(seen, hidden, policy))
+    }
+  }
+
   projects.group(terminals)
 }
 
@@ -294,6 +300,7 @@ spec fn is_record_of(
   own_pid: Int,
   context: commands.Context,
 ) -> Bool {
+  opaque
   hers = seen.by_job.filter(each => every member in each.job.members { member.pid != own_pid })
   terminal.pid == seen.terminal.shell.pid
     and terminal.folder == seen.folder
@@ -329,7 +336,7 @@ spec fn is_attested(
 }
 
 fn plan_terminal(seen: Observation, own_pid: Int, context: commands.Context) -> plan.Terminal {
-  claim is_record_of(result, seen, own_pid, context)
+  claim result.pid == seen.terminal.shell.pid and is_record_of(result, seen, own_pid, context)
   claim result.is_discreet(context.secrets)
 
   terminal = seen.terminal

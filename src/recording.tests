@@ -131,8 +131,9 @@ test "that holds for any value that the plan has no other reason to contain" (
     == script_with(source, copied, "hunter3").utf8_lossy()
 }
 
+// The copy in a variable is a changed secret, and this tool doesn't have it.
 test "a secret only disables the command that would need it written out" {
   copied = each(Copied.all)
   is_enabled = script_with(:shell, copied, "hunter2").contains("\n  (")
-  expect is_enabled == (copied is :nowhere | :variable | :helper_name | :stray_name)
+  expect is_enabled == (copied is :nowhere | :helper_name | :stray_name)
 }

@@ -384,6 +384,8 @@ fn explain(doubt: Doubt) -> Text {
     :moved(folder) => "It has moved to {shown(folder)} since it started."
     :secret_replaced(name) =>
       "It had its own value of {shown(name)}, which is left out. Set that first."
+    :secret_unmatched(name) =>
+      "Its {shown(name)} is left out, and forty wasn't started with that value. Set it first."
     :no_environment => "Its environment was written over, or couldn't be read."
     :suspended => "It was suspended, and this would set it running."
     :passes_descriptor => "An argument names a pipe that the shell had opened, as for <(...)."

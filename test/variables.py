@@ -16,7 +16,7 @@ idle, nested, wanderer = Terminal(), Terminal(), Terminal()
 nested.run("IN_NIX_SHELL=pure bash --norc")
 wanderer.start("env -C / sleep 701", "sleep")
 
-plan = record(before, idle, nested, wanderer, safe=["sleep", "cat"])
+plan = record(before, idle, nested, wanderer, safe=["sleep", "cat"], API_KEY="hush-0")
 assert "hush" not in plan, plan
 expect(
     plan,
