@@ -2,8 +2,11 @@
 import atexit
 import os
 import pty
+import shutil
 import signal
 import subprocess
+import sys
+import tempfile
 import threading
 import time
 
@@ -98,6 +101,51 @@ class Terminal:
         """Types a line, and waits for the processes that it starts."""
         self.type(line)
         return wait_for(self.pid, name, count)
+
+
+class Tmux:
+    """A tmux server of the test's own. The test is skipped if there's no tmux."""
+
+    def __init__(self):
+        if not shutil.which("tmux", path=ENVIRONMENT["PATH"]):
+            write(os.environ["SKIP_FILE"], "tmux isn't installed")
+            sys.exit()
+        sockets = tempfile.mkdtemp()  # A socket's path has to be short.
+        self.environment = {
+            **ENVIRONMENT, "TMUX_TMPDIR": sockets, "SHELL": "/bin/bash", "HISTFILE": "/dev/null"
+        }
+        atexit.register(shutil.rmtree, sockets)
+        atexit.register(subprocess.run, ["tmux", "kill-server"], env=self.environment)
+
+    def ask(self, *command):
+        return subprocess.check_output(["tmux", *command], env=self.environment, text=True)
+
+    def open(self, plan="plan.sh"):
+        """Runs a plan, and returns its windows."""
+        command = ["bash", plan]
+        subprocess.run(command, env=self.environment, check=True, stdout=subprocess.DEVNULL, timeout=60)
+        windows = self.windows()
+        for window in windows:
+            atexit.register(end_session, window.pid)
+        return windows
+
+    def windows(self):
+        lines = self.ask("list-panes", "-a", "-F", "#{session_name} #{pane_id} #{pane_pid}")
+        return [Window(self, *line.split()) for line in lines.splitlines()]
+
+
+class Window:
+    def __init__(self, tmux, session, pane, pid):
+        self.tmux, self.session, self.pane, self.pid = tmux, session, pane, int(pid)
+
+    def press(self, *keys):
+        self.tmux.ask("send-keys", "-t", self.pane, *keys)
+
+    def screen(self):
+        return self.tmux.ask("capture-pane", "-p", "-J", "-t", self.pane)
+
+    def wait_to_show(self, text):
+        wait_until(lambda: text in self.screen(), f"{text!r} in window {self.pane}")
 
 
 def write(path, contents, mode=0o644):

@@ -1,18 +1,10 @@
 #!/usr/bin/env python3
 """Forty terminals are recorded, closed, and reopened in a tmux server of this test's own."""
-import atexit
 import os
-import shutil
 import subprocess
-import sys
-import tempfile
-from desk import ENVIRONMENT, HOME, Terminal, arguments, end_session, processes, read, record
-from desk import wait_for, write
+from desk import HOME, Terminal, Tmux, arguments, end_session, processes, read, record, wait_for
 
-if not shutil.which("tmux", path=ENVIRONMENT["PATH"]):
-    write(os.environ["SKIP_FILE"], "tmux isn't installed")
-    sys.exit()
-
+tmux = Tmux()
 projects = ["thesis", "sim", "old/sim", "it's #(touch pwned);"]
 for project in projects:
     os.makedirs(f"{project}/.git")
@@ -30,23 +22,10 @@ record(*terminals, safe=["cat", "dash", "sleep"])
 for terminal in terminals:
     end_session(terminal.pid)
 
-sockets = tempfile.mkdtemp()  # A socket's path has to be short.
-environment = {**ENVIRONMENT, "TMUX_TMPDIR": sockets, "SHELL": "/bin/bash", "HISTFILE": "/dev/null"}
-atexit.register(shutil.rmtree, sockets)
-atexit.register(subprocess.run, ["tmux", "kill-server"], env=environment)
-
-
-def panes():
-    command = ["tmux", "list-panes", "-a", "-F", "#{session_name} #{pane_pid}"]
-    lines = subprocess.check_output(command, env=environment, text=True).splitlines()
-    return [(name, int(pid)) for name, pid in map(str.split, lines)]
-
-
 os.rename("plan.sh", "my #plan's.sh")
-subprocess.run(["bash", "my #plan's.sh"], env=environment, check=True, stdout=subprocess.DEVNULL)
 sessions = {}
-for session, shell in panes():
-    atexit.register(end_session, shell)
+for window in tmux.open("my #plan's.sh"):
+    shell = window.pid
     [cat], [job] = wait_for(shell, "cat"), wait_for(shell, "dash")
     wait_for(shell, "sleep", count=1)  # This helper is on the safe list, but runs only once.
     assert [name for _, name, _ in processes(shell)].count("tail") == 0
@@ -57,12 +36,12 @@ for session, shell in panes():
     assert b"PART=%d" % n in read(cat, "environ").split(b"\0")
     foreground_group = int(read(shell, "stat").split()[7])
     assert foreground_group == cat
-    sessions.setdefault(session, []).append(n)
+    sessions.setdefault(window.session, []).append(n)
 
 names = ["thesis", "sim", "sim-2", "it_s___touch_pwned__"]
 assert sessions == {name: list(range(at, 40, 4)) for at, name in enumerate(names)}, sessions
 assert not os.path.exists("pwned")
 
 # A second run starts nothing twice.
-again = subprocess.run(["bash", "my #plan's.sh"], env=environment, capture_output=True)
-assert again.returncode == 1 and again.stderr.count(b"Skipped") == 4 and len(panes()) == 40
+again = subprocess.run(["bash", "my #plan's.sh"], env=tmux.environment, capture_output=True)
+assert again.returncode == 1 and again.stderr.count(b"Skipped") == 4 and len(tmux.windows()) == 40
