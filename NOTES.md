@@ -2,9 +2,8 @@
 
 ## Open questions
 
-- **What if a startup file asks a question?** Each window is restored by typing a line into it, and
-  a prompt such as keychain's takes that line as its answer. The window then stays empty, though the
-  plan exits with 0. The alternative is a startup file of our own for each kind of shell.
+- **What if ~/.bashrc never ends, as with `exec zsh`?** That window isn't restored, and its first line
+  says what to type. Typing that for her is no longer an option, since a question could take it.
 - **What if a program writes over its own arguments?** `curl -u ada:…` blanks its password, and is
   enabled with the blanks, since they look typed. Only a changed first argument is noticed. The
   alternative is to doubt every argument that's empty or blank.
@@ -25,6 +24,7 @@
 6. Every terminal that I name is in the plan, or I'm told why it isn't.
 7. Recording disturbs nothing: it signals no process, runs no program and overwrites no file.
 8. No command is enabled if it had a changed secret whose value forty itself didn't have.
+9. In bash, nothing answers a startup file's question but me.
 
 ## Other rules
 
@@ -89,3 +89,5 @@ Restoring:
 - If a terminal's folder is missing by then, none of its commands run.
 - A project whose name is already a tmux session is skipped, so a second run starts nothing twice.
 - Windows open in her `$SHELL` if that's bash or zsh, and otherwise in bash.
+- A bash window is restored just before its first prompt, after her own PROMPT_COMMAND. If that
+  variable is read-only, it's restored as soon as ~/.bashrc ends.

@@ -1,7 +1,7 @@
 # Opens a tmux window for each terminal, and has that window's shell restore it. Starting the
 # commands from a real prompt makes them its jobs again, so Ctrl-Z and fg work as before.
 open_project() {
-  local session=$1 number pane
+  local session=$1 number
   shift
   if tmux has-session -t "=$session" 2> /dev/null; then
     echo "Skipped $session, since tmux already has a session with that name." >&2
@@ -11,8 +11,7 @@ open_project() {
 
   local create=(new-session -s "$session")
   for number in "$@"; do
-    if pane=$(tmux "${create[@]}" -d -P -F '#{pane_id}' -e "FORTY_PLAN=$plan" "$shell" -i); then
-      tmux send-keys -t "$pane" ". \"\$FORTY_PLAN\" $number" Enter || failed=1
+    if open_window "$number" "${create[@]}" -d -e "FORTY_PLAN=$plan"; then
       create=(new-window -t "=$session:")
     else
       echo "Couldn't open terminal $number." >&2
@@ -20,6 +19,38 @@ open_project() {
     fi
   done
   echo "tmux attach -t $session"
+}
+
+# Nothing is typed into a bash, since a startup file's question would take that as its answer. It
+# reads this file as its startup file instead.
+open_window() {
+  local number=$1 pane
+  shift
+  case $shell in
+    */zsh)
+      pane=$(tmux "$@" -P -F '#{pane_id}' "$shell" -i) || return
+      tmux send-keys -t "$pane" ". \"\$FORTY_PLAN\" $number" Enter || failed=1
+      ;;
+    *) tmux "$@" env "FORTY_TERMINAL=$number" "$shell" --rcfile "$plan" -i ;;
+  esac
+}
+
+# Restores the terminal just before its first prompt, after any hooks of your own.
+forty_await_prompt() {
+  if ! (unset PROMPT_COMMAND) 2> /dev/null; then
+    set -m  # It's read-only, so start now, with the job control that startup files lack.
+    "terminal_$forty_number"
+  elif [ -n "${PROMPT_COMMAND[1]+set}" ]; then
+    PROMPT_COMMAND+=(forty_restore)
+  else
+    PROMPT_COMMAND+=$'\nforty_restore'
+  fi
+}
+
+forty_restore() {
+  forty_restore() { return; }
+  PROMPT_COMMAND=${PROMPT_COMMAND%$'\nforty_restore'}  # It may be exported to other shells.
+  "terminal_$forty_number"
 }
 
 open_everything() (
@@ -31,4 +62,14 @@ open_everything() (
   exit "$failed"
 )
 
-if [ $# = 0 ]; then open_everything; else "terminal_$1"; fi
+if [ $# != 0 ]; then
+  "terminal_$1"
+elif [[ $- != *i* || -z ${FORTY_TERMINAL-} ]]; then
+  open_everything
+else
+  forty_number=$FORTY_TERMINAL
+  unset FORTY_TERMINAL
+  echo "If this isn't restored after your startup files, type: . \"\$FORTY_PLAN\" $forty_number"
+  if [ -e ~/.bashrc ]; then . ~/.bashrc; fi  # In a function, what it declares would be local.
+  forty_await_prompt
+fi

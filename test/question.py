@@ -29,3 +29,6 @@ assert int(read(second.pid, "stat").split()[7]) == tail  # It has the terminal a
 with open("answers") as file:
     assert file.read() == "n\n"
 assert len(processes(first.pid)) == 1 and first.screen().rstrip().endswith("Update now?")
+
+# A restored terminal is recorded just as it was the first time.
+assert "\n  (exec tail -f log)\n" in record(second, safe=["tail"])
