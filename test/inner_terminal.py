@@ -1,5 +1,5 @@
 #!/usr/bin/env python3
-"""What runs in a terminal that a recorded command opened isn't started apart from that command."""
+"""What runs in a terminal or a shell that a command opened isn't started apart from that command."""
 import atexit
 from types import SimpleNamespace
 from desk import Terminal, end_session, expect, record, wait_for
@@ -22,3 +22,19 @@ expect(
 
 # On its own, it's a terminal like any other.
 expect(record(inner, safe=["sleep"]), "\n  (exec sleep 700)\n")
+
+# A program that has taken the shell's place owns the shell that it starts.
+editor = Terminal(SHELL="/bin/bash")
+editor.start("exec vim -u NONE notes", "vim")
+editor.start(":sh", "bash")
+editor.start("sleep 77", "sleep")
+expect(
+    record(editor, safe=["sleep"]),
+    "REVIEW: Its shell was started by vim, which may own it.\n  # (",
+    "exec sleep 77)\n",
+)
+
+# Another shell doesn't.
+wrapped = Terminal(shell=["bash", "-c", "export Q=1; bash; :"])
+wrapped.start("sleep 77", "sleep")
+expect(record(wrapped, safe=["sleep"]), "\n  (exec sleep 77)\n")
