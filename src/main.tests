@@ -89,6 +89,27 @@ test "a secret is hidden whichever process of a recorded terminal has it" with s
   })
 }
 
+test "only login and shells may come before a terminal's outermost shell" with scenarios {
+  with_machine(() => {
+    // Each starts the next. Process 30 opened the terminal, and isn't in it.
+    var parent = 30, owner: Text? = none
+    for pid in 40..40 + each(0..=3) {
+      name = each("login", "dash", "vim", "su")
+      add_process(pid, parent, 40, [name, "-c", "next"], "/")
+      if name == "vim" or name == "su" { owner = name }
+      parent = pid
+    }
+
+    add_process(50, parent, 40, ["bash"], "/")
+    add_process(51, 50, 40, ["make"], "/")
+    plan = run_command("50").stdout
+    expect plan.count("Its shell was started by") == if owner is none { 0 } else { 1 }
+    if owner is some(name) {
+      expect plan.contains("REVIEW: Its shell was started by {name},")
+    }
+  })
+}
+
 test "a table that can't be understood isn't half recorded" with scenarios {
   with_machine(() => {
     write_file("/proc/11/stat", "11 (bash) S")
