@@ -10,9 +10,6 @@
 - **Should `DISPLAY=:99 cmd` or `PROMPT='a cat' cmd` keep its variable?** Those names usually belong
   to the old login or shell, so they're dropped, and the command is enabled without them. A note for
   each would also appear wherever a virtualenv or an ssh agent is in use.
-- **What if the terminal's first program isn't a shell?** After `exec vim` and `:sh`, that shell is
-  taken for the terminal's own: its commands can be enabled, and vim isn't mentioned. vim looks just
-  like `login` there. The alternative is to list or doubt both.
 
 ## Rules that must always hold
 
@@ -61,6 +58,9 @@ A listed command is still disabled if:
 - one of those three is a file that's open for both reading and writing. A connected `ssh` does that
   to its own output, so it's written without the redirection, and always left for review;
 - its terminal was opened by a command in another recorded terminal, or its shell is process 1;
+- its terminal's outermost shell was started by a program in that terminal other than `login` or a
+  shell, even through those. They're known by their process names, so a script that's run by its
+  `#!` line is such a program. It's also listed among the processes that aren't restarted;
 - a secret that's left out had replaced a value that the shell started with;
 - one of its changed variables is a secret or holds one, and this tool wasn't started with the same
   value. That includes a name that can't be exported, but not one that belongs to the old login.

@@ -55,6 +55,7 @@ pub type Doubt =
   | disconnected
   | may_be_adopted
   | opened_by_command(shell: Int)
+  | started_by(program: List<u8>)
 
 // What's known about the terminal that a job is in.
 pub data Context {
@@ -66,6 +67,7 @@ pub data Context {
   own_environment: Environment? = none,
   // The shell of another recorded terminal, in which a command opened this one.
   opener: Int? = none,
+  owner: Process? = none,  // a program in this terminal that has the shell as its helper
 }
 
 pub fn review(job: Job, sightings: [Sighting], context: Context) -> Command {
@@ -111,6 +113,7 @@ pub fn review(job: Job, sightings: [Sighting], context: Context) -> Command {
   // Process 1, such as a container's shell, becomes the parent of every orphaned helper.
   if context.shell.pid == 1 { doubts.push(:may_be_adopted) }
   if context.opener is some(shell) { doubts.push(:opened_by_command(shell)) }
+  if context.owner is some(owner) { doubts.push(:started_by(context.secrets.mask(owner.name))) }
 
   prove doubts.is_empty() == may_enable(job, sightings, context)
   prove every doubt in doubts { doubt.is_discreet(context.secrets) }
@@ -203,7 +206,7 @@ spec fn Stage.is_discreet(self, hidden: Secrets) -> Bool {
 
 spec fn Doubt.is_discreet(self, hidden: Secrets) -> Bool {
   match self {
-    :unlisted(text) | :mismatched(text) | :replaced(text) | :unreadable(text) =>
+    :unlisted(text) | :mismatched(text) | :replaced(text) | :unreadable(text) | :started_by(text) =>
       secrets.is_clean(text, hidden)
     :moved(_)
       | :secret_replaced(_)
@@ -259,6 +262,7 @@ pub spec fn may_enable(job: Job, sightings: [Sighting], context: Context) -> Boo
   pipeline = sightings.map(sighting => sighting.streams)
   context.shell.pid != 1
     and context.opener is none
+    and context.owner is none
     and (any member in job.members { member.pid == job.group })
     and every at, sighting in sightings {
       is_listed(sighting, context.safe_list)

@@ -55,6 +55,8 @@ test "what can't be seen or repeated is doubtful" {
 test "so is a command that may be another's helper" {
   expect reviewed([vim()], Context { ..context(), shell: process(1) }).doubts.has(:may_be_adopted)
   expect reviewed([vim()], Context { ..context(), opener: 5 }).doubts.has(:opened_by_command(5))
+  expect reviewed([vim()], Context { ..context(), owner: process(5) }).doubts
+    == [:started_by("vim".bytes)]
 }
 
 test "a command is enabled if its program is on the list by any of its names" {

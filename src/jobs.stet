@@ -16,8 +16,11 @@ pub data Terminal {
   // Shells that she started by typing their names, each from the one before, such as by `zsh`.
   inner_shells: List<Process>,
   jobs: List<Job>,
-  // Processes that belong to no job: the shell's own helpers, and those whose owner has ended.
+  // Processes that belong to no job: the shell's own helpers, those whose owner has ended, and any
+  // that own the shell.
   strays: List<Process>,
+  // The nearest program in this terminal that has the shell as its helper, as vim has after :sh.
+  owner: Process? = none,
   // The sessions of the processes that opened this terminal.
   outer_sessions: List<Int>,
 }
@@ -98,13 +101,15 @@ pub fn Tree.terminal(self, session: Int) -> Terminal? {
   jobs = @jobs_of(typed, in_session)
 
   ancestors = @ancestors_of(shell)
-  var placed = Set.of((ancestors + shells + typed).map(process => process.pid))
+  openers = ancestors.filter(process => process.is_login_or_shell())
+  var placed = Set.of((openers + shells + typed).map(process => process.pid))
   for job in jobs { placed.extend(job.helpers.map(process => process.pid)) }
   Terminal {
     shell,
     inner_shells,
     jobs,
     strays: in_session.filter(process => not placed.has(process.pid)),
+    owner: ancestors.first_where(each => each.session == session and not each.is_login_or_shell()),
     outer_sessions: ancestors.map(process => process.session).filter(outer => outer != session),
   }
 }

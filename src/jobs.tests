@@ -62,10 +62,16 @@ test "a zombie isn't a command" {
 }
 
 test "what opened the terminal isn't a stray" {
-  tree = Tree([process(5, 1, 5, session: 4), process(10, 5, 10), shell(11, 10)])
+  login = Process { ..process(10, 5, 10), name: each("login", "sh").bytes }
+  tree = Tree([process(5, 1, 5, session: 4), login, shell(11, 10)])
   terminal = tree.terminal(10) else panic("it has a shell")
   expect terminal.strays.is_empty() and terminal.outer_sessions == [4]
   expect tree.terminal(4) is none
+}
+
+test "a program that owns the shell is, so it's mentioned even if no command is running" {
+  terminal = Tree([process(10, 1, 10), shell(11, 10)]).terminal(10) else panic("it has a shell")
+  expect terminal.owner?.pid == 10 and pids(terminal.strays) == [10]
 }
 
 test "a cycle of parents ends" {

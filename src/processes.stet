@@ -88,11 +88,13 @@ pub fn parse_strings(contents: [u8]) -> List<List<u8>>? {
 
 // Whether it's worth reading this process's arguments to see if it's an interactive shell.
 pub fn Process.may_be_shell(self) -> Bool {
-  @terminal is not none
-    and @ignores_sigttou
-    and not @is_fork
-    and shell_names.any(name => name.bytes == @name)
+  @terminal is not none and @ignores_sigttou and not @is_fork and @has_shell_name()
 }
+
+// These start a terminal's shell for her. Any other program starts one as its helper.
+pub fn Process.is_login_or_shell(self) -> Bool { @name == "login".bytes or @has_shell_name() }
+
+fn Process.has_shell_name(self) -> Bool { shell_names.any(name => name.bytes == @name) }
 
 // A shell that runs a script or a `-c` string isn't interactive: what it starts are its helpers.
 pub fn is_interactive_shell(process: Process, arguments: [List<u8>]) -> Bool {

@@ -275,7 +275,7 @@ fn Observation.environments(self) -> List<Environment> {
 fn Survey.context(self, seen: Observation, hidden: Secrets, policy: Policy) -> commands.Context {
   claim result.safe_list == policy.safe_list and result.shell == seen.terminal.shell
   claim identical(result.secrets, hidden) and identical(result.baseline, seen.baseline)
-  claim identical(result.own_environment, @own_environment)
+  claim identical(result.own_environment, @own_environment) and result.owner == seen.terminal.owner
   claim (result.opener is none) == every other in @observations {
     not seen.terminal.outer_sessions.has(other.terminal.shell.session)
   }
@@ -289,6 +289,7 @@ fn Survey.context(self, seen: Observation, hidden: Secrets, policy: Policy) -> c
     secrets: hidden,
     own_environment: @own_environment,
     opener: opener?.terminal.shell.pid,
+    owner: seen.terminal.owner,
   }
 }
 

@@ -18,6 +18,7 @@ type Copied =
   | redirected_file
   | helper_name
   | stray_name
+  | owner_name
   | unreadable_name
 
 fn process(pid: Int, name: [u8] = "vim") -> processes.Process {
@@ -69,7 +70,7 @@ fn vim_with(copied: Copied, value: [u8], variables: [List<u8>]) -> Sighting {
       process: process(11, value),
       environment: parsed(variables),
     }
-    :nowhere | :helper_name | :stray_name => {}
+    :nowhere | :helper_name | :stray_name | :owner_name => {}
   }
 
   sighting
@@ -95,6 +96,7 @@ fn script_with(source: Source, copied: Copied, value: [u8]) -> List<u8> {
       ..quiet.terminal,
       jobs: [job],
       strays: if copied is :stray_name { [named] } else { [] },
+      owner: if copied is :owner_name { named } else { none },
     },
     by_job: [JobSighting { job, members: [vim] }],
     inner_shells: [

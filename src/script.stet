@@ -396,6 +396,7 @@ fn explain(doubt: Doubt) -> Text {
     :disconnected => "Part of its pipeline has ended, or its input or output can't be traced."
     :may_be_adopted => "Its shell adopts orphans, so it may be a helper whose owner has ended."
     :opened_by_command(shell) => "A command in shell {shell} opened this terminal, and may own it."
+    :started_by(program) => "Its shell was started by {shown(program)}, which may own it."
   }
 }
 
