@@ -39,6 +39,13 @@ pub fn between(before: Environment, after: Environment, hidden: Secrets) -> List
     }
   }
 
+  // Whichever names belong to the old login, a screen that she chose isn't one of them.
+  claim every variable in after.variables() {
+    if variable.name == "DISPLAY".bytes and before.get(variable.name) != variable.value {
+      is_change(variable, before)
+    }
+  }
+
   claim every variable in before.variables() {
     name = variable.name
     if after.get(name) is none and is_shell_name(name) and not is_transient(name) {
