@@ -7,9 +7,6 @@
 - **What if a program writes over its own arguments?** `curl -u ada:…` blanks its password, and is
   enabled with the blanks, since they look typed. Only a changed first argument is noticed. The
   alternative is to doubt every argument that's empty or blank.
-- **Should `DISPLAY=:99 cmd` or `PROMPT='a cat' cmd` keep its variable?** Those names usually belong
-  to the old login or shell, so they're dropped, and the command is enabled without them. A note for
-  each would also appear wherever a virtualenv or an ssh agent is in use.
 
 ## Rules that must always hold
 
@@ -76,6 +73,9 @@ Variables:
   command, are exported too. That comes after any older command that didn't have them has started.
 - Variables that belong to the old shell or login, such as SHLVL, PS1 and SSH_AUTH_SOCK, are dropped
   without a note. Exported functions are dropped with one.
+- DISPLAY and PROMPT stay in a command's own line if they're set to something that the outermost shell
+  didn't start with. They're never unset, and never exported for a terminal. PROMPT is dropped if the
+  command was typed in a zsh, or an inner shell got that value from one.
 - A secret's value is also hidden in other variables, in arguments, and in the names of processes
   and redirected files, if it has six bytes or more. That includes a value that the shell split at
   its whitespace. Where masking would still leave it showing, the argument, or else the whole

@@ -20,29 +20,30 @@ const transient_names = """
   SHELLOPTS BASHOPTS BASHPID PPID UID EUID RANDOM SRANDOM SECONDS OPTIND HISTCMD MAILCHECK
   """
 
-pub fn between(before: Environment, after: Environment, hidden: Secrets) -> List<Change> {
+// `has_zsh_prompt` says that any PROMPT in `after` is a zsh's own.
+pub fn between(
+  before: Environment,
+  after: Environment,
+  hidden: Secrets,
+  has_zsh_prompt: Bool = false,
+) -> List<Change> {
   claim every change in result { is_discreet(change, hidden) }
 
   // Nothing is made up, and nothing is lost.
   claim every change in result { is_real(change, before, after, hidden) }
   claim every change in result {
     if change is :secret(name) | :unsupported(name) {
-      any variable in after.variables() { variable.name == name and is_change(variable, before) }
+      any variable in after.variables() {
+        variable.name == name and is_change(variable, before, has_zsh_prompt)
+      }
     }
   }
 
   claim every variable in after.variables() {
-    if is_change(variable, before) {
+    if is_change(variable, before, has_zsh_prompt) {
       result.has(:set(variable))
         or result.has(:secret(variable.name))
         or result.has(:unsupported(variable.name))
-    }
-  }
-
-  // Whichever names belong to the old login, a screen that she chose isn't one of them.
-  claim every variable in after.variables() {
-    if variable.name == "DISPLAY".bytes and before.get(variable.name) != variable.value {
-      is_change(variable, before)
     }
   }
 
@@ -55,7 +56,9 @@ pub fn between(before: Environment, after: Environment, hidden: Secrets) -> List
 
   var found = List<Change>()
   for variable in after.variables() {
-    if before.get(variable.name) != variable.value and not is_transient(variable.name) {
+    if before.get(variable.name) == variable.value { continue }
+    if has_zsh_prompt and variable.name == "PROMPT".bytes { continue }
+    if is_for_one_command(variable.name) or not is_transient(variable.name) {
       found.push(setting(variable, hidden))
     }
   }
@@ -70,8 +73,13 @@ pub fn between(before: Environment, after: Environment, hidden: Secrets) -> List
   found
 }
 
-pub spec fn is_change(variable: Variable, before: Environment) -> Bool {
-  before.get(variable.name) != variable.value and not is_transient(variable.name)
+pub spec fn is_change(variable: Variable, before: Environment, has_zsh_prompt: Bool) -> Bool {
+  before.get(variable.name) != variable.value
+    and if variable.name == "PROMPT".bytes {
+      not has_zsh_prompt
+    } else {
+      variable.name == "DISPLAY".bytes or not is_transient(variable.name)
+    }
 }
 
 // It isn't a secret variable, and doesn't hold a copy of one.
@@ -109,15 +117,15 @@ pub spec fn is_real(
 }
 
 // Returns what every command saw, which she probably exported. The rest was probably typed before
-// one command. A missing variable is never shared, or one `env -i` would empty her whole shell.
+// one command.
 pub fn shared(by_command: [Set<Change>]) -> Set<Change> {
   claim every change in result {
-    change is not :unset(_) and every changes in by_command { changes.has(change) }
+    is_for_terminal(change) and every changes in by_command { changes.has(change) }
   }
 
   claim if by_command.first() is some(first) {
     every change in first {
-      if change is not :unset(_) and by_command.all(each => each.has(change)) { result.has(change) }
+      if is_for_terminal(change) and by_command.all(each => each.has(change)) { result.has(change) }
     }
   } else {
     result.is_empty()
@@ -126,12 +134,22 @@ pub fn shared(by_command: [Set<Change>]) -> Set<Change> {
   first = by_command.first() else return Set()
   var common = Set<Change>()
   for change in first {
-    if change is not :unset(_) and by_command.all(each => each.has(change)) {
-      _ = common.add(change)
-    }
+    if may_share(change) and by_command.all(each => each.has(change)) { _ = common.add(change) }
   }
 
   common
+}
+
+pub spec fn is_for_terminal(change: Change) -> Bool {
+  change is not :unset(_) and omits(change, ["DISPLAY".bytes, "PROMPT".bytes])
+}
+
+fn may_share(change: Change) -> Bool {
+  match change {
+    :set(variable) => not is_for_one_command(variable.name)
+    :unset(_) => false  // One `env -i` would empty her whole shell.
+    :secret(_) | :unsupported(_) => true
+  }
 }
 
 fn setting(variable: Variable, hidden: Secrets) -> Change {
@@ -144,6 +162,9 @@ pub fn is_secret(variable: Variable, hidden: Secrets) -> Bool {
 }
 
 fn is_transient(name: [u8]) -> Bool { transient_names.words().any(each => each.bytes == name) }
+
+// These are transient for a terminal, but she also sets them for a command, which needs them.
+fn is_for_one_command(name: [u8]) -> Bool { name == "DISPLAY".bytes or name == "PROMPT".bytes }
 
 // A name that passes can go in the script without quotes.
 fn is_shell_name(name: [u8]) -> Bool {

@@ -18,6 +18,13 @@ test "what belongs to the old shell or login doesn't" {
     == []
 }
 
+test "DISPLAY and PROMPT count when they're set, and not when they're missing" {
+  name = each("DISPLAY", "PROMPT")
+  expect changed(["{name}=a"], ["{name}=b"]) == [set(name, "b")]
+  expect changed(["{name}=a"], []) == []
+  expect shared([Set.of([set(name, "b")])]).is_empty()
+}
+
 test "a secret is only named, and so is a copy of it" {
   expect changed(["OLD_KEY=hunter2"], ["OLD_KEY=hunter2", "PIN=1", "FLAGS=-p hunter2"])
     == [:secret("PIN".bytes), :secret("FLAGS".bytes)]

@@ -61,6 +61,7 @@ pub type Doubt =
 pub data Context {
   shell: Process,
   baseline: Environment?,  // what the shell started with
+  inner_shells: List<Sighting> = [],
   safe_list: SafeList,
   secrets: Secrets,
   // What this tool started with, which stands for what her startup files will set again.
@@ -223,13 +224,27 @@ pub fn changes_seen(sighting: Sighting, context: Context) -> List<Change>? {
   claim if not sighting.process.is_fork
       and context.baseline is some(before)
       and sighting.environment is some(after) {
-    result == changes.between(before, after, context.secrets)
+    result == changes.between(before, after, context.secrets, has_zsh_prompt(sighting, context))
   } else {
     result is none
   }
 
   if sighting.process.is_fork { return none }
-  changes.between(try context.baseline, try sighting.environment, context.secrets)
+  is_zshs = has_zsh_prompt(sighting, context)
+  changes.between(try context.baseline, try sighting.environment, context.secrets, is_zshs)
+}
+
+// In zsh, PROMPT is the shell's own prompt. A bash that's started from there passes it on.
+fn has_zsh_prompt(sighting: Sighting, context: Context) -> Bool {
+  is_child_of_zsh(sighting.process, context) or context.inner_shells.any(inner => {
+    is_child_of_zsh(inner.process, context)
+      and inner.environment?.get("PROMPT") == sighting.environment?.get("PROMPT")
+  })
+}
+
+fn is_child_of_zsh(process: Process, context: Context) -> Bool {
+  if process.parent == context.shell.pid { return context.shell.is_zsh() }
+  context.inner_shells.any(inner => inner.process.pid == process.parent and inner.process.is_zsh())
 }
 
 // A subshell has its shell's arguments, which say nothing of what it's doing.
@@ -250,7 +265,7 @@ spec fn has_only_own_secrets(sighting: Sighting, context: Context) -> Bool {
   context.baseline is some(before)
     and sighting.environment is some(after)
     and every variable in after.variables() {
-      if changes.is_change(variable, before)
+      if changes.is_change(variable, before, has_zsh_prompt(sighting, context))
           and not changes.is_discreet(:set(variable), context.secrets) {
         context.own_environment?.get(variable.name) == variable.value
       }
@@ -290,7 +305,12 @@ spec fn is_certain(sighting: Sighting, context: Context) -> Bool {
 spec fn has_repeatable_environment(sighting: Sighting, context: Context) -> Bool {
   context.baseline is some(before)
     and sighting.environment is some(after)
-    and every change in changes.between(before, after, context.secrets) {
+    and every change in changes.between(
+      before,
+      after,
+      context.secrets,
+      has_zsh_prompt(sighting, context),
+    ) {
       if change is :secret(name) { before.get(name) is none }
     }
 }

@@ -44,17 +44,20 @@ pub spec fn Terminal.is_discreet(self, hidden: Secrets) -> Bool {
     and every name in strays { secrets.is_clean(name, hidden) }
 }
 
-// It sets none of these variables, for the whole terminal or for a command.
-pub spec fn Terminal.omits(self, names: [List<u8>]) -> Bool {
+// It exports none of these variables for the whole terminal.
+pub spec fn Terminal.leaves_alone(self, names: [List<u8>]) -> Bool {
   (if @changes is some(shared) {
     every change in shared { changes.omits(change, names) }
-  })
-    and (every change in @later_changes { changes.omits(change, names) })
-    and every command in @commands {
-      every stage in command.stages {
-        every change in stage.changes { changes.omits(change, names) }
-      }
+  }) and every change in @later_changes { changes.omits(change, names) }
+}
+
+// Nor does it set them for a command.
+pub spec fn Terminal.omits(self, names: [List<u8>]) -> Bool {
+  @leaves_alone(names) and every command in @commands {
+    every stage in command.stages {
+      every change in stage.changes { changes.omits(change, names) }
     }
+  }
 }
 
 // How many of these projects' terminals are the one that has this shell.

@@ -94,6 +94,8 @@ pub fn Process.may_be_shell(self) -> Bool {
 // These start a terminal's shell for her. Any other program starts one as its helper.
 pub fn Process.is_login_or_shell(self) -> Bool { @name == "login".bytes or @has_shell_name() }
 
+pub fn Process.is_zsh(self) -> Bool { @name == "zsh".bytes }
+
 fn Process.has_shell_name(self) -> Bool { shell_names.any(name => name.bytes == @name) }
 
 // A shell that runs a script or a `-c` string isn't interactive: what it starts are its helpers.

@@ -285,6 +285,7 @@ fn Survey.context(self, seen: Observation, hidden: Secrets, policy: Policy) -> c
   commands.Context {
     shell: seen.terminal.shell,
     baseline: seen.baseline,
+    inner_shells: seen.inner_shells,
     safe_list: policy.safe_list,
     secrets: hidden,
     own_environment: @own_environment,
@@ -308,6 +309,7 @@ spec fn is_record_of(
     and (if terminal.changes is some(shared) {
       every change in shared { was_shared(change, seen, context) }
     })
+    and terminal.leaves_alone(["DISPLAY".bytes, "PROMPT".bytes])
     and terminal.later_changes.all(change => prompt_changes(seen, own_pid, context).has(change))
     and prompt_changes(seen, own_pid, context).all(change => {
       terminal.shares(change) or terminal.later_changes.has(change)
@@ -374,6 +376,7 @@ fn prompt_changes(
 ) -> List<changes.Change> {
   claim every change in result {
     changes.is_discreet(change, context.secrets)
+      and changes.is_for_terminal(change)
       and any witness in seen.members() + seen.inner_shells {
         commands.changes_seen(witness, context) is some(found) and found.has(change)
       }
@@ -405,7 +408,9 @@ fn shared_changes(witnesses: [Sighting], context: commands.Context) -> Set<chang
     == every witness in witnesses { commands.changes_seen(witness, context) is none }
   claim if result is some(shared) {
     every change in shared {
-      is_attested(change, witnesses, context) and changes.is_discreet(change, context.secrets)
+      is_attested(change, witnesses, context)
+        and changes.is_discreet(change, context.secrets)
+        and changes.is_for_terminal(change)
     }
   }
 
