@@ -86,6 +86,15 @@ pub fn review(job: Job, sightings: [Sighting], context: Context) -> Command {
     every sighting in sightings { has_only_own_secrets(sighting, context) }
   }
 
+  // Nor is it started with the blanks that it wrote over an argument, wherever that is.
+  claim if result.doubts.is_empty() {
+    every stage in result.stages {
+      every argument in stage.arguments {
+        argument.size < 2 or any byte in argument { byte != ' ' }
+      }
+    }
+  }
+
   // Enabled or not, a program keeps its arguments, unless a secret is in them.
   claim every at, sighting in sightings {
     if not sighting.process.is_fork and has_clean_arguments(sighting, context.secrets) {

@@ -52,6 +52,15 @@ test "what can't be seen or repeated is doubtful" {
     .has(:suspended)
 }
 
+test "so is an argument of two or more spaces and nothing else, which is kept as it is" {
+  argument = each("  ", "            ", "", " ", "  a", "a  ", "\t\t", " \n ")
+  var sighting = vim()
+  sighting.arguments.insert(each(1, 2), argument.bytes)
+  command = reviewed([sighting])
+  expect command.doubts.size == if argument == "  " or argument.size == 12 { 1 } else { 0 }
+  expect command.stages[0].arguments == sighting.arguments
+}
+
 test "so is a command that may be another's helper" {
   expect reviewed([vim()], Context { ..context(), shell: process(1) }).doubts.has(:may_be_adopted)
   expect reviewed([vim()], Context { ..context(), opener: 5 }).doubts.has(:opened_by_command(5))
