@@ -4,9 +4,6 @@
 
 - **What if ~/.bashrc never ends, as with `exec zsh`?** That window isn't restored, and its first line
   says what to type. Typing that for her is no longer an option, since a question could take it.
-- **What if a program writes over its own arguments?** `curl -u ada:…` blanks its password, and is
-  enabled with the blanks, since they look typed. Only a changed first argument is noticed. The
-  alternative is to doubt every argument that's empty or blank.
 
 ## Rules that must always hold
 
@@ -49,6 +46,7 @@ A listed command is still disabled if:
 - it's suspended, a subshell or unreadable, or its folder is gone, or has changed or been renamed
   since it started;
 - its environment or its shell's couldn't be read, or its arguments hold a secret;
+- an argument is two or more spaces and nothing else, even if she typed it that way;
 - its first argument doesn't lead to the file that's running, or that file has been replaced;
 - part of its pipeline has ended, it uses `<(…)`, or its input, output or errors are redirected to
   anything but /dev/null (output is written as `>>`, so enabling it never wipes a log);

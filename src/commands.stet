@@ -50,6 +50,7 @@ pub type Doubt =
   | secret_unmatched(name: List<u8>)
   | suspended
   | passes_descriptor
+  | blanked
   | secret_in_arguments(name: List<u8>)
   | redirected
   | disconnected
@@ -89,9 +90,7 @@ pub fn review(job: Job, sightings: [Sighting], context: Context) -> Command {
   // Nor is it started with the blanks that it wrote over an argument, wherever that is.
   claim if result.doubts.is_empty() {
     every stage in result.stages {
-      every argument in stage.arguments {
-        argument.size < 2 or any byte in argument { byte != ' ' }
-      }
+      every argument in stage.arguments { not is_only_spaces(argument) }
     }
   }
 
@@ -223,8 +222,8 @@ spec fn Doubt.is_discreet(self, hidden: Secrets) -> Bool {
       | :secret_unmatched(_)
       | :secret_in_arguments(_)
       | :opened_by_command(_) => true
-    :subshell | :no_folder | :no_environment | :suspended | :passes_descriptor | :redirected
-      | :disconnected | :may_be_adopted => true
+    :subshell | :no_folder | :no_environment | :suspended | :passes_descriptor | :blanked
+      | :redirected | :disconnected | :may_be_adopted => true
   }
 }
 
@@ -306,8 +305,13 @@ spec fn is_certain(sighting: Sighting, context: Context) -> Bool {
     and (every argument in sighting.arguments {
       not argument.contains("/dev/fd/") and not argument.contains("/proc/self/fd/")
     })
+    and (every argument in sighting.arguments { not is_only_spaces(argument) })
     and has_repeatable_environment(sighting, context)
     and has_only_own_secrets(sighting, context)
+}
+
+spec fn is_only_spaces(argument: [u8]) -> Bool {
+  argument.size >= 2 and every byte in argument { byte == ' ' }
 }
 
 // Both environments were read, and no value that's left out had replaced one of the shell's.
@@ -349,9 +353,10 @@ fn doubts_about(sighting: Sighting, context: Context) -> List<Doubt> {
   if sighting.moved_to is some(folder) { doubts.push(:moved(folder)) }
   if sighting.process.state is :suspended { doubts.push(:suspended) }
 
-  // Unmasked, they'd let this doubt tell her reader something about a secret's value.
+  // Unmasked, they'd let these doubts tell her reader something about a secret's value.
   arguments = context.secrets.mask_arguments(sighting.arguments)
   if arguments.any(names_descriptor) { doubts.push(:passes_descriptor) }
+  if arguments.any(is_blanked) { doubts.push(:blanked) }
   exposed = context.secrets.found_in_arguments(sighting.arguments)
   doubts.extend(exposed.map(name => Doubt.secret_in_arguments(name)))
   doubts
@@ -389,4 +394,9 @@ fn environment_doubts(sighting: Sighting, context: Context) -> List<Doubt> {
 // This is what the shell puts in place of `<(…)`.
 fn names_descriptor(argument: List<u8>) -> Bool {
   argument.contains("/dev/fd/") or argument.contains("/proc/self/fd/")
+}
+
+// This is what curl leaves of a login. An empty argument or one space is more likely to be hers.
+fn is_blanked(argument: List<u8>) -> Bool {
+  argument.size >= 2 and argument.all(byte => byte == ' ')
 }

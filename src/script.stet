@@ -389,6 +389,7 @@ fn explain(doubt: Doubt) -> Text {
     :no_environment => "Its environment was written over, or couldn't be read."
     :suspended => "It was suspended, and this would set it running."
     :passes_descriptor => "An argument names a pipe that the shell had opened, as for <(...)."
+    :blanked => "An argument is only spaces. It may have written over what you typed, as curl does."
     :secret_in_arguments(name) => {
       "Its arguments held the secret in {shown(name)}. Put that back in place of <{shown(name)}>."
     }
