@@ -16,6 +16,7 @@
 7. Recording disturbs nothing: it signals no process, runs no program and overwrites no file.
 8. No command is enabled if it had a changed secret whose value forty itself didn't have.
 9. In bash, nothing answers a startup file's question but me.
+10. No secret's value gets into the plan because I said that some other variable isn't secret.
 
 ## Other rules
 

@@ -1,4 +1,4 @@
-// forty [-o FILE] [--safe FILE] [--secret NAME]... PID...
+// forty [-o FILE] [--safe FILE] [--secret NAME]... [--not-secret NAME]... PID...
 //
 // Exits with 0 if every terminal was recorded, with 1 if some were skipped, and with 2 if there's
 // no plan.
@@ -19,12 +19,17 @@ data Options {
   output: cli.File?,    // save the script in this new file, in place of printing it
   safe: cli.File?,      // the programs to enable, one on each line (default: ~/.config/forty/safe)
   secrets: List<Text>,  // leave this variable out, as well as those that look secret
+  exempt: List<Text>,   // keep this variable, even if it looks secret
 }
 
 type Pids = List<Pid> where it.size > 0
 
 Options is cli.Cli {
-  pids as "PID", output as "-o --output FILE", safe as "--safe FILE", secrets as "--secret NAME"
+  pids as "PID",
+  output as "-o --output FILE",
+  safe as "--safe FILE",
+  secrets as "--secret NAME",
+  exempt as "--not-secret NAME"
 }
 
 fn read_safe_list(given: cli.File?) -> SafeList {
@@ -51,8 +56,14 @@ fn run(options: Options) -> u8 {
   claim before recording.record(pids, policy) {
     pids == options.pids.map(pid => Int(pid))
       and (every name in options.secrets { policy.secret_names.has(system.raw_name_bytes(name)) })
+      and policy.exempt_names == options.exempt.map(name => system.raw_name_bytes(name))
       and last read_safe_list returned safe
       and policy.safe_list == safe
+  }
+
+  // Nothing is recorded if she has said both that a name is secret and that it isn't.
+  claim before recording.record(_, _) {
+    every name in options.exempt { not options.secrets.has(name) }
   }
 
   // What's saved or printed is the script for that recording.
@@ -70,9 +81,14 @@ fn run(options: Options) -> u8 {
     last recording.record returned recorded and recorded.skipped.is_empty()
   }
 
+  if options.exempt.first_where(name => options.secrets.has(name)) is some(name) {
+    return io.report(2, "forty: {name} is named by both --secret and --not-secret")
+  }
+
   policy = recording.Policy {
     safe_list: read_safe_list(options.safe),
     secret_names: options.secrets.map(name => system.raw_name_bytes(name)),
+    exempt_names: options.exempt.map(name => system.raw_name_bytes(name)),
     home: home_folder(),
   }
 

@@ -110,6 +110,18 @@ test "only login and shells may come before a terminal's outermost shell" with s
   })
 }
 
+test "a name can't be both secret and not" with scenarios {
+  with_machine(() => {
+    options = "--not-secret A --secret B --not-secret MAX_TOKENS --secret MAX_TOKENS"
+    expect run_command("{options} {each("", "-o plan.sh")} 10") == CommandResult {
+      exit_code: 2,
+      stderr: "forty: MAX_TOKENS is named by both --secret and --not-secret\n",
+    }
+
+    expect read_file("plan.sh") is none
+  })
+}
+
 test "a table that can't be understood isn't half recorded" with scenarios {
   with_machine(() => {
     write_file("/proc/11/stat", "11 (bash) S")

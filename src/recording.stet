@@ -11,7 +11,12 @@ import ./projects
 import ./safe_list { SafeList }
 import ./secrets { Secrets }
 
-pub data Policy { safe_list: SafeList, secret_names: List<List<u8>>, home: List<u8>? }
+pub data Policy {
+  safe_list: SafeList,
+  secret_names: List<List<u8>>,
+  exempt_names: List<List<u8>> = [],  // those that she has said aren't secret
+  home: List<u8>?,
+}
 
 // What could be seen of a terminal, before anything is decided.
 type Observation {
@@ -126,6 +131,7 @@ fn decide(survey: Survey, policy: Policy) -> List<plan.Project> {
       survey.own_pid,
       survey.context(seen, hidden, policy),
       policy.secret_names,
+      policy.exempt_names,
     )
   }
 
@@ -141,9 +147,14 @@ fn decide(survey: Survey, policy: Policy) -> List<plan.Project> {
 // A secret that shows in one place is hidden everywhere. It may be an argument of a command such
 // as sudo, whose own environment can't be read.
 fn Survey.secrets(self, policy: Policy) -> Secrets {
-  claim if @own_environment is some(own) { result.covers(own, policy.secret_names) }
+  claim if @own_environment is some(own) {
+    result.covers(own, policy.secret_names, policy.exempt_names)
+  }
+
   claim every seen in @observations {
-    every found in seen.environments() { result.covers(found, policy.secret_names) }
+    every found in seen.environments() {
+      result.covers(found, policy.secret_names, policy.exempt_names)
+    }
   }
 
   // A variable that she named is just as secret when it's an argument, as in `sudo KEY=x cmd`.
@@ -154,7 +165,7 @@ fn Survey.secrets(self, policy: Policy) -> Secrets {
   }
 
   assigned = @arguments().filter_map(each => secrets.assignment(each, policy.secret_names))
-  secrets.find(@environments() + assigned, policy.secret_names)
+  secrets.find(@environments() + assigned, policy.secret_names, policy.exempt_names)
 }
 
 fn Survey.environments(self) -> List<Environment> {
@@ -426,10 +437,11 @@ proof fn terminal_omits(
   own_pid: Int,
   context: commands.Context,
   names: [List<u8>],
+  exempt: [List<u8>],
 ) {
   require is_record_of(terminal, seen, own_pid, context)
   require every sighting in seen.members() + seen.inner_shells {
-    if sighting.environment is some(found) { context.secrets.covers(found, names) }
+    if sighting.environment is some(found) { context.secrets.covers(found, names, exempt) }
   }
 
   claim terminal.omits(names)

@@ -77,7 +77,7 @@ fn vim_with(copied: Copied, value: [u8], variables: [List<u8>]) -> Sighting {
 }
 
 // Terminal 10 is running vim, which is safe, and terminal 20 is idle. LAB is named by --secret.
-fn script_with(source: Source, copied: Copied, value: [u8]) -> List<u8> {
+fn script_with(source: Source, copied: Copied, value: [u8], exempt: [List<u8>] = []) -> List<u8> {
   var set_in = List.filled(Source.all.size, List<List<u8>>())
   set_in[Int(source)].push(concat(["LAB=", value]))
 
@@ -111,7 +111,13 @@ fn script_with(source: Source, copied: Copied, value: [u8]) -> List<u8> {
     own_environment: parsed(set_in[Int(Source.this_tool)]),
   }
 
-  policy = Policy { safe_list: safe_list.parse("vim"), secret_names: ["LAB".bytes], home: none }
+  policy = Policy {
+    safe_list: safe_list.parse("vim"),
+    secret_names: ["LAB".bytes],
+    exempt_names: exempt,
+    home: none,
+  }
+
   script.write(Plan { projects: decide(survey, policy), skipped: [] })
 }
 
@@ -131,6 +137,12 @@ test "that holds for any value that the plan has no other reason to contain" (
   value = concat(["hush-hush", ending.filter(byte => byte != 0)])
   expect script_with(source, copied, value).utf8_lossy()
     == script_with(source, copied, "hunter3").utf8_lossy()
+}
+
+test "exempting a variable that holds a copy shows nothing more" {
+  source = each(Source.all)
+  expect script_with(source, :variable, "hunter2", ["FLAGS".bytes]).utf8_lossy()
+    == script_with(source, :variable, "hunter2").utf8_lossy()
 }
 
 // The copy in a variable is a changed secret, and this tool doesn't have it.

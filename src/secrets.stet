@@ -38,15 +38,16 @@ const non_letters = ascii_set_where(c => c is not 'A'..='Z')
 // A value with whitespace is here twice: as it is, and as a shell would split it.
 pub type Secrets { pub readonly variables: List<Variable> }
 
-// `declared` has the names that she has said are secret.
-pub fn find(environments: [Environment], declared: [List<u8>]) -> Secrets {
-  claim every each in environments { result.covers(each, declared) }
+// `declared` has the names that she has said are secret, and `exempt` those that she has said
+// aren't.
+pub fn find(environments: [Environment], declared: [List<u8>], exempt: [List<u8>] = []) -> Secrets {
+  claim every each in environments { result.covers(each, declared, exempt) }
 
   // Nothing else is kept from her.
   claim every secret in result.variables {
     any each in environments {
       any variable in each.variables() {
-        (declared.has(variable.name) or looks_secret(variable))
+        is_secret_itself(variable, declared, exempt)
           and (secret == variable or secret == as_unquoted(variable))
       }
     }
@@ -55,7 +56,7 @@ pub fn find(environments: [Environment], declared: [List<u8>]) -> Secrets {
   var variables = List<Variable>()
   for each in environments {
     for variable in each.variables() {
-      if declared.has(variable.name) or looks_secret(variable) {
+      if declared.has(variable.name) or (looks_secret(variable) and not exempt.has(variable.name)) {
         variables.push_unique(variable)
         variables.push_unique(as_unquoted(variable))
       }
@@ -82,11 +83,20 @@ pub fn assignment(argument: [u8], declared: [List<u8>]) -> Environment? {
   environment.only(Variable { name, value: value.cut(' ').0 })
 }
 
-// It has every variable there that she named, or that looks secret.
-pub spec fn Secrets.covers(self, found: Environment, declared: [List<u8>]) -> Bool {
+pub spec fn Secrets.covers(
+  self,
+  found: Environment,
+  declared: [List<u8>],
+  exempt: [List<u8>],
+) -> Bool {
   every variable in found.variables() {
-    if declared.has(variable.name) or looks_secret(variable) { @variables.has(variable) }
+    if is_secret_itself(variable, declared, exempt) { @variables.has(variable) }
   }
+}
+
+// Only its own name can exempt it, whichever other variables have the same value.
+spec fn is_secret_itself(variable: Variable, declared: [List<u8>], exempt: [List<u8>]) -> Bool {
+  declared.has(variable.name) or (looks_secret(variable) and not exempt.has(variable.name))
 }
 
 // What's left of a value after `$NAME` without quotes, which keeps only its words.

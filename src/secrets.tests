@@ -1,5 +1,6 @@
-fn secrets_of(entries: [Str], declared: [List<u8>] = []) -> Secrets {
-  find([environment.parse(entries.map(entry => copy entry.bytes)) else panic("no =")], declared)
+fn secrets_of(entries: [Str], declared: [List<u8>] = [], exempt: [List<u8>] = []) -> Secrets {
+  parsed = environment.parse(entries.map(entry => copy entry.bytes)) else panic("no =")
+  find([parsed], declared, exempt)
 }
 
 fn is_secret(entry: Str) -> Bool { not secrets_of([entry]).variables.is_empty() }
@@ -55,6 +56,13 @@ test "ordinary variables aren't secret" {
 test "she can name more" {
   expect secrets_of(["LAB=x", "A=y"], ["LAB".bytes]).variables.map(each => each.name)
     == ["LAB".bytes]
+}
+
+test "she can exempt a name, exactly as it's spelled" {
+  value = each("100000", "hf_abcdef")
+  entries: List<Text> = ["MAX_TOKENS={value}", "max_tokens={value}", "MAX_TOKENS2={value}"]
+  expect secrets_of(entries, exempt: ["MAX_TOKENS".bytes]).variables.map(each => each.name)
+    == ["max_tokens".bytes, "MAX_TOKENS2".bytes]
 }
 
 test "an argument sets a variable if its name is in capitals, or she has named it" {

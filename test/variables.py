@@ -1,6 +1,6 @@
 #!/usr/bin/env python3
 """Changed variables come back, and secrets stay out of the plan."""
-from desk import Terminal, expect, processes, read, record, wait_for
+from desk import Terminal, expect, processes, read, record, wait_for, write
 
 
 def changed(pid):
@@ -89,4 +89,22 @@ expect(
     "env 'API_KEY=<API_KEY>' sleep",
     "'TOKEN=<TOKEN> sleep 700; :'",
     "-e 'DB_PASSWORD=<DB_PASSWORD>' -e 'lab=<lab>')",
+)
+
+# She can say that a name isn't secret, which doesn't reveal any other secret inside it.
+write("Makefile", "all:\n\t@sleep 700\n")
+making = Terminal()
+making.run("export API_KEY=abcdef123456 SORT_KEY=by-abcdef123456")
+making.start("make MAX_TOKENS=100000", "sleep")
+exempt = ["--not-secret", "MAX_TOKENS", "--not-secret", "SORT_KEY"]
+plan = record(making, safe=["make"], options=exempt, API_KEY="abcdef123456")
+assert "abcdef123456" not in plan, plan
+expect(plan, "exec make MAX_TOKENS=100000)\n", "# Left out, as it may be secret: SORT_KEY\n")
+
+counting = Terminal()
+counting.start("SORT_KEY=by-date dash -c 'sleep 700; :' MAX_TOKENS=100000", "sleep")
+expect(
+    record(counting, safe=["dash"], options=exempt),
+    "\n  export SORT_KEY=by-date\n",
+    "\n  (exec dash -c 'sleep 700; :' MAX_TOKENS=100000)\n",
 )
