@@ -2,6 +2,10 @@
 
 ## Open questions
 
+- **What if a `--not-secret` variable has a secret of under six bytes in it?** Those aren't masked
+  elsewhere, so the variable stays hidden: `SORT_KEY=by-1234` does, beside `PIN=1234`. Part of a longer
+  number or word doesn't count, or `USE_AUTH=1` would hide `MAX_TOKENS=100000`. So `SORT_KEY=912345`
+  would be written. The alternative is to count every match.
 - **What if ~/.bashrc never ends, as with `exec zsh`?** That window isn't restored, and its first line
   says what to type. Typing that for her is no longer an option, since a question could take it.
 

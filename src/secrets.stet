@@ -47,24 +47,34 @@ pub fn find(environments: [Environment], declared: [List<u8>], exempt: [List<u8>
   claim every secret in result.variables {
     any each in environments {
       any variable in each.variables() {
-        is_secret_itself(variable, declared, exempt)
+        (is_secret_itself(variable, declared, exempt)
+            or (looks_secret(variable) and holds_short_secret(variable, result.variables)))
           and (secret == variable or secret == as_unquoted(variable))
       }
     }
   }
 
-  var variables = List<Variable>()
-  for each in environments {
-    for variable in each.variables() {
-      if declared.has(variable.name) or (looks_secret(variable) and not exempt.has(variable.name)) {
-        variables.push_unique(variable)
-        variables.push_unique(as_unquoted(variable))
-      }
-    }
-  }
+  suspects = suspects_in(environments, declared)
+  certain = suspects.filter(each => declared.has(each.name) or not exempt.has(each.name))
+
+  // Masking would miss a short secret, so an exempt variable that holds one stays hidden itself.
+  short = with_unquoted(certain).filter(secret => not is_traced(secret))
+  holders = suspects.filter(each => {
+    exempt.has(each.name) and short.any(secret => has_word(each.value, secret.value))
+  })
+
+  hidden = certain + holders
 
   // Longest first, so that masking a secret that's part of another doesn't leave the rest showing.
-  Secrets { variables: variables.sorted_by(variable => -variable.value.size) }
+  variables = with_unquoted(hidden).sorted_by(variable => -variable.value.size)
+  prove every each in short { variables.has(each) }
+  prove every each in hidden {
+    suspects.has(each)
+      and (is_secret_itself(each, declared, exempt)
+        or (looks_secret(each) and holds_short_secret(each, variables)))
+  }
+
+  Secrets { variables }
 }
 
 // Returns the variable that an argument may set, as in `sudo KEY=x cmd` or `docker run -e KEY=x`.
@@ -97,6 +107,69 @@ pub spec fn Secrets.covers(
 // Only its own name can exempt it, whichever other variables have the same value.
 spec fn is_secret_itself(variable: Variable, declared: [List<u8>], exempt: [List<u8>]) -> Bool {
   declared.has(variable.name) or (looks_secret(variable) and not exempt.has(variable.name))
+}
+
+spec fn holds_short_secret(variable: Variable, all: [Variable]) -> Bool {
+  any secret in all {
+    secret.value.size < 6 and variable.value.contains(secret.value)
+  }
+}
+
+// 1234 is in by-1234 and pin1234. It's only by chance that 10 is in 100000, so that doesn't count.
+fn has_word(text: [u8], word: [u8]) -> Bool {
+  claim if result { text.contains(word) }
+
+  if word.is_empty() or not text.contains(word) { return false }
+  for start in 0..=text.size - word.size {
+    end = start + word.size
+    if text[start..end] == word and is_boundary(text, start) and is_boundary(text, end) {
+      return true
+    }
+  }
+
+  false
+}
+
+fn is_boundary(text: [u8], at: Int) -> Bool {
+  (some(before), some(after)) = (text.get(at - 1), text.get(at)) else return true
+  not (before.is_digit() and after.is_digit()) and not (before.is_letter() and after.is_letter())
+}
+
+fn suspects_in(environments: [Environment], declared: [List<u8>]) -> List<Variable> {
+  claim every each in environments {
+    every variable in each.variables() {
+      if declared.has(variable.name) or looks_secret(variable) { result.has(variable) }
+    }
+  }
+
+  claim every variable in result {
+    (declared.has(variable.name) or looks_secret(variable))
+      and any each in environments { each.variables().has(variable) }
+  }
+
+  var suspects = List<Variable>()
+  for each in environments {
+    for variable in each.variables() {
+      if declared.has(variable.name) or looks_secret(variable) { suspects.push_unique(variable) }
+    }
+  }
+
+  suspects
+}
+
+fn with_unquoted(variables: [Variable]) -> List<Variable> {
+  claim every variable in variables { result.has(variable) and result.has(as_unquoted(variable)) }
+  claim every each in result {
+    any variable in variables { each == variable or each == as_unquoted(variable) }
+  }
+
+  var forms = List<Variable>()
+  for variable in variables {
+    forms.push_unique(variable)
+    forms.push_unique(as_unquoted(variable))
+  }
+
+  forms
 }
 
 // What's left of a value after `$NAME` without quotes, which keeps only its words.

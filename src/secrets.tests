@@ -65,6 +65,24 @@ test "she can exempt a name, exactly as it's spelled" {
     == ["max_tokens".bytes, "MAX_TOKENS2".bytes]
 }
 
+fn stays_secret(value: Str, beside: Str) -> Bool {
+  secrets_of(["SORT_KEY={value}", beside], exempt: ["SORT_KEY".bytes]).variables
+    .any(each => each.name == "SORT_KEY".bytes)
+}
+
+test "an exempt variable stays secret if it holds one that's too short to mask" {
+  expect stays_secret(
+    each("1234", "by-1234", "pin1234", "1234:x", "12345,1234"),
+    each("PIN=1234", "PIN=1234\n"),
+  )
+  expect stays_secret("ada:a-b!", "PW=a-b!")
+}
+
+test "but not if that's only part of a longer number or word" {
+  expect not stays_secret("100000", each("USE_AUTH=1", "MIN_TOKENS=10", "PIN=00", "PW="))
+  expect not stays_secret("by-nose", "USE_AUTH=no")
+}
+
 test "an argument sets a variable if its name is in capitals, or she has named it" {
   declared: List<List<u8>> = ["lab".bytes]
   expect assignment("API_KEY2=a=b", declared)?.get("API_KEY2") == "a=b".bytes
