@@ -131,6 +131,12 @@ pub fn shared(by_command: [Set<Change>]) -> Set<Change> {
     result.is_empty()
   }
 
+  claim if by_command is [only] {
+    every change in only {
+      if is_for_terminal(change) { result.has(change) }
+    }
+  }
+
   first = by_command.first() else return Set()
   var common = Set<Change>()
   for change in first {

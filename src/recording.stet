@@ -393,7 +393,33 @@ fn prompt_changes(
       }
   }
 
+  // What this tool shows of the prompt where it was typed isn't lost.
+  claim if seen.members().first_where(member => member.process.pid == own_pid) is some(own) {
+    keeps_changes_of(own, result, context)
+  }
+
+  // Nor is what the innermost shell started with, unless something newer can be seen there.
+  claim if seen.inner_shells.last() is some(inner) {
+    keeps_changes_of(inner, result, context) or any member in seen.members() {
+      member.process.pid == own_pid
+        or (member.process.parent == inner.process.pid
+          and commands.changes_seen(member, context) is not none)
+    }
+  }
+
   shared_changes(seen.prompt_witnesses(own_pid), context)?.keys() else []
+}
+
+spec fn keeps_changes_of(
+  witness: Sighting,
+  kept: [changes.Change],
+  context: commands.Context,
+) -> Bool {
+  if commands.changes_seen(witness, context) is some(found) {
+    every change in found {
+      if changes.is_for_terminal(change) { kept.has(change) }
+    }
+  }
 }
 
 // This tool has just been typed there. Failing that, an inner shell shows what it started with,
@@ -425,8 +451,18 @@ fn shared_changes(witnesses: [Sighting], context: commands.Context) -> Set<chang
     }
   }
 
+  claim if witnesses is [only] and result is some(shared) {
+    keeps_changes_of(only, shared.keys(), context)
+  }
+
   seen = witnesses.filter_map(witness => commands.changes_seen(witness, context))
-  if seen.is_empty() { none } else { changes.shared(seen.map(each => Set.of(each))) }
+  if seen.is_empty() { return none }
+  sets = seen.map(each => Set.of(each))
+  prove if witnesses is [only] and commands.changes_seen(only, context) is some(found) {
+    seen == [found] and sets.size == 1 and every change in found { sets[0].has(change) }
+  }
+
+  changes.shared(sets)
 }
 
 // Whatever a terminal sets was seen in one of its environments, where it would have been found

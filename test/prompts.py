@@ -44,3 +44,18 @@ before.run("VENV=old bash --norc")
 before.start("export VENV=new; sleep 700 &", "sleep")
 record(before, safe=["sleep"])
 assert venv(Terminal().start(". ./plan.sh 1; cat", "cat")[0]) == "new"
+
+# It's the innermost shell's prompt, and a loop that's typed there shows nothing newer.
+for last_line, expected in [("VENV=two bash --norc", "two"), ("while sleep 700; do :; done &", "one")]:
+    has_loop = last_line.startswith("while")
+    before = Terminal()
+    for line in ["sleep 700 &", "VENV=one bash --norc", last_line]:
+        before.run(line)
+    wait_for(before.pid, "sleep", 2 if has_loop else 1)
+    plan = record(before, safe=["sleep"])
+    assert ("REVIEW: It's a loop" in plan) == has_loop and plan.count("\n  (") == 1, plan
+
+    after = Terminal()
+    [probe] = after.start(". ./plan.sh 1; cat", "cat")
+    assert venv(probe) == expected, plan
+    assert venv(wait_for(after.pid, "sleep")[0]) is None, plan
