@@ -7,7 +7,13 @@
   number or word doesn't count, or `USE_AUTH=1` would hide `MAX_TOKENS=100000`. So `SORT_KEY=912345`
   would be written. The alternative is to count every match.
 - **What if ~/.bashrc never ends, as with `exec zsh`?** That window isn't restored, and its first line
-  says what to type. Typing that for her is no longer an option, since a question could take it.
+  says what to type. It isn't typed for her, since a question could take it as its answer.
+- **Should a secret that isn't a change be compared with forty's too?** It isn't, so a command is
+  enabled if its shell *started* with a staging DB_URL and still has it. Nor are the old login's own,
+  such as STARSHIP_SESSION_KEY, which differs in every terminal.
+- **Should an inner shell's variables come back if it has a command, and there's an older job?** After
+  `sleep 700 &`, `VENV=one bash` and `sleep 701 &`, the second sleep gets VENV and the prompt doesn't.
+  The alternative is to export what that shell started with, if all of its commands still have it.
 
 ## Rules that must always hold
 
@@ -72,8 +78,9 @@ Variables:
   files count. Changes that all of a terminal's commands share are exported there, and the rest go
   with their own command. With only one command, `A=1 command` looks the same as `export A=1`.
   An `unset` only ever goes with a command.
-- This tool's own variables, in the terminal where she types it, and those of an inner shell with no
-  command, are exported too. That comes after any older command that didn't have them has started.
+- This tool's own variables, in the terminal where she types it, and those of the innermost shell if
+  it has no command but loops, are exported too. That comes after any older command that didn't have
+  them has started.
 - Variables that belong to the old shell or login, such as SHLVL, PS1 and SSH_AUTH_SOCK, are dropped
   without a note. Exported functions are dropped with one.
 - DISPLAY and PROMPT stay in a command's own line if they're set to something that the outermost shell
