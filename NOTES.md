@@ -2,18 +2,12 @@
 
 ## Open questions
 
-- **What if a `--not-secret` variable has a secret of under six bytes in it?** Those aren't masked
-  elsewhere, so the variable stays hidden: `SORT_KEY=by-1234` does, beside `PIN=1234`. Part of a longer
-  number or word doesn't count, or `USE_AUTH=1` would hide `MAX_TOKENS=100000`. So `SORT_KEY=912345`
-  would be written. The alternative is to count every match.
-- **What if ~/.bashrc never ends, as with `exec zsh`?** That window isn't restored, and its first line
-  says what to type. It isn't typed for her, since a question could take it as its answer.
-- **Should a secret that isn't a change be compared with forty's too?** It isn't, so a command is
-  enabled if its shell *started* with a staging DB_URL and still has it. Nor are the old login's own,
-  such as STARSHIP_SESSION_KEY, which differs in every terminal.
-- **Should an inner shell's variables come back if it has a command, and there's an older job?** After
-  `sleep 700 &`, `VENV=one bash` and `sleep 701 &`, the second sleep gets VENV and the prompt doesn't.
-  The alternative is to export what that shell started with, if all of its commands still have it.
+- **Does `forty note --secret SITE` also hide the SITE of a command that's running there?** It does,
+  unless the recording has `--not-secret SITE`, since what a note left out stays out. So that command
+  may be left for review. The alternative is to write the value in the command's own line.
+- **Should the notes of closed terminals be removed?** They aren't, though nothing reads them again.
+  In a home folder that's shared, they can't be told from another machine's live notes. Each is one
+  small file, and the folder can be emptied after a reboot, before the plan is run.
 
 ## Rules that must always hold
 
@@ -27,6 +21,12 @@
 8. No command is enabled if it had a changed secret whose value forty itself didn't have.
 9. In bash, nothing answers a startup file's question but me.
 10. No secret's value gets into the plan because I said that some other variable isn't secret.
+11. A note reaches only the terminal that it was made for, and that terminal's restoration, even when
+    a process number is used again, before or after a reboot.
+12. A note's text runs nothing, whatever is in it.
+13. No secret that forty recognizes is stored in a note, or gets from one into the plan.
+14. A note never enables a command, and each restored command gets just the variables that it had.
+15. Only `forty note` changes anything under ~/.local/state/forty, and it writes nowhere else.
 
 ## Other rules
 
@@ -73,14 +73,15 @@ A listed command is still disabled if:
 
 Variables:
 
-- If nothing in a terminal shows its variables, the plan says that its changes couldn't be seen.
+- If neither a process nor a note shows a terminal's variables, the plan and standard error say so.
 - A change is a difference from the environment that the shell started with, so exports from startup
   files count. Changes that all of a terminal's commands share are exported there, and the rest go
   with their own command. With only one command, `A=1 command` looks the same as `export A=1`.
   An `unset` only ever goes with a command.
-- This tool's own variables, in the terminal where she types it, and those of the innermost shell if
-  it has no command but loops, are exported too. That comes after any older command that didn't have
-  them has started.
+- This tool's own variables, in the terminal where she types it, are exported too. Elsewhere, so are
+  the noted ones, and each that the innermost shell started with, if all of that shell's commands
+  still have it. That comes after any command that didn't have them has started, and for a foreground
+  one, once it ends or is suspended, even by Ctrl-C.
 - Variables that belong to the old shell or login, such as SHLVL, PS1 and SSH_AUTH_SOCK, are dropped
   without a note. Exported functions are dropped with one.
 - DISPLAY and PROMPT stay in a command's own line if they're set to something that the outermost shell
@@ -94,9 +95,37 @@ Variables:
   name is given by `--secret`. So does one whose name is in capitals, up to its first space.
 - A command that had a secret only starts if that variable is set again, as by a startup file.
 
+Making a note:
+
+- A note is its terminal's for as long as that terminal is open, whichever shells come and go there.
+- Variables are only taken if one of the terminal's shells ran forty itself, or in a `$(…)`. A script,
+  a loop in the background and a shell that a program owns, as after `exec vim`, are helpers.
+- `--for` takes any process number in the terminal. It takes no variables even from her own.
+- An empty TEXT removes the text and renews the variables. Text that begins with a dash follows `--`.
+- Whatever is kept of an earlier note is searched for secrets again. Its `--secret` names last until
+  both its text and its variables are replaced at once, or `--not-secret` names them. Its
+  `--not-secret` names last as long as its variables do.
+- A word of the text such as `API_KEY=…` counts as it does in an argument, even inside quotes.
+- Notes are found by HOME, and XDG_STATE_HOME is ignored. So a terminal that has changed HOME keeps
+  its note where other terminals don't look.
+- `forty notes` reports a damaged or unreadable note on standard error, and exits with 1.
+- Control characters and invalid bytes in a text or a folder are shown as `\n`, `\t` or `\x1b`.
+
+Noted variables:
+
+- A note is itself newer evidence. What it lacks isn't exported for the terminal, if only older
+  commands or shells had it. It goes in those commands' own lines.
+- They're dropped while the shell where they were noted is suspended, and if a script or another
+  helper records from that terminal. After `exec bash`, those that the new shell started with stay.
+- A secret's name is dropped like any other variable, if something newer is seen without it.
+
 Restoring:
 
-- If a terminal's folder is missing by then, none of its commands run.
+- If a terminal's folder is missing by then, none of its commands run. Its note is still made again.
+- A restored note is made by the forty that PATH finds before the plan exports anything. It's given
+  the recording's `--secret` and `--not-secret` names, and the note's `--secret` names. It holds the
+  text as it was shown. Linux refuses that if it's 128 KiB or more, and then it's only printed.
+- A restored foreground command isn't newer evidence than its terminal's restored note.
 - A project whose name is already a tmux session is skipped, so a second run starts nothing twice.
 - Windows open in her `$SHELL` if that's bash or zsh, and otherwise in bash.
 - A bash window is restored just before its first prompt, after her own PROMPT_COMMAND. If that
