@@ -398,16 +398,32 @@ fn prompt_changes(
     keeps_changes_of(own, result, context)
   }
 
-  // Nor is what the innermost shell started with, unless something newer can be seen there.
-  claim if seen.inner_shells.last() is some(inner) {
-    keeps_changes_of(inner, result, context) or any member in seen.members() {
-      member.process.pid == own_pid
-        or (member.process.parent == inner.process.pid
-          and commands.changes_seen(member, context) is not none)
+  // Elsewhere, nor is what the innermost shell started with, if all of its commands still have it.
+  claim if seen.members().all(member => member.process.pid != own_pid)
+      and seen.inner_shells.last() is some(inner)
+      and commands.changes_seen(inner, context) is some(started) {
+    every change in started {
+      if changes.is_for_terminal(change) and is_still_had(change, inner, seen, context) {
+        result.has(change)
+      }
     }
   }
 
   shared_changes(seen.prompt_witnesses(own_pid), context)?.keys() else []
+}
+
+spec fn is_still_had(
+  change: changes.Change,
+  shell: Sighting,
+  seen: Observation,
+  context: commands.Context,
+) -> Bool {
+  every member in seen.members() {
+    if member.process.parent == shell.process.pid
+        and commands.changes_seen(member, context) is some(found) {
+      found.has(change)
+    }
+  }
 }
 
 spec fn keeps_changes_of(
@@ -423,20 +439,15 @@ spec fn keeps_changes_of(
 }
 
 // This tool has just been typed there. Failing that, an inner shell shows what it started with,
-// unless a command that she typed in it shows something newer.
+// and the commands that she typed in it show how much of that it still has.
 fn Observation.prompt_witnesses(self, own_pid: Int) -> List<Sighting> {
   claim every witness in result { (@members() + @inner_shells).has(witness) }
 
   members = @members()
   if members.first_where(member => member.process.pid == own_pid) is some(own) { return [own] }
   inner = @inner_shells.last() else return []
-  has_newer = members.any(member => {
-    member.process.parent == inner.process.pid
-      and not member.process.is_fork
-      and member.environment is not none
-  })
-
-  if has_newer { [] } else { [inner] }
+  if inner.environment is none { return [] }
+  [inner] + members.filter(member => member.process.parent == inner.process.pid)
 }
 
 // Linux doesn't show a shell's present environment, so that's inferred from what it has started.

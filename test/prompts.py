@@ -59,3 +59,21 @@ for last_line, expected in [("VENV=two bash --norc", "two"), ("while sleep 700; 
     [probe] = after.start(". ./plan.sh 1; cat", "cat")
     assert venv(probe) == expected, plan
     assert venv(wait_for(after.pid, "sleep")[0]) is None, plan
+
+# What an inner shell started with comes back if all of its commands still have it.
+for typed, expected in [
+    (["sleep 701 &"], "one"),
+    (["sleep 701 &", "OTHER=1 sleep 701 &"], "one"),
+    (["sleep 701 &", "VENV=two sleep 701 &"], None),
+    (["env -u VENV sleep 701 &", "sleep 701 &"], None),
+]:
+    before = Terminal()
+    for line in ["sleep 700 &", "VENV=one bash --norc", *typed]:
+        before.run(line)
+    had = [venv(job) for job in wait_for(before.pid, "sleep", 1 + len(typed))]
+    plan = record(before, safe=["sleep"])
+
+    after = Terminal()
+    [probe] = after.start(". ./plan.sh 1; cat", "cat")
+    assert venv(probe) == expected, plan
+    assert [venv(job) for job in wait_for(after.pid, "sleep", len(had))] == had, plan
