@@ -53,6 +53,16 @@ forty_restore() {
   "terminal_$forty_number"
 }
 
+# Without a trap, Ctrl-C in a foreground command would also end its terminal's restoration.
+forty_catch_interrupt() {
+  forty_own_trap=$(trap -p INT)
+  [ -n "$forty_own_trap" ] || trap : INT
+}
+
+forty_release_interrupt() {
+  [ -n "$forty_own_trap" ] || trap - INT
+}
+
 open_everything() (
   command -v tmux > /dev/null || { echo "This needs tmux. See the top of the file." >&2; exit 1; }
   plan=$(realpath -- "${BASH_SOURCE[0]}") || exit

@@ -24,6 +24,11 @@ pub data Terminal {
 
 pub fn Terminal.shares(self, change: Change) -> Bool { @changes is some(seen) and seen.has(change) }
 
+// Whether its restoration goes on after a foreground command.
+pub fn Terminal.outlasts_foreground(self) -> Bool {
+  @commands.any(command => command.is_foreground) and not @later_changes.is_empty()
+}
+
 // No secret's value is in anything that's recorded of it, apart from folders and variables' names.
 pub spec fn Terminal.is_discreet(self, hidden: Secrets) -> Bool {
   Terminal {

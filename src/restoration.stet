@@ -53,9 +53,15 @@ pub spec fn terminal_function(number: Int, terminal: Terminal) -> [[Token]] {
   [function_start("terminal_" + signed_decimal(number))]
     + setup(terminal)
     + enabled(terminal.commands.filter(each => not each.is_foreground), terminal)
-    + enabled(terminal.commands.filter(each => each.is_foreground), terminal)
+    + foreground(terminal)
     + terminal.later_changes.flat_map(change => change_statements(change))
     + [[:operator(`}`)]]
+}
+
+pub spec fn foreground(terminal: Terminal) -> [[Token]] {
+  job = enabled(terminal.commands.filter(each => each.is_foreground), terminal)
+  if not terminal.outlasts_foreground() { return job }
+  [[:word("forty_catch_interrupt")]] + job + [[:word("forty_release_interrupt")]]
 }
 
 pub spec fn function_start(name: [u8]) -> [Token] {

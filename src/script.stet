@@ -153,9 +153,20 @@ fn terminal_function(number: Int, terminal: Terminal) -> Lines {
 
   // The foreground command comes last, since nothing after it runs until it ends.
   background = job_lines(terminal.commands.filter(command => not command.is_foreground), terminal)
-  foreground = job_lines(terminal.commands.filter(command => command.is_foreground), terminal)
+  foreground = foreground_lines(terminal)
   end = end_lines(terminal.later_changes)
   start + setup + background + foreground + end
+}
+
+fn foreground_lines(terminal: Terminal) -> Lines {
+  claim statements_in(result) == restoration.foreground(terminal)
+  claim offers(result, terminal.commands.filter(command => command.is_foreground), terminal)
+
+  job = job_lines(terminal.commands.filter(command => command.is_foreground), terminal)
+  if not terminal.outlasts_foreground() { return job }
+  before: Lines = [code.blank_line(), word("forty_catch_interrupt").line(:in_function)]
+  after: Lines = [code.blank_line(), word("forty_release_interrupt").line(:in_function)]
+  before + job + after
 }
 
 fn end_lines(later: [Change]) -> Lines {

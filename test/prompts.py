@@ -1,5 +1,6 @@
 #!/usr/bin/env python3
 """What could be seen of a prompt's variables comes back there, and older jobs keep their own."""
+import filecmp
 import itertools
 import os
 from desk import Terminal, read, record, wait_for, write
@@ -77,3 +78,18 @@ for typed, expected in [
     [probe] = after.start(". ./plan.sh 1; cat", "cat")
     assert venv(probe) == expected, plan
     assert [venv(job) for job in wait_for(after.pid, "sleep", len(had))] == had, plan
+
+# However its foreground command is stopped, the prompt gets them, and keeps her own trap if any.
+before = Terminal()
+for line in ["sleep 700 &", "VENV=one bash --norc"]:
+    before.run(line)
+before.start("tail -f /dev/null", "tail")
+record(before, safe=["sleep", "tail"])
+for key, trap in itertools.product([b"\x03", b"\x1a"], ["trap - INT", "trap 'echo mine' INT"]):
+    after = Terminal()
+    after.run(f"{trap}; trap -p INT > before")
+    after.start(". ./plan.sh 1", "tail")
+    os.write(after.master, key)
+    after.run("trap -p INT > after")
+    assert venv(after.start("cat", "cat")[0]) == "one", after.output
+    assert filecmp.cmp("before", "after", shallow=False), after.output
