@@ -9,6 +9,7 @@ import system
 import ./files
 import ./plan { Plan }
 import ./processes { Pid }
+import ./quoting
 import ./recording
 import ./safe_list { SafeList }
 import ./script
@@ -44,8 +45,19 @@ fn read_safe_list(given: cli.File?) -> SafeList {
 
 fn home_folder() -> List<u8>? { files.real_path(system.raw_name_bytes(try Env.get("HOME"))) }
 
+fn shown_folder(folder: List<u8>?) -> Text {
+  quoting.printable(folder else return "(no folder)").utf8_lossy()
+}
+
 fn print_summary(recorded: Plan) {
   terminals = recorded.projects.flat_map(project => project.terminals)
+  for terminal in terminals {
+    if terminal.changes is none {
+      folder = system.unquoted_line(shown_folder(terminal.folder))
+      Log.line("forty: couldn't see the variables of shell {terminal.pid} in {folder}")
+    }
+  }
+
   commands = terminals.flat_map(terminal => terminal.commands)
   doubtful = commands.count(command => not command.doubts.is_empty())
   Log.line("forty: terminals: {terminals.size}, commands: {commands.size}, to review: {doubtful}")

@@ -146,10 +146,24 @@ test "she's told if she has no safe list" with scenarios {
   })
 }
 
+test "she's told of just the terminals whose variables couldn't be seen" with scenarios {
+  with_machine(() => {
+    add_process(40, 1, 40, ["bash"], "/two\nlines")
+    for pid in [10, 11, 40] { write_file("/proc/{pid}/environ", "") }
+    expect run_command("-o plan.sh 10 40") == CommandResult {
+      stderr: "forty: couldn't see the variables of shell 40 in /two\\nlines\n"
+        + "forty: terminals: 2, commands: 1, to review: 1\n",
+    }
+  })
+}
+
 test "a saved plan is private, and is never replaced" with scenarios {
   with_machine(() => {
-    expect run_command("-o plan.sh 10 20")
-      == CommandResult { stderr: "forty: terminals: 2, commands: 1, to review: 1\n" }
+    expect run_command("-o plan.sh 10 20") == CommandResult {
+      stderr: "forty: couldn't see the variables of shell 10 in /home/ada/thesis\n"
+        + "forty: couldn't see the variables of shell 20 in /home/ada/old notes\n"
+        + "forty: terminals: 2, commands: 1, to review: 1\n",
+    }
 
     expect file_details.metadata("plan.sh", true)?.mode == 0o600
     expect run_command("-o plan.sh 20").exit_code == 2

@@ -61,6 +61,37 @@ pub fn quote(word: [u8]) -> List<u8> {
   text
 }
 
+// Escapes what a terminal would act on, for a person to read and not a shell. A backslash stays as
+// it is, so that doing this twice changes nothing.
+pub fn printable(text: [u8]) -> List<u8> {
+  claim every byte in result { byte >= ' ' and byte != 0x7f }
+
+  var shown = List<u8>(), at = 0
+  while at < text.size {
+    if text.decode_char(at) is some((char, size)) and not char.is_unsafe_to_print() {
+      shown.extend(text[at..at + size])
+      at += size
+    } else {
+      shown.extend(hex_escape(text[at]))
+      at += 1
+    }
+  }
+
+  shown
+}
+
+fn hex_escape(byte: u8) -> List<u8> {
+  match byte {
+    '\n' => ['\\', 'n']
+    '\t' => ['\\', 't']
+    else => ['\\', 'x', hex_digit(byte / 16), hex_digit(byte % 16)]
+  }
+}
+
+fn hex_digit(value: u8) -> u8 {
+  if value < 10 { '0' + value } else { 'a' + value - 10 }
+}
+
 fn is_plain(byte: u8) -> Bool {
   byte.is_letter() or byte.is_digit() or byte is '%' | '+'..='/' | ':' | '=' | '@' | '_'
 }

@@ -21,3 +21,13 @@ test "empty arguments keep their places" {
 }
 
 test "a quoted word is always valid text" (word: List<u8>) { expect quote(word).utf8() is not none }
+
+test "text for a person keeps all but what a terminal would act on" {
+  expect printable(`l'équation $x \ 3`) == `l'équation $x \ 3`.bytes
+  expect printable(['a', '\n', '\t', 0x1b, 0x7f, 0xff]) == `a\n\t\x1b\x7f\xff`.bytes
+  expect printable([0xc2, 0x9b, 0xe2, 0x80, 0xae]) == `\xc2\x9b\xe2\x80\xae`.bytes
+}
+
+test "that text is safe to print, and isn't escaped twice" (text: List<u8>) {
+  expect is_readable(printable(text)) and printable(printable(text)) == printable(text)
+}
