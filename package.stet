@@ -4,5 +4,5 @@ stet 55 sha384:26ddffcae810c9e652173bd82c143449b901fbec22662ef3d37be99e9c436ea6b
 limits src/main.stet
   // Her terminals may be in any folder.
   may read anything
-  may edit $--output
+  may edit $--output, $HOME/.local/state/forty
   only src/files may use system.any_path

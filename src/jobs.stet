@@ -21,6 +21,8 @@ pub data Terminal {
   strays: List<Process>,
   // The nearest program in this terminal that has the shell as its helper, as vim has after :sh.
   owner: Process? = none,
+  // The process that began its session, if that can be seen. It outlasts any other shell there.
+  leader: Process? = none,
   // The sessions of the processes that opened this terminal.
   outer_sessions: List<Int>,
 }
@@ -110,6 +112,7 @@ pub fn Tree.terminal(self, session: Int) -> Terminal? {
     jobs,
     strays: in_session.filter(process => not placed.has(process.pid)),
     owner: ancestors.first_where(each => each.session == session and not each.is_login_or_shell()),
+    leader: @find(session),
     outer_sessions: ancestors.map(process => process.session).filter(outer => outer != session),
   }
 }

@@ -2,11 +2,16 @@
 //
 // Exits with 0 if every terminal was recorded, with 1 if some were skipped, and with 2 if there's
 // no plan.
+//
+// forty note [--for PID] [--secret NAME]... [--not-secret NAME]... [--clear | TEXT...]
+// forty notes
 import cli
 import io
 import settings
 import system
 import ./files
+import ./note_files { Fault }
+import ./noting
 import ./plan { Plan }
 import ./processes { Pid }
 import ./quoting
@@ -16,21 +21,54 @@ import ./script
 
 // Records what's running in your terminals, and writes a script that reopens them.
 data Options {
-  pids: Pids,           // the process numbers of the terminals' shells
+  pids: List<Pid>,      // the process numbers of the terminals' shells
   output: cli.File?,    // save the script in this new file, in place of printing it
   safe: cli.File?,      // the programs to enable, one on each line (default: ~/.config/forty/safe)
   secrets: List<Text>,  // leave this variable out, as well as those that look secret
   exempt: List<Text>,   // keep this variable, even if it looks secret
+  command: Command?,
 }
-
-type Pids = List<Pid> where it.size > 0
 
 Options is cli.Cli {
   pids as "PID",
   output as "-o --output FILE",
   safe as "--safe FILE",
   secrets as "--secret NAME",
-  exempt as "--not-secret NAME"
+  exempt as "--not-secret NAME",
+  command as "COMMAND"
+}
+
+type Command =
+  | note(text: List<Text>, NoteOptions)  // keep a text and the exported variables for this terminal
+  | notes                                // list the open terminals that have a text
+
+data NoteOptions {
+  clear: Bool,   // remove the note
+  target: Pid?,  // act on this process's terminal, and take no variables
+}
+
+NoteOptions is cli.Cli { target as "--for PID" }
+
+fn Options.misuse(self) -> LogLine? {
+  command = @command
+    else return if @pids.is_empty() { "a PID or a command is needed" } else { none }
+  if not @pids.is_empty() or @output is not none or @safe is not none {
+    return "a PID, --output and --safe are only for recording"
+  }
+
+  match command {
+    :note(text, given) if given.clear and not text.is_empty() => "--clear takes no text"
+    :notes if not @secrets.is_empty() or not @exempt.is_empty() => "notes takes no options"
+    else => none
+  }
+}
+
+fn raw_bytes(arguments: [Text]) -> List<List<u8>> {
+  arguments.map(argument => system.raw_name_bytes(argument))
+}
+
+fn report_clash(name: Str) -> u8 {
+  io.report(2, "forty: {name} is named by both --secret and --not-secret")
 }
 
 fn read_safe_list(given: cli.File?) -> SafeList {
@@ -64,6 +102,9 @@ fn print_summary(recorded: Plan) {
 }
 
 fn run(options: Options) -> u8 {
+  // Recording disturbs nothing.
+  claim never uses files except [files.read, io.save_new_private]
+
   // The recording is of what she asked for.
   claim before recording.record(pids, policy) {
     pids == options.pids.map(pid => Int(pid))
@@ -94,13 +135,13 @@ fn run(options: Options) -> u8 {
   }
 
   if options.exempt.first_where(name => options.secrets.has(name)) is some(name) {
-    return io.report(2, "forty: {name} is named by both --secret and --not-secret")
+    return report_clash(name)
   }
 
   policy = recording.Policy {
     safe_list: read_safe_list(options.safe),
-    secret_names: options.secrets.map(name => system.raw_name_bytes(name)),
-    exempt_names: options.exempt.map(name => system.raw_name_bytes(name)),
+    secret_names: raw_bytes(options.secrets),
+    exempt_names: raw_bytes(options.exempt),
     home: home_folder(),
   }
 
@@ -125,11 +166,57 @@ fn run(options: Options) -> u8 {
   if recorded.skipped.is_empty() { 0 } else { 1 }
 }
 
+fn run_note(text: [Text], given: NoteOptions, options: Options) -> u8 {
+  if options.exempt.first_where(name => options.secrets.has(name)) is some(name) {
+    return report_clash(name)
+  }
+
+  target = given.target.map(pid => Int(pid))
+  if given.clear {
+    noting.clear(target)
+    return 0
+  }
+
+  noting.make(noting.Request {
+    target,
+    words: raw_bytes(text),
+    secret_names: raw_bytes(options.secrets),
+    exempt_names: raw_bytes(options.exempt),
+  })
+
+  0
+}
+
+fn report_fault(shell: Int, fault: Fault) -> u8 {
+  io.report(1, "forty: the note of shell {shell} {fault.message}")
+}
+
+fn list_notes() -> u8 {
+  var code: u8 = 0
+  for entry in noting.list() {
+    if entry.stored is :faulty(fault) { code = report_fault(entry.shell, fault) }
+    text = quoting.printable(entry.stored.note()?.text() else []).utf8_lossy()
+    if not text.is_empty() {
+      Console.print("{entry.shell}\t{shown_folder(entry.folder)}\t{text}")
+    }
+  }
+
+  code
+}
+
 fn main() -> u8 {
-  // Recording disturbs nothing.
   claim never uses programs
-  claim never uses files except [files.read, io.save_new_private]
+
+  // Only `forty note` changes anything but a new plan.
+  claim never uses files except [files.read, io.save_new_private, run_note]
 
   options = cli.read<Options>("forty") catch e { return cli.report(e) }
-  run(options) catch e { io.report(2, "forty: {e}") }
+  if options.misuse() is some(reason) { return cli.report(cli.invalid("forty", reason)) }
+  match options.command {
+    none => run(options)
+    some(:note(text, given)) => run_note(text, given, options)
+    some(:notes) => list_notes()
+  } catch e {
+    io.report(2, "forty: {e}")
+  }
 }

@@ -3,16 +3,27 @@
 import file_details
 import io
 import tasks
-import server/scenarios { CommandResult, main_host, read_file, run_command, write_file }
+import server/scenarios {
+  CommandResult, check_all_or_nothing, check_concurrent, main_host, read_file, run_command,
+  write_file,
+}
 
-fn add_process(pid: Int, parent: Int, session: Int, arguments: [Str], folder: Path) {
-  // Each ignores SIGTTOU, so that only its name and arguments say whether it's a shell.
+const boot_file = "/proc/sys/kernel/random/boot_id"
+
+// Each ignores SIGTTOU, so that only its name and arguments say whether it's a shell.
+fn write_stat(pid: Int, parent: Int, session: Int, name: Str, start_time: Int = 0) {
   write_file(
     "/proc/{pid}/stat",
-    "{pid} ({arguments[0]}) S {parent} {pid} {session} 34816 {session} 0 "
-      + "0 ".repeat(23)
+    "{pid} ({name}) S {parent} {pid} {session} 34816 {session} 0 "
+      + "0 ".repeat(12)
+      + "{start_time} "
+      + "0 ".repeat(10)
       + "2097152 0\n",
   )
+}
+
+fn add_process(pid: Int, parent: Int, session: Int, arguments: [Str], folder: Path) {
+  write_stat(pid, parent, session, arguments[0])
   write_file("/proc/{pid}/cmdline", concat([arguments.join("\0"), [0]]))
   io.make_folders(folder)
   file_details.make_symlink(folder, "/proc/{pid}/cwd")
@@ -22,6 +33,7 @@ fn add_process(pid: Int, parent: Int, session: Int, arguments: [Str], folder: Pa
 fn with_machine(scene: fn()) {
   scenarios.run(main, autostart: false, settings: ["HOME=/home/ada"], () => {
     write_file("/home/ada/.config/forty/safe", "bash\n")
+    write_file(boot_file, "first\n")
     add_process(10, 1, 10, ["bash"], "/home/ada/thesis")
     add_process(11, 10, 10, ["bash", "build.sh"], "/home/ada/thesis")
     add_process(20, 1, 20, ["bash"], "/home/ada/old notes")
@@ -194,5 +206,118 @@ test "a full disk is reported" with scenarios {
   with_machine(() => {
     main_host().edit_disk(disk => { disk.free_bytes = 100 })
     expect run_command("-o plan.sh 10").exit_code == 2 and read_file("plan.sh") is none
+  })
+}
+
+const note_of_10 = "/home/ada/.local/state/forty/first-10-0"
+
+fn note(arguments: Str) { expect run_command("note {arguments}") == CommandResult {} }
+fn listed() -> Text { run_command("notes").stdout }
+
+test "notes are made, replaced, listed in order and cleared" with scenarios {
+  with_machine(() => {
+    expect run_command("notes") == CommandResult {}
+    note("--for 20 -- -v '' 'two\nlines'")
+    note("--for 10 one")
+    note("--for 11 redo figure 3")
+    note("--for 10")
+    expect listed()
+      == "10\t/home/ada/thesis\tredo figure 3\n" + "20\t/home/ada/old notes\t-v  two\\nlines\n"
+
+    note("--clear --for 10")
+    note("--clear --for 10")
+    note("--for 20 ''")
+    expect run_command("notes") == CommandResult {}
+  })
+}
+
+test "a note that's refused leaves the old one" with scenarios {
+  with_machine(() => {
+    note("--for 10 one")
+    result = run_command(
+      each(
+        "note two",
+        "note --for 99 two",
+        "note --for 30 two",
+        "note --for 10 --clear two",
+        "note --for 10 --typo two",
+        "note --for 10 -o plan.sh two",
+        "note --for 10 --secret A --not-secret A two",
+        "notes two",
+        "notes --secret A",
+      )
+    )
+    expect result.exit_code == 2 and result.stdout == "" and result.stderr.starts_with("forty")
+    expect listed() == "10\t/home/ada/thesis\tone\n"
+  })
+}
+
+test "so does a full disk" with scenarios {
+  with_machine(() => {
+    note("--for 10 one")
+    main_host().edit_disk(disk => { disk.free_bytes = 0 })
+    expect run_command("note --for 10 two").exit_code == 2
+    expect listed() == "10\t/home/ada/thesis\tone\n"
+  })
+}
+
+test "a note is the old one or the new one, whatever fails" with scenarios {
+  with_machine(() => {
+    note("--for 10 one")
+    check_all_or_nothing("note --for 10 two", reads: ["notes"], second_run_lasts: false)
+  })
+}
+
+test "two notes at once don't undo each other" with scenarios {
+  with_machine(() => {
+    note("--for 10 one lab=hunter2")
+    other = each("note --for 10 two", "note --for 10 --clear")
+    check_concurrent("note --for 10 --secret lab", other, reads: ["notes"])
+  })
+}
+
+test "a note doesn't reach the next terminal with its number" with scenarios {
+  with_machine(() => {
+    note("--for 20 redo figure 3")
+    match each("reboot", "reuse") {
+      "reboot" => write_file(boot_file, "second\n")
+      else => write_stat(20, 1, 20, "bash", start_time: 1)
+    }
+
+    expect run_command("notes") == CommandResult {}
+    result = run_command("20")
+    expect result.exit_code == 0 and not result.stdout.contains("figure")
+  })
+}
+
+test "a note is private, and replaces whatever has taken its place" with scenarios {
+  with_machine(() => {
+    note("--for 20 fine")
+    write_file("/home/ada/diary", "mine")
+    match each("file", "folder", "link") {
+      "file" => write_file(note_of_10, "")
+      "folder" => write_file("{note_of_10}/inside", "")
+      else => file_details.make_symlink("/home/ada/diary", note_of_10)
+    }
+
+    result = run_command("notes")
+    expect result.exit_code == 1 and result.stderr.starts_with("forty: the note of shell 10 ")
+    expect result.stdout == "20\t/home/ada/old notes\tfine\n"
+
+    note("--for 10 two")
+    expect listed().starts_with("10\t/home/ada/thesis\ttwo\n")
+    expect file_details.metadata(note_of_10, false)?.mode == 0o600
+    expect file_details.metadata("/home/ada/.local/state/forty", false)?.mode == 0o700
+    expect read_file("/home/ada/diary") == "mine"
+  })
+}
+
+test "a note's text hides the secrets of its terminal" with scenarios {
+  with_machine(() => {
+    write_file("/proc/{each(10, 11)}/environ", "API_KEY=hunter2\0SITE=example\0")
+    note("--for 10 try hunter2 at example")
+    expect listed() == "10\t/home/ada/thesis\ttry <API_KEY> at example\n"
+    note("--for 10 --secret SITE")
+    expect listed() == "10\t/home/ada/thesis\ttry <API_KEY> at <SITE>\n"
   })
 }

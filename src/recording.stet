@@ -4,6 +4,7 @@ import ./changes
 import ./commands { Sighting }
 import ./environment { Environment, Variable }
 import ./jobs
+import ./notes { Note }
 import ./plan { Plan, Skipped }
 import ./proc
 import ./processes
@@ -28,6 +29,7 @@ type Observation {
   inner_shells: List<Sighting>,
   // One for each variable of its helpers and strays. They're only searched for secrets.
   other_environments: List<Environment>,
+  note: Note? = none,
 }
   claim @by_job.map(seen => seen.job) == @terminal.jobs
 
@@ -90,6 +92,21 @@ fn take_survey(found: [jobs.Terminal], home: List<u8>?) -> Survey {
   for terminal in found { observations.push(observe(terminal, home)) }
   own_pid = Process.pid()
   Survey { observations, own_pid, own_environment: proc.start_environment(own_pid) }
+}
+
+// Returns the secrets that a recording of just this terminal would find, if it had this note.
+pub fn secrets_beside(
+  terminal: jobs.Terminal,
+  note: Note,
+  secret_names: [List<u8>],
+  exempt_names: [List<u8>],
+) -> Secrets {
+  // This tool's arguments are the note's words, which the note knows how to read.
+  own_pid = Process.pid()
+  hers = terminal.jobs.filter(job => job.members.any(member => member.pid != own_pid))
+  var survey = take_survey([jobs.Terminal { ..terminal, jobs: hers }], none)
+  survey.observations[0].note = note
+  survey.secrets(Policy { safe_list: SafeList {}, secret_names, exempt_names, home: none })
 }
 
 fn decide(survey: Survey, policy: Policy) -> List<plan.Project> {
@@ -165,7 +182,8 @@ fn Survey.secrets(self, policy: Policy) -> Secrets {
   }
 
   assigned = @arguments().filter_map(each => secrets.assignment(each, policy.secret_names))
-  secrets.find(@environments() + assigned, policy.secret_names, policy.exempt_names)
+  noted = @observations.flat_map(seen => seen.note?.environments(policy.secret_names) else [])
+  secrets.find(@environments() + assigned + noted, policy.secret_names, policy.exempt_names)
 }
 
 fn Survey.environments(self) -> List<Environment> {

@@ -1,0 +1,26 @@
+fn masked(words: [Str], declared: [List<u8>] = []) -> Text {
+  note = Note { words: words.map(word => copy word.bytes) }
+  note.without_secrets(secrets.find(note.environments(declared), declared)).text().utf8_lossy()
+}
+
+test "a note reads back as it was saved" (note: Note) { expect decode(encode(note)) == note }
+
+test "a note that's cut short or has a changed byte is damaged" {
+  var saved = encode(Note { words: ["redo".bytes, "figure 3".bytes] })
+  at = each(0..saved.size)
+  expect decode(saved[..at]) is none
+  saved[at] ^= each(1, 0x80, 0xff)
+  expect decode(saved) is none
+}
+
+test "a secret that's only in the text is hidden, with or without quotes" {
+  expect masked(["set", "API_KEY=abcdef123456", "first"]) == "set API_KEY=<API_KEY> first"
+  expect masked(["set API_KEY=abcdef123456 first"]) == "set API_KEY=<API_KEY> first"
+  expect masked(["lab=correct horse", "is new"], ["lab".bytes]) == "lab=<lab> is new"
+  expect masked(["KEY=<hunter2>"]) == "KEY=<KEY>"
+}
+
+test "text that was masked before isn't masked again" {
+  text = each("API_KEY=<API_KEY> first", "lab=<lab> is new", "TOKEN=<OTHER_KEY>")
+  expect masked([text], ["lab".bytes]) == text
+}
