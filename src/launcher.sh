@@ -53,6 +53,18 @@ forty_restore() {
   "terminal_$forty_number"
 }
 
+# Shows a terminal's note, and makes it again if forty is installed. That's looked up first, since
+# the terminal may export another PATH.
+forty_open_note() {
+  [ -z "$1" ] || builtin printf '%s\n' "$1"
+  forty_program=$(unalias forty 2> /dev/null; unset -f forty 2> /dev/null; command -v forty) || :
+  forty_note -- "$1"
+}
+
+forty_note() {
+  [ -z "$forty_program" ] || "$forty_program" note "$@" || :
+}
+
 # Without a trap, Ctrl-C in a foreground command would also end its terminal's restoration.
 forty_catch_interrupt() {
   forty_own_trap=$(trap -p INT)

@@ -1,7 +1,7 @@
 // forty [-o FILE] [--safe FILE] [--secret NAME]... [--not-secret NAME]... PID...
 //
-// Exits with 0 if every terminal was recorded, with 1 if some were skipped, and with 2 if there's
-// no plan.
+// Exits with 0 if every terminal was recorded, with 1 if some terminal or note was skipped, and
+// with 2 if there's no plan.
 //
 // forty note [--for PID] [--secret NAME]... [--not-secret NAME]... [--clear | TEXT...]
 // forty notes
@@ -87,9 +87,14 @@ fn shown_folder(folder: List<u8>?) -> Text {
   quoting.printable(folder else return "(no folder)").utf8_lossy()
 }
 
+fn print_fault(shell: Int, fault: Fault) {
+  Log.line("forty: the note of shell {shell} {fault.message}")
+}
+
 fn print_summary(recorded: Plan) {
-  terminals = recorded.projects.flat_map(project => project.terminals)
+  terminals = recorded.terminals()
   for terminal in terminals {
+    if terminal.note_fault is some(fault) { print_fault(terminal.pid, fault) }
     if terminal.changes is none {
       folder = system.unquoted_line(shown_folder(terminal.folder))
       Log.line("forty: couldn't see the variables of shell {terminal.pid} in {folder}")
@@ -128,10 +133,12 @@ fn run(options: Options) -> u8 {
     last recording.record returned recorded and text == script.write(recorded)
   }
 
-  // It only exits with 0 if the plan was delivered, and no number was skipped.
+  // It only exits with 0 if the plan was delivered, and no number or note was skipped.
   claim if succeeds and result != 2 { io.save_new_private returned _ or io.write_stdout returned _ }
   claim if succeeds and result == 0 {
-    last recording.record returned recorded and recorded.skipped.is_empty()
+    last recording.record returned recorded
+      and recorded.skipped.is_empty()
+      and recorded.terminals().all(terminal => terminal.note_fault is none)
   }
 
   if options.exempt.first_where(name => options.secrets.has(name)) is some(name) {
@@ -163,7 +170,8 @@ fn run(options: Options) -> u8 {
   }
 
   print_summary(recorded)
-  if recorded.skipped.is_empty() { 0 } else { 1 }
+  has_every_note = recorded.terminals().all(terminal => terminal.note_fault is none)
+  if recorded.skipped.is_empty() and has_every_note { 0 } else { 1 }
 }
 
 fn run_note(text: [Text], given: NoteOptions, options: Options) -> u8 {
@@ -187,14 +195,14 @@ fn run_note(text: [Text], given: NoteOptions, options: Options) -> u8 {
   0
 }
 
-fn report_fault(shell: Int, fault: Fault) -> u8 {
-  io.report(1, "forty: the note of shell {shell} {fault.message}")
-}
-
 fn list_notes() -> u8 {
   var code: u8 = 0
   for entry in noting.list() {
-    if entry.stored is :faulty(fault) { code = report_fault(entry.shell, fault) }
+    if entry.stored is :faulty(fault) {
+      print_fault(entry.shell, fault)
+      code = 1
+    }
+
     text = quoting.printable(entry.stored.note()?.text() else []).utf8_lossy()
     if not text.is_empty() {
       Console.print("{entry.shell}\t{shown_folder(entry.folder)}\t{text}")

@@ -321,3 +321,31 @@ test "a note's text hides the secrets of its terminal" with scenarios {
     expect listed() == "10\t/home/ada/thesis\ttry <API_KEY> at <SITE>\n"
   })
 }
+
+test "a note heads its own terminal's part, with the recording's secrets hidden" with scenarios {
+  with_machine(() => {
+    note("--for 20 try hunter2 \"at l'école\"")
+    write_file("/proc/11/environ", "SITE=hunter2\0")
+    plan = run_command("--secret SITE 10 20").stdout
+    expect plan.contains("# was shell 20\n  # Note: try <SITE> at l'école\n  forty_open_note ")
+    expect plan.contains("# was shell 10\n  builtin cd") and not plan.contains("hunter2")
+  })
+}
+
+test "a terminal is recorded without a note that can't be read" with scenarios {
+  with_machine(() => {
+    note("--for 10 figure")
+    closed = each(note_of_10, boot_file)
+    main_host().edit_disk(disk => disk.denied.push(closed))
+    result = run_command("10")
+    expect result.exit_code == 1 and not result.stdout.contains("figure")
+    expect result.stderr.starts_with("forty: the note of shell 10 couldn't be read\n")
+    expect result.stdout.contains("shell 10\n  # NOT RECORDED: its note couldn't be read.\n")
+  })
+}
+
+test "recording and listing change nothing where notes are kept" with scenarios {
+  with_machine(() => {
+    expect run_command(each("10", "notes")).exit_code == 0 and not io.exists("/home/ada/.local")
+  })
+}

@@ -16,6 +16,10 @@ pub fn Stored.note(self) -> Note? {
   if self is :found(note) { note } else { none }
 }
 
+pub fn Stored.fault(self) -> Fault? {
+  if self is :faulty(fault) { fault } else { none }
+}
+
 pub fn read(terminal: Terminal) -> Stored {
   claim never uses files except [files.read]
 

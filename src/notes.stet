@@ -2,6 +2,7 @@
 import bytes { Bytes }
 import crc
 import ./environment { Environment }
+import ./quoting
 import ./secrets { Secrets }
 
 pub data Note {
@@ -50,4 +51,14 @@ pub fn Note.without_secrets(self, hidden: Secrets) -> Note {
   claim result.is_discreet(hidden)
 
   Note { words: hidden.mask_arguments(@words) }
+}
+
+// Returns its text as the plan has it.
+pub fn Note.shown(self, hidden: Secrets) -> List<u8> {
+  claim secrets.is_clean(result, hidden)
+  claim every byte in result { byte >= ' ' and byte != 0x7f }
+
+  // An escape could spell a secret itself.
+  shown = quoting.printable(hidden.mask_arguments(@words).join(" "))
+  if hidden.found_in(shown).is_empty() { shown } else { copy secrets.withheld }
 }

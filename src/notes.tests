@@ -24,3 +24,10 @@ test "text that was masked before isn't masked again" {
   text = each("API_KEY=<API_KEY> first", "lab=<lab> is new", "TOKEN=<OTHER_KEY>")
   expect masked([text], ["lab".bytes]) == text
 }
+
+test "a secret is hidden whether it's the text or its escapes that spell it" {
+  note = Note { words: ["a one\ttwo b".bytes] }
+  (value, expected) = each(("one\ttwo", "a <KEY> b"), (`one\ttwo`, "<...>"))
+  key = environment.only(environment.Variable { name: "KEY".bytes, value: value.bytes })
+  expect note.shown(secrets.find([key], [])).utf8_lossy() == expected
+}

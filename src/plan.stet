@@ -1,6 +1,7 @@
 // What's to be reopened.
 import ./changes { Change }
 import ./commands { Command }
+import ./note_files { Fault }
 import ./secrets { Secrets }
 
 pub data Plan { projects: List<Project>, skipped: List<Skipped> }
@@ -20,6 +21,13 @@ pub data Terminal {
   // What its prompt had besides. They're made last, since some command didn't have them.
   later_changes: List<Change>,
   strays: List<List<u8>>,  // the names of processes that belong to no command
+  reminder: Reminder? = none,
+  note_fault: Fault? = none,  // why it's recorded without its note
+}
+
+// What it takes to show a terminal's note, and to make it again.
+pub data Reminder {
+  text: List<u8>,  // printable, and empty if only variables were noted
 }
 
 pub fn Terminal.shares(self, change: Change) -> Bool { @changes is some(seen) and seen.has(change) }
@@ -39,6 +47,8 @@ pub spec fn Terminal.is_discreet(self, hidden: Secrets) -> Bool {
     commands: typed,
     later_changes,
     strays,
+    reminder,
+    note_fault: _,
   } = self
 
   (if exported is some(all) {
@@ -46,6 +56,7 @@ pub spec fn Terminal.is_discreet(self, hidden: Secrets) -> Bool {
   })
     and (every change in later_changes { changes.is_discreet(change, hidden) })
     and (every command in typed { command.is_discreet(hidden) })
+    and (if reminder is some(noted) { secrets.is_clean(noted.text, hidden) })
     and every name in strays { secrets.is_clean(name, hidden) }
 }
 
@@ -69,6 +80,8 @@ pub spec fn Terminal.omits(self, names: [List<u8>]) -> Bool {
 pub spec fn times_in(projects: [Project], shell: Int) -> Int {
   projects.sum(project => project.terminals.count(terminal => terminal.pid == shell))
 }
+
+pub fn Plan.terminals(self) -> List<Terminal> { @projects.flat_map(project => project.terminals) }
 
 // A process number that she gave, which led to no terminal.
 pub data Skipped { pid: Int, reason: SkipReason }

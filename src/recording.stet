@@ -4,6 +4,7 @@ import ./changes
 import ./commands { Sighting }
 import ./environment { Environment, Variable }
 import ./jobs
+import ./note_files { Stored }
 import ./notes { Note }
 import ./plan { Plan, Skipped }
 import ./proc
@@ -29,7 +30,7 @@ type Observation {
   inner_shells: List<Sighting>,
   // One for each variable of its helpers and strays. They're only searched for secrets.
   other_environments: List<Environment>,
-  note: Note? = none,
+  stored: Stored = :absent,  // its note
 }
   claim @by_job.map(seen => seen.job) == @terminal.jobs
 
@@ -105,7 +106,7 @@ pub fn secrets_beside(
   own_pid = Process.pid()
   hers = terminal.jobs.filter(job => job.members.any(member => member.pid != own_pid))
   var survey = take_survey([jobs.Terminal { ..terminal, jobs: hers }], none)
-  survey.observations[0].note = note
+  survey.observations[0].stored = :found(note)
   survey.secrets(Policy { safe_list: SafeList {}, secret_names, exempt_names, home: none })
 }
 
@@ -182,7 +183,8 @@ fn Survey.secrets(self, policy: Policy) -> Secrets {
   }
 
   assigned = @arguments().filter_map(each => secrets.assignment(each, policy.secret_names))
-  noted = @observations.flat_map(seen => seen.note?.environments(policy.secret_names) else [])
+  noted =
+    @observations.flat_map(seen => seen.stored.note()?.environments(policy.secret_names) else [])
   secrets.find(@environments() + assigned + noted, policy.secret_names, policy.exempt_names)
 }
 
@@ -252,6 +254,9 @@ fn find_terminals(tree: jobs.Tree, pids: [Int]) -> (List<jobs.Terminal>, List<Sk
 
 fn observe(terminal: jobs.Terminal, home: List<u8>?) -> Observation {
   claim if succeeds { result.terminal == terminal }
+  claim if succeeds {
+    last note_files.read(terminal) returned stored and result.stored == stored
+  }
 
   folder = proc.folder(terminal.current_shell().pid)
   var by_job = List<JobSighting>()
@@ -265,6 +270,7 @@ fn observe(terminal: jobs.Terminal, home: List<u8>?) -> Observation {
     by_job,
     inner_shells: terminal.inner_shells.map(shell => proc.sight(shell)),
     other_environments: distinct_variables(others).map(variable => environment.only(variable)),
+    stored: note_files.read(terminal),
   }
 }
 
@@ -335,6 +341,8 @@ spec fn is_record_of(
   hers = seen.by_job.filter(each => every member in each.job.members { member.pid != own_pid })
   terminal.pid == seen.terminal.shell.pid
     and terminal.folder == seen.folder
+    and terminal.reminder?.text == seen.stored.note()?.shown(context.secrets)
+    and terminal.note_fault == seen.stored.fault()
     and (if terminal.changes is some(shared) {
       every change in shared { was_shared(change, seen, context) }
     })
@@ -394,6 +402,8 @@ fn plan_terminal(seen: Observation, own_pid: Int, context: commands.Context) -> 
     commands: reviewed,
     later_changes: at_prompt.filter(change => not (shared is some(all) and all.has(change))),
     strays: terminal.strays.map(stray => context.secrets.mask(stray.name)),
+    reminder: seen.stored.note().map(note => plan.Reminder { text: note.shown(context.secrets) }),
+    note_fault: seen.stored.fault(),
   }
 }
 

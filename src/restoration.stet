@@ -51,11 +51,18 @@ pub spec fn terminal_functions(terminals: [Terminal], earlier: Int) -> [[Token]]
 
 pub spec fn terminal_function(number: Int, terminal: Terminal) -> [[Token]] {
   [function_start("terminal_" + signed_decimal(number))]
+    + reminder(terminal)
     + setup(terminal)
     + enabled(terminal.commands.filter(each => not each.is_foreground), terminal)
     + foreground(terminal)
     + terminal.later_changes.flat_map(change => change_statements(change))
     + [[:operator(`}`)]]
+}
+
+// Whatever is in a note's text, it's one word, which is given to the launcher.
+pub spec fn reminder(terminal: Terminal) -> [[Token]] {
+  noted = terminal.reminder else return []
+  [[:word("forty_open_note"), :word(noted.text)]]
 }
 
 pub spec fn foreground(terminal: Terminal) -> [[Token]] {

@@ -149,13 +149,14 @@ fn terminal_function(number: Int, terminal: Terminal) -> Lines {
   claim offers(result, terminal.commands, terminal)
 
   start = function_start_lines(number, terminal.pid)
+  reminder = reminder_lines(terminal)
   setup = setup_lines(terminal)
 
   // The foreground command comes last, since nothing after it runs until it ends.
   background = job_lines(terminal.commands.filter(command => not command.is_foreground), terminal)
   foreground = foreground_lines(terminal)
   end = end_lines(terminal.later_changes)
-  start + setup + background + foreground + end
+  start + reminder + setup + background + foreground + end
 }
 
 fn foreground_lines(terminal: Terminal) -> Lines {
@@ -184,6 +185,21 @@ fn function_start_lines(number: Int, shell: Int) -> Lines {
 
   start = code.function_start("terminal_{number}")
   [code.blank_line(), start.line_with_comment(:top, "was shell {shell}")]
+}
+
+// These come before the `cd`, which ends the function if the folder is gone.
+fn reminder_lines(terminal: Terminal) -> Lines {
+  claim statements_in(result) == restoration.reminder(terminal)
+
+  var lines: Lines = []
+  if terminal.note_fault is some(fault) {
+    lines.extend(note("NOT RECORDED: its note {fault.message}."))
+  }
+
+  reminder = terminal.reminder else return lines
+  if not reminder.text.is_empty() { lines.extend(note(concat(["Note: ", reminder.text]))) }
+  lines.push(word("forty_open_note").then(word(reminder.text)).line(:in_function))
+  lines
 }
 
 fn setup_lines(terminal: Terminal) -> Lines {

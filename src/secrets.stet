@@ -31,7 +31,7 @@ const value_fragments: List<Text> = [
 ]
 
 // This stands for a text that couldn't be masked. It's too short to hold a traced secret.
-const withheld: [u8] = "<...>".bytes
+pub const withheld: [u8] = "<...>".bytes
 
 const non_letters = ascii_set_where(c => c is not 'A'..='Z')
 

@@ -1,5 +1,6 @@
 """Helpers for the tests: real shells on pseudo-terminals, and the built program."""
 import atexit
+import glob
 import os
 import pty
 import shutil
@@ -153,6 +154,24 @@ def write(path, contents, mode=0o644):
     with open(path, "wb") as file:
         file.write(os.fsencode(contents))
     os.chmod(path, mode)
+
+
+def install():
+    """Puts forty on the terminals' PATH."""
+    os.makedirs("bin", exist_ok=True)
+    os.symlink(os.environ["PROGRAM"], "bin/forty")
+
+
+def forty(*arguments):
+    """Runs the tool in no terminal."""
+    command = [os.environ["PROGRAM"], *map(str, arguments)]
+    return subprocess.run(
+        command, env=ENVIRONMENT, capture_output=True, text=True, start_new_session=True
+    )
+
+
+def stored_notes():
+    return glob.glob(f"{glob.escape(HOME)}/.local/state/forty/*")
 
 
 def record(*terminals, safe=(), options=(), **variables):
