@@ -158,6 +158,14 @@ fn may_share(change: Change) -> Bool {
   }
 }
 
+// For a change that was found earlier, when fewer secrets may have been known.
+pub fn without_secret(change: Change, hidden: Secrets) -> Change {
+  claim is_discreet(result, hidden)
+
+  :set(variable) = change else return change
+  if is_secret(variable, hidden) { :secret(variable.name) } else { change }
+}
+
 fn setting(variable: Variable, hidden: Secrets) -> Change {
   if not is_shell_name(variable.name) { return :unsupported(variable.name) }
   if is_secret(variable, hidden) { :secret(variable.name) } else { :set(variable) }

@@ -30,6 +30,8 @@ pub data Terminal {
 // The shell whose prompt she sees.
 pub fn Terminal.current_shell(self) -> Process { @inner_shells.last() else @shell }
 
+pub fn Terminal.shells(self) -> List<Process> { [@shell] + @inner_shells }
+
 pub type Tree { by_pid: Map<Int, Process>, children: Map<Int, List<Process>> }
   claim every pid, process in @by_pid { process.pid == pid }
 
@@ -115,6 +117,18 @@ pub fn Tree.terminal(self, session: Int) -> Terminal? {
     leader: @find(session),
     outer_sessions: ancestors.map(process => process.session).filter(outer => outer != session),
   }
+}
+
+// Returns the shell of this terminal that ran a process itself, or none if that's a helper's work.
+pub fn Tree.shell_that_ran(self, process: Process, terminal: Terminal) -> Process? {
+  claim if result is some(shell) { terminal.owner is none and terminal.shells().has(shell) }
+
+  if terminal.owner is not none { return none }
+
+  // The subshell for a $(…) stays in its shell's group, where a job would have one of its own.
+  starter = try @ancestors_of(process).first_where(each => not each.is_fork)
+  is_direct = process.parent == starter.pid or process.group == starter.group
+  if is_direct and terminal.shells().has(starter) { starter } else { none }
 }
 
 fn Tree.processes_in(self, session: Int) -> List<Process> {

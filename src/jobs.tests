@@ -119,3 +119,27 @@ test "the jobs are just what she typed, whatever the helpers do" (events: List<E
   expect members == typed
   expect (members + helpers + pids(terminal.strays)).sorted() == pids(starters)
 }
+
+test "a process was run by a shell itself unless a job or another program came between" {
+  fork = Process { ..process(12, 11, 11), is_fork: true }
+  tree = Tree([
+    shell(10, 1),
+    shell(11, 10),
+    fork,
+    Process { ..fork, pid: 13, group: 13 },
+    process(14, 11, 14),
+    shell(15, 14),
+  ])
+
+  terminal = tree.terminal(10) else panic("it has a shell")
+  (parent, group, expected) = each(
+    (10, 20, 10),
+    (11, 20, 11),
+    (12, 11, 11),  // in a $(…)
+    (13, 13, 0),   // in a loop that's a job
+    (14, 14, 0),   // in a script
+    (15, 20, 0),   // in vim's :sh
+    (1, 11, 0),    // left behind by (… &)
+  )
+  expect (tree.shell_that_ran(process(20, parent, group), terminal)?.pid else 0) == expected
+}

@@ -1,12 +1,26 @@
 // What she has noted about a terminal.
 import bytes { Bytes }
 import crc
+import ./changes { Change }
 import ./environment { Environment }
+import ./processes { Identity }
 import ./quoting
 import ./secrets { Secrets }
 
 pub data Note {
   words: List<List<u8>> = [],  // kept apart, since a secret is found in them as in arguments
+  variables: Variables? = none,
+}
+
+// What was exported at one of the terminal's prompts.
+pub data Variables {
+  changes: List<Change>,
+  exempt_names: List<List<u8>>,  // those that she said weren't secret
+  shell: Identity,               // where they were noted
+  stack_address: Int,            // that shell's, which an `exec` would change
+  // The terminal's shells and commands at the time. Linux's start times are too coarse to say which
+  // of two commands on one line came first.
+  older: List<Identity>,
 }
 
 pub Note is Bytes { is_saved = true }
@@ -28,11 +42,18 @@ pub fn decode(saved: [u8]) -> Note? {
 
 // Returns the variables that it shows, to be searched for secrets.
 pub fn Note.environments(self, declared: [List<u8>]) -> List<Environment> {
+  claim every change in @variables?.changes else [] {
+    if change is :set(variable) { result.any(each => each.variables().has(variable)) }
+  }
+
   // It makes no difference to the text whether she put quotes around it.
-  arguments = @words + @text().words().map(word => copy word)
-  arguments
-    .filter(each => not is_masked(each))
-    .filter_map(each => secrets.assignment(each, declared))
+  arguments = (@words + @text().words().map(word => copy word)).filter(each => not is_masked(each))
+  var found = arguments.filter_map(each => secrets.assignment(each, declared))
+  for change in @variables?.changes else [] {
+    if change is :set(variable) { found.push(environment.only(variable)) }
+  }
+
+  found
 }
 
 // Masking leaves KEY=<KEY>, where the label mustn't be taken for a new secret.
@@ -43,14 +64,24 @@ fn is_masked(argument: [u8]) -> Bool {
 }
 
 pub spec fn Note.is_discreet(self, hidden: Secrets) -> Bool {
-  Note { words } = self
+  Note { words, variables } = self
   secrets.are_clean(words, hidden)
+    and if variables is some(noted) {
+      every change in noted.changes { changes.is_discreet(change, hidden) }
+    }
 }
 
 pub fn Note.without_secrets(self, hidden: Secrets) -> Note {
   claim result.is_discreet(hidden)
 
-  Note { words: hidden.mask_arguments(@words) }
+  Note {
+    ..self,
+    words: hidden.mask_arguments(@words),
+    variables: @variables.map(noted => Variables {
+      ..noted,
+      changes: noted.changes.map(change => changes.without_secret(change, hidden)),
+    }),
+  }
 }
 
 // Returns its text as the plan has it.

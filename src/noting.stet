@@ -1,11 +1,14 @@
 // Makes, removes and lists the notes of the terminals that are open now.
 import unix { Process }
+import ./changes
 import ./jobs { Terminal }
 import ./note_files { Stored }
-import ./notes { Note }
+import ./notes { Note, Variables }
 import ./plan { SkipReason }
 import ./proc
+import ./processes
 import ./recording
+import ./secrets { Secrets }
 
 pub data Request {
   target: Int?,           // a process in the terminal, unless that's the one where this was typed
@@ -34,18 +37,55 @@ pub fn make(request: Request) {
       and note.is_discreet(hidden)
   }
 
-  terminal = find_terminal(jobs.Tree(proc.list_processes()), request.target)
-  _lock = note_files.lock()
-  earlier = note_files.read(terminal).note()
-  draft = Note {
-    words: if request.words.is_empty() { earlier?.words else [] } else { request.words },
+  // Another terminal isn't given this one's variables.
+  claim if request.target is not none { take_variables never called }
+
+  tree = jobs.Tree(proc.list_processes())
+  terminal = find_terminal(tree, request.target)
+  shell = if request.target is none and tree.find(Process.pid()) is some(own) {
+    tree.shell_that_ran(own, terminal)
+  } else {
+    none
   }
 
-  hidden = recording.secrets_beside(terminal, draft, request.secret_names, request.exempt_names)
+  _lock = note_files.lock()
+  earlier = note_files.read(terminal).note()
+
+  // Variables that are about to be replaced may still show a secret that's in the text.
+  var draft = copy earlier else Note {}
+  if not request.words.is_empty() { draft.words = request.words }
+  var exempt_names = request.exempt_names
+  if shell is none and draft.variables is some(kept) { exempt_names += kept.exempt_names }
+  hidden = recording.secrets_beside(terminal, draft, request.secret_names, exempt_names)
+  if shell is some(found) {
+    draft.variables = take_variables(terminal, found, exempt_names, hidden)
+  }
+
   note = draft.without_secrets(hidden)
 
   // This may run at every prompt, and a save waits for the disk.
   if earlier != note { note_files.save(terminal, note) }
+}
+
+// Linux doesn't show a shell's present variables, but this tool has just been given them. Only the
+// changes are kept, since one of the old login's, such as DIRENV_DIFF, may be an encoded secret.
+fn take_variables(
+  terminal: Terminal,
+  shell: processes.Process,
+  exempt_names: [List<u8>],
+  hidden: Secrets,
+) -> Variables? {
+  own_pid = Process.pid()
+  baseline = try proc.start_environment(terminal.shell.pid)
+  found = changes.between(baseline, try proc.start_environment(own_pid), hidden)
+  running = terminal.shells() + terminal.jobs.flat_map(job => job.members)
+  Variables {
+    changes: changes.shared([Set.of(found)]).keys(),
+    exempt_names,
+    shell: shell.identity(),
+    stack_address: shell.stack_address,
+    older: running.filter(each => each.pid != own_pid).map(each => each.identity()),
+  }
 }
 
 pub fn clear(target: Int?) {

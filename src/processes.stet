@@ -12,6 +12,7 @@ pub data Process {
   terminal: Device? = none,
   foreground_group: Int = -1,
   start_time: Int = 0,
+  stack_address: Int = 0,  // This is chosen anew for each program that it runs.
   // It was forked, and hasn't started another program, as in a subshell.
   is_fork: Bool = false,
   // A shell with job control ignores SIGTTOU, so that it can take its terminal back.
@@ -22,6 +23,11 @@ pub data Process {
 
 pub type State = running | suspended | ended
 pub data Device { major: Int, minor: Int }
+
+// No two processes have the same one before the next reboot, though they may have the same number.
+pub data Identity { pid: Int, start_time: Int }
+
+pub fn Process.identity(self) -> Identity { Identity { pid: @pid, start_time: @start_time } }
 
 const fork_without_exec_flag = 0x40
 const sigttou = 22
@@ -51,6 +57,7 @@ pub fn parse_stat(line: [u8]) -> Process? {
     terminal: if device == 0 { none } else { decode_device(device) },
     foreground_group: try field(fields, 8),
     start_time: try field(fields, 22),
+    stack_address: try field(fields, 28),
     is_fork: (try field(fields, 9)) & fork_without_exec_flag != 0,
     ignores_sigttou: (try field(fields, 33)) & (1 << (sigttou - 1)) != 0,
   }

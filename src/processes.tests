@@ -23,6 +23,7 @@ test "a stat line is read" {
     terminal: Device { major: 136, minor: 3 },
     foreground_group: 2381,
     start_time: 30022,
+    stack_address: 1,
     ignores_sigttou: true,
   }
 }
