@@ -32,6 +32,12 @@ pub fn Terminal.current_shell(self) -> Process { @inner_shells.last() else @shel
 
 pub fn Terminal.shells(self) -> List<Process> { [@shell] + @inner_shells }
 
+// A helper that has a session of its own, as in an xterm that was started here, isn't in it.
+pub fn Terminal.has_process(self, pid: Int) -> Bool {
+  all = @jobs.flat_map(job => job.members + job.helpers) + @strays
+  all.any(process => process.pid == pid and process.session == @shell.session)
+}
+
 pub type Tree { by_pid: Map<Int, Process>, children: Map<Int, List<Process>> }
   claim every pid, process in @by_pid { process.pid == pid }
 

@@ -3,6 +3,7 @@ import unix { Process }
 import ./changes
 import ./commands { Sighting }
 import ./environment { Environment, Variable }
+import ./evidence { Evidence }
 import ./jobs
 import ./note_files { Stored }
 import ./notes { Note }
@@ -339,17 +340,23 @@ spec fn is_record_of(
 ) -> Bool {
   opaque
   hers = seen.by_job.filter(each => every member in each.job.members { member.pid != own_pid })
+  at_prompt = prompt_changes(seen, own_pid, context)
   terminal.pid == seen.terminal.shell.pid
     and terminal.folder == seen.folder
     and terminal.reminder?.text == seen.stored.note()?.shown(context.secrets)
     and terminal.note_fault == seen.stored.fault()
     and (if terminal.changes is some(shared) {
-      every change in shared { was_shared(change, seen, context) }
+      every change in shared { was_shared(change, seen, own_pid, context) }
     })
     and terminal.leaves_alone(["DISPLAY".bytes, "PROMPT".bytes])
-    and terminal.later_changes.all(change => prompt_changes(seen, own_pid, context).has(change))
-    and prompt_changes(seen, own_pid, context).all(change => {
-      terminal.shares(change) or terminal.later_changes.has(change)
+    and (terminal.changes is none)
+      == (at_prompt is none
+        and every member in seen.members() { commands.changes_seen(member, context) is none })
+    and terminal.later_changes.all(change => at_prompt is some(all) and all.has(change))
+    and (if at_prompt is some(all) {
+      every change in all {
+        terminal.shares(change) or terminal.later_changes.has(change)
+      }
     })
     and terminal.commands.size == hers.size
     and every at, each in hers {
@@ -357,10 +364,16 @@ spec fn is_record_of(
     }
 }
 
-// Something that the shell started had it, and no command is given a change that it didn't have.
-spec fn was_shared(change: changes.Change, seen: Observation, context: commands.Context) -> Bool {
+// A command or the prompt had it, and no command is given a change that it didn't have.
+spec fn was_shared(
+  change: changes.Change,
+  seen: Observation,
+  own_pid: Int,
+  context: commands.Context,
+) -> Bool {
   is_attested(change, seen.members(), context)
-    or (is_attested(change, seen.inner_shells.last_items(1), context)
+    or (prompt_changes(seen, own_pid, context) is some(all)
+      and all.has(change)
       and every member in seen.members() { commands.changes_seen(member, context) is none })
 }
 
@@ -391,16 +404,18 @@ fn plan_terminal(seen: Observation, own_pid: Int, context: commands.Context) -> 
     reviewed.push(commands.review(each.job, each.members, context))
   }
 
-  shared = shared_changes(seen.members(), context)
-    else shared_changes(seen.inner_shells.last_items(1), context)
   at_prompt = prompt_changes(seen, own_pid, context)
+  shared =
+    lasting_changes(seen.members(), seen.noted(own_pid, context.secrets), context) else at_prompt
+  later =
+    (at_prompt?.keys() else []).filter(change => not (shared is some(all) and all.has(change)))
   plan.Terminal {
     pid: terminal.shell.pid,
     folder: seen.folder,
     project_root: seen.project_root,
     changes: shared,
     commands: reviewed,
-    later_changes: at_prompt.filter(change => not (shared is some(all) and all.has(change))),
+    later_changes: later,
     strays: terminal.strays.map(stray => context.secrets.mask(stray.name)),
     reminder: seen.stored.note().map(note => plan.Reminder { text: note.shown(context.secrets) }),
     note_fault: seen.stored.fault(),
@@ -412,32 +427,74 @@ fn prompt_changes(
   seen: Observation,
   own_pid: Int,
   context: commands.Context,
-) -> List<changes.Change> {
-  claim every change in result {
-    changes.is_discreet(change, context.secrets)
-      and changes.is_for_terminal(change)
-      and any witness in seen.members() + seen.inner_shells {
-        commands.changes_seen(witness, context) is some(found) and found.has(change)
-      }
+) -> Set<changes.Change>? {
+  claim if result is some(all) {
+    every change in all {
+      changes.is_discreet(change, context.secrets)
+        and changes.is_for_terminal(change)
+        and (is_noted(change, seen.noted(own_pid, context.secrets))
+          or any witness in seen.members() + seen.inner_shells {
+            commands.changes_seen(witness, context) is some(found) and found.has(change)
+          })
+    }
   }
 
   // What this tool shows of the prompt where it was typed isn't lost.
-  claim if seen.members().first_where(member => member.process.pid == own_pid) is some(own) {
-    keeps_changes_of(own, result, context)
+  claim if seen.members().first_where(member => member.process.pid == own_pid) is some(own)
+      and commands.changes_seen(own, context) is some(found) {
+    result is some(all) and every change in found {
+      if changes.is_for_terminal(change) { all.has(change) }
+    }
   }
 
-  // Elsewhere, nor is what the innermost shell started with, if all of its commands still have it.
+  // Elsewhere, nor is what the innermost shell started with, if all of its commands still have it,
+  // unless a note has shown that prompt since.
   claim if seen.members().all(member => member.process.pid != own_pid)
       and seen.inner_shells.last() is some(inner)
-      and commands.changes_seen(inner, context) is some(started) {
-    every change in started {
+      and commands.changes_seen(inner, context) is some(started)
+      and not (seen.noted(own_pid, context.secrets) is some(noted) and noted.outdates([inner])) {
+    result is some(all) and every change in started {
       if changes.is_for_terminal(change) and is_still_had(change, inner, seen, context) {
-        result.has(change)
+        all.has(change)
       }
     }
   }
 
-  shared_changes(seen.prompt_witnesses(own_pid), context)?.keys() else []
+  // Nor is what's left of its note.
+  claim if seen.noted(own_pid, context.secrets) is some(noted) {
+    result is some(all) and every change in noted.changes { all.has(change) }
+  }
+
+  noted = seen.noted(own_pid, context.secrets)
+  witnessed = lasting_changes(seen.prompt_witnesses(own_pid), noted, context)
+  left = noted?.changes else return witnessed
+  if witnessed is some(all) { all.union(left) } else { left }
+}
+
+spec fn is_noted(change: changes.Change, noted: Evidence?) -> Bool {
+  noted is some(found) and found.changes.has(change)
+}
+
+// Returns none if it has no noted variables, or they're all out of date.
+fn Observation.noted(self, own_pid: Int, hidden: Secrets) -> Evidence? {
+  if @terminal.has_process(own_pid) { return none }
+  variables = try @stored.note()?.variables
+  outer = Sighting { process: @terminal.shell, environment: @baseline }
+  evidence.weigh(variables, @terminal.shells(), [outer] + @inner_shells + @members(), hidden)
+}
+
+// Returns what the witnesses share, apart from what a later note shows that the prompt has lost.
+fn lasting_changes(
+  witnesses: [Sighting],
+  noted: Evidence?,
+  context: commands.Context,
+) -> Set<changes.Change>? {
+  shared = try shared_changes(witnesses, context)
+  if noted is some(found) and found.outdates(witnesses) {
+    shared.intersection(found.changes)
+  } else {
+    shared
+  }
 }
 
 spec fn is_still_had(

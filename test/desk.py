@@ -24,6 +24,12 @@ def arguments(pid):
     return read(pid, "cmdline").split(b"\0")[:-1]
 
 
+def variables(pid, *names):
+    """Returns the value that a process started with for each name, or None."""
+    found = dict(entry.split("=", 1) for entry in read(pid, "environ").decode().split("\0")[:-1])
+    return [found.get(name) for name in names]
+
+
 def processes(session):
     """Returns the number, name and state of each live process in a session."""
     found = []

@@ -1,7 +1,7 @@
 #!/usr/bin/env python3
 """No secret is stored in a note, or gets from one into the plan."""
 import os
-from desk import Terminal, expect, forty, install, stored_notes
+from desk import Terminal, expect, forty, install, record, stored_notes
 
 
 def stored():
@@ -38,3 +38,26 @@ terminal.start("dash -c 'TOKEN=hush-1 sleep 700; :' DB_PASSWORD=hush-2 &", "slee
 terminal.run("export COPY=hush-1; forty note hush-1 hush-2 PASSCODE=hush-3")
 assert b"hush" not in stored()
 expect(forty("notes").stdout, "\t<TOKEN> <DB_PASSWORD> PASSCODE=<PASSCODE>\n")
+
+# A recording applies its own secrets to a note, and names what was left out of it.
+terminal = Terminal()
+terminal.run("export API_KEY=abcdef123456 SITE=hunter2222 A=1")
+terminal.run("forty note 'try abcdef123456 at hunter2222'")
+for options in [[], ["--not-secret", "API_KEY"]]:
+    plan = record(terminal, options=["--secret", "SITE", *options])
+    assert "abcdef123456" not in plan and "hunter2222" not in plan, plan
+    expect(plan, "try <API_KEY> at <SITE>\n", "secret: API_KEY\n", "secret: SITE\n", "export A=1\n")
+
+# It does so with variables that are dropped too, and in every terminal.
+inner, other = Terminal(), Terminal()
+for line in ["bash --norc", "export LAB=hush-4", "forty note at $LAB", "exit"]:
+    inner.run(line)
+other.run("export NEAR=to-hush-4 MAX_TOKENS=100000; forty note --not-secret MAX_TOKENS hush-4")
+plan = record(inner, other, options=["--secret", "LAB"])
+assert "hush" not in plan and "100000" not in plan, plan
+expect(plan, "# Note: at <LAB>\n", "# Note: <LAB>\n", "secret: NEAR\n", "secret: MAX_TOKENS\n")
+expect(record(other, options=["--not-secret", "MAX_TOKENS"]), "export MAX_TOKENS=100000\n")
+
+# A command that needs a secret stays disabled, though the note had the same value.
+terminal.start("sleep 700 &", "sleep")
+expect(record(terminal, safe=["sleep"]), "REVIEW: Its API_KEY is left out")
