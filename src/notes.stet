@@ -8,7 +8,8 @@ import ./quoting
 import ./secrets { Secrets }
 
 pub data Note {
-  words: List<List<u8>> = [],  // kept apart, since a secret is found in them as in arguments
+  words: List<List<u8>> = [],         // kept apart, since a secret is found in them as in arguments
+  secret_names: List<List<u8>> = [],  // those that she gave it by --secret
   variables: Variables? = none,
 }
 
@@ -40,6 +41,14 @@ pub fn decode(saved: [u8]) -> Note? {
   bytes.try_decode<Note>(saved[4..])
 }
 
+// Returns these names and its own, apart from any that she has now exempted.
+pub fn Note.secret_names_with(self, declared: [List<u8>], exempt: [List<u8>]) -> List<List<u8>> {
+  claim every name in declared { result.has(name) }
+  claim every name in @secret_names { exempt.has(name) or result.has(name) }
+
+  Set.of(@secret_names.filter(name => not exempt.has(name)) + declared).keys()
+}
+
 // Returns the variables that it shows, to be searched for secrets.
 pub fn Note.environments(self, declared: [List<u8>]) -> List<Environment> {
   claim every change in @variables?.changes else [] {
@@ -64,7 +73,7 @@ fn is_masked(argument: [u8]) -> Bool {
 }
 
 pub spec fn Note.is_discreet(self, hidden: Secrets) -> Bool {
-  Note { words, variables } = self
+  Note { words, secret_names: _, variables } = self
   secrets.are_clean(words, hidden)
     and if variables is some(noted) {
       every change in noted.changes { changes.is_discreet(change, hidden) }

@@ -54,9 +54,11 @@ pub fn make(request: Request) {
   // Variables that are about to be replaced may still show a secret that's in the text.
   var draft = copy earlier else Note {}
   if not request.words.is_empty() { draft.words = request.words }
+  if shell is not none and not request.words.is_empty() { draft.secret_names = [] }
+  draft.secret_names = draft.secret_names_with(request.secret_names, request.exempt_names)
   var exempt_names = request.exempt_names
   if shell is none and draft.variables is some(kept) { exempt_names += kept.exempt_names }
-  hidden = recording.secrets_beside(terminal, draft, request.secret_names, exempt_names)
+  hidden = recording.secrets_beside(terminal, draft, draft.secret_names, exempt_names)
   if shell is some(found) {
     draft.variables = take_variables(terminal, found, exempt_names, hidden)
   }

@@ -186,7 +186,18 @@ fn Survey.secrets(self, policy: Policy) -> Secrets {
   assigned = @arguments().filter_map(each => secrets.assignment(each, policy.secret_names))
   noted =
     @observations.flat_map(seen => seen.stored.note()?.environments(policy.secret_names) else [])
-  secrets.find(@environments() + assigned + noted, policy.secret_names, policy.exempt_names)
+  known = @observations.flat_map(seen => seen.left_out_by_note(policy.exempt_names))
+  secrets.find(@environments() + assigned + noted, policy.secret_names, policy.exempt_names, known)
+}
+
+// What a note's --secret left out mustn't come back by way of a command in that terminal.
+fn Observation.left_out_by_note(self, exempt_names: [List<u8>]) -> List<Variable> {
+  names = @stored.note()?.secret_names_with([], exempt_names) else []
+  if names.is_empty() { return [] }
+  arguments = @members().flat_map(member => member.arguments)
+  (@environments() + arguments.filter_map(each => secrets.assignment(each, names)))
+    .flat_map(found => found.variables())
+    .filter(variable => names.has(variable.name))
 }
 
 fn Survey.environments(self) -> List<Environment> {

@@ -39,23 +39,30 @@ const non_letters = ascii_set_where(c => c is not 'A'..='Z')
 pub type Secrets { pub readonly variables: List<Variable> }
 
 // `declared` has the names that she has said are secret, and `exempt` those that she has said
-// aren't.
-pub fn find(environments: [Environment], declared: [List<u8>], exempt: [List<u8>] = []) -> Secrets {
+// aren't. `known` are secret already.
+pub fn find(
+  environments: [Environment],
+  declared: [List<u8>],
+  exempt: [List<u8>] = [],
+  known: [Variable] = [],
+) -> Secrets {
+  claim every variable in known { result.variables.has(variable) }
   claim every each in environments { result.covers(each, declared, exempt) }
 
   // Nothing else is kept from her.
   claim every secret in result.variables {
-    any each in environments {
-      any variable in each.variables() {
-        (is_secret_itself(variable, declared, exempt)
-            or (looks_secret(variable) and holds_short_secret(variable, result.variables)))
-          and (secret == variable or secret == as_unquoted(variable))
+    (any variable in known { secret == variable or secret == as_unquoted(variable) })
+      or any each in environments {
+        any variable in each.variables() {
+          (is_secret_itself(variable, declared, exempt)
+              or (looks_secret(variable) and holds_short_secret(variable, result.variables)))
+            and (secret == variable or secret == as_unquoted(variable))
+        }
       }
-    }
   }
 
   suspects = suspects_in(environments, declared)
-  certain = suspects.filter(each => declared.has(each.name) or not exempt.has(each.name))
+  certain = suspects.filter(each => declared.has(each.name) or not exempt.has(each.name)) + known
 
   // Masking would miss a short secret, so an exempt variable that holds one stays hidden itself.
   short = with_unquoted(certain).filter(secret => not is_traced(secret))
@@ -69,9 +76,10 @@ pub fn find(environments: [Environment], declared: [List<u8>], exempt: [List<u8>
   variables = with_unquoted(hidden).sorted_by(variable => -variable.value.size)
   prove every each in short { variables.has(each) }
   prove every each in hidden {
-    suspects.has(each)
-      and (is_secret_itself(each, declared, exempt)
-        or (looks_secret(each) and holds_short_secret(each, variables)))
+    known.has(each)
+      or (suspects.has(each)
+        and (is_secret_itself(each, declared, exempt)
+          or (looks_secret(each) and holds_short_secret(each, variables))))
   }
 
   Secrets { variables }

@@ -61,3 +61,17 @@ expect(record(other, options=["--not-secret", "MAX_TOKENS"]), "export MAX_TOKENS
 # A command that needs a secret stays disabled, though the note had the same value.
 terminal.start("sleep 700 &", "sleep")
 expect(record(terminal, safe=["sleep"]), "REVIEW: Its API_KEY is left out")
+
+# What --secret left out of a note stays out, when it's renewed or a command there has it too.
+terminal, other = Terminal(), Terminal()
+terminal.run("export SITE=hush-5; forty note --secret SITE at $SITE; forty note")
+terminal.start("dash -c 'sleep 700; :' SITE=hush-6 &", "sleep")
+other.start("SITE=public sleep 700", "sleep")
+plan = record(terminal, other, safe=["sleep"])
+assert "hush" not in plan, plan
+expect(plan, "# Note: at <SITE>\n", "secret: SITE\n", "export SITE=public\n", "\n  (exec sleep 700)\n")
+
+# That lasts until she says otherwise, or replaces the whole note.
+for line in ["forty note --not-secret SITE", "forty note anew"]:
+    terminal.run(f"forty note --secret SITE; {line}")
+    expect(record(terminal), "export SITE=hush-5\n")
