@@ -53,16 +53,32 @@ forty_restore() {
   "terminal_$forty_number"
 }
 
-# Shows a terminal's note, and makes it again if forty is installed. That's looked up first, since
-# the terminal may export another PATH.
+# Shows a note's text, and keeps it for the functions below, with the options that follow it. forty
+# is looked up now, since the terminal may export another PATH. If it's missing, they do nothing.
 forty_open_note() {
   [ -z "$1" ] || builtin printf '%s\n' "$1"
   forty_program=$(unalias forty 2> /dev/null; unset -f forty 2> /dev/null; command -v forty) || :
-  forty_note -- "$1"
+  forty_options=("${@:2}" --)
+  forty_arguments=("${forty_options[@]}" "$1")
 }
 
+# Makes the note again, for the next recording.
 forty_note() {
-  [ -z "$forty_program" ] || "$forty_program" note "$@" || :
+  [ -z "$forty_program" ] || "$forty_program" note "${forty_arguments[@]}" || :
+}
+
+# Without its folder, a terminal's function returns before it gets that far.
+forty_note_if_gone() {
+  [ -x "$1/." ] || forty_note
+}
+
+# Makes it before a foreground command, with the variables that the prompt gets afterward.
+forty_note_ahead() {
+  [ -z "$forty_program" ] || (
+    [ $# = 0 ] || export "$@"
+    exec "$forty_program" note --ahead "${forty_arguments[@]}"
+  ) || :
+  forty_arguments=("${forty_options[@]}")  # By then, you may have given it another text.
 }
 
 # Without a trap, Ctrl-C in a foreground command would also end its terminal's restoration.

@@ -45,6 +45,7 @@ type Command =
 data NoteOptions {
   clear: Bool,   // remove the note
   target: Pid?,  // act on this process's terminal, and take no variables
+  ahead: Bool,   // for plans: the next command won't count as newer than this note
 }
 
 NoteOptions is cli.Cli { target as "--for PID" }
@@ -190,6 +191,7 @@ fn run_note(text: [Text], given: NoteOptions, options: Options) -> u8 {
     words: raw_bytes(text),
     secret_names: raw_bytes(options.secrets),
     exempt_names: raw_bytes(options.exempt),
+    awaits_job: given.ahead,
   })
 
   0

@@ -3,6 +3,7 @@ import bytes { Bytes }
 import crc
 import ./changes { Change }
 import ./environment { Environment }
+import ./jobs { Job }
 import ./processes { Identity }
 import ./quoting
 import ./secrets { Secrets }
@@ -22,11 +23,20 @@ pub data Variables {
   // The terminal's shells and commands at the time. Linux's start times are too coarse to say which
   // of two commands on one line came first.
   older: List<Identity>,
+  // A plan made it just before starting a foreground command, after which the prompt gets them.
+  awaits_job: Bool = false,
 }
 
 pub Note is Bytes { is_saved = true }
 
 pub fn Note.text(self) -> List<u8> { @words.join(" ") }
+
+// Counts the job that it was waiting for, if any, as older. The jobs are in order of age.
+pub fn Variables.with_awaited(self, all: [Job]) -> Variables {
+  next = all.first_where(job => job.members.all(member => not @older.has(member.identity())))
+  awaited = if @awaits_job { next?.members else [] } else { [] }
+  Variables { ..self, older: @older + awaited.map(member => member.identity()) }
+}
 
 // A checksum comes first, so that a changed byte is noticed as well as a missing one.
 pub fn encode(note: Note) -> List<u8> {

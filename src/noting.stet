@@ -15,6 +15,7 @@ pub data Request {
   words: List<List<u8>>,  // with none, the text stays
   secret_names: List<List<u8>>,
   exempt_names: List<List<u8>>,
+  awaits_job: Bool,
 }
 
 pub data NoTerminal { target: Int?, reason: SkipReason }
@@ -60,7 +61,7 @@ pub fn make(request: Request) {
   if shell is none and draft.variables is some(kept) { exempt_names += kept.exempt_names }
   hidden = recording.secrets_beside(terminal, draft, draft.secret_names, exempt_names)
   if shell is some(found) {
-    draft.variables = take_variables(terminal, found, exempt_names, hidden)
+    draft.variables = take_variables(terminal, found, request, hidden)
   }
 
   note = draft.without_secrets(hidden)
@@ -74,7 +75,7 @@ pub fn make(request: Request) {
 fn take_variables(
   terminal: Terminal,
   shell: processes.Process,
-  exempt_names: [List<u8>],
+  request: Request,
   hidden: Secrets,
 ) -> Variables? {
   own_pid = Process.pid()
@@ -83,10 +84,11 @@ fn take_variables(
   running = terminal.shells() + terminal.jobs.flat_map(job => job.members)
   Variables {
     changes: changes.shared([Set.of(found)]).keys(),
-    exempt_names,
+    exempt_names: request.exempt_names,
     shell: shell.identity(),
     stack_address: shell.stack_address,
     older: running.filter(each => each.pid != own_pid).map(each => each.identity()),
+    awaits_job: request.awaits_job,
   }
 }
 

@@ -27,14 +27,16 @@ pub data Terminal {
 
 // What it takes to show a terminal's note, and to make it again.
 pub data Reminder {
-  text: List<u8>,  // printable, and empty if only variables were noted
+  text: List<u8>,           // printable, and empty if only variables were noted
+  options: List<List<u8>>,  // so that `forty note` finds the same variables secret
 }
 
 pub fn Terminal.shares(self, change: Change) -> Bool { @changes is some(seen) and seen.has(change) }
 
 // Whether its restoration goes on after a foreground command.
 pub fn Terminal.outlasts_foreground(self) -> Bool {
-  @commands.any(command => command.is_foreground) and not @later_changes.is_empty()
+  @commands.any(command => command.is_foreground)
+    and (@reminder is not none or not @later_changes.is_empty())
 }
 
 // No secret's value is in anything that's recorded of it, apart from folders and variables' names.

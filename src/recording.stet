@@ -141,7 +141,7 @@ fn decide(survey: Survey, policy: Policy) -> List<plan.Project> {
 
   hidden = survey.secrets(policy)
   terminals = survey.observations.map(
-    seen => plan_terminal(seen, survey.own_pid, survey.context(seen, hidden, policy))
+    seen => plan_terminal(seen, survey.own_pid, survey.context(seen, hidden, policy), policy)
   )
   prove every at, seen in survey.observations { terminals[at].omits(policy.secret_names) } by {
     terminal_omits(
@@ -399,7 +399,12 @@ spec fn is_attested(
     }
 }
 
-fn plan_terminal(seen: Observation, own_pid: Int, context: commands.Context) -> plan.Terminal {
+fn plan_terminal(
+  seen: Observation,
+  own_pid: Int,
+  context: commands.Context,
+  policy: Policy,
+) -> plan.Terminal {
   claim result.pid == seen.terminal.shell.pid and is_record_of(result, seen, own_pid, context)
   claim result.is_discreet(context.secrets)
 
@@ -428,8 +433,17 @@ fn plan_terminal(seen: Observation, own_pid: Int, context: commands.Context) -> 
     commands: reviewed,
     later_changes: later,
     strays: terminal.strays.map(stray => context.secrets.mask(stray.name)),
-    reminder: seen.stored.note().map(note => plan.Reminder { text: note.shown(context.secrets) }),
+    reminder: seen.stored.note().map(note => reminder_of(note, context.secrets, policy)),
     note_fault: seen.stored.fault(),
+  }
+}
+
+fn reminder_of(note: Note, hidden: Secrets, policy: Policy) -> plan.Reminder {
+  secret_names = note.secret_names_with(policy.secret_names, policy.exempt_names)
+  plan.Reminder {
+    text: note.shown(hidden),
+    options: secret_names.map(name => concat(["--secret=", name]))
+      + policy.exempt_names.map(name => concat(["--not-secret=", name])),
   }
 }
 
@@ -489,7 +503,7 @@ spec fn is_noted(change: changes.Change, noted: Evidence?) -> Bool {
 // Returns none if it has no noted variables, or they're all out of date.
 fn Observation.noted(self, own_pid: Int, hidden: Secrets) -> Evidence? {
   if @terminal.has_process(own_pid) { return none }
-  variables = try @stored.note()?.variables
+  variables = (try @stored.note()?.variables).with_awaited(@terminal.jobs)
   outer = Sighting { process: @terminal.shell, environment: @baseline }
   evidence.weigh(variables, @terminal.shells(), [outer] + @inner_shells + @members(), hidden)
 }

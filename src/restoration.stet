@@ -56,19 +56,40 @@ pub spec fn terminal_function(number: Int, terminal: Terminal) -> [[Token]] {
     + enabled(terminal.commands.filter(each => not each.is_foreground), terminal)
     + foreground(terminal)
     + terminal.later_changes.flat_map(change => change_statements(change))
-    + [[:operator(`}`)]]
+    + ending(terminal)
 }
 
 // Whatever is in a note's text, it's one word, which is given to the launcher.
 pub spec fn reminder(terminal: Terminal) -> [[Token]] {
   noted = terminal.reminder else return []
-  [[:word("forty_open_note"), :word(noted.text)]]
+  [[:word("forty_open_note"), :word(noted.text)] + word_tokens(noted.options)]
+    + if terminal.folder is some(folder) {
+      [[:word("forty_note_if_gone"), :word(folder)]]
+    } else {
+      []
+    }
 }
 
 pub spec fn foreground(terminal: Terminal) -> [[Token]] {
   job = enabled(terminal.commands.filter(each => each.is_foreground), terminal)
   if not terminal.outlasts_foreground() { return job }
-  [[:word("forty_catch_interrupt")]] + job + [[:word("forty_release_interrupt")]]
+  note_ahead(terminal)
+    + [[:word("forty_catch_interrupt")]]
+    + job
+    + [[:word("forty_release_interrupt")]]
+}
+
+pub spec fn note_ahead(terminal: Terminal) -> [[Token]] {
+  if terminal.reminder is none { return [] }
+  [[:word("forty_note_ahead")] + terminal.later_changes.flat_map(change => assignment(change))]
+}
+
+pub spec fn assignment(change: Change) -> [Token] {
+  if change is :set(variable) { [:word(variable.name + "=" + variable.value)] } else { [] }
+}
+
+pub spec fn ending(terminal: Terminal) -> [[Token]] {
+  (if terminal.reminder is none { [] } else { [[Token.word("forty_note")]] }) + [[:operator(`}`)]]
 }
 
 pub spec fn function_start(name: [u8]) -> [Token] {

@@ -155,8 +155,8 @@ fn terminal_function(number: Int, terminal: Terminal) -> Lines {
   // The foreground command comes last, since nothing after it runs until it ends.
   background = job_lines(terminal.commands.filter(command => not command.is_foreground), terminal)
   foreground = foreground_lines(terminal)
-  end = end_lines(terminal.later_changes)
-  start + reminder + setup + background + foreground + end
+  later = later_lines(terminal.later_changes)
+  start + reminder + setup + background + foreground + later + end_lines(terminal)
 }
 
 fn foreground_lines(terminal: Terminal) -> Lines {
@@ -167,17 +167,42 @@ fn foreground_lines(terminal: Terminal) -> Lines {
   if not terminal.outlasts_foreground() { return job }
   before: Lines = [code.blank_line(), word("forty_catch_interrupt").line(:in_function)]
   after: Lines = [code.blank_line(), word("forty_release_interrupt").line(:in_function)]
-  before + job + after
+  note_ahead_lines(terminal) + before + job + after
 }
 
-fn end_lines(later: [Change]) -> Lines {
-  claim statements_in(result)
-    == later.flat_map(change => restoration.change_statements(change)) + [[:operator(`}`)]]
+// She may record it again while that command runs, before the prompt has its own variables.
+fn note_ahead_lines(terminal: Terminal) -> Lines {
+  claim statements_in(result) == restoration.note_ahead(terminal)
 
-  end: Lines = [operator(:end).line(:top)]
-  if later.is_empty() { return end }
+  if terminal.reminder is none { return [] }
+  var assignments = code.empty()
+  for at, change in terminal.later_changes {
+    invariant assignments.tokens()
+      == terminal.later_changes[..at].flat_map(each => restoration.assignment(each))
+
+    if change is :set(variable) {
+      assignments = assignments.then(code.assignment(variable.name, variable.value))
+    }
+  }
+
+  [code.blank_line(), word("forty_note_ahead").then(assignments).line(:in_function)]
+}
+
+fn later_lines(later: [Change]) -> Lines {
+  claim statements_in(result) == later.flat_map(change => restoration.change_statements(change))
+
+  if later.is_empty() { return [] }
   heading = [code.blank_line()] + note("For its prompt, since not every command had these")
-  heading + export_lines(later) + end
+  heading + export_lines(later)
+}
+
+fn end_lines(terminal: Terminal) -> Lines {
+  claim statements_in(result) == restoration.ending(terminal)
+
+  var lines: Lines = []
+  if terminal.reminder is not none { lines.push(word("forty_note").line(:in_function)) }
+  lines.push(operator(:end).line(:top))
+  lines
 }
 
 fn function_start_lines(number: Int, shell: Int) -> Lines {
@@ -198,7 +223,12 @@ fn reminder_lines(terminal: Terminal) -> Lines {
 
   reminder = terminal.reminder else return lines
   if not reminder.text.is_empty() { lines.extend(note(concat(["Note: ", reminder.text]))) }
-  lines.push(word("forty_open_note").then(word(reminder.text)).line(:in_function))
+  opening = word("forty_open_note").then(word(reminder.text)).then(code.words(reminder.options))
+  lines.push(opening.line(:in_function))
+  if terminal.folder is some(folder) {
+    lines.push(word("forty_note_if_gone").then(word(folder)).line(:in_function))
+  }
+
   lines
 }
 
