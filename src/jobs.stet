@@ -32,9 +32,9 @@ pub fn Terminal.current_shell(self) -> Process { @inner_shells.last() else @shel
 
 pub fn Terminal.shells(self) -> List<Process> { [@shell] + @inner_shells }
 
-// A helper that has a session of its own, as in an xterm that was started here, isn't in it.
-pub fn Terminal.has_process(self, pid: Int) -> Bool {
-  all = @jobs.flat_map(job => job.members + job.helpers) + @strays
+// One that has a session of its own, as in an xterm that was started here, isn't in this terminal.
+pub fn Terminal.has_helper(self, pid: Int) -> Bool {
+  all = @jobs.flat_map(job => job.helpers) + @strays
   all.any(process => process.pid == pid and process.session == @shell.session)
 }
 

@@ -61,9 +61,7 @@ pub fn Note.secret_names_with(self, declared: [List<u8>], exempt: [List<u8>]) ->
 
 // Returns the variables that it shows, to be searched for secrets.
 pub fn Note.environments(self, declared: [List<u8>]) -> List<Environment> {
-  claim every change in @variables?.changes else [] {
-    if change is :set(variable) { result.any(each => each.variables().has(variable)) }
-  }
+  claim @is_among(result)
 
   // It makes no difference to the text whether she put quotes around it.
   arguments = (@words + @text().words().map(word => copy word)).filter(each => not is_masked(each))
@@ -73,6 +71,32 @@ pub fn Note.environments(self, declared: [List<u8>]) -> List<Environment> {
   }
 
   found
+}
+
+pub spec fn Note.is_among(self, all: [Environment]) -> Bool {
+  if @variables is some(noted) {
+    every change in noted.changes {
+      if change is :set(variable) {
+        any each in all { each.variables().has(variable) }
+      }
+    }
+  }
+}
+
+// Each of its variables that's secret by these options has been found.
+pub spec fn Note.is_covered(
+  self,
+  hidden: Secrets,
+  declared: [List<u8>],
+  exempt: [List<u8>],
+) -> Bool {
+  if @variables is some(noted) {
+    every change in noted.changes {
+      if change is :set(variable) and secrets.is_secret_itself(variable, declared, exempt) {
+        hidden.variables.has(variable)
+      }
+    }
+  }
 }
 
 // Masking leaves KEY=<KEY>, where the label mustn't be taken for a new secret.
@@ -92,6 +116,13 @@ pub spec fn Note.is_discreet(self, hidden: Secrets) -> Bool {
 
 pub fn Note.without_secrets(self, hidden: Secrets) -> Note {
   claim result.is_discreet(hidden)
+  claim if result.variables is some(after) {
+    @variables is some(before)
+      and after.exempt_names == before.exempt_names
+      and every change in after.changes {
+        if change is :set(_) { before.changes.has(change) }
+      }
+  }
 
   Note {
     ..self,

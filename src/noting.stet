@@ -1,6 +1,7 @@
 // Makes, removes and lists the notes of the terminals that are open now.
 import unix { Process }
 import ./changes
+import ./environment { Environment }
 import ./jobs { Terminal }
 import ./note_files { Stored }
 import ./notes { Note, Variables }
@@ -38,13 +39,28 @@ pub fn make(request: Request) {
       and note.is_discreet(hidden)
   }
 
+  // The harm: a value is stored that she has called secret, or that looks it and wasn't exempted.
+  claim before note_files.save(_, note) {
+    if note.variables is some(noted) {
+      every change in noted.changes {
+        if change is :set(variable) {
+          not secrets.is_secret_itself(
+            variable,
+            request.secret_names,
+            request.exempt_names + noted.exempt_names,
+          )
+        }
+      }
+    }
+  }
+
   // Another terminal isn't given this one's variables.
   claim if request.target is not none { take_variables never called }
 
   tree = jobs.Tree(proc.list_processes())
   terminal = find_terminal(tree, request.target)
-  shell = if request.target is none and tree.find(Process.pid()) is some(own) {
-    tree.shell_that_ran(own, terminal)
+  shell = if request.target is none and tree.find(Process.pid()) is some(process) {
+    tree.shell_that_ran(process, terminal)
   } else {
     none
   }
@@ -59,9 +75,10 @@ pub fn make(request: Request) {
   draft.secret_names = draft.secret_names_with(request.secret_names, request.exempt_names)
   var exempt_names = request.exempt_names
   if shell is none and draft.variables is some(kept) { exempt_names += kept.exempt_names }
-  hidden = recording.secrets_beside(terminal, draft, draft.secret_names, exempt_names)
+  own = proc.start_environment(Process.pid())
+  hidden = recording.secrets_beside(terminal, draft, own, draft.secret_names, exempt_names)
   if shell is some(found) {
-    draft.variables = take_variables(terminal, found, request, hidden)
+    draft.variables = take_variables(terminal, found, own, request, hidden)
   }
 
   note = draft.without_secrets(hidden)
@@ -75,12 +92,19 @@ pub fn make(request: Request) {
 fn take_variables(
   terminal: Terminal,
   shell: processes.Process,
+  own: Environment?,
   request: Request,
   hidden: Secrets,
 ) -> Variables? {
+  claim if result is some(noted) {
+    own is some(found) and every change in noted.changes {
+      if change is :set(variable) { found.variables().has(variable) }
+    }
+  }
+
   own_pid = Process.pid()
   baseline = try proc.start_environment(terminal.shell.pid)
-  found = changes.between(baseline, try proc.start_environment(own_pid), hidden)
+  found = changes.between(baseline, try own, hidden)
   running = terminal.shells() + terminal.jobs.flat_map(job => job.members)
   Variables {
     changes: changes.shared([Set.of(found)]).keys(),

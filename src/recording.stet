@@ -100,15 +100,22 @@ fn take_survey(found: [jobs.Terminal], home: List<u8>?) -> Survey {
 pub fn secrets_beside(
   terminal: jobs.Terminal,
   note: Note,
+  own_environment: Environment?,
   secret_names: [List<u8>],
   exempt_names: [List<u8>],
 ) -> Secrets {
+  claim if succeeds { note.is_covered(result, secret_names, exempt_names) }
+  claim if succeeds and own_environment is some(own) {
+    result.covers(own, secret_names, exempt_names)
+  }
+
   // This tool's arguments are the note's words, which the note knows how to read.
   own_pid = Process.pid()
   hers = terminal.jobs.filter(job => job.members.any(member => member.pid != own_pid))
-  var survey = take_survey([jobs.Terminal { ..terminal, jobs: hers }], none)
-  survey.observations[0].stored = :found(note)
-  survey.secrets(Policy { safe_list: SafeList {}, secret_names, exempt_names, home: none })
+  var seen = observe(jobs.Terminal { ..terminal, jobs: hers }, none)
+  seen.stored = :found(note)
+  policy = Policy { safe_list: SafeList {}, secret_names, exempt_names, home: none }
+  Survey { observations: [seen], own_pid, own_environment }.secrets(policy)
 }
 
 fn decide(survey: Survey, policy: Policy) -> List<plan.Project> {
@@ -183,11 +190,44 @@ fn Survey.secrets(self, policy: Policy) -> Secrets {
     }
   }
 
+  // Or when it's in a note.
+  claim every seen in @observations {
+    if seen.stored is :found(note) {
+      note.is_covered(result, policy.secret_names, policy.exempt_names)
+    }
+  }
+
   assigned = @arguments().filter_map(each => secrets.assignment(each, policy.secret_names))
-  noted =
-    @observations.flat_map(seen => seen.stored.note()?.environments(policy.secret_names) else [])
+  noted = @note_environments(policy.secret_names)
   known = @observations.flat_map(seen => seen.left_out_by_note(policy.exempt_names))
-  secrets.find(@environments() + assigned + noted, policy.secret_names, policy.exempt_names, known)
+  hidden = secrets.find(
+    @environments() + assigned + noted,
+    policy.secret_names,
+    policy.exempt_names,
+    known,
+  )
+  prove every each in @note_environments(policy.secret_names) {
+    hidden.covers(each, policy.secret_names, policy.exempt_names)
+  }
+
+  hidden
+}
+
+fn Survey.note_environments(self, declared: [List<u8>]) -> List<Environment> {
+  claim every seen in @observations {
+    if seen.stored is :found(note) { note.is_among(result) }
+  }
+
+  var all = List<Environment>()
+  for at, seen in @observations {
+    invariant every done in @observations[..at] {
+      if done.stored is :found(note) { note.is_among(all) }
+    }
+
+    if seen.stored is :found(note) { all += note.environments(declared) }
+  }
+
+  all
 }
 
 // What a note's --secret left out mustn't come back by way of a command in that terminal.
@@ -351,27 +391,39 @@ spec fn is_record_of(
 ) -> Bool {
   opaque
   hers = seen.by_job.filter(each => every member in each.job.members { member.pid != own_pid })
-  at_prompt = prompt_changes(seen, own_pid, context)
   terminal.pid == seen.terminal.shell.pid
     and terminal.folder == seen.folder
     and terminal.reminder?.text == seen.stored.note()?.shown(context.secrets)
     and terminal.note_fault == seen.stored.fault()
-    and (if terminal.changes is some(shared) {
-      every change in shared { was_shared(change, seen, own_pid, context) }
-    })
+    and are_exports_of(terminal.changes, terminal.later_changes, seen, own_pid, context)
     and terminal.leaves_alone(["DISPLAY".bytes, "PROMPT".bytes])
-    and (terminal.changes is none)
-      == (at_prompt is none
-        and every member in seen.members() { commands.changes_seen(member, context) is none })
-    and terminal.later_changes.all(change => at_prompt is some(all) and all.has(change))
-    and (if at_prompt is some(all) {
-      every change in all {
-        terminal.shares(change) or terminal.later_changes.has(change)
-      }
-    })
     and terminal.commands.size == hers.size
     and every at, each in hers {
       terminal.commands[at].is_record_of(each.job, each.members, context)
+    }
+}
+
+// Its prompt ends up with all that was seen there, and with nothing that wasn't seen.
+spec fn are_exports_of(
+  first: Set<changes.Change>?,
+  later: [changes.Change],
+  seen: Observation,
+  own_pid: Int,
+  context: commands.Context,
+) -> Bool {
+  opaque
+  at_prompt = prompt_changes(seen, own_pid, context)
+  (if first is some(shared) {
+    every change in shared { was_shared(change, seen, own_pid, context) }
+  })
+    and (first is none)
+      == (at_prompt is none
+        and every member in seen.members() { commands.changes_seen(member, context) is none })
+    and (every change in later { at_prompt is some(all) and all.has(change) })
+    and if at_prompt is some(all) {
+      every change in all {
+        (first is some(shared) and shared.has(change)) or later.has(change)
+      }
     }
 }
 
@@ -420,11 +472,7 @@ fn plan_terminal(
     reviewed.push(commands.review(each.job, each.members, context))
   }
 
-  at_prompt = prompt_changes(seen, own_pid, context)
-  shared =
-    lasting_changes(seen.members(), seen.noted(own_pid, context.secrets), context) else at_prompt
-  later =
-    (at_prompt?.keys() else []).filter(change => not (shared is some(all) and all.has(change)))
+  (shared, later) = exports(seen, own_pid, context)
   plan.Terminal {
     pid: terminal.shell.pid,
     folder: seen.folder,
@@ -438,7 +486,32 @@ fn plan_terminal(
   }
 }
 
+// Returns what's exported before its commands start, and what's exported after.
+fn exports(
+  seen: Observation,
+  own_pid: Int,
+  context: commands.Context,
+) -> (Set<changes.Change>?, List<changes.Change>) {
+  claim are_exports_of(result.0, result.1, seen, own_pid, context)
+  claim if result.0 is some(shared) {
+    every change in shared {
+      changes.is_discreet(change, context.secrets) and changes.is_for_terminal(change)
+    }
+  }
+
+  claim every change in result.1 {
+    changes.is_discreet(change, context.secrets) and changes.is_for_terminal(change)
+  }
+
+  at_prompt = prompt_changes(seen, own_pid, context)
+  noted = seen.noted(own_pid, context.secrets)
+  shared = lasting_changes(seen.members(), noted, context) else return (at_prompt, [])
+  (shared, (at_prompt?.keys() else []).filter(change => not shared.has(change)))
+}
+
 fn reminder_of(note: Note, hidden: Secrets, policy: Policy) -> plan.Reminder {
+  claim result.text == note.shown(hidden)
+
   secret_names = note.secret_names_with(policy.secret_names, policy.exempt_names)
   plan.Reminder {
     text: note.shown(hidden),
@@ -492,6 +565,14 @@ fn prompt_changes(
 
   noted = seen.noted(own_pid, context.secrets)
   witnessed = lasting_changes(seen.prompt_witnesses(own_pid), noted, context)
+  prove if witnessed is some(all) {
+    every change in all {
+      any witness in seen.members() + seen.inner_shells {
+        commands.changes_seen(witness, context) is some(found) and found.has(change)
+      }
+    }
+  }
+
   left = noted?.changes else return witnessed
   if witnessed is some(all) { all.union(left) } else { left }
 }
@@ -500,9 +581,23 @@ spec fn is_noted(change: changes.Change, noted: Evidence?) -> Bool {
   noted is some(found) and found.changes.has(change)
 }
 
+spec fn Observation.has_noted(self, variable: Variable) -> Bool {
+  @stored is :found(note) and note.variables is some(noted) and noted.changes.has(:set(variable))
+}
+
 // Returns none if it has no noted variables, or they're all out of date.
 fn Observation.noted(self, own_pid: Int, hidden: Secrets) -> Evidence? {
-  if @terminal.has_process(own_pid) { return none }
+  claim if @members().any(member => member.process.pid == own_pid) { result is none }
+  claim if result is some(found) {
+    every change in found.changes {
+      changes.is_discreet(change, hidden)
+        and changes.is_for_terminal(change)
+        and if change is :set(variable) { @has_noted(variable) }
+    }
+  }
+
+  is_typed_here = @members().any(member => member.process.pid == own_pid)
+  if is_typed_here or @terminal.has_helper(own_pid) { return none }
   variables = (try @stored.note()?.variables).with_awaited(@terminal.jobs)
   outer = Sighting { process: @terminal.shell, environment: @baseline }
   evidence.weigh(variables, @terminal.shells(), [outer] + @inner_shells + @members(), hidden)
@@ -514,6 +609,24 @@ fn lasting_changes(
   noted: Evidence?,
   context: commands.Context,
 ) -> Set<changes.Change>? {
+  claim (result is none)
+    == every witness in witnesses { commands.changes_seen(witness, context) is none }
+  claim if result is some(lasting) {
+    every change in lasting {
+      is_attested(change, witnesses, context)
+        and changes.is_discreet(change, context.secrets)
+        and changes.is_for_terminal(change)
+    }
+  }
+
+  claim if noted is some(found) and found.outdates(witnesses) {
+    if result is some(lasting) {
+      every change in lasting { found.changes.has(change) }
+    }
+  } else {
+    identical(result, shared_changes(witnesses, context))
+  }
+
   shared = try shared_changes(witnesses, context)
   if noted is some(found) and found.outdates(witnesses) {
     shared.intersection(found.changes)
@@ -536,22 +649,17 @@ spec fn is_still_had(
   }
 }
 
-spec fn keeps_changes_of(
-  witness: Sighting,
-  kept: [changes.Change],
-  context: commands.Context,
-) -> Bool {
-  if commands.changes_seen(witness, context) is some(found) {
-    every change in found {
-      if changes.is_for_terminal(change) { kept.has(change) }
-    }
-  }
-}
-
 // This tool has just been typed there. Failing that, an inner shell shows what it started with,
 // and the commands that she typed in it show how much of that it still has.
 fn Observation.prompt_witnesses(self, own_pid: Int) -> List<Sighting> {
   claim every witness in result { (@members() + @inner_shells).has(witness) }
+  claim if @members().first_where(member => member.process.pid == own_pid) is some(own) {
+    result == [own]
+  } else if @inner_shells.last() is some(inner) and inner.environment is not none {
+    result.has(inner) and every witness in result {
+      witness == inner or (@members().has(witness) and witness.process.parent == inner.process.pid)
+    }
+  }
 
   members = @members()
   if members.first_where(member => member.process.pid == own_pid) is some(own) { return [own] }
@@ -572,15 +680,27 @@ fn shared_changes(witnesses: [Sighting], context: commands.Context) -> Set<chang
     }
   }
 
-  claim if witnesses is [only] and result is some(shared) {
-    keeps_changes_of(only, shared.keys(), context)
+  claim if result is some(shared) {
+    every change: changes.Change {
+      if changes.is_for_terminal(change) and is_attested(change, witnesses, context) {
+        shared.has(change)
+      }
+    }
   }
 
   seen = witnesses.filter_map(witness => commands.changes_seen(witness, context))
   if seen.is_empty() { return none }
   sets = seen.map(each => Set.of(each))
-  prove if witnesses is [only] and commands.changes_seen(only, context) is some(found) {
-    seen == [found] and sets.size == 1 and every change in found { sets[0].has(change) }
+  prove every change: changes.Change {
+    if is_attested(change, witnesses, context) {
+      every each in seen { each.has(change) }
+    }
+  }
+
+  prove every change: changes.Change {
+    if is_attested(change, witnesses, context) {
+      sets[0].has(change) and sets.all(each => each.has(change))
+    }
   }
 
   changes.shared(sets)
@@ -601,6 +721,7 @@ proof fn terminal_omits(
     if sighting.environment is some(found) { context.secrets.covers(found, names, exempt) }
   }
 
+  require if seen.stored is :found(note) { note.is_covered(context.secrets, names, exempt) }
   claim terminal.omits(names)
 
   prove every sighting in seen.members() + seen.inner_shells {
@@ -611,9 +732,15 @@ proof fn terminal_omits(
     every sighting in each.members { sighting_omits(sighting, context, names) }
   }
 
-  prove every sighting in seen.inner_shells.last_items(1) {
-    sighting_omits(sighting, context, names)
+  prove if seen.noted(own_pid, context.secrets) is some(noted) {
+    every change in noted.changes { changes.omits(change, names) }
   }
+
+  prove if prompt_changes(seen, own_pid, context) is some(all) {
+    every change in all { changes.omits(change, names) }
+  }
+
+  prove terminal.leaves_alone(names)
 }
 
 spec fn sighting_omits(sighting: Sighting, context: commands.Context, names: [List<u8>]) -> Bool {

@@ -50,13 +50,15 @@ pub spec fn terminal_functions(terminals: [Terminal], earlier: Int) -> [[Token]]
 }
 
 pub spec fn terminal_function(number: Int, terminal: Terminal) -> [[Token]] {
-  [function_start("terminal_" + signed_decimal(number))]
-    + reminder(terminal)
-    + setup(terminal)
+  beginning(number, terminal)
     + enabled(terminal.commands.filter(each => not each.is_foreground), terminal)
     + foreground(terminal)
-    + terminal.later_changes.flat_map(change => change_statements(change))
     + ending(terminal)
+}
+
+pub spec fn beginning(number: Int, terminal: Terminal) -> [[Token]] {
+  opaque
+  [function_start("terminal_" + signed_decimal(number))] + reminder(terminal) + setup(terminal)
 }
 
 // Whatever is in a note's text, it's one word, which is given to the launcher.
@@ -71,6 +73,7 @@ pub spec fn reminder(terminal: Terminal) -> [[Token]] {
 }
 
 pub spec fn foreground(terminal: Terminal) -> [[Token]] {
+  opaque
   job = enabled(terminal.commands.filter(each => each.is_foreground), terminal)
   if not terminal.outlasts_foreground() { return job }
   note_ahead(terminal)
@@ -89,7 +92,10 @@ pub spec fn assignment(change: Change) -> [Token] {
 }
 
 pub spec fn ending(terminal: Terminal) -> [[Token]] {
-  (if terminal.reminder is none { [] } else { [[Token.word("forty_note")]] }) + [[:operator(`}`)]]
+  opaque
+  terminal.later_changes.flat_map(change => change_statements(change))
+    + (if terminal.reminder is none { [] } else { [[Token.word("forty_note")]] })
+    + [[:operator(`}`)]]
 }
 
 pub spec fn function_start(name: [u8]) -> [Token] {

@@ -148,15 +148,19 @@ fn terminal_function(number: Int, terminal: Terminal) -> Lines {
   claim statements_in(result) == restoration.terminal_function(number, terminal)
   claim offers(result, terminal.commands, terminal)
 
-  start = function_start_lines(number, terminal.pid)
-  reminder = reminder_lines(terminal)
-  setup = setup_lines(terminal)
+  start = start_lines(number, terminal)
 
   // The foreground command comes last, since nothing after it runs until it ends.
   background = job_lines(terminal.commands.filter(command => not command.is_foreground), terminal)
   foreground = foreground_lines(terminal)
-  later = later_lines(terminal.later_changes)
-  start + reminder + setup + background + foreground + later + end_lines(terminal)
+  end = end_lines(terminal)
+  start + background + foreground + end
+}
+
+fn start_lines(number: Int, terminal: Terminal) -> Lines {
+  claim statements_in(result) == restoration.beginning(number, terminal)
+
+  function_start_lines(number, terminal.pid) + reminder_lines(terminal) + setup_lines(terminal)
 }
 
 fn foreground_lines(terminal: Terminal) -> Lines {
@@ -199,7 +203,7 @@ fn later_lines(later: [Change]) -> Lines {
 fn end_lines(terminal: Terminal) -> Lines {
   claim statements_in(result) == restoration.ending(terminal)
 
-  var lines: Lines = []
+  var lines = later_lines(terminal.later_changes)
   if terminal.reminder is not none { lines.push(word("forty_note").line(:in_function)) }
   lines.push(operator(:end).line(:top))
   lines

@@ -113,7 +113,7 @@ pub spec fn Secrets.covers(
 }
 
 // Only its own name can exempt it, whichever other variables have the same value.
-spec fn is_secret_itself(variable: Variable, declared: [List<u8>], exempt: [List<u8>]) -> Bool {
+pub spec fn is_secret_itself(variable: Variable, declared: [List<u8>], exempt: [List<u8>]) -> Bool {
   declared.has(variable.name) or (looks_secret(variable) and not exempt.has(variable.name))
 }
 
