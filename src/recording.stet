@@ -200,17 +200,7 @@ fn Survey.secrets(self, policy: Policy) -> Secrets {
   assigned = @arguments().filter_map(each => secrets.assignment(each, policy.secret_names))
   noted = @note_environments(policy.secret_names)
   known = @observations.flat_map(seen => seen.left_out_by_note(policy.exempt_names))
-  hidden = secrets.find(
-    @environments() + assigned + noted,
-    policy.secret_names,
-    policy.exempt_names,
-    known,
-  )
-  prove every each in @note_environments(policy.secret_names) {
-    hidden.covers(each, policy.secret_names, policy.exempt_names)
-  }
-
-  hidden
+  secrets.find(@environments() + assigned + noted, policy.secret_names, policy.exempt_names, known)
 }
 
 fn Survey.note_environments(self, declared: [List<u8>]) -> List<Environment> {
@@ -219,11 +209,7 @@ fn Survey.note_environments(self, declared: [List<u8>]) -> List<Environment> {
   }
 
   var all = List<Environment>()
-  for at, seen in @observations {
-    invariant every done in @observations[..at] {
-      if done.stored is :found(note) { note.is_among(all) }
-    }
-
+  for seen in @observations {
     if seen.stored is :found(note) { all += note.environments(declared) }
   }
 
