@@ -349,3 +349,12 @@ test "recording and listing change nothing where notes are kept" with scenarios 
     expect run_command(each("10", "notes")).exit_code == 0 and not io.exists("/home/ada/.local")
   })
 }
+
+test "a folder that others could read is made private, silently" with scenarios {
+  with_machine(() => {
+    io.make_folders("/home/ada/.local/state/forty")
+    file_details.chmod("/home/ada/.local/state/forty", 0o755)
+    note("--for 10 one")
+    expect file_details.metadata("/home/ada/.local/state/forty", false)?.mode == 0o700
+  })
+}

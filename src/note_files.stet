@@ -39,6 +39,12 @@ fn contents(terminal: Terminal) -> List<u8>? {
 // Whoever changes a note holds this, from before reading it.
 pub fn lock() -> io.Lock {
   folder = needed_folder()
+  if file_details.metadata(folder, true) is some(found)
+      and found.kind is :folder
+      and found.mode & 0o077 != 0 {
+    file_details.chmod(folder, 0o700)
+  }
+
   io.make_private_folders(folder)
   io.lock("{folder}/")
 }
