@@ -1,12 +1,13 @@
 // These tests follow a made-up survey all the way to the script, including its comments, which no
 // claim describes.
 import ./environment
+import ./notes
 import ./safe_list
 import ./script
 import ./streams { Streams }
 
 // Where a secret variable is set.
-type Source = shell | command | helper | inner_shell | other_terminal | this_tool
+type Source = shell | command | helper | inner_shell | other_terminal | this_tool | note
 
 // Where a copy of its value turns up.
 type Copied =
@@ -20,6 +21,8 @@ type Copied =
   | stray_name
   | owner_name
   | unreadable_name
+  | note_text
+  | noted_variable
 
 fn process(pid: Int, name: [u8] = "vim") -> processes.Process {
   processes.Process { pid, name, parent: 1, group: pid, session: pid }
@@ -70,10 +73,32 @@ fn vim_with(copied: Copied, value: [u8], variables: [List<u8>]) -> Sighting {
       process: process(11, value),
       environment: parsed(variables),
     }
-    :nowhere | :helper_name | :stray_name | :owner_name => {}
+    :nowhere | :helper_name | :stray_name | :owner_name | :note_text | :noted_variable => {}
   }
 
   sighting
+}
+
+// Returns terminal 20's note, which was made without --secret.
+fn note_with(source: Source, copied: Copied, value: [u8]) -> Stored {
+  if source is not :note and copied is not :note_text | :noted_variable { return :absent }
+  var noted = List<changes.Change>()
+  if source is :note { noted.push(:set(Variable { name: "LAB".bytes, value })) }
+  if copied is :noted_variable {
+    noted.push(:set(Variable { name: "FLAGS".bytes, value: concat(["-p", value]) }))
+  }
+
+  shell = process(20).identity()
+  :found(Note {
+    words: if copied is :note_text { ["try".bytes, copy value] } else { [] },
+    variables: notes.Variables {
+      changes: noted,
+      exempt_names: [],
+      shell,
+      stack_address: 0,
+      older: [shell],
+    },
+  })
 }
 
 // Terminal 10 is running vim, which is safe, and terminal 20 is idle. LAB is named by --secret.
@@ -105,8 +130,10 @@ fn script_with(source: Source, copied: Copied, value: [u8], exempt: [List<u8>] =
     other_environments: [parsed(set_in[Int(Source.helper)])],
   }
 
+  var other = idle(20, parsed(set_in[Int(Source.other_terminal)]))
+  other.stored = note_with(source, copied, value)
   survey = Survey {
-    observations: [busy, idle(20, parsed(set_in[Int(Source.other_terminal)]))],
+    observations: [busy, other],
     own_pid: 99,
     own_environment: parsed(set_in[Int(Source.this_tool)]),
   }
@@ -141,7 +168,10 @@ test "that holds for any value that the plan has no other reason to contain" (
 
 test "exempting a variable that holds a copy shows nothing more" {
   source = each(Source.all)
-  expect script_with(source, :variable, "hunter2", ["FLAGS".bytes]).utf8_lossy()
+  exempted = script_with(source, :variable, "hunter2", ["FLAGS".bytes]).utf8_lossy()
+
+  // The option itself is passed on to a restored note.
+  expect exempted.replace("--secret=LAB --not-secret=FLAGS\n", "--secret=LAB\n")
     == script_with(source, :variable, "hunter2").utf8_lossy()
 }
 
@@ -149,5 +179,6 @@ test "exempting a variable that holds a copy shows nothing more" {
 test "a secret only disables the command that would need it written out" {
   copied = each(Copied.all)
   is_enabled = script_with(:shell, copied, "hunter2").contains("\n  (")
-  expect is_enabled == (copied is :nowhere | :helper_name | :stray_name)
+  expect is_enabled
+    == (copied is :nowhere | :helper_name | :stray_name | :note_text | :noted_variable)
 }

@@ -1,6 +1,6 @@
 #!/usr/bin/env python3
 """A huge environment, a huge command line and a crowd of helpers are all recorded."""
-from desk import Terminal, expect, record, wait_for
+from desk import HOME, Terminal, expect, forty, install, record, wait_for
 
 terminal = Terminal()
 terminal.start("dash -c 'for n in $(seq 500); do sleep 700 & done; wait' &", "sleep", 500)
@@ -14,3 +14,18 @@ wait_for(crowded.pid, "sleep", 20)
 plan = record(terminal, crowded, safe=["dash", "sleep"])
 expect(plan, "sleep (500)", " 99999 100000) &\n")
 assert plan.count("export V") == 10000 and plan.count("exec sleep") == 20 and "hush" not in plan
+
+# So is a huge note.
+install()
+crowded.run("forty note $(seq 20000)")
+plan = record(crowded, safe=["sleep"])
+expect(plan, " 19999 20000\n")
+assert plan.count("export V") == 10000 and "hush" not in plan
+
+# Forty terminals make their notes at the same time, and each gets its own.
+desk = [Terminal() for _ in range(40)]
+for each in desk:
+    each.type("forty note $$")
+for each in desk:
+    each.run(":")
+expect(forty("notes").stdout, *(f"{each.pid}\t{HOME}\t{each.pid}\n" for each in desk))

@@ -1,7 +1,7 @@
 #!/usr/bin/env python3
 """No secret is stored in a note, or gets from one into the plan."""
 import os
-from desk import Terminal, expect, forty, install, record, stored_notes
+from desk import HOME, Terminal, expect, forty, install, record, stored_notes
 
 
 def stored():
@@ -75,3 +75,8 @@ expect(plan, "# Note: at <SITE>\n", "secret: SITE\n", "export SITE=public\n", "\
 for line in ["forty note --not-secret SITE", "forty note anew"]:
     terminal.run(f"forty note --secret SITE; {line}")
     expect(record(terminal), "export SITE=hush-5\n")
+
+# A secret of the terminal where she types it is hidden in another's note.
+typist = Terminal()
+typist.run(f"export TOKEN=hush-7; forty note --for {other.pid} $TOKEN")
+expect(forty("notes").stdout, f"{other.pid}\t{HOME}\t<TOKEN>\n")

@@ -75,6 +75,11 @@ with open("own.sh") as file:
 assert "A=1" not in plan, plan
 expect(plan, "# Note: x\n", "export B=2\n")
 
+# So does recording through a helper there, even one whose own variables show nothing.
+terminal.run("export A=1; forty note; unset A; (forty $$; :) > own.sh")
+with open("own.sh") as file:
+    assert "A=1" not in file.read()
+
 # A busy terminal is noted from another, and its command doesn't get the prompt's variables.
 busy, other = Terminal(), Terminal()
 [tail] = busy.start("tail -f log", "tail")
