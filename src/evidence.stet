@@ -27,10 +27,14 @@ pub fn weigh(
     }
   }
 
+  claim if result is some(found) {
+    every each in found.older { noted.older.has(each) }
+  }
+
   // The harm: the prompt gets a value that something newer was seen not to have.
   claim if result is some(found) {
     every witness in witnesses {
-      if not noted.older.has(witness.process.identity())
+      if not found.older.has(witness.process.identity())
           and not witness.process.is_fork
           and witness.environment is some(later) {
         every change in found.changes {

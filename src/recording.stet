@@ -573,7 +573,25 @@ spec fn Observation.has_noted(self, variable: Variable) -> Bool {
 
 // Returns none if it has no noted variables, or they're all out of date.
 fn Observation.noted(self, own_pid: Int, hidden: Secrets) -> Evidence? {
-  claim if @members().any(member => member.process.pid == own_pid) { result is none }
+  claim (result is not none)
+    == (@members().all(member => member.process.pid != own_pid)
+      and not @terminal.has_helper(own_pid)
+      and @stored.note()?.variables is some(noted)
+      and any shell in @terminal.shells() { shell.identity() == noted.shell })
+
+  // No command or inner shell is overlooked.
+  claim if result is some(found) {
+    every witness in @members() + @inner_shells {
+      if not found.older.has(witness.process.identity())
+          and not witness.process.is_fork
+          and witness.environment is some(later) {
+        every change in found.changes {
+          if change is :set(variable) { later.get(variable.name) == variable.value }
+        }
+      }
+    }
+  }
+
   claim if result is some(found) {
     every change in found.changes {
       changes.is_discreet(change, hidden)
