@@ -124,8 +124,10 @@ Restoring:
 - If a terminal's folder is missing by then, none of its commands run. Its note is still made again.
 - A restored note is made by the forty that PATH finds before the plan exports anything. It's given
   the recording's `--secret` and `--not-secret` names, and the note's `--secret` names. It holds the
-  text as it was shown. Linux refuses that if it's 128 KiB or more, and then it's only printed.
-- A restored foreground command isn't newer evidence than its terminal's restored note.
+  text as it was shown. Linux refuses a text of 128 KiB or more, so that's printed, with an error,
+  and the restored terminal has no note.
+- A restored foreground command isn't newer evidence than its terminal's restored note. The plan says
+  so by `forty note --ahead`, and renews the note's variables once that command has ended.
 - A project whose name is already a tmux session is skipped, so a second run starts nothing twice.
 - Windows open in her `$SHELL` if that's bash or zsh, and otherwise in bash.
 - A bash window is restored just before its first prompt, after her own PROMPT_COMMAND. If that
