@@ -2,12 +2,9 @@
 
 ## Open questions
 
-- **Does `forty note --secret SITE` also hide the SITE of a command that's running there?** It does,
-  unless the recording has `--not-secret SITE`, since what a note left out stays out. So that command
-  may be left for review. The alternative is to write the value in the command's own line.
-- **Should the notes of closed terminals be removed?** They aren't, though nothing reads them again.
-  In a home folder that's shared, they can't be told from another machine's live notes. Each is one
-  small file, and the folder can be emptied after a reboot, before the plan is run.
+- **Should a window with nothing to be named after still get its `?`?** It doesn't, since the ticket
+  leaves its name to tmux. That takes a terminal with no folder and no note's text, whose commands are
+  all UNKNOWN. The alternative is to call it just `?`.
 
 ## Rules that must always hold
 
@@ -27,6 +24,9 @@
 13. No secret that forty recognizes is stored in a note, or gets from one into the plan.
 14. A note never enables a command, and each restored command gets just the variables that it had.
 15. Only `forty note` changes anything under ~/.local/state/forty, and it writes nowhere else.
+16. A window is named from its own terminal alone, even if I take other numbers out of the plan's list.
+17. Whatever its window's name is, every terminal opens, with the same folder, variables, note and
+    commands.
 
 ## Other rules
 
@@ -105,6 +105,10 @@ Making a note:
 - Whatever is kept of an earlier note is searched for secrets again. Its `--secret` names last until
   both its text and its variables are replaced at once, or `--not-secret` names them. Its
   `--not-secret` names last as long as its variables do.
+- A note's `--secret SITE` also hides the SITE of that terminal's commands, unless the recording has
+  `--not-secret SITE`. So such a command may be left for review.
+- The notes of closed terminals aren't removed, though nothing reads them again. Their folder can be
+  emptied after a reboot, before the plan is run.
 - A word of the text such as `API_KEY=…` counts as it does in an argument, even inside quotes.
 - Notes are found by HOME, and XDG_STATE_HOME is ignored. So a terminal that has changed HOME keeps
   its note where other terminals don't look.
@@ -132,3 +136,13 @@ Restoring:
 - Windows open in her `$SHELL` if that's bash or zsh, and otherwise in bash.
 - A bash window is restored just before its first prompt, after her own PROMPT_COMMAND. If that
   variable is read-only, it's restored as soon as ~/.bashrc ends.
+
+Windows' names:
+
+- After an UNKNOWN command, the next background job is tried, oldest first. A suspended job counts.
+- A name's characters are Unicode code points, counted after escaping, so a cut may fall in an escape.
+- A note or a command is taken as the plan has it, with `<NAME>` for a secret. If joining, escaping,
+  cutting or marking it would spell a secret, the name is `<...>`, after any `? `, because of rule 5.
+  A folder's name is never hidden.
+- tmux expands nothing in a name, even one that she has edited. An empty one leaves it to tmux.
+- A named window has tmux's `allow-rename` turned off, so a program's output can't rename it.
