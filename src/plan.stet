@@ -22,7 +22,8 @@ pub data Terminal {
   later_changes: List<Change>,
   strays: List<List<u8>>,  // the names of processes that belong to no command
   reminder: Reminder? = none,
-  note_fault: Fault? = none,  // why it's recorded without its note
+  note_fault: Fault? = none,      // why it's recorded without its note
+  window_name: List<u8>? = none,  // none if it's left to tmux
 }
 
 // What it takes to show a terminal's note, and to make it again.
@@ -51,6 +52,7 @@ pub spec fn Terminal.is_discreet(self, hidden: Secrets) -> Bool {
     strays,
     reminder,
     note_fault: _,
+    window_name: _,
   } = self
 
   (if exported is some(all) {

@@ -13,6 +13,7 @@ import ./processes
 import ./projects
 import ./safe_list { SafeList }
 import ./secrets { Secrets }
+import ./windows
 
 pub data Policy {
   safe_list: SafeList,
@@ -459,6 +460,8 @@ fn plan_terminal(
   }
 
   (shared, later) = exports(seen, own_pid, context)
+  reminder = seen.stored.note().map(note => reminder_of(note, context.secrets, policy))
+  window_name = windows.name(reminder?.text else [], reviewed, seen.folder, context.secrets)
   plan.Terminal {
     pid: terminal.shell.pid,
     folder: seen.folder,
@@ -467,8 +470,9 @@ fn plan_terminal(
     commands: reviewed,
     later_changes: later,
     strays: terminal.strays.map(stray => context.secrets.mask(stray.name)),
-    reminder: seen.stored.note().map(note => reminder_of(note, context.secrets, policy)),
+    reminder,
     note_fault: seen.stored.fault(),
+    window_name,
   }
 }
 
