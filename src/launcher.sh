@@ -26,6 +26,7 @@ open_project() {
 open_window() {
   local number=$1 pane
   shift
+  [ -z "${forty_names[$number]-}" ] || set -- "$@" -n "${forty_names[$number]}"
   case $shell in
     */zsh)
       pane=$(tmux "$@" -P -F '#{pane_id}' "$shell" -i) || return
@@ -33,6 +34,15 @@ open_window() {
       ;;
     *) tmux "$@" env "FORTY_TERMINAL=$number" "$shell" --rcfile "$plan" -i ;;
   esac
+}
+
+# Keeps a window's name in the form that tmux reads back exactly. It would expand or run what follows
+# a #, leave a ## as it is before a [, and take a last ; for the end of its command.
+forty_name_window() {
+  local name=${2//'#'/##} bracket='#{l:[}'
+  name=${name//'['/$bracket}
+  [[ $name != *';' ]] || name=${name%?}'\;'
+  forty_names[$1]=$name
 }
 
 # Restores the terminal just before its first prompt, after any hooks of your own.
@@ -96,6 +106,8 @@ open_everything() (
   plan=$(realpath -- "${BASH_SOURCE[0]}") || exit
   case ${SHELL-} in */bash | */zsh) shell=$SHELL ;; *) shell=bash ;; esac
   failed=0
+  forty_names=()
+  forty_name_windows
   open_projects
   exit "$failed"
 )

@@ -5,9 +5,14 @@ import ./plan { Project, Terminal }
 import ./script_model { Token, word_tokens }
 import ./streams { Redirection }
 
-// There's a function for each terminal, and then one that opens them all by their numbers.
+// There's a function for each terminal, one that names their windows, and then one that opens them
+// all by their numbers.
 pub spec fn statements(projects: [Project]) -> [[Token]] {
-  project_functions(projects) + opening_function(projects)
+  project_functions(projects) + naming_function(projects) + opening_function(projects)
+}
+
+pub spec fn naming_function(projects: [Project]) -> [[Token]] {
+  [function_start("forty_name_windows")] + project_namings(projects) + [[:operator(`}`)]]
 }
 
 pub spec fn opening_function(projects: [Project]) -> [[Token]] {
@@ -18,6 +23,12 @@ pub spec fn project_functions(projects: [Project]) -> [[Token]] {
   last = projects.last() else return []
   earlier = projects[..projects.size - 1]
   project_functions(earlier) + terminal_functions(last.terminals, terminal_count(earlier))
+}
+
+pub spec fn project_namings(projects: [Project]) -> [[Token]] {
+  last = projects.last() else return []
+  earlier = projects[..projects.size - 1]
+  project_namings(earlier) + namings(last.terminals, terminal_count(earlier))
 }
 
 pub spec fn openings(projects: [Project]) -> [[Token]] {
@@ -41,6 +52,16 @@ pub spec fn numbers(earlier: Int, count: Int) -> [Token] {
   } else {
     numbers(earlier, count - 1) + [:word(signed_decimal(earlier + count))]
   }
+}
+
+pub spec fn namings(terminals: [Terminal], earlier: Int) -> [[Token]] {
+  last = terminals.last() else return []
+  namings(terminals[..terminals.size - 1], earlier) + [naming(earlier + terminals.size, last)]
+}
+
+// Whatever is in a name, it's one word, beside the number of its own terminal's function.
+pub spec fn naming(number: Int, terminal: Terminal) -> [Token] {
+  [:word("forty_name_window"), :word(signed_decimal(number)), :word(terminal.window_name else [])]
 }
 
 pub spec fn terminal_functions(terminals: [Terminal], earlier: Int) -> [[Token]] {

@@ -52,8 +52,9 @@ fn definitions(recorded: Plan) -> List<u8> {
 
   start = preamble(recorded.skipped)
   middle = project_functions(recorded.projects)
+  names = naming_function(recorded.projects)
   end = opening_function(recorded.projects)
-  code.join_lines(start + middle + end)
+  code.join_lines(start + middle + names + end)
 }
 
 fn preamble(all: [Skipped]) -> Lines {
@@ -102,6 +103,45 @@ fn terminal_functions(terminals: [Terminal], earlier: Int) -> Lines {
   var lines: Lines = []
   for at, terminal in terminals { lines.extend(terminal_function(earlier + at + 1, terminal)) }
   lines
+}
+
+fn naming_function(projects: [Project]) -> Lines {
+  claim statements_in(result) == restoration.naming_function(projects)
+
+  var lines: Lines = [code.blank_line()]
+  lines.extend(
+    comment(:top, "======== The name of each terminal's tmux window, which you may edit.")
+  )
+  lines.push(code.blank_line())
+  lines.push(code.function_start("forty_name_windows").line(:top))
+  spec start = statements_in(lines)
+
+  var count = 0
+  for at, project in projects {
+    invariant count == restoration.terminal_count(projects[..at])
+    invariant statements_in(lines) == start + restoration.project_namings(projects[..at])
+
+    lines.extend(naming_lines(project.terminals, count))
+    count += project.terminals.size
+  }
+
+  lines.push(operator(:end).line(:top))
+  lines
+}
+
+fn naming_lines(terminals: [Terminal], earlier: Int) -> Lines {
+  claim statements_in(result) == restoration.namings(terminals, earlier)
+
+  var lines: Lines = []
+  for at, terminal in terminals { lines.push(naming_line(earlier + at + 1, terminal)) }
+  lines
+}
+
+fn naming_line(number: Int, terminal: Terminal) -> List<u8> {
+  claim statements_of(result) == [restoration.naming(number, terminal)]
+
+  name = word(terminal.window_name else [])
+  word("forty_name_window").then(word("{number}")).then(name).line(:in_function)
 }
 
 fn opening_function(projects: [Project]) -> Lines {

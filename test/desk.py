@@ -136,6 +136,9 @@ class Tmux:
             atexit.register(end_session, window.pid)
         return windows
 
+    def names(self, session):
+        return self.ask("list-windows", "-t", f"={session}", "-F", "#W").split("\n")[:-1]
+
     def windows(self):
         lines = self.ask("list-panes", "-a", "-F", "#{session_name} #{pane_id} #{pane_pid}")
         return [Window(self, *line.split()) for line in lines.splitlines()]
