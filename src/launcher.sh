@@ -12,7 +12,7 @@ open_project() {
   local create=(new-session -s "$session")
   for number in "$@"; do
     if open_window "$number" "${create[@]}" -d -e "FORTY_PLAN=$plan"; then
-      create=(new-window -t "=$session:")
+      create=(new-window -a -t "=$session:{end}")
     else
       echo "Couldn't open terminal $number." >&2
       failed=1
@@ -24,15 +24,20 @@ open_project() {
 # Nothing is typed into a bash, since a startup file's question would take that as its answer. It
 # reads this file as its startup file instead.
 open_window() {
-  local number=$1 pane
+  local number=$1 pane forty_keep_name=()
   shift
-  [ -z "${forty_names[$number]-}" ] || set -- "$@" -n "${forty_names[$number]}"
+  if [ -n "${forty_names[$number]-}" ]; then
+    set -- "$@" -n "${forty_names[$number]}"
+    # This goes in the same call, so that nothing the window prints can rename it first.
+    forty_keep_name=(';' set-option -w -t "=$session:{end}" allow-rename off)
+  fi
+
   case $shell in
     */zsh)
-      pane=$(tmux "$@" -P -F '#{pane_id}' "$shell" -i) || return
+      pane=$(tmux "$@" -P -F '#{pane_id}' "$shell" -i "${forty_keep_name[@]}") || return
       tmux send-keys -t "$pane" ". \"\$FORTY_PLAN\" $number" Enter || failed=1
       ;;
-    *) tmux "$@" env "FORTY_TERMINAL=$number" "$shell" --rcfile "$plan" -i ;;
+    *) tmux "$@" env "FORTY_TERMINAL=$number" "$shell" --rcfile "$plan" -i "${forty_keep_name[@]}" ;;
   esac
 }
 
