@@ -3,6 +3,7 @@ import ./changes { Change }
 import ./commands { Command }
 import ./note_files { Fault }
 import ./secrets { Secrets }
+import ./windows
 
 pub data Plan { projects: List<Project>, skipped: List<Skipped> }
 
@@ -52,7 +53,7 @@ pub spec fn Terminal.is_discreet(self, hidden: Secrets) -> Bool {
     strays,
     reminder,
     note_fault: _,
-    window_name: _,
+    window_name,
   } = self
 
   (if exported is some(all) {
@@ -61,6 +62,7 @@ pub spec fn Terminal.is_discreet(self, hidden: Secrets) -> Bool {
     and (every change in later_changes { changes.is_discreet(change, hidden) })
     and (every command in typed { command.is_discreet(hidden) })
     and (if reminder is some(noted) { secrets.is_clean(noted.text, hidden) })
+    and windows.is_discreet(window_name, reminder?.text else [], typed, hidden)
     and every name in strays { secrets.is_clean(name, hidden) }
 }
 

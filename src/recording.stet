@@ -369,7 +369,8 @@ fn Survey.context(self, seen: Observation, hidden: Secrets, policy: Policy) -> c
 }
 
 // It has the shell's folder, what was seen of its prompt's variables, and one command for each job
-// but the one that this tool is part of.
+// but the one that this tool is part of. Its window is named after its own note, commands and
+// folder.
 spec fn is_record_of(
   terminal: plan.Terminal,
   seen: Observation,
@@ -382,6 +383,12 @@ spec fn is_record_of(
     and terminal.folder == seen.folder
     and terminal.reminder?.text == seen.stored.note()?.shown(context.secrets)
     and terminal.note_fault == seen.stored.fault()
+    and terminal.window_name == windows.name(
+      terminal.reminder?.text else [],
+      terminal.commands,
+      terminal.folder,
+      context.secrets,
+    )
     and are_exports_of(terminal.changes, terminal.later_changes, seen, own_pid, context)
     and terminal.leaves_alone(["DISPLAY".bytes, "PROMPT".bytes])
     and terminal.commands.size == hers.size

@@ -9,6 +9,14 @@ const ellipsis = "..."
 // `note` is its note's text as the plan has it, and empty if there's none. Returns none if there's
 // nothing to name it after.
 pub fn name(note: [u8], all: [Command], folder: List<u8>?, hidden: Secrets) -> List<u8>? {
+  claim (result is none) == (has_no_purpose(note, all) and folder is none)
+  claim is_discreet(result, note, all, hidden)
+
+  // The harm: a window looks complete, though one of its commands didn't come back.
+  claim if result is some(found) and any command in all { not command.doubts.is_empty() } {
+    found.starts_with("? ")
+  }
+
   mark = if all.any(command => not command.doubts.is_empty()) { "? " } else { "" }
   text = purpose(note, all)
     else return concat([mark, shortened(quoting.printable(folder_name(try folder)))])
@@ -19,7 +27,23 @@ pub fn name(note: [u8], all: [Command], folder: List<u8>?, hidden: Secrets) -> L
   if is_safe { marked } else { concat([mark, secrets.withheld]) }
 }
 
+spec fn has_no_purpose(note: [u8], all: [Command]) -> Bool {
+  note.is_empty() and every command in all {
+    any stage in command.stages { stage.arguments.is_empty() }
+  }
+}
+
+// No secret's value is in a name, unless that's a folder's or says only that it was withheld.
+pub spec fn is_discreet(chosen: List<u8>?, note: [u8], all: [Command], hidden: Secrets) -> Bool {
+  opaque
+  if chosen is some(found) and not has_no_purpose(note, all) {
+    secrets.is_clean(found, hidden) or found == "? <...>".bytes
+  }
+}
+
 fn purpose(note: [u8], all: [Command]) -> List<u8>? {
+  claim (result is none) == has_no_purpose(note, all)
+
   if not note.is_empty() { return copy note }
   command = try main_command(all)
   quoting.printable(command.stages.map(stage => stage_text(stage)).join(" | "))
