@@ -19,7 +19,7 @@ assert plan.count("export V") == 10000 and plan.count("exec sleep") == 20 and "h
 install()
 crowded.run("forty note $(seq 20000)")
 plan = record(crowded, safe=["sleep"])
-expect(plan, " 19999 20000\n")
+expect(plan, " 19999 20000\n", "forty_name_window 1 '? 1 2 3 4 5 6 7 8 9 10 11 12 ...'\n")
 assert plan.count("export V") == 10000 and "hush" not in plan
 
 # Forty terminals make their notes at the same time, and each gets its own.
