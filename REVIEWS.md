@@ -95,3 +95,110 @@ These follow the rules as they're written, but could hurt. Each was tried.
   100,000 arguments, with 20,000 variables or 3,000 secrets, was recorded in under 2 s.
 
 zsh isn't installed, and another user's processes, as under sudo, weren't tried.
+
+## 2027-01-07, a second review, of 89dbfce
+
+Seven more bugs, seen in the built program with bash 5.2 and tmux 3.3a. The code hasn't changed, so
+the four above still stand, and these are numbered after them.
+
+### Bugs, worst first
+
+**5. `exec bash` loses a terminal's noted variables, without a word.**
+
+- Input: type `export SEED=4`, `forty note sweep`, `exec bash` and `forty note`, then record from
+  elsewhere. With README.md's PROMPT_COMMAND line, that last note is made by the next prompt.
+- Right: the plan exports SEED, which the terminal still has. README.md says that a note keeps "the
+  variables exported here now", and NOTES.md that "after `exec bash`, those that the new shell
+  started with stay".
+- Seen: SEED is nowhere in the plan. There's no warning, and the exit code is 0.
+- With a safe `sleep 700` in place of the last note, the sleep is enabled, and comes back without
+  the SEED that it had. The plan exports it afterward, "since not every command had these".
+
+**6. A command that a script started in tmux is restarted twice.**
+
+- Input: the safe list has `./dev.sh` and `sleep`. Run this `./dev.sh`, record both its terminal and
+  the tmux window, as `pgrep -x bash` would, and restore by `bash plan.sh`.
+
+      #!/bin/sh
+      tmux new -d -s dev
+      tmux send-keys -t dev 'sleep 700' Enter
+      tail -f log
+
+- Right: the sleep is left for review. SPEC.md never restarts a helper apart from its owner, and
+  NOTES.md disables a command if "its terminal was opened by a command in another recorded terminal".
+- Seen: `to review: 0`, and two sleeps run. If tmux hides who opened a window, no page says so.
+
+**7. Sourcing the plan in a restored window starts that window's commands again.**
+
+- Input: ~/.bashrc has `PROMPT_COMMAND=('history -a' 'forty note')`, an array of two. Terminal 1 has
+  a safe `sleep 701 &` in ~/sim, and terminal 2 has `sleep 702 &` in ~/paper. Open just 1 by
+  `bash plan.sh`, and type `. ~/plan.sh 2` in its window.
+- Right: one of each sleep, and a prompt in ~/paper, as when PROMPT_COMMAND is a string.
+- Seen: a second `sleep 701` starts, and the prompt is back in ~/sim.
+- If a window's folder was missing, and she puts it back and types the `. "$FORTY_PLAN" 1` that the
+  window suggests, its job starts twice too.
+
+**8. One terminal's noted variables can reach every other terminal's commands.**
+
+- Input: terminal 1 has typed `export DB=prod PATH=~/venv:$PATH; forty note one`, and ~/venv has a
+  sleep. Terminal 2 runs a safe `sleep 700`. With no tmux server running, type `. ./plan.sh 1` to try
+  the plan, and then `bash ~/plan.sh` in the same shell.
+- Right: terminal 2 runs /usr/bin/sleep, with no DB, by NOTES.md's rules 11 and 14.
+- Seen: it runs ~/venv/sleep with `DB=prod`. Unlike bug 1, this takes no startup file. A recording
+  of those windows then lacks DB and PATH altogether, even for terminal 1.
+
+**9. A running job is left out if its main thread has ended.**
+
+- Input: `solver` is a C program whose `main` starts a worker thread and ends with
+  `pthread_exit(NULL)`. Type `./solver --steps 9 &` and `./solver --steps 10`, and record.
+- Right: both are in the plan, at least for review. `ps -L` shows both workers alive.
+- Seen: `commands: 0, to review: 0`. The plan never mentions them, and the window has no `?`. Given a
+  solver's own number, forty says that it "isn't running".
+
+**10. If a link is pointed elsewhere, a command is given a folder that it was never in.**
+
+- Input: in ~/sim, `latest` is a link to `run1`. Type `cd latest` and `tail -f log`. Elsewhere, run
+  `ln -sfn run2 ~/sim/latest`, and record.
+- Right: its line runs in run1, where it started and still is.
+- Seen: `REVIEW: It has moved to …/run1 since it started`, above
+  `# (builtin cd …/run2 && exec tail -f log)`. Enabling that works on the wrong run.
+
+**11. Restoring a note can wipe out its text.**
+
+- Input: `forty note --secret HOST HOST=gpu1 is down, ask Bo`. Record, restore, and run `forty notes`.
+- Right: the text still ends `is down, ask Bo`. NOTES.md says that a restored note "holds the text as
+  it was shown".
+- Seen: the whole text is `HOST=<HOST>`.
+
+### For the owner to decide
+
+These follow the rules as they're written, or can't be seen in /proc, but could hurt. Each was tried.
+
+- **Options are read in the middle of a note.** `forty note check df -h` prints the help, exits with
+  0 and keeps the old text. `forty note find the --secret flag docs` saves `find the docs`, and
+  `forty note rerun with --seed 4` is refused. Only NOTES.md mentions `--`, for a leading dash.
+- **One command's variables override a note at the prompt.** After `export A=0; forty note x` and
+  `A=1 DB=prod sleep 700`, the terminal exports `A=1` and `DB=prod`. A script that exports `DB=prod`
+  and ends in `exec sleep 700` puts that at her prompt too, and is enabled as `sleep`.
+- **A startup file's stale value replaces its fresh one.** With `export TMPDIR=$(mktemp -d)` in
+  .bashrc, the restored terminal gets the old folder, and `mktemp` fails once that's gone.
+- **Some enabled commands aren't what she ran.** `vim - < log` comes back as `vim -`, and waits for
+  input. `tail --pid=$! -f log` keeps the old number. `umask 077` and `ulimit` are dropped unmentioned.
+- **After `set +m`, no command is recorded.** It's only named as "part of no command", with no `?`.
+- **More secrets that are written in the plan,** when exported: `http_proxy=ada:hunter22@proxy:3128`,
+  `DBPWD=…`, and the values `Authorization: Basic …` and `{"password":"…"}`.
+- **Projects with no ASCII in their names can't be told apart.** 论文 and 数据 are `__` and `__-2`.
+
+### Tried, and found right
+
+- 200 random terminals, with exports, `unset`, jobs, pipelines, inner shells and notes, each recorded
+  and restored three times in a row. Half made a note at every prompt. Every command, folder, window's
+  name and variable that was checked came back.
+- awk, dd, cut, perl, make, gdb, a node that sets its title, a script with no `#!` line, a closed
+  input, a pipeline with either end gone, and a read-only exported variable.
+- A full or closed output, limits on file size and memory, `--safe <(…)`, running in a removed
+  folder, and notes with C1 controls, direction marks and private-use characters.
+- Two runs of one plan at once, a plan's path with `#(…)` or quotes, and projects named `0` and `2024`.
+- 3,000 jobs in one terminal were noted in 0.3 s, recorded in 0.3 s and restored in under 2 s.
+
+zsh and another user's processes are still untried.
