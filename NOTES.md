@@ -2,9 +2,7 @@
 
 ## Open questions
 
-- **Should a window with nothing to be named after still get its `?`?** It doesn't, since the ticket
-  leaves its name to tmux. That takes a terminal with no folder and no note's text, whose commands are
-  all UNKNOWN. The alternative is to call it just `?`.
+None.
 
 ## Rules that must always hold
 
@@ -140,6 +138,7 @@ Restoring:
 Windows' names:
 
 - After an UNKNOWN command, the next background job is tried, oldest first. A suspended job counts.
+- A window with nothing to be named after gets no `?`, even if a command was left for review.
 - A name's characters are Unicode code points, counted after escaping, so a cut may fall in an escape.
 - A note or a command is taken as the plan has it, with `<NAME>` for a secret. If joining, escaping,
   cutting or marking it would spell a secret, the name is `<...>`, after any `? `, because of rule 5.
