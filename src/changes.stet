@@ -175,7 +175,7 @@ pub fn is_secret(variable: Variable, hidden: Secrets) -> Bool {
   hidden.variables.has(variable) or not hidden.found_in(variable.value).is_empty()
 }
 
-fn is_transient(name: [u8]) -> Bool { transient_names.words().any(each => each.bytes == name) }
+pub fn is_transient(name: [u8]) -> Bool { transient_names.words().any(each => each.bytes == name) }
 
 // These are transient for a terminal, but she also sets them for a command, which needs them.
 fn is_for_one_command(name: [u8]) -> Bool { name == "DISPLAY".bytes or name == "PROMPT".bytes }

@@ -87,6 +87,11 @@ pub fn review(job: Job, sightings: [Sighting], context: Context) -> Command {
     every sighting in sightings { has_only_own_secrets(sighting, context) }
   }
 
+  // Or it gets back a variable that she had taken away, or finds its program by another PATH.
+  claim if result.doubts.is_empty() {
+    every at, sighting in sightings { gets_nothing_back(result.stages[at], sighting, context) }
+  }
+
   // Nor is it started with the blanks that it wrote over an argument, wherever that is.
   claim if result.doubts.is_empty() {
     every stage in result.stages {
@@ -277,6 +282,20 @@ spec fn has_only_own_secrets(sighting: Sighting, context: Context) -> Bool {
           and not changes.is_discreet(:set(variable), context.secrets) {
         context.own_environment?.get(variable.name) == variable.value
       }
+    }
+}
+
+// A new terminal has what this tool has. Its line unsets whatever it lacked, and sets its own PATH.
+spec fn gets_nothing_back(stage: Stage, sighting: Sighting, context: Context) -> Bool {
+  context.own_environment is some(fresh)
+    and sighting.environment is some(had)
+    and (every variable in fresh.variables() {
+      if had.get(variable.name) is none and not changes.is_transient(variable.name) {
+        stage.changes.has(:unset(variable.name))
+      }
+    })
+    and if had.get("PATH") is some(value) and fresh.get("PATH") != value {
+      stage.changes.has(:set(Variable { name: "PATH".bytes, value }))
     }
 }
 
