@@ -25,6 +25,8 @@ None.
 16. A window is named from its own terminal alone, even if I take other numbers out of the plan's list.
 17. Whatever its window's name is, every terminal opens, with the same folder, variables, note and
     commands.
+18. No command is restored with a variable that forty had and it lacked, apart from the new login's
+    and the plan's own.
 
 ## Other rules
 
@@ -54,7 +56,9 @@ A listed command is still disabled if:
 
 - it's suspended, a subshell or unreadable, or its folder is gone, or has changed or been renamed
   since it started;
-- its environment or its shell's couldn't be read, or its arguments hold a secret;
+- its environment, its shell's or this tool's couldn't be read, or its arguments hold a secret;
+- it lacked a variable of this tool's that bash can't unset, such as `a.b`, or its PATH holds a secret
+  and isn't this tool's;
 - an argument is two or more spaces and nothing else, even if she typed it that way;
 - its first argument doesn't lead to the file that's running, or that file has been replaced;
 - part of its pipeline has ended, it uses `<(…)`, or its input, output or errors are redirected to
@@ -75,7 +79,8 @@ Variables:
 - A change is a difference from the environment that the shell started with, so exports from startup
   files count. Changes that all of a terminal's commands share are exported there, and the rest go
   with their own command. With only one command, `A=1 command` looks the same as `export A=1`.
-  An `unset` only ever goes with a command.
+  An `unset` only ever goes with a command. So does a PATH that only differs from this tool's.
+- An exported function that this tool has and a command lacked is removed in that command's line.
 - This tool's own variables, in the terminal where she types it, are exported too. Elsewhere, so are
   the noted ones, and each that the innermost shell started with, if all of that shell's commands
   still have it. That comes after any command that didn't have them has started, and for a foreground

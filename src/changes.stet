@@ -15,7 +15,7 @@ const transient_names = """
   DISPLAY WAYLAND_DISPLAY XAUTHORITY DBUS_SESSION_BUS_ADDRESS SESSION_MANAGER XDG_SESSION_ID
   SSH_AUTH_SOCK SSH_AGENT_PID SSH_CLIENT SSH_CONNECTION SSH_TTY GPG_AGENT_INFO
   STARSHIP_SESSION_KEY ATUIN_SESSION ATUIN_HISTORY_ID DIRENV_DIFF DIRENV_DIR DIRENV_FILE DIRENV_WATCHES
-  __MISE_DIFF __MISE_SESSION __MISE_WATCH FORTY_TERMINAL
+  __MISE_DIFF __MISE_SESSION __MISE_WATCH FORTY_PLAN FORTY_TERMINAL
   PS0 PS1 PS2 PS3 PS4 PROMPT RPROMPT PROMPT_COMMAND MAILPATH BASH_ENV
   SHELLOPTS BASHOPTS BASHPID PPID UID EUID RANDOM SRANDOM SECONDS OPTIND HISTCMD MAILCHECK
   """
@@ -71,6 +71,52 @@ pub fn between(
   }
 
   found
+}
+
+// What a command that `had` these has to change in a new terminal, which has the `fresh` ones.
+pub fn corrections(fresh: Environment, had: Environment, hidden: Secrets) -> List<Change> {
+  claim every change in result { is_discreet(change, hidden) }
+  claim every change in result {
+    if change is :set(variable) { had.variables().has(variable) }
+  }
+
+  claim every name in lacked(fresh, had) {
+    if can_unset(name) { result.has(:unset(name)) }
+  }
+
+  claim if own_path(fresh, had) is some(path) and is_discreet(:set(path), hidden) {
+    result.has(:set(path))
+  }
+
+  var found = lacked(fresh, had).filter(name => can_unset(name)).map(name => Change.unset(name))
+  if own_path(fresh, had) is some(path) { found.push(setting(path, hidden)) }
+  found
+}
+
+// Returns the names that are only in `fresh`, apart from the new login's and the plan's own.
+pub fn lacked(fresh: Environment, had: Environment) -> List<List<u8>> {
+  claim every name in result { had.get(name) is none }
+  claim every variable in fresh.variables() {
+    had.get(variable.name) is not none or is_transient(variable.name) or result.has(variable.name)
+  }
+
+  fresh.variables()
+    .map(variable => variable.name)
+    .filter(name => had.get(name) is none and not is_transient(name))
+}
+
+// Returns none if it had no PATH, or the same one.
+pub fn own_path(fresh: Environment, had: Environment) -> Variable? {
+  value = try had.get("PATH")
+  if fresh.get("PATH") == value { none } else { Variable { name: "PATH".bytes, value } }
+}
+
+// Bash passes on a variable with any other name, such as a.b, and has no way to remove it.
+pub fn can_unset(name: [u8]) -> Bool { is_shell_name(name) or function_in(name) is not none }
+
+// Returns the function that bash exports as a variable with this name.
+pub fn function_in(name: [u8]) -> List<u8>? {
+  copy try name.strip_prefix("BASH_FUNC_")?.strip_suffix("%%")
 }
 
 pub spec fn is_change(variable: Variable, before: Environment, has_zsh_prompt: Bool) -> Bool {

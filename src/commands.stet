@@ -46,6 +46,8 @@ pub type Doubt =
   | no_folder
   | moved(to: List<u8>)
   | no_environment
+  | no_own_environment
+  | cannot_unset(name: List<u8>)
   | secret_replaced(name: List<u8>)
   | secret_unmatched(name: List<u8>)
   | suspended
@@ -65,7 +67,7 @@ pub data Context {
   inner_shells: List<Sighting> = [],
   safe_list: SafeList,
   secrets: Secrets,
-  // What this tool started with, which stands for what her startup files will set again.
+  // What this tool started with, which stands for what a new terminal will have.
   own_environment: Environment? = none,
   // The shell of another recorded terminal, in which a command opened this one.
   opener: Int? = none,
@@ -145,11 +147,12 @@ fn stage_of(sighting: Sighting, wiring: Wiring, context: Context) -> Stage {
   }
 
   claim result.is_discreet(context.secrets)
+  claim if is_certain(sighting, context) { gets_nothing_back(result, sighting, context) }
 
   Stage {
     arguments: context.secrets.mask_arguments(known_arguments(sighting)),
     folder: sighting.folder,
-    changes: changes_seen(sighting, context) else [],
+    changes: line_changes(sighting, context),
     redirections: wiring.redirections.map(each => {
       if each.file() is some(path) { each.with_file(context.secrets.mask(path)) } else { each }
     }),
@@ -185,7 +188,7 @@ pub spec fn Command.is_record_of(self, job: Job, sightings: [Sighting], context:
 spec fn Stage.is_record_of(self, sighting: Sighting, context: Context) -> Bool {
   redirections = streams.redirections_of(sighting.streams)
   @folder == sighting.folder
-    and @changes == (changes_seen(sighting, context) else [])
+    and @changes == line_changes(sighting, context)
     and (if not sighting.process.is_fork and has_clean_arguments(sighting, context.secrets) {
       @arguments == sighting.arguments
     })
@@ -223,12 +226,13 @@ spec fn Doubt.is_discreet(self, hidden: Secrets) -> Bool {
     :unlisted(text) | :mismatched(text) | :replaced(text) | :unreadable(text) | :started_by(text) =>
       secrets.is_clean(text, hidden)
     :moved(_)
+      | :cannot_unset(_)
       | :secret_replaced(_)
       | :secret_unmatched(_)
       | :secret_in_arguments(_)
       | :opened_by_command(_) => true
-    :subshell | :no_folder | :no_environment | :suspended | :passes_descriptor | :blanked
-      | :redirected | :disconnected | :may_be_adopted => true
+    :subshell | :no_folder | :no_environment | :no_own_environment | :suspended | :passes_descriptor
+      | :blanked | :redirected | :disconnected | :may_be_adopted => true
   }
 }
 
@@ -245,6 +249,23 @@ pub fn changes_seen(sighting: Sighting, context: Context) -> List<Change>? {
   if sighting.process.is_fork { return none }
   is_zshs = has_zsh_prompt(sighting, context)
   changes.between(try context.baseline, try sighting.environment, context.secrets, is_zshs)
+}
+
+// Returns what its own line has to change. The corrections are never exported for its terminal.
+pub fn line_changes(sighting: Sighting, context: Context) -> List<Change> {
+  claim every change: Change {
+    result.has(change)
+      == (changes_seen(sighting, context) is some(seen)
+        and (seen.has(change) or corrections(sighting, context).has(change)))
+  }
+
+  seen = changes_seen(sighting, context) else return []
+  Set.of(seen + corrections(sighting, context)).keys()
+}
+
+pub fn corrections(sighting: Sighting, context: Context) -> List<Change> {
+  (some(fresh), some(had)) = (context.own_environment, sighting.environment) else return []
+  changes.corrections(fresh, had, context.secrets)
 }
 
 // In zsh, PROMPT is the shell's own prompt. A bash that's started from there passes it on.
@@ -327,6 +348,18 @@ spec fn is_certain(sighting: Sighting, context: Context) -> Bool {
     and (every argument in sighting.arguments { not is_only_spaces(argument) })
     and has_repeatable_environment(sighting, context)
     and has_only_own_secrets(sighting, context)
+    and is_correctable(sighting, context)
+}
+
+// Its line can unset all that it lacked, and can hold its PATH if that isn't this tool's.
+spec fn is_correctable(sighting: Sighting, context: Context) -> Bool {
+  context.own_environment is some(fresh)
+    and if sighting.environment is some(had) {
+      (every name in changes.lacked(fresh, had) { changes.can_unset(name) })
+        and if changes.own_path(fresh, had) is some(path) {
+          changes.is_discreet(:set(path), context.secrets)
+        }
+    }
 }
 
 spec fn is_only_spaces(argument: [u8]) -> Bool {
@@ -369,6 +402,7 @@ fn doubts_about(sighting: Sighting, context: Context) -> List<Doubt> {
 
   if sighting.folder is none or sighting.program is none { doubts.push(:no_folder) }
   doubts.extend(environment_doubts(sighting, context))
+  doubts.extend(correction_doubts(sighting, context))
   if sighting.moved_to is some(folder) { doubts.push(:moved(folder)) }
   if sighting.process.state is :suspended { doubts.push(:suspended) }
 
@@ -408,6 +442,23 @@ fn environment_doubts(sighting: Sighting, context: Context) -> List<Doubt> {
   })
 
   replaced + unmatched
+}
+
+fn correction_doubts(sighting: Sighting, context: Context) -> List<Doubt> {
+  claim result.is_empty() == is_correctable(sighting, context)
+  claim every doubt in result {
+    doubt is :no_own_environment | :cannot_unset(_) | :secret_unmatched(_)
+  }
+
+  fresh = context.own_environment else return [:no_own_environment]
+  had = sighting.environment else return []
+  stuck = changes.lacked(fresh, had).filter(name => not changes.can_unset(name))
+  var doubts = stuck.map(name => Doubt.cannot_unset(name))
+  if changes.own_path(fresh, had) is some(path) and changes.is_secret(path, context.secrets) {
+    doubts.push(:secret_unmatched(path.name))
+  }
+
+  doubts
 }
 
 // This is what the shell puts in place of `<(…)`.

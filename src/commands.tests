@@ -19,6 +19,7 @@ fn context() -> Context {
     baseline: environment.parse([]),
     safe_list: safe_list.parse("less\nvim"),
     secrets: secrets.find([], []),
+    own_environment: environment.parse([]),
   }
 }
 
@@ -105,9 +106,11 @@ test "a command is doubtful if a new shell would give it a different secret" {
   }
 
   expect reviewed([sighting], around).doubts.is_empty()
-  own_environment = each(before, environment.parse([]), none)
+  own_environment = each(some(before), environment.parse([]))
   expect reviewed([sighting], Context { ..around, own_environment }).doubts
     == [:secret_unmatched("DB_PASS".bytes)]
+  expect reviewed([sighting], Context { ..around, own_environment: none }).doubts
+    == [:secret_unmatched("DB_PASS".bytes), :no_own_environment]
   expect reviewed([sighting], Context { ..around, baseline: before }).doubts
     == [:secret_replaced("DB_PASS".bytes)]
 }
@@ -129,4 +132,38 @@ test "a secret is masked in the name of a process or of a redirected file" {
     == [:input_from("/dev/null".bytes), :output_to("/<KEY>.log".bytes)]
   expect command.doubts
     == [:unreadable("<KEY>".bytes), :redirected, :secret_in_arguments("KEY".bytes)]
+}
+
+fn parsed(entries: [Str]) -> Environment {
+  environment.parse(entries.map(entry => copy entry.bytes)) else panic("an entry has no =")
+}
+
+// Its shell started with just what it `had`, and this tool has the `fresh` ones.
+fn reviewed_beside(fresh: [Str], had: [Str]) -> Command {
+  around = Context {
+    ..context(),
+    baseline: parsed(had),
+    secrets: secrets.find([parsed(fresh), parsed(had)], []),
+    own_environment: parsed(fresh),
+  }
+
+  reviewed([Sighting { ..vim(), environment: parsed(had) }], around)
+}
+
+test "its line unsets what only this tool has, and sets only a PATH that differs" {
+  fresh = ["A=1", "B=1", "PATH=/new", "DISPLAY=:1", "SSH_AUTH_SOCK=/a", "FORTY_PLAN=/p"]
+  path = Variable { name: "PATH".bytes, value: "/old".bytes }
+  command = reviewed_beside(fresh, ["B=2", "PATH=/old"])
+  expect command.stages[0].changes == [:unset("A".bytes), :set(path)] and command.doubts.is_empty()
+  expect reviewed_beside(fresh, ["A=1", "B=1"]).stages[0].changes == [:unset("PATH".bytes)]
+  expect reviewed_beside(fresh, fresh).stages[0].changes.is_empty()
+}
+
+test "a command is doubtful if its line can't do that" {
+  stuck = reviewed_beside(["a.b=1"], [])
+  expect stuck.doubts == [:cannot_unset("a.b".bytes)] and stuck.stages[0].changes.is_empty()
+
+  hidden = reviewed_beside(["KEY=hunter2"], ["KEY=hunter2", "PATH=/hunter2/bin"])
+  expect hidden.doubts == [:secret_unmatched("PATH".bytes)]
+  expect hidden.stages[0].changes == [:secret("PATH".bytes)]
 }

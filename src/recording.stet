@@ -756,6 +756,11 @@ proof fn terminal_omits(
   }
 
   prove terminal.leaves_alone(names)
+  prove every each in seen.by_job {
+    every sighting in each.members {
+      every change in commands.line_changes(sighting, context) { changes.omits(change, names) }
+    }
+  }
 }
 
 spec fn sighting_omits(sighting: Sighting, context: commands.Context, names: [List<u8>]) -> Bool {

@@ -151,7 +151,12 @@ pub spec fn export(name: [u8], value: [u8]) -> [Token] {
   [:word("export"), :word(name + "=" + value)]
 }
 
-pub spec fn unset(name: [u8]) -> [Token] { [:word("unset"), :word("-v"), :word(name)] }
+pub spec fn unset(name: [u8]) -> [Token] {
+  match changes.function_in(name) {
+    some(function) => [:word("unset"), :word("-f"), :word("--"), :word(function)]
+    none => [:word("unset"), :word("-v"), :word(name)]
+  }
+}
 
 // A command with any doubt adds nothing.
 pub spec fn enabled(all: [Command], terminal: Terminal) -> [[Token]] {

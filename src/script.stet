@@ -469,7 +469,10 @@ fn export_code(variable: Variable) -> Code {
 fn unset_code(name: [u8]) -> Code {
   claim result.tokens() == restoration.unset(name)
 
-  word("unset").then(word("-v")).then(word(name))
+  match changes.function_in(name) {
+    some(function) => word("unset").then(word("-f")).then(word("--")).then(word(function))
+    none => word("unset").then(word("-v")).then(word(name))
+  }
 }
 
 fn explain(doubt: Doubt) -> Text {
@@ -488,6 +491,8 @@ fn explain(doubt: Doubt) -> Text {
     :secret_unmatched(name) =>
       "Its {shown(name)} is left out, and forty wasn't started with that value. Set it first."
     :no_environment => "Its environment was written over, or couldn't be read."
+    :no_own_environment => "forty couldn't read its own environment, to see what this one lacked."
+    :cannot_unset(name) => "It didn't have {shown(name)}, which forty has and bash can't unset."
     :suspended => "It was suspended, and this would set it running."
     :passes_descriptor => "An argument names a pipe that the shell had opened, as for <(...)."
     :blanked => "An argument is only spaces. It may have written over what you typed, as curl does."

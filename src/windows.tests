@@ -21,6 +21,7 @@ fn job(members: [Str], is_foreground: Bool = false) -> Command {
   context = Context {
     shell: Process { ..process, pid: 10, foreground_group: if is_foreground { 11 } else { 10 } },
     baseline: environment.parse([]),
+    own_environment: environment.parse([]),
     safe_list: safe_list.parse("tail"),
     secrets: secrets.find([], []),
   }

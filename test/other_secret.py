@@ -15,7 +15,11 @@ plan = record(production, staging, reader, safe=["less", "tail"], DB_URL=PRODUCT
 first, second, third = plan.split("# was shell")[1:]
 expect(first, '\n  (: "${DB_URL?}" && exec tail -f log)\n')
 expect(second, "REVIEW: Its DB_URL is left out", '\n  # (: "${DB_URL?}" && exec tail -f log)\n')
-expect(third, "REVIEW: Its HF_TOKEN is left out", '\n  # (: "${HF_TOKEN?}" && exec less -d log)\n')
+expect(
+    third,
+    "REVIEW: Its HF_TOKEN is left out",
+    '\n  # (: "${HF_TOKEN?}" && unset -v DB_URL && exec less -d log)\n',
+)
 assert not any(value in plan for value in ["prodpass", "stagepass", "hf_abcdefghij"]), plan
 
 command = [os.environ["PROGRAM"], *(str(each.pid) for each in [production, staging, reader])]

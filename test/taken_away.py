@@ -52,3 +52,14 @@ for number, expected in enumerate(had, 1):
     assert sleep_in(after) == expected, (number, sleep_in(after))
 
 assert [sleep_in(window) for window in Tmux().open()] == had
+
+# An exported function is a variable too. The prompt keeps all that a new terminal has.
+write(".bashrc", "my-module() { :; }; export -f my-module; export A=1 PATH=~/conda/bin:$PATH")
+bare = fresh()
+bare.start("env -i PATH=/bin sleep 704 &", "sleep")
+record_from_fresh(bare)
+after = fresh()
+[probe] = after.start(". ~/plan.sh 1; /bin/cat", "cat")
+names = ["A", "BASH_FUNC_my-module%%", "HOME"]
+assert variables(wait_for(after.pid, "sleep")[0], *names) == [None] * 3
+assert None not in variables(probe, *names)

@@ -24,7 +24,7 @@ expect(
     "# Left out, as it may be secret: API_KEY\n",
     "# Changes to its environment couldn't be seen.\n}",
     "\n  export IN_NIX_SHELL=pure\n",
-    "# REVIEW: It has moved to / since it started.\n  # (exec sleep 701)\n",
+    "# REVIEW: It has moved to / since it started.\n  # (unset -v API_KEY && exec sleep 701)\n",
 )
 
 after = Terminal(GONE="1", API_KEY="hush-0")
