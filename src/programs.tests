@@ -32,16 +32,19 @@ test "a script that's run by its #! line is judged as itself, whatever is around
   start: Start,
   before: [u8; 3],
   after: [u8; 2],
+  gap: u8,
 ) {
   words: List<Text> = ["", "", "-w", "-I/opt/lib", "./other", "/bin/vim"]
   options = before.map(at => words[at % 6]).filter(word => not word.is_empty())
   operands = after.map(at => words[at % 6])
+  gaps: List<Text> = [" ", "  ", "\t"]
+  written = options.join(gaps[gap % 3])
 
   // The kernel passes all of a line's options as one argument, and `env -S` splits them.
-  joined: List<Text> = if options.is_empty() { [] } else { [options.join(" ")] }
+  joined: List<Text> = if options.is_empty() { [] } else { [written] }
   install_programs()
   launcher = if start is :directly { "/bin/perl" } else { "/usr/bin/env -S perl" }
-  install("/thesis/run", "#!{launcher} {options.join(" ")}\n")
+  install("/thesis/run", "#!{launcher} {written}\n")
   var arguments: List<Text> = [if start is :by_env { "perl" } else { "/bin/perl" }]
   arguments.extend(if start is :directly { joined } else { options })
   arguments.push("./run")
