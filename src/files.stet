@@ -8,7 +8,7 @@ import io
 import system
 import unix { Metadata }
 
-pub const max_interpreter_line = 256  // The kernel reads no more of a #! line than this.
+const beginning_size = 8192  // This holds a #! line, and another that has the longest path.
 
 // Returns the absolute path, with links resolved.
 pub fn real_path(name: [u8]) -> List<u8>? {
@@ -31,10 +31,10 @@ pub fn is_executable(name: [u8]) -> Bool {
 }
 
 // Never opens a pipe or a device, since reading one would take its data from someone else.
-pub fn first_line(name: [u8]) -> List<u8>? {
-  var start = List.filled(max_interpreter_line, u8(0))
+pub fn beginning(name: [u8]) -> List<u8>? {
+  var start = List.filled(beginning_size, u8(0))
   size = file_details.open_regular_file(path(name)).read_at(0, edit start) catch _ { return none }
-  copy start[..size].cut('\n').0
+  copy start[..size]
 }
 
 // A process may be in any folder, and the links in /proc lead out of it on purpose.

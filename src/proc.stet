@@ -71,7 +71,7 @@ pub fn sight(process: Process) -> Sighting {
   }
 
   if not sighting.arguments.is_empty() and sighting.folder is some(found) {
-    lookup = programs.Lookup { folder: found, search_path: sighting.environment?.get("PATH") }
+    lookup = programs.Lookup { folder: found, variables: sighting.environment }
     running = files.real_path("/proc/{process.pid}/exe")
     sighting.program = programs.identify(sighting.arguments, running, lookup)
   }

@@ -1,6 +1,10 @@
 // Works out which program a command's arguments would start. A process can give itself any name,
 // so its first argument is only believed if it leads to the file that's really running.
+import ./environment { Environment }
 import ./files
+import ./interpreters
+
+const max_interpreter_words = 256  // A #! line has room for no more.
 
 pub type Program =
   // The names by which it may be on the safe list. The last is the shortest.
@@ -10,8 +14,8 @@ pub type Program =
 
 pub type Names = List<List<u8>> where it.size > 0
 
-// How a shell finds a command: in this folder, with this PATH.
-pub data Lookup { folder: List<u8>, search_path: List<u8>? }
+// How a shell finds a command: in this folder, with the PATH among these variables.
+pub data Lookup { folder: List<u8>, variables: Environment? }
 
 pub fn identify(arguments: [List<u8>], running: List<u8>?, lookup: Lookup) -> Program {
   require not arguments.is_empty()
@@ -23,27 +27,20 @@ pub fn identify(arguments: [List<u8>], running: List<u8>?, lookup: Lookup) -> Pr
 }
 
 // She types `jupyter lab`, and the kernel runs `/usr/bin/python3 /usr/bin/jupyter lab`. The program
-// to judge is the script, and not its interpreter. Only the words of its #! line come before it.
+// to judge is the script, and not its interpreter. Only the words that start it come before it.
 fn script_in(arguments: [List<u8>], lookup: Lookup) -> List<u8>? {
   // A shim such as pyenv's turns `python3` into a whole path.
-  interpreters = lookup.names(try arguments.first())
-  for at, argument in arguments.first_items(files.max_interpreter_line) {
+  names = lookup.names(try arguments.first())
+  for at, argument in arguments.first_items(max_interpreter_words) {
     if at == 0 or not argument.has('/') { continue }
-    first_line = files.first_line(lookup.find(argument) else continue) else continue
-    if interpreters.any(name => runs_interpreter(first_line, [copy name] + arguments[1..at])) {
+    beginning = files.beginning(lookup.find(argument) else continue) else continue
+    commands = names.map(name => [copy name] + arguments[1..at])
+    if commands.any(each => interpreters.is_started_by(beginning, each, lookup.variables)) {
       return argument
     }
   }
 
   none
-}
-
-fn runs_interpreter(first_line: [u8], interpreter: [List<u8>]) -> Bool {
-  words = (first_line.strip_prefix("#!") else return false).words().list()
-  line = words.join(" ")
-  command = interpreter.join(" ")
-  is_by_env = words.first() is some(first) and first.ends_with("/env")
-  line == command or (is_by_env and line.ends_with(concat([" ", command])))
 }
 
 // ./vim isn't vim, but /usr/bin/vim is if that's where PATH leads.
@@ -55,7 +52,7 @@ fn Lookup.names(self, word: [u8]) -> Names {
 // Returns the real path of the file that this word would run.
 fn Lookup.find(self, word: [u8]) -> List<u8>? {
   if word.has('/') { return @executable(word) }
-  for folder in (try @search_path).split(':') {
+  for folder in (try @variables?.get("PATH")).split(':') {
     candidate = if folder.is_empty() { copy word } else { concat([folder, "/", word]) }
     if @executable(candidate) is some(found) { return found }
   }
@@ -66,12 +63,4 @@ fn Lookup.find(self, word: [u8]) -> List<u8>? {
 fn Lookup.executable(self, name: [u8]) -> List<u8>? {
   absolute = if name.starts_with("/") { copy name } else { concat([@folder, "/", name]) }
   if files.is_executable(absolute) { files.real_path(absolute) } else { none }
-}
-
-test "a #! line names its interpreter directly, or through env" {
-  expect runs_interpreter("#! /bin/sh  -e", ["/bin/sh".bytes, "-e".bytes])
-  expect runs_interpreter("#!/usr/bin/env -S python3 -u", ["python3".bytes, "-u".bytes])
-  expect not runs_interpreter("#!/usr/bin/env python3", ["vim".bytes])
-  expect not runs_interpreter("#!/bin/sh vim", ["vim".bytes])
-  expect not runs_interpreter("/bin/sh", ["/bin/sh".bytes])
 }

@@ -22,7 +22,7 @@ fn install_programs() {
 
 // Returns the shortest name by which this command could be on the safe list.
 fn judged_as(arguments: [Text], running: Str) -> Text {
-  lookup = Lookup { folder: "/thesis".bytes, search_path: "/bin".bytes }
+  lookup = Lookup { folder: "/thesis".bytes, variables: environment.parse(["PATH=/bin".bytes]) }
   program = identify(arguments.map(argument => copy argument.bytes), running.bytes, lookup)
   :known(names) = program else panic("its first argument leads to what's running")
   names[names.size - 1].utf8_lossy()
