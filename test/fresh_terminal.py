@@ -4,7 +4,9 @@ import atexit
 import os
 import shutil
 import subprocess
-from desk import Terminal, Tmux, end_session, install, record, variables, wait_for, wait_until
+from desk import (
+    HOME, Terminal, Tmux, end_session, install, record, variables, wait_for, wait_until, write,
+)
 
 tmux = Tmux()
 install()
@@ -65,3 +67,51 @@ tmux.ask("new-window", "-t", "=sim:")
 code, errors = outcome(in_window(tmux.windows()[-1]))
 assert code == 1 and errors.startswith("Skipped sim"), errors
 expect_clean_paper()
+
+# However a shell was restored, neither it nor a shell that it starts opens the plan.
+busy = Terminal("busy")
+busy.start("export DB=prod; tail -f /dev/null", "tail")
+write("busy.sh", record(busy, safe=["tail"]))
+record(one, two, safe=["sleep"])
+os.symlink("/bin/bash", "bin/zsh")
+ways_to_open = ["bash ~/plan.sh", ". ~/plan.sh", "bash -c 'bash ~/plan.sh'", "exec bash\n. ~/plan.sh"]
+for name in ["sim", "paper"]:
+    tmux.ask("set-option", "-g", "exit-empty", "off", ";", "kill-session", "-t", f"={name}")
+
+for shell, startup, key in [
+    ("/bin/bash", "", "C-c"),
+    ("/bin/bash", "PROMPT_COMMAND=(: :)", "C-z"),
+    ("/bin/bash", "readonly PROMPT_COMMAND", "C-z"),
+    (f"{HOME}/bin/zsh", "", "C-c"),
+]:
+    write(".bashrc", startup)
+    tmux.environment["SHELL"] = shell
+    [window] = tmux.open("busy.sh")
+    wait_for(window.pid, "tail")
+    window.press(key)
+    write(".bashrc", "")
+    window.press("echo rea''dy", "Enter")
+    window.wait_to_show("ready")
+    for line in ways_to_open:
+        expect_refusal(in_window(window), line)
+    tmux.ask("kill-session", "-t", "=busy")
+
+# One terminal can still be restored there, and what marks that shell isn't taken for her own.
+tried.start(". ~/plan.sh 2", "sleep")
+assert "FORTY" not in record(tried, safe=["sleep"]).partition("\n}")[0]
+record(one, two, safe=["sleep"])
+
+# A number that isn't in the plan restores nothing.
+mistyped = Terminal(**tmux.environment)
+mistyped.run(". ~/plan.sh 99")
+assert outcome(mistyped.type, "bash ~/busy.sh") == (0, "")
+wait_for(tmux.windows()[0].pid, "tail")
+
+# A tmux that a restored shell started would give its variables to every window, whoever opens them.
+server = tmux.ask("display-message", "-p", "#{pid}").strip()
+tmux.ask("kill-server")
+wait_until(lambda: not os.path.exists(f"/proc/{server}/cwd"), "tmux to end")
+starter = Terminal(**tmux.environment)
+starter.run(". ~/plan.sh 1; tmux new-session -d -s mine")
+expect_refusal(Terminal(**tmux.environment).type, "bash ~/busy.sh")
+expect_refusal(in_window(tmux.windows()[0]), "bash ~/busy.sh")
