@@ -2,7 +2,10 @@
 
 ## Open questions
 
-None.
+- **Does a new window count as fresh if tmux itself was started from a restored shell?** It doesn't,
+  though the ticket says that a new window does. That tmux gives the restored terminal's variables to
+  every window, against rules 11 and 14. So while it runs, the whole plan is refused from any terminal.
+  The alternative is to open the plan with those variables.
 
 ## Rules that must always hold
 
@@ -136,6 +139,9 @@ Restoring:
   and the restored terminal has no note.
 - A restored foreground command isn't newer evidence than its terminal's restored note. The plan says
   so by `forty note --ahead`, and renews the note's variables once that command has ended.
+- A restored shell exports FORTY_RESTORED, even if its folder is missing. So a shell that's started
+  from it isn't fresh either. That, FORTY_PLAN and FORTY_TERMINAL are the plan's own variables, which
+  are never recorded.
 - A project whose name is already a tmux session is skipped, so a second run starts nothing twice.
 - Windows open in her `$SHELL` if that's bash or zsh, and otherwise in bash.
 - A bash window is restored just before its first prompt, after her own PROMPT_COMMAND. If that

@@ -15,7 +15,7 @@ const transient_names = """
   DISPLAY WAYLAND_DISPLAY XAUTHORITY DBUS_SESSION_BUS_ADDRESS SESSION_MANAGER XDG_SESSION_ID
   SSH_AUTH_SOCK SSH_AGENT_PID SSH_CLIENT SSH_CONNECTION SSH_TTY GPG_AGENT_INFO
   STARSHIP_SESSION_KEY ATUIN_SESSION ATUIN_HISTORY_ID DIRENV_DIFF DIRENV_DIR DIRENV_FILE DIRENV_WATCHES
-  __MISE_DIFF __MISE_SESSION __MISE_WATCH FORTY_PLAN FORTY_TERMINAL
+  __MISE_DIFF __MISE_SESSION __MISE_WATCH FORTY_PLAN FORTY_RESTORED FORTY_TERMINAL
   PS0 PS1 PS2 PS3 PS4 PROMPT RPROMPT PROMPT_COMMAND MAILPATH BASH_ENV
   SHELLOPTS BASHOPTS BASHPID PPID UID EUID RANDOM SRANDOM SECONDS OPTIND HISTCMD MAILCHECK
   """

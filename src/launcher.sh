@@ -50,11 +50,17 @@ forty_name_window() {
   forty_names[$1]=$name
 }
 
+# Marks this shell first, so that the mark is passed on wherever the terminal's variables are.
+forty_restore_terminal() {
+  if typeset -f "terminal_$1" > /dev/null; then export FORTY_RESTORED=1; fi
+  "terminal_$1"
+}
+
 # Restores the terminal just before its first prompt, after any hooks of your own.
 forty_await_prompt() {
   if ! (unset PROMPT_COMMAND) 2> /dev/null; then
     set -m  # It's read-only, so start now, with the job control that startup files lack.
-    "terminal_$forty_number"
+    forty_restore_terminal "$forty_number"
   elif [ -n "${PROMPT_COMMAND[1]+set}" ]; then
     PROMPT_COMMAND+=(forty_restore)
   else
@@ -65,7 +71,7 @@ forty_await_prompt() {
 forty_restore() {
   forty_restore() { return; }
   PROMPT_COMMAND=${PROMPT_COMMAND%$'\nforty_restore'}  # It may be exported to other shells.
-  "terminal_$forty_number"
+  forty_restore_terminal "$forty_number"
 }
 
 # Shows a note's text, and keeps it for the functions below, with the options that follow it. forty
@@ -106,7 +112,21 @@ forty_release_interrupt() {
   [ -n "$forty_own_trap" ] || trap - INT
 }
 
+# A window gets the variables of this shell, and those of the shell that started tmux.
+forty_check_fresh() {
+  if tmux show-environment -g FORTY_RESTORED > /dev/null 2>&1; then
+    echo "tmux was started from a restored terminal, and would give its variables to the others." >&2
+    echo "Close all of tmux's sessions, and then run this in a fresh terminal." >&2
+    return 2
+  elif [ -n "${FORTY_RESTORED-}" ]; then
+    echo "A terminal has been restored in this shell, and its variables would reach the others." >&2
+    echo "Run this in a fresh terminal. If you're in tmux, a new window will do." >&2
+    return 2
+  fi
+}
+
 open_everything() (
+  forty_check_fresh || exit
   command -v tmux > /dev/null || { echo "This needs tmux. See the top of the file." >&2; exit 1; }
   plan=$(realpath -- "${BASH_SOURCE[0]}") || exit
   case ${SHELL-} in */bash | */zsh) shell=$SHELL ;; *) shell=bash ;; esac
@@ -118,7 +138,7 @@ open_everything() (
 )
 
 if [ $# != 0 ]; then
-  "terminal_$1"
+  forty_restore_terminal "$1"
 elif [[ $- != *i* || -z ${FORTY_TERMINAL-} ]]; then
   open_everything
 else
