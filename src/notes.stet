@@ -106,6 +106,15 @@ fn is_masked(argument: [u8]) -> Bool {
   label == name or label.all(byte => byte is 'A'..='Z' | '0'..='9' | '_')
 }
 
+// It has no value for this variable.
+pub spec fn Note.omits(self, name: [u8]) -> Bool {
+  if @variables is some(noted) {
+    every change in noted.changes {
+      if change is :set(variable) { variable.name != name }
+    }
+  }
+}
+
 pub spec fn Note.is_discreet(self, hidden: Secrets) -> Bool {
   Note { words, secret_names: _, variables } = self
   secrets.are_clean(words, hidden)

@@ -54,6 +54,16 @@ pub fn make(request: Request) {
     }
   }
 
+  // That goes for a name that she gave to an earlier note too, unless she's now taking it back.
+  claim before note_files.save(_, note) {
+    last earlier_note returned earlier
+      and if earlier is some(kept) {
+        every name in kept.secret_names {
+          request.exempt_names.has(name) or (note.secret_names.has(name) and note.omits(name))
+        }
+      }
+  }
+
   // Another terminal isn't given this one's variables.
   claim if request.target is not none { take_variables never called }
 
@@ -66,7 +76,7 @@ pub fn make(request: Request) {
   }
 
   _lock = note_files.lock()
-  earlier = note_files.read(terminal).note()
+  earlier = earlier_note(terminal)
 
   // Variables that are about to be replaced may still show a secret that's in the text.
   var draft = copy earlier else Note {}
@@ -86,6 +96,9 @@ pub fn make(request: Request) {
   // This may run at every prompt, and a save waits for the disk.
   if earlier != note { note_files.save(terminal, note) }
 }
+
+// Returns none if it's damaged too, since a new note replaces that.
+fn earlier_note(terminal: Terminal) -> Note? { note_files.read(terminal).note() }
 
 // Linux doesn't show a shell's present variables, but this tool has just been given them. Only the
 // changes are kept, since one of the old login's, such as DIRENV_DIFF, may be an encoded secret.
