@@ -30,6 +30,8 @@
     commands.
 18. No command is restored with a variable that forty had and it lacked, apart from the new login's
     and the plan's own.
+19. A note never stores a variable's value once I've called it secret there, until I take that back or
+    clear the note.
 
 ## Other rules
 
@@ -109,9 +111,8 @@ Making a note:
   a loop in the background and a shell that a program owns, as after `exec vim`, are helpers.
 - `--for` takes any process number in the terminal. It takes no variables even from her own.
 - An empty TEXT removes the text and renews the variables. Text that begins with a dash follows `--`.
-- Whatever is kept of an earlier note is searched for secrets again. Its `--secret` names last until
-  both its text and its variables are replaced at once, or `--not-secret` names them. Its
-  `--not-secret` names last as long as its variables do.
+- Whatever is kept of an earlier note is searched for secrets again. A damaged note's `--secret` and
+  `--not-secret` names are lost with it.
 - A note's `--secret SITE` also hides the SITE of that terminal's commands, unless the recording has
   `--not-secret SITE`. So such a command may be left for review.
 - The notes of closed terminals aren't removed, though nothing reads them again. Their folder can be
@@ -134,9 +135,9 @@ Restoring:
 
 - If a terminal's folder is missing by then, none of its commands run. Its note is still made again.
 - A restored note is made by the forty that PATH finds before the plan exports anything. It's given
-  the recording's `--secret` and `--not-secret` names, and the note's `--secret` names. It holds the
-  text as it was shown. Linux refuses a text of 128 KiB or more, so that's printed, with an error,
-  and the restored terminal has no note.
+  the `--secret` and `--not-secret` names of both the recording and the note. If those disagree, the
+  name is secret. It holds the text as it was shown. Linux refuses a text of 128 KiB or more, so
+  that's printed, with an error, and the restored terminal has no note.
 - A restored foreground command isn't newer evidence than its terminal's restored note. The plan says
   so by `forty note --ahead`, and renews the note's variables once that command has ended.
 - A restored shell exports FORTY_RESTORED, even if its folder is missing. So a shell that's started

@@ -95,11 +95,14 @@ forty_note_if_gone() {
 
 # Makes it before a foreground command, with the variables that the prompt gets afterward.
 forty_note_ahead() {
-  [ -z "$forty_program" ] || (
+  if [ -n "$forty_program" ] && (
     [ $# = 0 ] || export "$@"
     exec "$forty_program" note --ahead "${forty_arguments[@]}"
-  ) || :
-  forty_arguments=("${forty_options[@]}")  # By then, you may have given it another text.
+  ); then
+    forty_arguments=(--)  # By then, you may have given it another text, or other options.
+  else
+    forty_arguments=("${forty_options[@]}")
+  fi
 }
 
 # Without a trap, Ctrl-C in a foreground command would also end its terminal's restoration.

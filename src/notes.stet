@@ -11,15 +11,15 @@ import ./secrets { Secrets }
 pub data Note {
   words: List<List<u8>> = [],         // kept apart, since a secret is found in them as in arguments
   secret_names: List<List<u8>> = [],  // those that she gave it by --secret
+  exempt_names: List<List<u8>> = [],  // and by --not-secret
   variables: Variables? = none,
 }
 
 // What was exported at one of the terminal's prompts.
 pub data Variables {
   changes: List<Change>,
-  exempt_names: List<List<u8>>,  // those that she said weren't secret
-  shell: Identity,               // where they were noted
-  stack_address: Int,            // that shell's, which an `exec` would change
+  shell: Identity,     // where they were noted
+  stack_address: Int,  // that shell's, which an `exec` would change
   // The terminal's shells and commands at the time. Linux's start times are too coarse to say which
   // of two commands on one line came first.
   older: List<Identity>,
@@ -27,7 +27,43 @@ pub data Variables {
   awaits_job: Bool = false,
 }
 
-pub Note is Bytes { is_saved = true }
+pub Note is Bytes {
+  is_saved = true
+  version = 2
+
+  fn upgrade(take old: NoteV1) -> Note {
+    Note {
+      words: old.words,
+      secret_names: old.secret_names,
+      exempt_names: old.variables?.exempt_names else [],
+      variables: old.variables.map(noted => Variables {
+        changes: noted.changes,
+        shell: noted.shell,
+        stack_address: noted.stack_address,
+        older: noted.older,
+        awaits_job: noted.awaits_job,
+      }),
+    }
+  }
+}
+
+// The first layout kept the --not-secret names with the variables.
+data NoteV1 {
+  words: List<List<u8>> = [],
+  secret_names: List<List<u8>> = [],
+  variables: VariablesV1? = none,
+}
+
+data VariablesV1 {
+  changes: List<Change>,
+  exempt_names: List<List<u8>>,
+  shell: Identity,
+  stack_address: Int,
+  older: List<Identity>,
+  awaits_job: Bool = false,
+}
+
+pub NoteV1 is Bytes
 
 pub fn Note.text(self) -> List<u8> { @words.join(" ") }
 
@@ -57,6 +93,15 @@ pub fn Note.secret_names_with(self, declared: [List<u8>], exempt: [List<u8>]) ->
   claim every name in @secret_names { exempt.has(name) or result.has(name) }
 
   Set.of(@secret_names.filter(name => not exempt.has(name)) + declared).keys()
+}
+
+// Returns these names and its own, apart from any that are to be secret.
+pub fn Note.exempt_names_with(self, exempt: [List<u8>], secret: [List<u8>]) -> List<List<u8>> {
+  claim every name: List<u8> {
+    result.has(name) == ((@exempt_names.has(name) or exempt.has(name)) and not secret.has(name))
+  }
+
+  Set.of(@exempt_names + exempt).keys().filter(name => not secret.has(name))
 }
 
 // Returns the variables that it shows, to be searched for secrets.
@@ -116,7 +161,7 @@ pub spec fn Note.omits(self, name: [u8]) -> Bool {
 }
 
 pub spec fn Note.is_discreet(self, hidden: Secrets) -> Bool {
-  Note { words, secret_names: _, variables } = self
+  Note { words, secret_names: _, exempt_names: _, variables } = self
   secrets.are_clean(words, hidden)
     and if variables is some(noted) {
       every change in noted.changes { changes.is_discreet(change, hidden) }
@@ -125,12 +170,11 @@ pub spec fn Note.is_discreet(self, hidden: Secrets) -> Bool {
 
 pub fn Note.without_secrets(self, hidden: Secrets) -> Note {
   claim result.is_discreet(hidden)
+  claim result.secret_names == @secret_names and result.exempt_names == @exempt_names
   claim if result.variables is some(after) {
-    @variables is some(before)
-      and after.exempt_names == before.exempt_names
-      and every change in after.changes {
-        if change is :set(_) { before.changes.has(change) }
-      }
+    @variables is some(before) and every change in after.changes {
+      if change is :set(_) { before.changes.has(change) }
+    }
   }
 
   Note {

@@ -44,11 +44,7 @@ pub fn make(request: Request) {
     if note.variables is some(noted) {
       every change in noted.changes {
         if change is :set(variable) {
-          not secrets.is_secret_itself(
-            variable,
-            request.secret_names,
-            request.exempt_names + noted.exempt_names,
-          )
+          not secrets.is_secret_itself(variable, request.secret_names, note.exempt_names)
         }
       }
     }
@@ -62,6 +58,16 @@ pub fn make(request: Request) {
           request.exempt_names.has(name) or (note.secret_names.has(name) and note.omits(name))
         }
       }
+  }
+
+  // The names that she exempted last in the same way, and no other is exempt.
+  claim before note_files.save(_, note) {
+    last earlier_note returned earlier and every name: List<u8> {
+      note.exempt_names.has(name)
+        == (not note.secret_names.has(name)
+          and (request.exempt_names.has(name)
+            or (earlier is some(kept) and kept.exempt_names.has(name))))
+    }
   }
 
   // Another terminal isn't given this one's variables.
@@ -81,12 +87,10 @@ pub fn make(request: Request) {
   // Variables that are about to be replaced may still show a secret that's in the text.
   var draft = copy earlier else Note {}
   if not request.words.is_empty() { draft.words = request.words }
-  if shell is not none and not request.words.is_empty() { draft.secret_names = [] }
   draft.secret_names = draft.secret_names_with(request.secret_names, request.exempt_names)
-  var exempt_names = request.exempt_names
-  if shell is none and draft.variables is some(kept) { exempt_names += kept.exempt_names }
+  draft.exempt_names = draft.exempt_names_with(request.exempt_names, draft.secret_names)
   own = proc.start_environment(Process.pid())
-  hidden = recording.secrets_beside(terminal, draft, own, draft.secret_names, exempt_names)
+  hidden = recording.secrets_beside(terminal, draft, own, draft.secret_names, draft.exempt_names)
   if shell is some(found) {
     draft.variables = take_variables(terminal, found, own, request, hidden)
   }
@@ -121,7 +125,6 @@ fn take_variables(
   running = terminal.shells() + terminal.jobs.flat_map(job => job.members)
   Variables {
     changes: changes.shared([Set.of(found)]).keys(),
-    exempt_names: request.exempt_names,
     shell: shell.identity(),
     stack_address: shell.stack_address,
     older: running.filter(each => each.pid != own_pid).map(each => each.identity()),

@@ -509,11 +509,13 @@ fn exports(
 fn reminder_of(note: Note, hidden: Secrets, policy: Policy) -> plan.Reminder {
   claim result.text == note.shown(hidden)
 
-  secret_names = note.secret_names_with(policy.secret_names, policy.exempt_names)
+  // A recording's --not-secret takes back nothing that she told the note.
+  secret_names = note.secret_names_with(policy.secret_names, [])
+  exempt_names = note.exempt_names_with(policy.exempt_names, secret_names)
   plan.Reminder {
     text: note.shown(hidden),
     options: secret_names.map(name => concat(["--secret=", name]))
-      + policy.exempt_names.map(name => concat(["--not-secret=", name])),
+      + exempt_names.map(name => concat(["--not-secret=", name])),
   }
 }
 

@@ -91,13 +91,7 @@ fn note_with(source: Source, copied: Copied, value: [u8]) -> Stored {
   shell = process(20).identity()
   :found(Note {
     words: if copied is :note_text { ["try".bytes, copy value] } else { [] },
-    variables: notes.Variables {
-      changes: noted,
-      exempt_names: [],
-      shell,
-      stack_address: 0,
-      older: [shell],
-    },
+    variables: notes.Variables { changes: noted, shell, stack_address: 0, older: [shell] },
   })
 }
 

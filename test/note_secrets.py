@@ -31,6 +31,8 @@ terminal.run("forty note --not-secret MAX_TOKENS --not-secret SORT_KEY")
 assert forty("note", "--for", terminal.pid, "count").returncode == 0
 assert b"100000" in stored() and b"abcdef123456" not in stored()
 terminal.run("forty note")
+assert b"100000" in stored() and b"abcdef123456" not in stored()
+terminal.run("forty note --secret MAX_TOKENS")
 assert b"100000" not in stored()
 
 # A secret that only a running command, or its helper, has is found as a recording would find it.
@@ -71,8 +73,8 @@ plan = record(terminal, other, safe=["sleep"])
 assert "hush" not in plan, plan
 expect(plan, "# Note: at <SITE>\n", "secret: SITE\n", "export SITE=public\n", "\n  (exec sleep 700)\n")
 
-# That lasts until she says otherwise, or replaces the whole note.
-for line in ["forty note --not-secret SITE", "forty note anew"]:
+# That lasts until she says otherwise, or clears the note.
+for line in ["forty note --not-secret SITE", "forty note --clear; forty note anew"]:
     terminal.run(f"forty note --secret SITE; {line}")
     expect(record(terminal), "export SITE=hush-5\n")
 
