@@ -1,6 +1,7 @@
 #!/usr/bin/env python3
 """A variable that was noted before `exec bash` still counts as changed, for whatever has it."""
-from desk import Terminal, install, record, variables, wait_for
+import itertools
+from desk import Terminal, end_session, expect, install, record, variables, wait_for
 
 install()
 
@@ -16,8 +17,12 @@ def restored(*typed):
     record(before, safe=["sleep"])
 
     after = Terminal()
-    pids = after.start(". ./plan.sh 1; cat", "cat") + (wait_for(after.pid, "sleep", count) if count else [])
-    return [variables(pid, "SEED")[0] for pid in pids]
+    pids = after.start(". ./plan.sh 1; cat", "cat")
+    pids += wait_for(after.pid, "sleep", count) if count else []
+    seeds = [variables(pid, "SEED")[0] for pid in pids]
+    end_session(before.pid)
+    end_session(after.pid)
+    return seeds
 
 
 start = ["export SEED=4", "forty note sweep", "exec bash"]
@@ -31,3 +36,35 @@ for line in start:
 busy.start("sleep 700", "sleep")
 record(busy, safe=["sleep"])
 assert variables(Terminal().start(". ./plan.sh 1", "sleep")[0], "SEED") == ["4"]
+
+# Whatever follows, each command comes back with what it had, and so does a prompt that's noted.
+steps = ["exec bash", "forty note", "forty note --for $$ x", "unset SEED", "export SEED=4", "sleep 700 &"]
+for typed in itertools.product(steps, repeat=3):
+    seed, had = "4", []
+    for line in typed:
+        seed = {"unset SEED": None, "export SEED=4": "4"}.get(line, seed)
+        had += [seed] if "sleep" in line else []
+    assert restored(*start, *typed, "forty note") == [seed, *had], typed
+
+assert restored(*start, "unset SEED; forty note", "SEED=4 sleep 700 &", "forty note") == [None, "4"]
+assert restored(*start[:2], "export SEED=5; exec bash", "sleep 700 &") == ["5", "5"]
+assert restored(*start, "bash", "forty note", "exit", "sleep 700 &") == ["4", "4"]
+assert restored("export SEED=4", "bash", "forty note", "exit", "exec bash", "sleep 700 &") == ["4", "4"]
+
+# A variable that wasn't noted is just one that the shell started with.
+assert restored("forty note", "export SEED=4; exec bash", "forty note", "sleep 700 &") == [None, None]
+
+# Without an `exec`, so is a noted one that has been put back.
+back = Terminal(SEED="1")
+back.start("export SEED=4; forty note; SEED=1; sleep 700", "sleep")
+assert "SEED" not in record(back, safe=["sleep"], SEED="1")
+
+# A noted secret counts as changed too, and the note enables nothing.
+keyed = Terminal()
+keyed.run("export API_KEY=hush-0; forty note; exec bash")
+keyed.start("sleep 700 &", "sleep")
+expect(record(keyed, safe=["sleep"]), "REVIEW: Its API_KEY is left out")
+expect(record(keyed, safe=["sleep"], API_KEY="hush-0"), '\n  (: "${API_KEY?}" && exec sleep 700) &\n')
+keyed.start("API_KEY=hush-1 sleep 701 &", "sleep", 2)
+plan = record(keyed, safe=["sleep"], API_KEY="hush-1")
+assert "hush" not in plan and "\n  (" not in plan, plan
