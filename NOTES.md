@@ -129,6 +129,8 @@ Noted variables:
   commands or shells had it. It goes in those commands' own lines.
 - They're dropped while the shell where they were noted is suspended, and if a script or another
   helper records from that terminal. After `exec bash`, those that the new shell started with stay.
+- A name that was noted before `exec bash` counts as changed until the note is cleared, whatever its
+  value, and even if it's unset and exported again. So a secret one is under rule 8.
 - A secret's name is dropped like any other variable, if something newer is seen without it.
 
 Restoring:

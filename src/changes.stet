@@ -8,6 +8,13 @@ pub type Change =
   | secret(name: List<u8>)       // set, to a value that the plan mustn't hold
   | unsupported(name: List<u8>)  // not a name that `export` takes, as for an exported function
 
+pub fn Change.name(self) -> List<u8> {
+  match self {
+    :set(variable) => variable.name
+    :unset(name) | :secret(name) | :unsupported(name) => name
+  }
+}
+
 // A new shell or a new login sets these for itself, and the old values would be stale. Those for
 // prompts and hooks, and the shell's numbers, could also run programs that aren't on the safe list.
 const transient_names = """
@@ -20,27 +27,29 @@ const transient_names = """
   SHELLOPTS BASHOPTS BASHPID PPID UID EUID RANDOM SRANDOM SECONDS OPTIND HISTCMD MAILCHECK
   """
 
-// `has_zsh_prompt` says that any PROMPT in `after` is a zsh's own.
+// `has_zsh_prompt` says that any PROMPT in `after` is a zsh's own. The `carried` names count as
+// changed even if they have the same value in `before`, which got them by way of an `exec`.
 pub fn between(
   before: Environment,
   after: Environment,
   hidden: Secrets,
   has_zsh_prompt: Bool = false,
+  carried: Set<List<u8>> = Set(),
 ) -> List<Change> {
   claim every change in result { is_discreet(change, hidden) }
 
   // Nothing is made up, and nothing is lost.
-  claim every change in result { is_real(change, before, after, hidden) }
+  claim every change in result { is_real(change, before, after, hidden, carried) }
   claim every change in result {
     if change is :secret(name) | :unsupported(name) {
       any variable in after.variables() {
-        variable.name == name and is_change(variable, before, has_zsh_prompt)
+        variable.name == name and is_change(variable, before, has_zsh_prompt, carried)
       }
     }
   }
 
   claim every variable in after.variables() {
-    if is_change(variable, before, has_zsh_prompt) {
+    if is_change(variable, before, has_zsh_prompt, carried) {
       result.has(:set(variable))
         or result.has(:secret(variable.name))
         or result.has(:unsupported(variable.name))
@@ -56,7 +65,7 @@ pub fn between(
 
   var found = List<Change>()
   for variable in after.variables() {
-    if before.get(variable.name) == variable.value { continue }
+    if before.get(variable.name) == variable.value and not carried.has(variable.name) { continue }
     if has_zsh_prompt and variable.name == "PROMPT".bytes { continue }
     if is_for_one_command(variable.name) or not is_transient(variable.name) {
       found.push(setting(variable, hidden))
@@ -119,8 +128,13 @@ pub fn function_in(name: [u8]) -> List<u8>? {
   copy try name.strip_prefix("BASH_FUNC_")?.strip_suffix("%%")
 }
 
-pub spec fn is_change(variable: Variable, before: Environment, has_zsh_prompt: Bool) -> Bool {
-  before.get(variable.name) != variable.value
+pub spec fn is_change(
+  variable: Variable,
+  before: Environment,
+  has_zsh_prompt: Bool,
+  carried: Set<List<u8>>,
+) -> Bool {
+  (before.get(variable.name) != variable.value or carried.has(variable.name))
     and if variable.name == "PROMPT".bytes {
       not has_zsh_prompt
     } else {
@@ -147,16 +161,17 @@ pub spec fn is_real(
   before: Environment,
   after: Environment,
   hidden: Secrets,
+  carried: Set<List<u8>>,
 ) -> Bool {
   match change {
     :set(variable) => is_shell_name(variable.name)
       and after.variables().has(variable)
       and after.get(variable.name) == variable.value
-      and before.get(variable.name) != variable.value
+      and (before.get(variable.name) != variable.value or carried.has(variable.name))
     :unset(name) => is_shell_name(name) and before.get(name) is not none and after.get(name) is none
     :secret(name) => is_shell_name(name)
       and after.get(name) is some(value)
-      and before.get(name) != value
+      and (before.get(name) != value or carried.has(name))
       and not is_discreet(:set(Variable { name, value }), hidden)
     :unsupported(name) => not is_shell_name(name) and after.get(name) is not none
   }

@@ -63,7 +63,8 @@ pub type Doubt =
 // What's known about the terminal that a job is in.
 pub data Context {
   shell: Process,
-  baseline: Environment?,  // what the shell started with
+  baseline: Environment?,                // what the shell started with
+  carried_names: Set<List<u8>> = Set(),  // noted before an `exec` put them in the baseline
   inner_shells: List<Sighting> = [],
   safe_list: SafeList,
   secrets: Secrets,
@@ -241,14 +242,21 @@ pub fn changes_seen(sighting: Sighting, context: Context) -> List<Change>? {
   claim if not sighting.process.is_fork
       and context.baseline is some(before)
       and sighting.environment is some(after) {
-    result == changes.between(before, after, context.secrets, has_zsh_prompt(sighting, context))
+    result == changes.between(
+      before,
+      after,
+      context.secrets,
+      has_zsh_prompt(sighting, context),
+      context.carried_names,
+    )
   } else {
     result is none
   }
 
   if sighting.process.is_fork { return none }
   is_zshs = has_zsh_prompt(sighting, context)
-  changes.between(try context.baseline, try sighting.environment, context.secrets, is_zshs)
+  (before, after) = (try context.baseline, try sighting.environment)
+  changes.between(before, after, context.secrets, is_zshs, context.carried_names)
 }
 
 // Returns what its own line has to change. The corrections are never exported for its terminal.
@@ -299,8 +307,12 @@ spec fn has_only_own_secrets(sighting: Sighting, context: Context) -> Bool {
   context.baseline is some(before)
     and sighting.environment is some(after)
     and every variable in after.variables() {
-      if changes.is_change(variable, before, has_zsh_prompt(sighting, context))
-          and not changes.is_discreet(:set(variable), context.secrets) {
+      if changes.is_change(
+        variable,
+        before,
+        has_zsh_prompt(sighting, context),
+        context.carried_names,
+      ) and not changes.is_discreet(:set(variable), context.secrets) {
         context.own_environment?.get(variable.name) == variable.value
       }
     }
@@ -375,8 +387,11 @@ spec fn has_repeatable_environment(sighting: Sighting, context: Context) -> Bool
       after,
       context.secrets,
       has_zsh_prompt(sighting, context),
+      context.carried_names,
     ) {
-      if change is :secret(name) { before.get(name) is none }
+      if change is :secret(name) {
+        before.get(name) is none or before.get(name) == after.get(name)
+      }
     }
 }
 
@@ -430,8 +445,8 @@ fn environment_doubts(sighting: Sighting, context: Context) -> List<Doubt> {
   seen = changes_seen(sighting, context) else return [:no_environment]
   replaced = seen.filter_map(change => {
     :secret(name) = change else return none
-    _ = try context.baseline?.get(name)
-    Doubt.secret_replaced(name)
+    first = try context.baseline?.get(name)
+    if sighting.environment?.get(name) == first { none } else { Doubt.secret_replaced(name) }
   })
 
   unmatched = seen.filter_map(change => {

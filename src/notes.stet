@@ -4,7 +4,7 @@ import crc
 import ./changes { Change }
 import ./environment { Environment }
 import ./jobs { Job }
-import ./processes { Identity }
+import ./processes { Identity, Process }
 import ./quoting
 import ./secrets { Secrets }
 
@@ -13,13 +13,17 @@ pub data Note {
   secret_names: List<List<u8>> = [],  // those that she gave it by --secret
   exempt_names: List<List<u8>> = [],  // and by --not-secret
   variables: Variables? = none,
+  // Those that were noted before an `exec` replaced the outermost shell. They outlast the
+  // variables, since a command may still have one that the prompt has lost.
+  carried_names: List<List<u8>> = [],
 }
 
 // What was exported at one of the terminal's prompts.
 pub data Variables {
   changes: List<Change>,
-  shell: Identity,     // where they were noted
-  stack_address: Int,  // that shell's, which an `exec` would change
+  shell: Identity,                   // where they were noted
+  stack_address: Int,                // that shell's, which an `exec` would change
+  outer_stack_address: Int? = none,  // the outermost shell's, which the first layout didn't have
   // The terminal's shells and commands at the time. Linux's start times are too coarse to say which
   // of two commands on one line came first.
   older: List<Identity>,
@@ -72,6 +76,27 @@ pub fn Variables.with_awaited(self, all: [Job]) -> Variables {
   next = all.first_where(job => job.members.all(member => not @older.has(member.identity())))
   awaited = if @awaits_job { next?.members else [] } else { [] }
   Variables { ..self, older: @older + awaited.map(member => member.identity()) }
+}
+
+// Returns the names that still count as changed, though the `outer` shell may have started with
+// them.
+pub fn Note.carried_into(self, outer: Process) -> Set<List<u8>> {
+  claim every name in @carried_names { result.has(name) }
+  claim if @variables is some(noted) and noted.predates(outer) {
+    every change in noted.changes { result.has(change.name()) }
+  }
+
+  var names = Set.of(@carried_names)
+  if @variables is some(noted) and noted.predates(outer) {
+    names.extend(noted.changes.map(change => change.name()))
+  }
+
+  names
+}
+
+fn Variables.predates(self, outer: Process) -> Bool {
+  if @shell == outer.identity() { return @stack_address != outer.stack_address }
+  @outer_stack_address is some(address) and address != outer.stack_address
 }
 
 // A checksum comes first, so that a changed byte is noticed as well as a missing one.
@@ -161,7 +186,7 @@ pub spec fn Note.omits(self, name: [u8]) -> Bool {
 }
 
 pub spec fn Note.is_discreet(self, hidden: Secrets) -> Bool {
-  Note { words, secret_names: _, exempt_names: _, variables } = self
+  Note { words, secret_names: _, exempt_names: _, variables, carried_names: _ } = self
   secrets.are_clean(words, hidden)
     and if variables is some(noted) {
       every change in noted.changes { changes.is_discreet(change, hidden) }

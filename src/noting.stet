@@ -89,10 +89,12 @@ pub fn make(request: Request) {
   if not request.words.is_empty() { draft.words = request.words }
   draft.secret_names = draft.secret_names_with(request.secret_names, request.exempt_names)
   draft.exempt_names = draft.exempt_names_with(request.exempt_names, draft.secret_names)
+  carried = draft.carried_into(terminal.shell)
+  draft.carried_names = carried.keys()
   own = proc.start_environment(Process.pid())
   hidden = recording.secrets_beside(terminal, draft, own, draft.secret_names, draft.exempt_names)
   if shell is some(found) {
-    draft.variables = take_variables(terminal, found, own, request, hidden)
+    draft.variables = take_variables(terminal, found, own, carried, request, hidden)
   }
 
   note = draft.without_secrets(hidden)
@@ -110,6 +112,7 @@ fn take_variables(
   terminal: Terminal,
   shell: processes.Process,
   own: Environment?,
+  carried: Set<List<u8>>,
   request: Request,
   hidden: Secrets,
 ) -> Variables? {
@@ -121,12 +124,13 @@ fn take_variables(
 
   own_pid = Process.pid()
   baseline = try proc.start_environment(terminal.shell.pid)
-  found = changes.between(baseline, try own, hidden)
+  found = changes.between(baseline, try own, hidden, carried: carried)
   running = terminal.shells() + terminal.jobs.flat_map(job => job.members)
   Variables {
     changes: changes.shared([Set.of(found)]).keys(),
     shell: shell.identity(),
     stack_address: shell.stack_address,
+    outer_stack_address: terminal.shell.stack_address,
     older: running.filter(each => each.pid != own_pid).map(each => each.identity()),
     awaits_job: request.awaits_job,
   }

@@ -350,6 +350,10 @@ fn Survey.context(self, seen: Observation, hidden: Secrets, policy: Policy) -> c
   claim result.safe_list == policy.safe_list and result.shell == seen.terminal.shell
   claim identical(result.secrets, hidden) and identical(result.baseline, seen.baseline)
   claim identical(result.own_environment, @own_environment) and result.owner == seen.terminal.owner
+  claim if seen.stored is :found(note) {
+    identical(result.carried_names, note.carried_into(seen.terminal.shell))
+  }
+
   claim (result.opener is none) == every other in @observations {
     not seen.terminal.outer_sessions.has(other.terminal.shell.session)
   }
@@ -359,6 +363,7 @@ fn Survey.context(self, seen: Observation, hidden: Secrets, policy: Policy) -> c
   commands.Context {
     shell: seen.terminal.shell,
     baseline: seen.baseline,
+    carried_names: seen.stored.note()?.carried_into(seen.terminal.shell) else Set(),
     inner_shells: seen.inner_shells,
     safe_list: policy.safe_list,
     secrets: hidden,

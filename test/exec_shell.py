@@ -1,9 +1,12 @@
 #!/usr/bin/env python3
 """A variable that was noted before `exec bash` still counts as changed, for whatever has it."""
 import itertools
-from desk import Terminal, end_session, expect, install, record, variables, wait_for
+import threading
+from concurrent.futures import ThreadPoolExecutor
+from desk import Terminal, end_session, expect, install, record, variables, wait_for, write
 
 install()
+recording = threading.Lock()
 
 
 def restored(*typed):
@@ -14,10 +17,11 @@ def restored(*typed):
     count = " ".join(typed).count("sleep")
     if count:
         wait_for(before.pid, "sleep", count)
-    record(before, safe=["sleep"])
+    with recording:
+        write(f"{before.pid}.sh", record(before, safe=["sleep"]))
 
     after = Terminal()
-    pids = after.start(". ./plan.sh 1; cat", "cat")
+    pids = after.start(f". ./{before.pid}.sh 1; cat", "cat")
     pids += wait_for(after.pid, "sleep", count) if count else []
     seeds = [variables(pid, "SEED")[0] for pid in pids]
     end_session(before.pid)
@@ -39,12 +43,14 @@ assert variables(Terminal().start(". ./plan.sh 1", "sleep")[0], "SEED") == ["4"]
 
 # Whatever follows, each command comes back with what it had, and so does a prompt that's noted.
 steps = ["exec bash", "forty note", "forty note --for $$ x", "unset SEED", "export SEED=4", "sleep 700 &"]
-for typed in itertools.product(steps, repeat=3):
+sequences = list(itertools.product(steps, repeat=3))
+outcomes = ThreadPoolExecutor(6).map(lambda typed: restored(*start, *typed, "forty note"), sequences)
+for typed, outcome in zip(sequences, outcomes):
     seed, had = "4", []
     for line in typed:
         seed = {"unset SEED": None, "export SEED=4": "4"}.get(line, seed)
         had += [seed] if "sleep" in line else []
-    assert restored(*start, *typed, "forty note") == [seed, *had], typed
+    assert outcome == [seed, *had], typed
 
 assert restored(*start, "unset SEED; forty note", "SEED=4 sleep 700 &", "forty note") == [None, "4"]
 assert restored(*start[:2], "export SEED=5; exec bash", "sleep 700 &") == ["5", "5"]
