@@ -1,7 +1,8 @@
 #!/usr/bin/env python3
 """When a command's folder no longer has the name that it started under, its line is for review."""
+import itertools
 import os
-from desk import HOME, Terminal, record, variables, write
+from desk import HOME, Terminal, expect, record, variables, write
 
 SIM = f"{HOME}/sim"
 
@@ -41,3 +42,38 @@ assert folder == f"{SIM}/new" and f"{SIM}/old" in review and f"{SIM}/new" in rev
 moved = Terminal("sim")
 moved.start("cd sub; make -C .. & cd ..", "sleep")
 assert reviewed(moved, "make")[1] == f"{SIM}/sub"
+
+# Wherever the link is in the name, whatever becomes of it, and whichever shell she's in by now.
+changes = {
+    "repointed": lambda top: point(f"{top}/link", "two"),
+    "dangling": lambda top: point(f"{top}/link", "nowhere"),
+    "removed": lambda top: os.remove(f"{top}/link"),
+    "renamed": lambda top: os.rename(f"{top}/one", f"{top}/three"),
+}
+cases = itertools.product(changes.items(), ["", "/inside"], [":", "bash --norc\ncd /"])
+for number, ((change, make_change), below, afterward) in enumerate(cases):
+    top = f"{HOME}/case{number}"
+    for name in ["one", "two"]:
+        os.makedirs(f"{top}/{name}/inside")
+    os.symlink("one", f"{top}/link")
+    terminal = Terminal(top)
+    [sleep] = terminal.start(f"cd link{below}; sleep 700 &", "sleep")
+    terminal.run(afterward)
+    expect(record(terminal, safe=["sleep"]), "\n  (")
+
+    make_change(top)
+    present = os.readlink(f"/proc/{sleep}/cwd")
+    review, folder = reviewed(terminal, "sleep")
+    assert folder == present, (change, below, afterward, folder)
+    expect(review, f" {top}/link{below} ", f" {present}.")
+
+# A command that has left its shell's folder starts again under its old name, though that's a link.
+wanderer = Terminal("sim")
+wanderer.start("cd latest; make -C ..", "sleep")
+assert reviewed(wanderer, "make")[1] == f"{SIM}/run2"
+
+# The old name comes from a variable, so it may hold a secret.
+keyed = Terminal("sim")
+keyed.start("export KEY=hush-0; ln -s run1 $KEY; cd $KEY; sleep 700", "sleep")
+point("sim/hush-0", "run2")
+assert "hush" not in record(keyed)
