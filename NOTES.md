@@ -60,8 +60,10 @@ The safe list:
 
 A listed command is still disabled if:
 
-- it's suspended, a subshell or unreadable, or its folder is gone, or has changed or been renamed
-  since it started;
+- it's suspended, a subshell or unreadable, or its folder is gone;
+- the name of the folder that it started in doesn't lead to the one where it is now. Its line goes
+  where that name leads, unless that's nowhere, or the name goes through a link and the command is now
+  in the folder of the shell that started it. Then it goes to the present folder;
 - its environment, its shell's or this tool's couldn't be read, or its arguments hold a secret;
 - it lacked a variable of this tool's that bash can't unset, such as `a.b`, or its PATH holds a secret
   and isn't this tool's;
@@ -96,10 +98,10 @@ Variables:
 - DISPLAY and PROMPT stay in a command's own line if they're set to something that the outermost shell
   didn't start with. They're never unset, and never exported for a terminal. PROMPT is dropped if the
   command was typed in a zsh, or an inner shell got that value from one.
-- A secret's value is also hidden in other variables, in arguments, and in the names of processes
-  and redirected files, if it has six bytes or more. That includes a value that the shell split at
-  its whitespace. Where masking would still leave it showing, the argument, or else the whole
-  command, becomes `<...>`.
+- A secret's value is also hidden in other variables, in arguments, in the names of processes and
+  redirected files, and in a REVIEW line's old name for a folder, if it has six bytes or more. That
+  includes a value that the shell split at its whitespace. Where masking would still leave it showing,
+  the argument, or else the whole command, becomes `<...>`.
 - An argument such as `API_KEY=…`, as for `env`, `make` or `docker -e`, counts as a variable if its
   name is given by `--secret`. So does one whose name is in capitals, up to its first space.
 - A command that had a secret only starts if that variable is set again, as by a startup file.

@@ -13,11 +13,14 @@ pub data Sighting {
   process: Process,
   arguments: List<List<u8>> = [],  // empty if they couldn't be read
   folder: List<u8>? = none,        // where it was started
-  moved_to: List<u8>? = none,      // where it is now, if that's somewhere else
+  displacement: Displacement? = none,
   environment: Environment? = none,
   streams: Streams = Streams {},
   program: Program? = none,  // none without its arguments and its folder
 }
+
+// The name of the folder that it started in doesn't lead to the one where it is now.
+pub data Displacement { old_name: List<u8>, present: List<u8> }
 
 // One program of a pipeline.
 pub data Stage {
@@ -44,7 +47,7 @@ pub type Doubt =
   | subshell
   | unreadable(name: List<u8>)
   | no_folder
-  | moved(to: List<u8>)
+  | displaced(Displacement)
   | no_environment
   | no_own_environment
   | cannot_unset(name: List<u8>)
@@ -226,8 +229,8 @@ spec fn Doubt.is_discreet(self, hidden: Secrets) -> Bool {
   match self {
     :unlisted(text) | :mismatched(text) | :replaced(text) | :unreadable(text) | :started_by(text) =>
       secrets.is_clean(text, hidden)
-    :moved(_)
-      | :cannot_unset(_)
+    :displaced(folders) => secrets.is_clean(folders.old_name, hidden)
+    :cannot_unset(_)
       | :secret_replaced(_)
       | :secret_unmatched(_)
       | :secret_in_arguments(_)
@@ -351,7 +354,7 @@ spec fn is_certain(sighting: Sighting, context: Context) -> Bool {
   not sighting.process.is_fork
     and sighting.process.state is not :suspended
     and sighting.folder is not none
-    and sighting.moved_to is none
+    and sighting.displacement is none
     and not sighting.arguments.is_empty()
     and has_clean_arguments(sighting, context.secrets)
     and (every argument in sighting.arguments {
@@ -418,7 +421,11 @@ fn doubts_about(sighting: Sighting, context: Context) -> List<Doubt> {
   if sighting.folder is none or sighting.program is none { doubts.push(:no_folder) }
   doubts.extend(environment_doubts(sighting, context))
   doubts.extend(correction_doubts(sighting, context))
-  if sighting.moved_to is some(folder) { doubts.push(:moved(folder)) }
+  if sighting.displacement is some(folders) {
+    old_name = context.secrets.mask(folders.old_name)
+    doubts.push(:displaced(Displacement { ..folders, old_name }))
+  }
+
   if sighting.process.state is :suspended { doubts.push(:suspended) }
 
   // Unmasked, they'd let these doubts tell her reader something about a secret's value.

@@ -45,7 +45,8 @@ test "what can't be seen or repeated is doubtful" {
   expect doubts(Sighting { ..vim(), arguments: [] }) == [:unreadable("vim".bytes)]
   expect doubts(Sighting { ..vim(), folder: none, program: none }) == [:no_folder]
   expect doubts(Sighting { ..vim(), folder: none }) == [:no_folder]
-  expect doubts(Sighting { ..vim(), moved_to: "/".bytes }) == [:moved("/".bytes)]
+  displacement = Displacement { old_name: "/t".bytes, present: "/".bytes }
+  expect doubts(Sighting { ..vim(), displacement }) == [:displaced(displacement)]
   expect doubts(Sighting { ..vim(), environment: none }) == [:no_environment]
   expect doubts(Sighting { ..vim(), arguments: ["vim".bytes, "/dev/fd/63".bytes] })
     .has(:passes_descriptor)

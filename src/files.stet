@@ -26,6 +26,18 @@ pub fn link_mode(name: [u8]) -> Int? {
   (file_details.metadata(path(name), false) catch _ { none })?.mode
 }
 
+// Whether an absolute path, or any folder on the way there, is a link.
+pub fn has_link(name: [u8]) -> Bool {
+  var rest = name
+  while rest.cut_last('/') is (parent, some(_)) {
+    found = file_details.metadata(path(rest), false) catch _ { none }
+    if found?.kind is some(:link) { return true }
+    rest = parent
+  }
+
+  false
+}
+
 pub fn is_executable(name: [u8]) -> Bool {
   metadata(name) is some(found) and found.kind is :file and found.mode & 0o111 != 0
 }

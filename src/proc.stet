@@ -1,7 +1,7 @@
 // Reads the running processes from /proc. They keep running meanwhile, so any of them may end
 // between two reads.
 import io
-import ./commands { Sighting }
+import ./commands { Displacement, Sighting }
 import ./environment { Environment }
 import ./files
 import ./processes { Device, Process }
@@ -59,14 +59,16 @@ pub fn sight(process: Process) -> Sighting {
   }
 
   // A program such as `make -C` changes folder, but its arguments go with the one it started in.
-  // If that one is gone, it may only have been renamed, so the present one is the best guess.
+  // If that one is gone, it may only have been renamed, so the present one is the best guess. So it
+  // is if a link may have been pointed elsewhere, and its shell is there too.
   if sighting.folder is some(current)
       and sighting.environment?.get("PWD") is some(name)
       and name.starts_with("/") {
     start = files.real_path(name)
     if start != current {
-      sighting.moved_to = current
-      sighting.folder = start else current
+      sighting.displacement = Displacement { old_name: name, present: current }
+      may_be_relinked = files.has_link(name) and folder(process.parent) == current
+      if start is not none and not may_be_relinked { sighting.folder = start }
     }
   }
 

@@ -485,7 +485,9 @@ fn explain(doubt: Doubt) -> Text {
     :subshell => "It's a loop, a function or a (group), whose text only the shell knows."
     :unreadable(name) => "{shown(name)} couldn't be read. It may have ended, or be another user's."
     :no_folder => "Its folder was removed, or couldn't be seen."
-    :moved(folder) => "It has moved to {shown(folder)} since it started."
+    :displaced(folders) =>
+      "It started in {shown(folders.old_name)} and is now in {shown(folders.present)}. "
+        + "Either it changed folder, or a rename or a link changed where that name leads."
     :secret_replaced(name) =>
       "It had its own value of {shown(name)}, which is left out. Set that first."
     :secret_unmatched(name) =>

@@ -23,7 +23,8 @@ wandered.start("env -C / sleep 700 &", "sleep")
 wandered.run("cd ..; rmdir start")
 expect(
     record(wandered, safe=["sleep"]),
-    "# REVIEW: It has moved to / since it started.\n  # (builtin cd / && exec sleep 700) &\n",
+    f"# REVIEW: It started in {HOME}/start and is now in /. Either it changed folder, or a rename or a "
+    "link changed where that name leads.\n  # (builtin cd / && exec sleep 700) &\n",
 )
 
 # If a terminal's folder is missing after the reboot, nothing of it runs in some other one.

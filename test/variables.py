@@ -1,6 +1,6 @@
 #!/usr/bin/env python3
 """Changed variables come back, and secrets stay out of the plan."""
-from desk import Terminal, expect, processes, read, record, wait_for, write
+from desk import HOME, Terminal, expect, processes, read, record, wait_for, write
 
 
 def changed(pid):
@@ -24,7 +24,8 @@ expect(
     "# Left out, as it may be secret: API_KEY\n",
     "# Changes to its environment couldn't be seen.\n}",
     "\n  export IN_NIX_SHELL=pure\n",
-    "# REVIEW: It has moved to / since it started.\n  # (unset -v API_KEY && exec sleep 701)\n",
+    f"# REVIEW: It started in {HOME} and is now in /. Either it changed folder, or a rename or a link "
+    "changed where that name leads.\n  # (unset -v API_KEY && exec sleep 701)\n",
 )
 
 after = Terminal(GONE="1", API_KEY="hush-0")
