@@ -252,6 +252,21 @@ test "a note that's refused leaves the old one" with scenarios {
   })
 }
 
+test "so does an option in the text, unless -- came before it" with scenarios {
+  with_machine(() => {
+    note("--for 10 old")
+    text = each("check df -h", "find the --secret flag docs", "rerun with --seed 4")
+    result = run_command("note --for 10 {text}")
+    expect result.exit_code == 2 and result.stdout == "" and result.stderr.contains(" -- ")
+    expect listed() == "10\t/home/ada/thesis\told\n"
+
+    note("--for 10 {each("-- {text}", "'{text}'")}")
+    expect listed() == "10\t/home/ada/thesis\t{text}\n"
+    help = run_command("note -h")
+    expect help.exit_code == 0 and help.stdout.starts_with("usage: forty note")
+  })
+}
+
 test "so does a full disk" with scenarios {
   with_machine(() => {
     note("--for 10 one")
