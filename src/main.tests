@@ -267,7 +267,29 @@ test "so does an option in the text, unless -- came before it" with scenarios {
   })
 }
 
-test "so does a full disk" with scenarios {
+test "every word of a text is saved, or else she's told about --" with scenarios {
+  options: List<Text> = [
+    "-h", "--help", "--clear", "--ahead", "--for 20", "--for=20", "--secret A", "--not-secret=A",
+    "-o x", "-x", "---", "-.x", "-é",
+  ]
+
+  others: List<Text> = ["-", "-3", "-.5", "-10%", "'- a'", "a-b", "help", "notes"]
+  word = each(options + others)
+  (before, between) = each(("", ""), ("--", ""), ("", "--"))
+  with_machine(() => {
+    note("--for 10 old")
+    result = run_command("note --for 10 {before} see {between} {word} now")
+    if options.has(word) and before == between {
+      expect result.exit_code == 2 and result.stdout == "" and result.stderr.contains(" -- ")
+      expect listed() == "10\t/home/ada/thesis\told\n"
+    } else {
+      expect result == CommandResult {}
+      expect listed() == "10\t/home/ada/thesis\tsee {word.replace("'", "")} now\n"
+    }
+  })
+}
+
+test "a full disk leaves the old note too" with scenarios {
   with_machine(() => {
     note("--for 10 one")
     main_host().edit_disk(disk => { disk.free_bytes = 0 })
