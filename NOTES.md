@@ -113,6 +113,8 @@ Making a note:
   a loop in the background and a shell that a program owns, as after `exec vim`, are helpers.
 - `--for` takes any process number in the terminal. It takes no variables even from her own.
 - An empty TEXT removes the text and renews the variables. Text that begins with a dash follows `--`.
+- The first `--` is never part of the text, wherever it is. A lone `-` and a negative number aren't
+  options.
 - Whatever is kept of an earlier note is searched for secrets again. A damaged note's `--secret` and
   `--not-secret` names are lost with it.
 - A note's `--secret SITE` also hides the SITE of that terminal's commands, unless the recording has

@@ -3,7 +3,7 @@
 // Exits with 0 if every terminal was recorded, with 1 if some terminal or note was skipped, and
 // with 2 if there's no plan.
 //
-// forty note [--for PID] [--secret NAME]... [--not-secret NAME]... [--clear | TEXT...]
+// forty note [--for PID] [--secret NAME]... [--not-secret NAME]... [--clear | [--] TEXT...]
 // forty notes
 import cli
 import io
@@ -49,6 +49,33 @@ data NoteOptions {
 }
 
 NoteOptions is cli.Cli { target as "--for PID" }
+
+const options_with_values: List<Text> = [
+  "-o", "--output", "--safe", "--secret", "--not-secret", "--for",
+]
+
+// std/cli takes an option wherever it is, so this has to look before that does.
+fn has_option_in_text(arguments: [Text]) -> Bool {
+  var operands = List<Text>(), is_value = false
+  for argument in arguments {
+    if argument == "--" { break }
+    if is_option(argument) {
+      if operands is ["note", _, ..] { return true }
+    } else if not is_value {
+      operands.push(argument)
+    }
+
+    is_value = options_with_values.has(argument)
+  }
+
+  false
+}
+
+// As std/cli has it, a negative number isn't one, and nor is a dash alone or before a space.
+fn is_option(argument: Str) -> Bool {
+  argument.bytes is ['-', _, ..]
+    and argument.bytes is not ['-', ' ' | '0'..='9', ..] | ['-', '.', '0'..='9', ..]
+}
 
 fn Options.misuse(self) -> LogLine? {
   command = @command
@@ -219,6 +246,10 @@ fn main() -> u8 {
 
   // Only `forty note` changes anything but a new plan.
   claim never uses files except [files.read, io.save_new_private, run_note]
+
+  if has_option_in_text(Env.args().map(argument => copy argument[..])) {
+    return io.report(2, "forty: options go before the text. If it has one, put -- before the text")
+  }
 
   options = cli.read<Options>("forty") catch e { return cli.report(e) }
   if options.misuse() is some(reason) { return cli.report(cli.invalid("forty", reason)) }

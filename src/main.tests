@@ -289,6 +289,16 @@ test "every word of a text is saved, or else she's told about --" with scenarios
   })
 }
 
+test "options and their values may come before the text, and before the command" with scenarios {
+  with_machine(() => {
+    options = each("--secret note --secret=B", "--not-secret note --not-secret B")
+    command = each("{options} note --for 10 --ahead", "note --ahead --for 10 {options}")
+    expect run_command("{command} new") == CommandResult {}
+    expect listed() == "10\t/home/ada/thesis\tnew\n"
+    expect run_command("{command} new -h").exit_code == 2
+  })
+}
+
 test "a full disk leaves the old note too" with scenarios {
   with_machine(() => {
     note("--for 10 one")
