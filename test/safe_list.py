@@ -52,3 +52,10 @@ terminal.start("PATH=$PWD/shims:$PATH ./deploy &", "sleep", 2)
 plan = record(terminal, safe=["bash", "dash"])
 assert "\n  (" not in plan, plan
 expect(plan, "./with_option isn't on your safe list.", "./deploy isn't on your safe list.")
+
+# Without a PATH, there's no telling which program a bare name was.
+terminal = Terminal()
+terminal.start("env -i sleep 99", "sleep")
+plan = record(terminal, safe=["sleep"])
+reviews = [line for line in plan.splitlines() if line.startswith("  # REVIEW:")]
+assert reviews == ["  # REVIEW: It had no PATH to find sleep by."] and "\n  (" not in plan, reviews
