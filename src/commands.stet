@@ -403,6 +403,13 @@ fn doubts_about(sighting: Sighting, context: Context) -> List<Doubt> {
     == (is_listed(sighting, context.safe_list) and is_certain(sighting, context))
   claim every doubt in result { doubt.is_discreet(context.secrets) }
 
+  // It's only suspected of rewriting its arguments if the first could have led to a program.
+  claim every doubt in result {
+    if doubt is :mismatched(_) and sighting.environment is some(had) {
+      had.get("PATH") is not none or (sighting.arguments.first() is some(first) and first.has('/'))
+    }
+  }
+
   if sighting.process.is_fork { return [:subshell] }
   first = sighting.arguments.first()
     else return [:unreadable(context.secrets.mask(sighting.process.name))]
