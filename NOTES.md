@@ -68,7 +68,8 @@ A listed command is still disabled if:
 - it lacked a variable of this tool's that bash can't unset, such as `a.b`, or its PATH holds a secret
   and isn't this tool's;
 - an argument is two or more spaces and nothing else, even if she typed it that way;
-- its first argument doesn't lead to the file that's running, or that file has been replaced;
+- its first argument doesn't lead to the file that's running, or that file has been replaced. That
+  includes a name with no slash, if the command had no PATH;
 - part of its pipeline has ended, it uses `<(…)`, or its input, output or errors are redirected to
   anything but /dev/null (output is written as `>>`, so enabling it never wipes a log);
 - one of those three is a file that's open for both reading and writing. A connected `ssh` does that

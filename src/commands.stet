@@ -43,6 +43,7 @@ pub type Command {
 pub type Doubt =
   | unlisted(program: List<u8>)
   | mismatched(program: List<u8>)
+  | no_path(program: List<u8>)
   | replaced(program: List<u8>)
   | subshell
   | unreadable(name: List<u8>)
@@ -227,8 +228,12 @@ spec fn Stage.is_discreet(self, hidden: Secrets) -> Bool {
 
 spec fn Doubt.is_discreet(self, hidden: Secrets) -> Bool {
   match self {
-    :unlisted(text) | :mismatched(text) | :replaced(text) | :unreadable(text) | :started_by(text) =>
-      secrets.is_clean(text, hidden)
+    :unlisted(text)
+      | :mismatched(text)
+      | :no_path(text)
+      | :replaced(text)
+      | :unreadable(text)
+      | :started_by(text) => secrets.is_clean(text, hidden)
     :displaced(folders) => secrets.is_clean(folders.old_name, hidden)
     :cannot_unset(_)
       | :secret_replaced(_)
@@ -420,7 +425,12 @@ fn doubts_about(sighting: Sighting, context: Context) -> List<Doubt> {
     some(:known(names)) => if not names.any(name => context.safe_list.programs.has(name)) {
       doubts.push(:unlisted(context.secrets.mask(names[names.size - 1])))
     }
-    some(:mismatched) => doubts.push(:mismatched(word))
+    some(:mismatched) => {
+      lacks_path = sighting.environment is some(had) and had.get("PATH") is none
+      doubts.push(
+        if lacks_path and not first.has('/') { :no_path(word) } else { :mismatched(word) }
+      )
+    }
     some(:replaced) => doubts.push(:replaced(word))
     none => {}
   }

@@ -75,8 +75,17 @@ test "a command is enabled if its program is on the list by any of its names" {
   expect doubts(Sighting { ..vim(), program: :known(["/bin/vim".bytes, "vim".bytes]) }).is_empty()
   expect doubts(Sighting { ..vim(), program: :known(["./vim".bytes]) })
     == [:unlisted("./vim".bytes)]
-  expect doubts(Sighting { ..vim(), program: :mismatched }) == [:mismatched("vim".bytes)]
   expect doubts(Sighting { ..vim(), program: :replaced }) == [:replaced("vim".bytes)]
+}
+
+test "one whose first argument doesn't lead to it is doubtful, and may only have had no PATH" {
+  lost = Sighting { ..vim(), program: :mismatched }
+  expect doubts(lost) == [:no_path("vim".bytes)]
+  expect doubts(Sighting { ..lost, environment: parsed(["PATH=/bin"]) })
+    == [:mismatched("vim".bytes)]
+  expect doubts(Sighting { ..lost, arguments: ["./vim".bytes] }) == [:mismatched("./vim".bytes)]
+  expect doubts(Sighting { ..lost, environment: none })
+    == [:mismatched("vim".bytes), :no_environment]
 }
 
 test "one unlisted program disables its whole pipeline" {

@@ -481,6 +481,7 @@ fn explain(doubt: Doubt) -> Text {
     :mismatched(program) => {
       "{shown(program)} doesn't lead to the file that's running. It may have rewritten its arguments."
     }
+    :no_path(program) => "It had no PATH to find {shown(program)} by."
     :replaced(program) => "{shown(program)} has been replaced or removed since it started."
     :subshell => "It's a loop, a function or a (group), whose text only the shell knows."
     :unreadable(name) => "{shown(name)} couldn't be read. It may have ended, or be another user's."
