@@ -22,6 +22,12 @@ plan = record(crowded, safe=["sleep"])
 expect(plan, " 19999 20000\n", "forty_name_window 1 '? 1 2 3 4 5 6 7 8 9 10 11 12 ...'\n")
 assert plan.count("export V") == 10000 and "hush" not in plan
 
+# All of those still count after an `exec`, and each is unset for a command that lacked it.
+crowded.run("exec dash")
+crowded.run("forty note")
+plan = record(crowded, terminal, safe=["sleep"], **{f"V{n}": "value" for n in range(1, 10001)})
+assert plan.count("export V") == 10000 and plan.count("unset -v V") == 20000 and "hush" not in plan
+
 # Forty terminals make their notes at the same time, and each gets its own.
 desk = [Terminal() for _ in range(40)]
 for each in desk:
