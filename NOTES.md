@@ -90,6 +90,7 @@ Variables:
   with their own command. With only one command, `A=1 command` looks the same as `export A=1`.
   An `unset` only ever goes with a command. So does a PATH that only differs from this tool's.
 - An exported function that this tool has and a command lacked is removed in that command's line.
+- A command doesn't start if a variable that its line unsets or sets is read-only in the new shell.
 - This tool's own variables, in the terminal where she types it, are exported too. Elsewhere, so are
   the noted ones, and each that the innermost shell started with, if all of that shell's commands
   still have it. That comes after any command that didn't have them has started, and for a foreground

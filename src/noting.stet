@@ -52,22 +52,11 @@ pub fn make(request: Request) {
 
   // That goes for a name that she gave to an earlier note too, unless she's now taking it back.
   claim before note_files.save(_, note) {
-    last earlier_note returned earlier
-      and if earlier is some(kept) {
-        every name in kept.secret_names {
-          request.exempt_names.has(name) or (note.secret_names.has(name) and note.omits(name))
-        }
-      }
+    every name in note.secret_names { note.omits(name) }
   }
 
-  // The names that she exempted last in the same way, and no other is exempt.
   claim before note_files.save(_, note) {
-    last earlier_note returned earlier and every name: List<u8> {
-      note.exempt_names.has(name)
-        == (not note.secret_names.has(name)
-          and (request.exempt_names.has(name)
-            or (earlier is some(kept) and kept.exempt_names.has(name))))
-    }
+    last earlier_note returned earlier and keeps_names(note, earlier, request)
   }
 
   // Another terminal isn't given this one's variables.
@@ -101,6 +90,18 @@ pub fn make(request: Request) {
 
   // This may run at every prompt, and a save waits for the disk.
   if earlier != note { note_files.save(terminal, note) }
+}
+
+// Each name lasts until she gives it to the other option, and the note has no others.
+spec fn keeps_names(note: Note, earlier: Note?, request: Request) -> Bool {
+  every name: List<u8> {
+    was_secret = earlier is some(kept) and kept.secret_names.has(name)
+    was_exempt = earlier is some(kept) and kept.exempt_names.has(name)
+    is_secret =
+      request.secret_names.has(name) or (was_secret and not request.exempt_names.has(name))
+    is_exempt = not is_secret and (request.exempt_names.has(name) or was_exempt)
+    note.secret_names.has(name) == is_secret and note.exempt_names.has(name) == is_exempt
+  }
 }
 
 // Returns none if it's damaged too, since a new note replaces that.
