@@ -56,7 +56,8 @@ The safe list:
 - A script that's run by its `#!` line has to be listed itself. Listing `python3` enables
   `python3 x.py`, but not `./x.py`. If that file has since been removed, lost its x bit or been
   given another `#!` line, the command looks like `python3 ./x.py`, and is judged as that.
-- So does an sh script whose second line is `exec INTERPRETER "$0" "$@"`, as pip writes it.
+- An sh script whose second line is `exec INTERPRETER "$0" "$@"`, as pip writes it, has to be listed
+  itself too.
 
 A listed command is still disabled if:
 

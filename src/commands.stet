@@ -279,7 +279,7 @@ pub fn line_changes(sighting: Sighting, context: Context) -> List<Change> {
   Set.of(seen + corrections(sighting, context)).keys()
 }
 
-pub fn corrections(sighting: Sighting, context: Context) -> List<Change> {
+fn corrections(sighting: Sighting, context: Context) -> List<Change> {
   (some(fresh), some(had)) = (context.own_environment, sighting.environment) else return []
   changes.corrections(fresh, had, context.secrets)
 }

@@ -59,8 +59,9 @@ pub fn sight(process: Process) -> Sighting {
   }
 
   // A program such as `make -C` changes folder, but its arguments go with the one it started in.
-  // If that one is gone, it may only have been renamed, so the present one is the best guess. So it
-  // is if a link may have been pointed elsewhere, and its shell is there too.
+  // The present one is the better guess if that name leads nowhere, as after a rename, or if it
+  // goes through a link that may have been pointed elsewhere, and the shell is in the present one
+  // too.
   if sighting.folder is some(current)
       and sighting.environment?.get("PWD") is some(name)
       and name.starts_with("/") {
