@@ -1,37 +1,26 @@
 # Notes
 
-## Open questions
-
-- **Does a new window count as fresh if tmux itself was started from a restored shell?** It doesn't,
-  though the ticket says that a new window does. That tmux gives the restored terminal's variables to
-  every window, against rules 11 and 14. So while it runs, the whole plan is refused from any terminal.
-  The alternative is to open the plan with those variables.
-
 ## Rules that must always hold
 
 1. My arguments come back byte for byte, even empty ones and ones with newlines.
 2. A helper is never restarted separately from the command that owns it.
-3. Only programs on my safe list are enabled, and never when the record of them is doubtful.
-4. A disabled command runs nothing, whatever is in its arguments, until I enable it.
-5. My secret variables aren't in the plan.
+3. Only programs on my safe list are enabled, and never when the record of them is doubtful, as it is
+   if a command had a changed secret whose value forty itself didn't have. A note enables nothing.
+4. A note's text runs nothing, whatever is in it. Nor does a disabled command, whatever is in its
+   arguments, until I enable it.
+5. No secret that forty recognizes is in the plan or in a note, even if I've said that some other
+   variable isn't secret. Once I've told a note that a variable is secret, it never stores that
+   variable's value, until I take that back or clear the note.
 6. Every terminal that I name is in the plan, or I'm told why it isn't.
-7. Recording disturbs nothing: it signals no process, runs no program and overwrites no file.
-8. No command is enabled if it had a changed secret whose value forty itself didn't have.
-9. In bash, nothing answers a startup file's question but me.
-10. No secret's value gets into the plan because I said that some other variable isn't secret.
-11. A note reaches only the terminal that it was made for, and that terminal's restoration, even when
-    a process number is used again, before or after a reboot.
-12. A note's text runs nothing, whatever is in it.
-13. No secret that forty recognizes is stored in a note, or gets from one into the plan.
-14. A note never enables a command, and each restored command gets just the variables that it had.
-15. Only `forty note` changes anything under ~/.local/state/forty, and it writes nowhere else.
-16. A window is named from its own terminal alone, even if I take other numbers out of the plan's list.
-17. Whatever its window's name is, every terminal opens, with the same folder, variables, note and
-    commands.
-18. No command is restored with a variable that forty had and it lacked, apart from the new login's
-    and the plan's own.
-19. A note never stores a variable's value once I've called it secret there, until I take that back or
-    clear the note.
+7. Recording disturbs nothing: it signals no process, runs no program and overwrites no file. Only
+   `forty note` changes anything under ~/.local/state/forty, and it writes nowhere else.
+8. In bash, nothing answers a startup file's question but me.
+9. A note reaches only the terminal that it was made for, and that terminal's restoration, even when
+   a process number is used again, before or after a reboot.
+10. Each restored command gets just the variables that it had. It never gets one that it lacked from a
+    note, or from among forty's own, apart from the new login's and the plan's.
+11. A window is named from its own terminal alone, even if I take other numbers out of the plan's list,
+    and no name can keep any part of a terminal from being restored.
 
 ## Other rules
 
@@ -97,7 +86,7 @@ Variables:
   still have it. That comes after any command that didn't have them has started, and for a foreground
   one, once it ends or is suspended, even by Ctrl-C.
 - Variables that belong to the old shell or login, such as SHLVL, PS1 and SSH_AUTH_SOCK, are dropped
-  without a note. Exported functions are dropped with one.
+  without a comment in the plan. Exported functions are dropped too, and a comment names each.
 - DISPLAY and PROMPT stay in a command's own line if they're set to something that the outermost shell
   didn't start with. They're never unset, and never exported for a terminal. PROMPT is dropped if the
   command was typed in a zsh, or an inner shell got that value from one.
@@ -137,7 +126,7 @@ Noted variables:
 - They're dropped while the shell where they were noted is suspended, and if a script or another
   helper records from that terminal. After `exec bash`, those that the new shell started with stay.
 - A name that was noted before `exec bash` counts as changed until the note is cleared, whatever its
-  value, and even if it's unset and exported again. So a secret one is under rule 8.
+  value, and even if it's unset and exported again. So a secret one is under rule 3.
 - A secret's name is dropped like any other variable, if something newer is seen without it.
 
 Restoring:
@@ -152,6 +141,8 @@ Restoring:
 - A restored shell exports FORTY_RESTORED, even if its folder is missing. So a shell that's started
   from it isn't fresh either. That, FORTY_PLAN and FORTY_TERMINAL are the plan's own variables, which
   are never recorded.
+- While a tmux that a restored shell started is running, the whole plan is refused from any terminal,
+  even a new window. That tmux would give one terminal's variables to all, against rules 9 and 10.
 - A project whose name is already a tmux session is skipped, so a second run starts nothing twice.
 - Windows open in her `$SHELL` if that's bash or zsh, and otherwise in bash.
 - A bash window is restored just before its first prompt, after her own PROMPT_COMMAND. If that
