@@ -26,7 +26,8 @@ def arguments(pid):
 
 def variables(pid, *names):
     """Returns the value that a process started with for each name, or None."""
-    found = dict(entry.split("=", 1) for entry in read(pid, "environ").decode().split("\0")[:-1])
+    entries = os.fsdecode(read(pid, "environ")).split("\0")[:-1]
+    found = dict(entry.split("=", 1) for entry in entries)
     return [found.get(name) for name in names]
 
 
@@ -70,7 +71,24 @@ def end_session(session):
             pass
 
 
-class Terminal:
+class Shell:
+    """A terminal or a tmux window. Each has a `pid`, and can `type` a line or `press` a key."""
+
+    def start(self, line, name, count=1):
+        """Types a line, and waits for the processes that it starts."""
+        self.type(line)
+        return wait_for(self.pid, name, count)
+
+    def at_prompt(self, *names):
+        """Returns the prompt's value for each name, as a cat shows it. The cat is left running."""
+        return variables(self.start("/bin/cat", "cat")[0], *names)
+
+    def at_restored_prompt(self, *names, plan="plan.sh"):
+        """Does the same, once it has restored a plan's first terminal here."""
+        return variables(self.start(f". ~/{plan} 1; /bin/cat", "cat")[0], *names)
+
+
+class Terminal(Shell):
     def __init__(self, folder=HOME, shell=("bash", "--norc"), **variables):
         self.output = b""
         os.makedirs(folder, exist_ok=True)
@@ -98,16 +116,15 @@ class Terminal:
     def type(self, line):
         os.write(self.master, os.fsencode(line) + b"\n")
 
+    def press(self, key):
+        """Takes a control key by tmux's name for it."""
+        os.write(self.master, {"C-c": b"\x03", "C-z": b"\x1a"}[key])
+
     def run(self, line):
         """Types a line, and waits for the shell to finish it."""
         before = self.output.count(b"done.")
         self.type(f"{line}\necho done''.")
         wait_until(lambda: self.output.count(b"done.") > before, line)
-
-    def start(self, line, name, count=1):
-        """Types a line, and waits for the processes that it starts."""
-        self.type(line)
-        return wait_for(self.pid, name, count)
 
 
 class Tmux:
@@ -144,9 +161,12 @@ class Tmux:
         return [Window(self, *line.split()) for line in lines.splitlines()]
 
 
-class Window:
+class Window(Shell):
     def __init__(self, tmux, session, pane, pid):
         self.tmux, self.session, self.pane, self.pid = tmux, session, pane, int(pid)
+
+    def type(self, line):
+        self.press(line, "Enter")
 
     def press(self, *keys):
         self.tmux.ask("send-keys", "-t", self.pane, *keys)

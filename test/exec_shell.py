@@ -21,9 +21,9 @@ def restored(*typed):
         write(f"{before.pid}.sh", record(before, safe=["sleep"]))
 
     after = Terminal()
-    pids = after.start(f". ./{before.pid}.sh 1; cat", "cat")
-    pids += wait_for(after.pid, "sleep", count) if count else []
-    seeds = [variables(pid, "SEED")[0] for pid in pids]
+    seeds = after.at_restored_prompt("SEED", plan=f"{before.pid}.sh")
+    if count:
+        seeds += [variables(pid, "SEED")[0] for pid in wait_for(after.pid, "sleep", count)]
     end_session(before.pid)
     end_session(after.pid)
     return seeds

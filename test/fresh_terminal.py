@@ -23,9 +23,9 @@ def sessions():
     return subprocess.run(command, env=tmux.environment, capture_output=True, text=True).stdout.split()
 
 
-def outcome(type_line, line="bash ~/plan.sh"):
+def outcome(shell, line="bash ~/plan.sh"):
     """Types a line, and returns its exit code and its standard error."""
-    type_line(f"{line} 2> ~/errors; echo $? > ~/next; mv ~/next ~/code")
+    shell.type(f"{line} 2> ~/errors; echo $? > ~/next; mv ~/next ~/code")
     wait_until(lambda: os.path.exists("code"), line)
     with open("code") as code, open("errors") as errors:
         os.remove("code")
@@ -38,10 +38,6 @@ def expect_refusal(*typed):
     assert (code, sessions()) == (2, before) and "fresh terminal" in errors, (typed, code, sessions())
 
 
-def in_window(window):
-    return lambda line: window.press(line, "Enter")
-
-
 def expect_clean_paper():
     [window] = [each for each in tmux.windows() if each.session == "paper"]
     atexit.register(end_session, window.pid)
@@ -52,19 +48,19 @@ def expect_clean_paper():
 
 tried = Terminal(**tmux.environment)
 tried.run(". ~/plan.sh 1")
-expect_refusal(tried.type)
+expect_refusal(tried)
 
-assert outcome(Terminal(**tmux.environment).type) == (0, "")
+assert outcome(Terminal(**tmux.environment)) == (0, "")
 assert sessions() == ["paper", "sim"]
 expect_clean_paper()
 
 tmux.ask("kill-session", "-t", "=paper")
 [restored] = tmux.windows()
 restored.wait_to_show("\none\n")
-expect_refusal(in_window(restored))
+expect_refusal(restored)
 
 tmux.ask("new-window", "-t", "=sim:")
-code, errors = outcome(in_window(tmux.windows()[-1]))
+code, errors = outcome(tmux.windows()[-1])
 assert code == 1 and errors.startswith("Skipped sim"), errors
 expect_clean_paper()
 
@@ -90,10 +86,10 @@ for shell, startup, key in [
     wait_for(window.pid, "tail")
     window.press(key)
     write(".bashrc", "")
-    window.press("echo rea''dy", "Enter")
+    window.type("echo rea''dy")
     window.wait_to_show("ready")
     for line in ways_to_open:
-        expect_refusal(in_window(window), line)
+        expect_refusal(window, line)
     tmux.ask("kill-session", "-t", "=busy")
 
 # One terminal can still be restored there, and what marks that shell isn't taken for her own.
@@ -104,7 +100,7 @@ record(one, two, safe=["sleep"])
 # A number that isn't in the plan restores nothing.
 mistyped = Terminal(**tmux.environment)
 mistyped.run(". ~/plan.sh 99")
-assert outcome(mistyped.type, "bash ~/busy.sh") == (0, "")
+assert outcome(mistyped, "bash ~/busy.sh") == (0, "")
 wait_for(tmux.windows()[0].pid, "tail")
 
 # A tmux that a restored shell started would give its variables to every window, whoever opens them.
@@ -113,5 +109,5 @@ tmux.ask("kill-server")
 wait_until(lambda: not os.path.exists(f"/proc/{server}/cwd"), "tmux to end")
 starter = Terminal(**tmux.environment)
 starter.run(". ~/plan.sh 1; tmux new-session -d -s mine")
-expect_refusal(Terminal(**tmux.environment).type, "bash ~/busy.sh")
-expect_refusal(in_window(tmux.windows()[0]), "bash ~/busy.sh")
+expect_refusal(Terminal(**tmux.environment), "bash ~/busy.sh")
+expect_refusal(tmux.windows()[0], "bash ~/busy.sh")

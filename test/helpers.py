@@ -15,7 +15,7 @@ hostile = Terminal("job")
 hostile.start(r"dash -c 'sleep 707; :' $'\ntouch pwned\n' $'\'\n}\ntouch pwned #' &", "sleep")
 hostile.run("cd ..")
 hostile.start("cat", "cat")
-os.write(hostile.master, b"\x1a")  # Ctrl-Z
+hostile.press("C-z")
 wait_for(hostile.pid, "cat", state="T")
 
 plan = record(busy, hostile)

@@ -1,6 +1,5 @@
 #!/usr/bin/env python3
 """What she tells a note by --secret and --not-secret lasts until she says otherwise."""
-import os
 import random
 from desk import Terminal, expect, forty, install, record, stored_notes
 
@@ -65,6 +64,6 @@ after = Terminal()
 after.run("export SITE=site-value")
 after.start(". ./plan.sh 1", "tail")
 assert forty("note", "--for", after.pid, "--secret", "MAX_TOKENS", "--not-secret", "SITE").returncode == 0
-os.write(after.master, b"\x03")  # Ctrl-C
+after.press("C-c")
 after.run(":")
 assert b"tokens-value" not in stored(after) and b"site-value" in stored(after)

@@ -25,11 +25,6 @@ def wait_for_note(window, folder, text):
     wait_until(lambda: "forty" not in [name for _, name, _ in processes(window.pid)], "forty to end")
 
 
-def at_prompt(window, *names):
-    window.press("cat", "Enter")
-    return variables(wait_for(window.pid, "cat")[0], *names)
-
-
 a, b = Terminal("sim"), Terminal("sim")
 a.run("export VIRTUAL_ENV=$PWD/.venv PATH=$PWD/.venv/bin:$PATH")
 a.run("forty note redo figure 3 &> ~/printed")
@@ -51,14 +46,14 @@ for plan in ["first.sh", "plan.sh"]:
     wait_until(lambda: os.readlink(f"/proc/{b.pid}/cwd") == f"{HOME}/sim", "the other window")
     record(a, b)
     a.wait_to_show("\nredo figure 3\n")
-    assert at_prompt(a, "VIRTUAL_ENV", "PATH") == venv
-    assert at_prompt(b, "VIRTUAL_ENV") == [None] and "figure" not in b.screen()
+    assert a.at_prompt("VIRTUAL_ENV", "PATH") == venv
+    assert b.at_prompt("VIRTUAL_ENV") == [None] and "figure" not in b.screen()
 
 # Everything else is restored without forty.
 os.remove("bin/forty")
 windows = a, b = reboot(windows, "first.sh")
 a.wait_to_show("\nredo figure 3\n")
-assert at_prompt(a, "VIRTUAL_ENV", "PATH") == venv
+assert a.at_prompt("VIRTUAL_ENV", "PATH") == venv
 assert "bash:" not in a.screen() and forty("notes").stdout == ""
 install()
 
@@ -67,7 +62,7 @@ install()
 busy = Terminal()
 busy.run("sleep 700 &")
 busy.start("tail -f /dev/null | tail", "tail", 2)
-os.write(busy.master, b"\x1a")  # Ctrl-Z
+busy.press("C-z")
 wait_for(busy.pid, "tail", 2, state="T")
 busy.run("export A=1 MAX_TOKENS=9 PATH=/bin; ~/bin/forty note --not-secret MAX_TOKENS KEY=hush-0 x")
 busy.start("fg", "tail", 2)
@@ -88,7 +83,7 @@ wait_for(window.pid, "tail", 2)
 assert forty("note", "--for", window.pid, "newer").returncode == 0
 window.press("C-c")
 wait_until(lambda: "tail" not in [name for _, name, _ in processes(window.pid)], "tail to end")
-assert at_prompt(window, "A", "MAX_TOKENS", "PATH") == ["1", "9", "/bin"]
+assert window.at_prompt("A", "MAX_TOKENS", "PATH") == ["1", "9", "/bin"]
 wait_for_note(window, HOME, "newer")
 for path in stored_notes():
     with open(path, "rb") as file:

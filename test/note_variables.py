@@ -1,6 +1,5 @@
 #!/usr/bin/env python3
 """Noted variables come back at the prompt, unless there's newer evidence. Commands keep their own."""
-import os
 from desk import Terminal, expect, install, record, variables, wait_for, write
 
 install()
@@ -20,8 +19,7 @@ def check(typed, prompt, text="x"):
     plan = record(before, safe=["sleep"])
 
     after = Terminal()
-    [probe] = after.start(". ./plan.sh 1; cat", "cat")
-    assert variables(probe, "A", "B") == prompt, (typed, plan)
+    assert after.at_restored_prompt("A", "B") == prompt, (typed, plan)
     assert sleeps(after, len(had)) == had, (typed, plan)
     assert (f"\n{text}\r\n".encode() in after.output) == bool(text), (typed, after.output)
     return had
@@ -83,7 +81,7 @@ with open("own.sh") as file:
 # A busy terminal is noted from another, and its command doesn't get the prompt's variables.
 busy, other = Terminal(), Terminal()
 [tail] = busy.start("tail -f log", "tail")
-os.write(busy.master, b"\x1a")  # Ctrl-Z
+busy.press("C-z")
 wait_for(busy.pid, "tail", state="T")
 busy.run("export A=1; forty note")
 busy.start("fg", "tail")
@@ -93,7 +91,7 @@ plan = record(busy, safe=["tail"])
 after = Terminal()
 [tail] = after.start(". ./plan.sh 1", "tail")
 assert variables(tail, "A", "Z") == [None, None], plan
-os.write(after.master, b"\x03")  # Ctrl-C
+after.press("C-c")
 after.run(":")
 assert b"\nwatch the loss\r\n" in after.output
-assert variables(after.start("cat", "cat")[0], "A", "Z") == ["1", None], plan
+assert after.at_prompt("A", "Z") == ["1", None], plan

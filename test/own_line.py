@@ -3,28 +3,22 @@
 import itertools
 import os
 import shutil
-from desk import Terminal, read, record, wait_for
-
-
-def values(pid):
-    found = dict(entry.split("=", 1) for entry in read(pid, "environ").decode().split("\0")[:-1])
-    return found.get("DISPLAY"), found.get("PROMPT")
+from desk import Terminal, record, variables, wait_for
 
 
 def restored(before):
     """Returns what its sleep has once it's restored, after checking what its prompt has."""
     plan = record(before, safe=["sleep"])
     after = Terminal(DISPLAY=":1")
-    [probe] = after.start(". ./plan.sh 1; cat", "cat")
-    assert values(probe) == (":1", None), plan
-    return values(wait_for(after.pid, "sleep")[0])
+    assert after.at_restored_prompt("DISPLAY", "PROMPT") == [":1", None], plan
+    return variables(wait_for(after.pid, "sleep")[0], "DISPLAY", "PROMPT")
 
 
 special, plain = Terminal(DISPLAY=":0"), Terminal(DISPLAY=":0")
 special.start("DISPLAY=:99 PROMPT='a cat' sleep 99 &", "sleep")
 plain.start("sleep 99 &", "sleep")
-assert restored(special) == (":99", "a cat")
-assert restored(plain) == (":1", None)
+assert restored(special) == [":99", "a cat"]
+assert restored(plain) == [":1", None]
 
 # Each way of setting either one. zsh isn't needed, since a shell is known by its name.
 os.mkdir("bin")
@@ -45,5 +39,5 @@ for (shell, typed, is_zshs), value in itertools.product(ways, ["new", "", "old"]
     for line in typed:
         before.run(line.format(f"DISPLAY={value} PROMPT={value}"))
     wait_for(before.pid, "sleep")
-    expected = (":1", None) if value == "old" else (value, None if is_zshs else value)
+    expected = [":1", None] if value == "old" else [value, None if is_zshs else value]
     assert restored(before) == expected, (shell, typed, value)

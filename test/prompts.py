@@ -3,16 +3,16 @@
 import filecmp
 import itertools
 import os
-from desk import Terminal, read, record, wait_for, write
+from desk import Terminal, record, variables, wait_for, write
 
 write(".config/forty/safe", "sleep")
 older_jobs = [[], [None], ["old"], ["new"], ["old", None]]  # each one's value of VENV
 witnesses = [["inner shell"], ["this tool"], ["inner shell", "this tool"]]
 
 
-def venv(pid):
-    entries = read(pid, "environ").decode().split("\0")
-    return next((entry[5:] for entry in entries if entry.startswith("VENV=")), None)
+def sleeps(terminal, count):
+    """Returns the VENV of each of its sleeps."""
+    return [variables(job, "VENV")[0] for job in wait_for(terminal.pid, "sleep", count)]
 
 
 for older, seen_by in itertools.product(older_jobs, witnesses):
@@ -33,18 +33,17 @@ for older, seen_by in itertools.product(older_jobs, witnesses):
     assert "hush" not in plan and "may be secret: API_KEY\n" in plan, (older, seen_by, plan)
 
     after = Terminal()
-    [probe] = after.start(". ./plan.sh 1; cat", "cat")
-    assert venv(probe) == "new", (older, seen_by, plan)
+    assert after.at_restored_prompt("VENV") == ["new"], (older, seen_by, plan)
     if older:
-        jobs = wait_for(after.pid, "sleep", len(older))
-        assert sorted(map(venv, jobs), key=str) == sorted(older, key=str), (older, seen_by, plan)
+        restored = sleeps(after, len(older))
+        assert sorted(restored, key=str) == sorted(older, key=str), (older, seen_by, plan)
 
 # A command that's typed in an inner shell is newer than what that shell started with.
 before = Terminal()
 before.run("VENV=old bash --norc")
 before.start("export VENV=new; sleep 700 &", "sleep")
 record(before, safe=["sleep"])
-assert venv(Terminal().start(". ./plan.sh 1; cat", "cat")[0]) == "new"
+assert Terminal().at_restored_prompt("VENV") == ["new"]
 
 # It's the innermost shell's prompt, and a loop that's typed there shows nothing newer.
 for last_line, expected in [("VENV=two bash --norc", "two"), ("while sleep 700; do :; done &", "one")]:
@@ -57,9 +56,8 @@ for last_line, expected in [("VENV=two bash --norc", "two"), ("while sleep 700; 
     assert ("REVIEW: It's a loop" in plan) == has_loop and plan.count("\n  (") == 1, plan
 
     after = Terminal()
-    [probe] = after.start(". ./plan.sh 1; cat", "cat")
-    assert venv(probe) == expected, plan
-    assert venv(wait_for(after.pid, "sleep")[0]) is None, plan
+    assert after.at_restored_prompt("VENV") == [expected], plan
+    assert sleeps(after, 1) == [None], plan
 
 # What an inner shell started with comes back if all of its commands still have it.
 for typed, expected in [
@@ -71,13 +69,12 @@ for typed, expected in [
     before = Terminal()
     for line in ["sleep 700 &", "VENV=one bash --norc", *typed]:
         before.run(line)
-    had = [venv(job) for job in wait_for(before.pid, "sleep", 1 + len(typed))]
+    had = sleeps(before, 1 + len(typed))
     plan = record(before, safe=["sleep"])
 
     after = Terminal()
-    [probe] = after.start(". ./plan.sh 1; cat", "cat")
-    assert venv(probe) == expected, plan
-    assert [venv(job) for job in wait_for(after.pid, "sleep", len(had))] == had, plan
+    assert after.at_restored_prompt("VENV") == [expected], plan
+    assert sleeps(after, len(had)) == had, plan
 
 # However its foreground command is stopped, the prompt gets them, and keeps her own trap if any.
 before = Terminal()
@@ -85,11 +82,11 @@ for line in ["sleep 700 &", "VENV=one bash --norc"]:
     before.run(line)
 before.start("tail -f /dev/null", "tail")
 record(before, safe=["sleep", "tail"])
-for key, trap in itertools.product([b"\x03", b"\x1a"], ["trap - INT", "trap 'echo mine' INT"]):
+for key, trap in itertools.product(["C-c", "C-z"], ["trap - INT", "trap 'echo mine' INT"]):
     after = Terminal()
     after.run(f"{trap}; trap -p INT > before")
     after.start(". ./plan.sh 1", "tail")
-    os.write(after.master, key)
+    after.press(key)
     after.run("trap -p INT > after")
-    assert venv(after.start("cat", "cat")[0]) == "one", after.output
+    assert after.at_prompt("VENV") == ["one"], after.output
     assert filecmp.cmp("before", "after", shallow=False), after.output

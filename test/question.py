@@ -17,12 +17,12 @@ first.wait_to_show("Update now?")
 second.wait_to_show("Update now?")
 assert not os.path.exists("answers")
 
-second.press("n", "Enter")
+second.type("n")
 [tail] = wait_for(second.pid, "tail")
 assert os.readlink(f"/proc/{tail}/cwd") == f"{HOME}/thesis/two"
 second.press("C-z")
 wait_for(second.pid, "tail", state="T")
-second.press("fg", "Enter")
+second.type("fg")
 assert wait_for(second.pid, "tail") == [tail]
 assert int(read(second.pid, "stat").split()[7]) == tail  # It has the terminal again.
 

@@ -49,12 +49,12 @@ for question, file in itertools.product(questions, files):
     assert not os.path.exists("answers"), lines("answers")
     assert not {"cat", "sleep"} & {name for _, name, _ in processes(window.pid)}
 
-    window.press("mine", "Enter")
+    window.type("mine")
     [cat], [sleep] = wait_for(window.pid, "cat"), wait_for(window.pid, "sleep")
     assert b"forty" not in read(cat, "environ").replace(os.getcwd().encode(), b"")
     window.press("C-z")
     wait_for(window.pid, "cat", state="T")
-    window.press("fg", "Enter")
+    window.type("fg")
     assert wait_for(window.pid, "cat") == [cat]
 
     # Once that command has ended, she has an ordinary prompt, which restores nothing again.

@@ -59,7 +59,6 @@ bare = fresh()
 bare.start("env -i PATH=/bin sleep 704 &", "sleep")
 record_from_fresh(bare)
 after = fresh()
-[probe] = after.start(". ~/plan.sh 1; /bin/cat", "cat")
 names = ["A", "BASH_FUNC_my-module%%", "HOME"]
+assert None not in after.at_restored_prompt(*names)
 assert variables(wait_for(after.pid, "sleep")[0], *names) == [None] * 3
-assert None not in variables(probe, *names)

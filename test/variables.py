@@ -1,12 +1,6 @@
 #!/usr/bin/env python3
 """Changed variables come back, and secrets stay out of the plan."""
-from desk import HOME, Terminal, expect, processes, read, record, wait_for, write
-
-
-def changed(pid):
-    names = (b"VENV=", b"ODD=", b"SEED=", b"GONE=", b"API_KEY=")
-    return sorted(entry for entry in read(pid, "environ").split(b"\0") if entry.startswith(names))
-
+from desk import HOME, Terminal, expect, processes, record, variables, wait_for, write
 
 before = Terminal(GONE="1")
 before.run(r"export VENV=/opt/venv ODD=$'a\n\xff\'$(x)' API_KEY=hush-0")
@@ -29,8 +23,9 @@ expect(
 )
 
 after = Terminal(GONE="1", API_KEY="hush-0")
-assert changed(after.start(". ./plan.sh 1", "cat")[0]) == changed(foreground)
-assert changed(wait_for(after.pid, "sleep")[0]) == changed(background)
+names = ["VENV", "ODD", "SEED", "GONE", "API_KEY"]
+assert variables(after.start(". ./plan.sh 1", "cat")[0], *names) == variables(foreground, *names)
+assert variables(wait_for(after.pid, "sleep")[0], *names) == variables(background, *names)
 
 # Without the secret, the commands that had it don't start.
 without = Terminal()

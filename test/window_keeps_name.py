@@ -22,15 +22,15 @@ a, b, c = tmux.open()
 wait_for(b.pid, "tail")
 b.press("C-c")
 b.wait_to_show("^C")
-b.press("sleep 5", "Enter")
+b.type("sleep 5")
 wait_for(b.pid, "sleep")
-c.press("forty note other; sleep 1; echo done''.", "Enter")  # tmux renames twice a second.
+c.type("forty note other; sleep 1; echo done''.")  # tmux renames twice a second.
 c.wait_to_show("done.")
 assert tmux.names("sim") == names, tmux.names("sim")
 
 tmux.ask("new-window", "-t", "=sim:", "-n", "mine", "bash", "--norc")
 mine = tmux.windows()[-1]
-mine.press(". ./plan.sh 1", "Enter")
+mine.type(". ./plan.sh 1")
 wait_for(mine.pid, "tail")
 tmux.ask("rename-window", "-t", c.pane, "hers")
 assert tmux.names("sim") == [*names[:2], "hers", "mine"], tmux.names("sim")
