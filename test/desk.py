@@ -15,9 +15,13 @@ HOME = os.path.realpath(".")
 ENVIRONMENT = {"HOME": HOME, "PATH": f"{HOME}/bin:/usr/bin:/bin", "TERM": "dumb", "LANG": "C.UTF-8"}
 
 
+def contents(path):
+    with open(path, "rb") as file:
+        return file.read()
+
+
 def read(pid, file):
-    with open(f"/proc/{pid}/{file}", "rb") as opened:
-        return opened.read()
+    return contents(f"/proc/{pid}/{file}")
 
 
 def arguments(pid):
@@ -144,6 +148,10 @@ class Tmux:
     def ask(self, *command):
         return subprocess.check_output(["tmux", *command], env=self.environment, text=True)
 
+    def keep_running(self):
+        """Keeps the server once its last session has closed, so that no plan meets it as it exits."""
+        self.ask("start-server", ";", "set-option", "-g", "exit-empty", "off")
+
     def open(self, plan="plan.sh"):
         """Runs a plan, and returns its windows."""
         command = ["bash", plan]
@@ -152,6 +160,18 @@ class Tmux:
         for window in windows:
             atexit.register(end_session, window.pid)
         return windows
+
+    def reboot(self, *terminals, plan="plan.sh"):
+        """Closes these terminals and every window, and then opens the plan."""
+        for shell in [*terminals, *(self.windows() if self.sessions() else [])]:
+            end_session(shell.pid)
+        wait_until(lambda: not self.sessions(), "the windows to close")
+        return self.open(plan)
+
+    def sessions(self):
+        """Returns their names, and none if there's no server."""
+        command = ["tmux", "list-sessions", "-F", "#S"]
+        return subprocess.run(command, env=self.environment, capture_output=True, text=True).stdout.split()
 
     def names(self, session):
         return self.ask("list-windows", "-t", f"={session}", "-F", "#W").split("\n")[:-1]
@@ -178,10 +198,10 @@ class Window(Shell):
         wait_until(lambda: text in self.screen(), f"{text!r} in window {self.pane}")
 
 
-def write(path, contents, mode=0o644):
+def write(path, text, mode=0o644):
     os.makedirs(os.path.dirname(path) or ".", exist_ok=True)
     with open(path, "wb") as file:
-        file.write(os.fsencode(contents))
+        file.write(os.fsencode(text))
     os.chmod(path, mode)
 
 
@@ -201,6 +221,13 @@ def forty(*arguments):
 
 def stored_notes():
     return glob.glob(f"{glob.escape(HOME)}/.local/state/forty/*")
+
+
+def stored_note(terminal):
+    """Returns what's in its note's file, after checking that nobody else can read that."""
+    [path] = [each for each in stored_notes() if each.split("-")[-2] == str(terminal.pid)]
+    assert os.stat(path).st_mode & 0o077 == 0 and os.stat(os.path.dirname(path)).st_mode & 0o077 == 0
+    return contents(path)
 
 
 def record(*terminals, safe=(), options=(), **variables):

@@ -3,7 +3,6 @@
 import atexit
 import os
 import shutil
-import subprocess
 from desk import (
     HOME, Terminal, Tmux, end_session, install, record, variables, wait_for, wait_until, write,
 )
@@ -18,11 +17,6 @@ two.start("sleep 700", "sleep")
 record(one, two, safe=["sleep"])
 
 
-def sessions():
-    command = ["tmux", "list-sessions", "-F", "#S"]
-    return subprocess.run(command, env=tmux.environment, capture_output=True, text=True).stdout.split()
-
-
 def outcome(shell, line="bash ~/plan.sh"):
     """Types a line, and returns its exit code and its standard error."""
     shell.type(f"{line} 2> ~/errors; echo $? > ~/next; mv ~/next ~/code")
@@ -33,9 +27,10 @@ def outcome(shell, line="bash ~/plan.sh"):
 
 
 def expect_refusal(*typed):
-    before = sessions()
+    before = tmux.sessions()
     code, errors = outcome(*typed)
-    assert (code, sessions()) == (2, before) and "fresh terminal" in errors, (typed, code, sessions())
+    after = tmux.sessions()
+    assert (code, after) == (2, before) and "fresh terminal" in errors, (typed, code, after)
 
 
 def expect_clean_paper():
@@ -51,7 +46,7 @@ tried.run(". ~/plan.sh 1")
 expect_refusal(tried)
 
 assert outcome(Terminal(**tmux.environment)) == (0, "")
-assert sessions() == ["paper", "sim"]
+assert tmux.sessions() == ["paper", "sim"]
 expect_clean_paper()
 
 tmux.ask("kill-session", "-t", "=paper")
@@ -71,8 +66,9 @@ write("busy.sh", record(busy, safe=["tail"]))
 record(one, two, safe=["sleep"])
 os.symlink("/bin/bash", "bin/zsh")
 ways_to_open = ["bash ~/plan.sh", ". ~/plan.sh", "bash -c 'bash ~/plan.sh'", "exec bash\n. ~/plan.sh"]
+tmux.keep_running()
 for name in ["sim", "paper"]:
-    tmux.ask("set-option", "-g", "exit-empty", "off", ";", "kill-session", "-t", f"={name}")
+    tmux.ask("kill-session", "-t", f"={name}")
 
 for shell, startup, key in [
     ("/bin/bash", "", "C-c"),

@@ -1,21 +1,14 @@
 #!/usr/bin/env python3
 """What she tells a note by --secret and --not-secret lasts until she says otherwise."""
 import random
-from desk import Terminal, expect, forty, install, record, stored_notes
+from desk import Terminal, expect, forty, install, record, stored_note
 
 VALUES = {"SITE": b"site-value", "MAX_TOKENS": b"tokens-value"}
-
-
-def stored(terminal):
-    [path] = [each for each in stored_notes() if each.split("-")[-2] == str(terminal.pid)]
-    with open(path, "rb") as file:
-        return file.read()
-
 
 install()
 site = Terminal("sim")
 site.run("export SITE=hunter2222; forty note --secret SITE one; forty note two")
-assert b"hunter2222" not in stored(site) and "hunter2222" not in record(site)
+assert b"hunter2222" not in stored_note(site) and "hunter2222" not in record(site)
 site.run("forty note --not-secret SITE three")
 expect(record(site), "export SITE=hunter2222\n")
 
@@ -48,12 +41,12 @@ for _ in range(30):
         typed.append((options, step))
 
         for name, value in VALUES.items():
-            assert not (is_secret.get(name) and value in stored(terminal)), (name, typed)
+            assert not (is_secret.get(name) and value in stored_note(terminal)), (name, typed)
         if random.random() < 0.5:
             terminal.run("forty note")
             for name, value in VALUES.items():
                 is_hidden = is_secret.get(name, name == "MAX_TOKENS")
-                assert (value not in stored(terminal)) == is_hidden, (name, typed)
+                assert (value not in stored_note(terminal)) == is_hidden, (name, typed)
 
 # The plan renews a note when its foreground command ends. That undoes nothing she has said since.
 busy = Terminal()
@@ -66,4 +59,4 @@ after.start(". ./plan.sh 1", "tail")
 assert forty("note", "--for", after.pid, "--secret", "MAX_TOKENS", "--not-secret", "SITE").returncode == 0
 after.press("C-c")
 after.run(":")
-assert b"tokens-value" not in stored(after) and b"site-value" in stored(after)
+assert b"tokens-value" not in stored_note(after) and b"site-value" in stored_note(after)

@@ -2,20 +2,13 @@
 """A restored terminal has its note again, so it comes back after the next reboot too."""
 import os
 from desk import (
-    HOME, Terminal, Tmux, end_session, expect, forty, install, processes, record, stored_notes,
+    HOME, Terminal, Tmux, contents, expect, forty, install, processes, record, stored_notes,
     variables, wait_for, wait_until, write,
 )
 
 tmux = Tmux()
-tmux.ask("start-server", ";", "set-option", "-g", "exit-empty", "off")
+tmux.keep_running()
 install()
-
-
-def reboot(terminals, plan="plan.sh"):
-    for terminal in terminals:
-        end_session(terminal.pid)
-    wait_until(lambda: tmux.ask("list-sessions") == "", "the windows to close")
-    return tmux.open(plan)
 
 
 def wait_for_note(window, folder, text):
@@ -39,9 +32,8 @@ assert (result.returncode, result.stderr) == (
 ), result
 
 venv = [f"{HOME}/sim/.venv", f"{HOME}/sim/.venv/bin:{HOME}/bin:/usr/bin:/bin"]
-windows = [a, b]
 for plan in ["first.sh", "plan.sh"]:
-    windows = a, b = reboot(windows, plan)
+    a, b = tmux.reboot(a, b, plan=plan)
     wait_for_note(a, f"{HOME}/sim", "redo figure 3")
     wait_until(lambda: os.readlink(f"/proc/{b.pid}/cwd") == f"{HOME}/sim", "the other window")
     record(a, b)
@@ -51,7 +43,7 @@ for plan in ["first.sh", "plan.sh"]:
 
 # Everything else is restored without forty.
 os.remove("bin/forty")
-windows = a, b = reboot(windows, "first.sh")
+a, b = tmux.reboot(plan="first.sh")
 a.wait_to_show("\nredo figure 3\n")
 assert a.at_prompt("VIRTUAL_ENV", "PATH") == venv
 assert "bash:" not in a.screen() and forty("notes").stdout == ""
@@ -68,26 +60,23 @@ busy.run("export A=1 MAX_TOKENS=9 PATH=/bin; ~/bin/forty note --not-secret MAX_T
 busy.start("fg", "tail", 2)
 options = {"safe": ["sleep", "tail"], "options": ["--secret", "SITE", "--not-secret", "MAX_TOKENS"]}
 record(busy, **options)
-windows.append(busy)
 for hook in ["", "PROMPT_COMMAND='~/bin/forty note'", "readonly PROMPT_COMMAND"]:
     write(".bashrc", hook)
-    windows = [window] = reboot(windows)
+    [window] = tmux.reboot(busy)
     jobs = wait_for(window.pid, "sleep") + wait_for(window.pid, "tail", 2)
     assert [variables(job, "A", "MAX_TOKENS") for job in jobs] == [[None, None]] * 3
     wait_for_note(window, HOME, "KEY=<KEY> x")
     expect(record(window, **options), "export A=1\n", "export MAX_TOKENS=9\n")
 
 write(".bashrc", "export SITE=hush-1")
-[window] = reboot(windows)
+[window] = tmux.reboot()
 wait_for(window.pid, "tail", 2)
 assert forty("note", "--for", window.pid, "newer").returncode == 0
 window.press("C-c")
 wait_until(lambda: "tail" not in [name for _, name, _ in processes(window.pid)], "tail to end")
 assert window.at_prompt("A", "MAX_TOKENS", "PATH") == ["1", "9", "/bin"]
 wait_for_note(window, HOME, "newer")
-for path in stored_notes():
-    with open(path, "rb") as file:
-        assert b"hush" not in file.read()
+assert not any(b"hush" in contents(path) for path in stored_notes())
 
 # From then on, a command is newer evidence again.
 window.press("C-d", "unset A; sleep 701 &", "Enter")

@@ -1,45 +1,37 @@
 #!/usr/bin/env python3
 """No secret is stored in a note, or gets from one into the plan."""
-import os
-from desk import HOME, Terminal, expect, forty, install, record, stored_notes
-
-
-def stored():
-    [path] = stored_notes()
-    assert os.stat(path).st_mode & 0o077 == 0 and os.stat(os.path.dirname(path)).st_mode & 0o077 == 0
-    with open(path, "rb") as file:
-        return file.read()
-
+from desk import HOME, Terminal, expect, forty, install, record, stored_note, stored_notes
 
 install()
 terminal = Terminal()
 terminal.run("export API_KEY=abcdef123456 SITE=hunter2222 A=1")
 terminal.run("export FLAGS=-p$API_KEY DIRENV_DIFF=$(echo -n $API_KEY | base64)")
 terminal.run("forty note 'try abcdef123456 at hunter2222'")
-assert b"abcdef123456" not in stored() and b"YWJjZGVm" not in stored()
-assert b"API_KEY" in stored() and b"hunter2222" in stored()
+assert b"abcdef123456" not in stored_note(terminal) and b"YWJjZGVm" not in stored_note(terminal)
+assert b"API_KEY" in stored_note(terminal) and b"hunter2222" in stored_note(terminal)
 
 # What's kept of an earlier note is searched again, even if the shell has since lost the variable.
 terminal.run("unset SITE")
 assert forty("note", "--for", terminal.pid, "--secret", "SITE").returncode == 0
-assert b"hunter2222" not in stored()
+assert b"hunter2222" not in stored_note(terminal)
 expect(forty("notes").stdout, "\ttry <API_KEY> at <SITE>\n")
 
 # A variable that she exempted is kept by a note that takes none.
 terminal.run("export MAX_TOKENS=100000 SORT_KEY=by-$API_KEY")
 terminal.run("forty note --not-secret MAX_TOKENS --not-secret SORT_KEY")
 assert forty("note", "--for", terminal.pid, "count").returncode == 0
-assert b"100000" in stored() and b"abcdef123456" not in stored()
+assert b"100000" in stored_note(terminal) and b"abcdef123456" not in stored_note(terminal)
 terminal.run("forty note")
-assert b"100000" in stored() and b"abcdef123456" not in stored()
+assert b"100000" in stored_note(terminal) and b"abcdef123456" not in stored_note(terminal)
 terminal.run("forty note --secret MAX_TOKENS")
-assert b"100000" not in stored()
+assert b"100000" not in stored_note(terminal)
 
 # A secret that only a running command, or its helper, has is found as a recording would find it.
 terminal.start("dash -c 'TOKEN=hush-1 sleep 700; :' DB_PASSWORD=hush-2 &", "sleep")
 terminal.run("export COPY=hush-1; forty note hush-1 hush-2 PASSCODE=hush-3")
-assert b"hush" not in stored()
+assert b"hush" not in stored_note(terminal)
 expect(forty("notes").stdout, "\t<TOKEN> <DB_PASSWORD> PASSCODE=<PASSCODE>\n")
+assert len(stored_notes()) == 1  # No earlier one was left beside it.
 
 # A recording applies its own secrets to a note, and names what was left out of it.
 terminal = Terminal()

@@ -2,7 +2,7 @@
 """Forty terminals are recorded, closed, and reopened in a tmux server of this test's own."""
 import os
 import subprocess
-from desk import HOME, Terminal, Tmux, arguments, end_session, processes, read, record, wait_for
+from desk import HOME, Terminal, Tmux, arguments, processes, read, record, wait_for
 
 tmux = Tmux()
 projects = ["thesis", "sim", "old/sim", "it's #(touch pwned);"]
@@ -19,12 +19,9 @@ for n, terminal in enumerate(terminals):
     wait_for(terminal.pid, "tail")
 
 record(*terminals, safe=["cat", "dash", "sleep"])
-for terminal in terminals:
-    end_session(terminal.pid)
-
 os.rename("plan.sh", "my #plan's.sh")
 sessions = {}
-for window in tmux.open("my #plan's.sh"):
+for window in tmux.reboot(*terminals, plan="my #plan's.sh"):
     shell = window.pid
     [cat], [job] = wait_for(shell, "cat"), wait_for(shell, "dash")
     wait_for(shell, "sleep", count=1)  # This helper is on the safe list, but runs only once.

@@ -33,7 +33,7 @@ before.run("sleep 700 &")
 wait_for(before.pid, "sleep")
 before.start("cat", "cat")
 record(before, safe=["cat", "sleep"])
-tmux.ask("start-server", ";", "set-option", "-g", "exit-empty", "off")
+tmux.keep_running()
 
 for question, file in itertools.product(questions, files):
     print(question, "|", file, flush=True)

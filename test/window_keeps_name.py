@@ -16,7 +16,7 @@ c.run("forty note")
 record(a, b, c, safe=["tail"])
 names = ["redo figure 3", "tail -f my log", "src"]
 
-write(".tmux.conf", "set -g allow-rename on\nset -g exit-empty off\n")
+write(".tmux.conf", "set -g allow-rename on\n")
 write(".bashrc", r"""printf '\ekstartup\e\\'; PROMPT_COMMAND="printf '\ekprompt\e\\\\'" """)
 a, b, c = tmux.open()
 wait_for(b.pid, "tail")
@@ -37,6 +37,7 @@ assert tmux.names("sim") == [*names[:2], "hers", "mine"], tmux.names("sim")
 assert tmux.ask("show-options", "-gv", "allow-rename") == "on\n"
 
 # A zsh's window is opened another way. A bash stands in for it.
+tmux.keep_running()
 tmux.ask("kill-session", "-t", "=sim")
 os.symlink("/bin/bash", "bin/zsh")
 tmux.environment["SHELL"] = f"{HOME}/bin/zsh"

@@ -1,10 +1,10 @@
 #!/usr/bin/env python3
 """Each window is named after its own terminal's note, command or folder."""
 import os
-from desk import Terminal, Tmux, end_session, install, record, wait_for, wait_until, write
+from desk import Terminal, Tmux, install, record, wait_for, wait_until, write
 
 tmux = Tmux()
-tmux.ask("start-server", ";", "set-option", "-g", "exit-empty", "off")
+tmux.keep_running()
 install()
 os.makedirs("sim/.git")
 write("sim/log", "")
@@ -27,11 +27,7 @@ def terminal(*lines, folder="sim", running=None, **counts):
 
 def reopen(*names):
     """Closes the last run's windows, and runs plan.sh."""
-    if tmux.ask("list-sessions"):
-        for window in tmux.windows():
-            end_session(window.pid)
-    wait_until(lambda: tmux.ask("list-sessions") == "", "the windows to close")
-    windows = [window for window in tmux.open() if window.session == "sim"]
+    windows = [window for window in tmux.reboot() if window.session == "sim"]
     assert tmux.names("sim") == list(names), tmux.names("sim")
     return windows
 
