@@ -43,6 +43,16 @@ moved = Terminal("sim")
 moved.start("cd sub; make -C .. & cd ..", "sleep")
 assert reviewed(moved, "make")[1] == f"{SIM}/sub"
 
+# This command left the folder that its arguments go with, and that folder has since been removed.
+wandered = Terminal("start")
+wandered.start("env -C / sleep 700 &", "sleep")
+wandered.run("cd ..; rmdir start")
+expect(
+    record(wandered, safe=["sleep"]),
+    f"# REVIEW: It started in {HOME}/start and is now in /. Either it changed folder, or a rename or a "
+    "link changed where that name leads.\n  # (builtin cd / && exec sleep 700) &\n",
+)
+
 # Wherever the link is in the name, whatever becomes of it, and whichever shell she's in by now.
 changes = {
     "repointed": lambda top: point(f"{top}/link", "two"),

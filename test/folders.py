@@ -1,5 +1,5 @@
 #!/usr/bin/env python3
-"""A terminal comes back in its folder, whatever that's called, and no command in another."""
+"""A terminal comes back in its folder, whatever that's called. If that's gone, nothing of it runs."""
 import os
 from desk import HOME, Terminal, expect, processes, record
 
@@ -16,16 +16,6 @@ fresh = Terminal()
 fresh.run(". ./plan.sh 1")
 assert os.readlink(b"/proc/%d/cwd" % fresh.pid) == odd
 assert not os.path.exists("pwned")
-
-# This command left the folder that its arguments go with, and that folder has since been removed.
-wandered = Terminal("start")
-wandered.start("env -C / sleep 700 &", "sleep")
-wandered.run("cd ..; rmdir start")
-expect(
-    record(wandered, safe=["sleep"]),
-    f"# REVIEW: It started in {HOME}/start and is now in /. Either it changed folder, or a rename or a "
-    "link changed where that name leads.\n  # (builtin cd / && exec sleep 700) &\n",
-)
 
 # If a terminal's folder is missing after the reboot, nothing of it runs in some other one.
 doomed = Terminal("doomed")
