@@ -60,6 +60,15 @@ assert restored("export SEED=4", "bash", "forty note", "exit", "exec bash", "sle
 # A variable that wasn't noted is just one that the shell started with.
 assert restored("forty note", "export SEED=4; exec bash", "forty note", "sleep 700 &") == [None, None]
 
+# So is one whose note has been cleared.
+cleared = Terminal("sim")
+cleared.run("export SEED=4; forty note sweep; exec bash")
+cleared.start("sleep 700 &", "sleep")
+expect(record(cleared, safe=["sleep"]), "\n  export SEED=4\n")
+cleared.run("forty note --clear")
+plan = record(cleared, safe=["sleep"])
+assert "SEED" not in plan and "\n  (exec sleep 700) &\n" in plan, plan
+
 # Without an `exec`, so is a noted one that has been put back.
 back = Terminal(SEED="1")
 back.start("export SEED=4; forty note; SEED=1; sleep 700", "sleep")

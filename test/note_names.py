@@ -1,7 +1,7 @@
 #!/usr/bin/env python3
 """What she tells a note by --secret and --not-secret lasts until she says otherwise."""
 import random
-from desk import Terminal, expect, forty, install, record, stored_note
+from desk import HOME, Terminal, expect, forty, install, record, stored_note, variables, wait_for
 
 VALUES = {"SITE": b"site-value", "MAX_TOKENS": b"tokens-value"}
 
@@ -17,6 +17,26 @@ tokens.run("forty note --not-secret MAX_TOKENS rerun with MAX_TOKENS=200000; for
 expect(forty("notes").stdout, "\trerun with MAX_TOKENS=200000\n")
 assert "200000" not in record(tokens)
 expect(record(tokens, options=["--not-secret", "MAX_TOKENS"]), "rerun with MAX_TOKENS=200000\n")
+
+# A recording's --not-secret frees a command's variable, but the restored note still hides it.
+freed = Terminal("sim")
+freed.run("export SITE=hunter2222")
+freed.run("forty note --secret SITE at hunter2222")
+freed.start("sleep 700 &", "sleep")
+plan = record(freed, safe=["sleep"])
+assert "hunter2222" not in plan and "\n  (" not in plan, plan
+expect(plan, "exec sleep 700) &\n")
+expect(
+    record(freed, safe=["sleep"], options=["--not-secret", "SITE"]),
+    "\n  forty_open_note 'at <SITE>' --secret=SITE\n",
+    "\n  export SITE=hunter2222\n",
+    "\n  (exec sleep 700) &\n",
+)
+after = Terminal()
+after.run(". ./plan.sh 1")
+assert variables(wait_for(after.pid, "sleep")[0], "SITE") == ["hunter2222"]
+expect(forty("notes").stdout, f"{after.pid}\t{HOME}/sim\tat <SITE>\n")
+assert b"hunter2222" not in stored_note(after)
 
 # Her last word on each name holds, whatever comes between, and after a restoration too.
 random.seed(4)

@@ -33,6 +33,11 @@ assert b"hush" not in stored_note(terminal)
 expect(forty("notes").stdout, "\t<TOKEN> <DB_PASSWORD> PASSCODE=<PASSCODE>\n")
 assert len(stored_notes()) == 1  # No earlier one was left beside it.
 
+# So is one that only the rest of forty's own pipeline has.
+piped = Terminal("sim")
+piped.run("TOKEN=hush-12345 sh -c 'echo; sleep 2' | { read; exec forty note hush-12345; }")
+expect(forty("notes").stdout, f"{piped.pid}\t{HOME}/sim\t<TOKEN>\n")
+
 # A recording applies its own secrets to a note, and names what was left out of it.
 terminal = Terminal()
 terminal.run("export API_KEY=abcdef123456 SITE=hunter2222 A=1")

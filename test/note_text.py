@@ -1,7 +1,9 @@
 #!/usr/bin/env python3
 """A note's text is shown again after the reboot, and runs nothing."""
 import os
-from desk import HOME, Terminal, end_session, expect, forty, install, record, stored_notes, wait_for
+from desk import (
+    HOME, Terminal, contents, end_session, expect, forty, install, record, stored_notes, wait_for,
+)
 
 install()
 
@@ -22,6 +24,26 @@ assert b"code 2" in terminal.output and forty("notes").stdout.endswith("\ttwo\n"
 terminal.run("forty note --clear")
 assert forty("notes").stdout == "" and stored_notes() == []
 assert forty("note", "three").returncode == 2 and stored_notes() == []
+
+# An empty text leaves only the variables, which are renewed.
+emptied = Terminal("sim")
+emptied.run("export A=1; forty note hi")
+emptied.run("unset A; export B=2; forty note ''")
+assert forty("notes").stdout == ""
+plan = record(emptied)
+expect(plan, "\n  export B=2\n", "\n  forty_name_window 1 sim\n")
+assert "export A=" not in plan and "# Note:" not in plan, plan
+
+# It's listed though its folder is gone, and isn't cleared if the options clash.
+lost = Terminal("sim/gone")
+lost.run("forty note lost")
+os.rmdir("sim/gone")
+assert forty("notes").stdout == f"{lost.pid}\t(no folder)\tlost\n"
+lost.run("forty note --clear --secret A --not-secret A 2> ~/errors; echo code $?")
+assert b"code 2" in lost.output, lost.output
+assert contents("errors") == b"forty: A is named by both --secret and --not-secret\n"
+assert forty("notes").stdout == f"{lost.pid}\t(no folder)\tlost\n"
+end_session(lost.pid)
 
 # It takes one line and runs nothing, whatever is in it, and is shown even if the folder is gone.
 hostile = Terminal("gone")

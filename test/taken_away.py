@@ -2,7 +2,9 @@
 """A command doesn't get back what she had taken away from her startup file's variables."""
 import os
 import shutil
-from desk import ENVIRONMENT, HOME, Terminal, Tmux, install, variables, wait_for, write
+from desk import (
+    ENVIRONMENT, HOME, Terminal, Tmux, expect, install, processes, record, variables, wait_for, write,
+)
 
 install()
 os.makedirs("conda/bin")
@@ -62,3 +64,21 @@ after = fresh()
 names = ["A", "BASH_FUNC_my-module%%", "HOME"]
 assert None not in after.at_restored_prompt(*names)
 assert variables(wait_for(after.pid, "sleep")[0], *names) == [None] * 3
+
+# A command doesn't start if the new shell won't let go of what it lacked.
+write(".bashrc", "export LAB=1")
+lacking = fresh()
+lacking.start("env -u LAB sleep 700 &", "sleep")
+expect(record_from_fresh(lacking)[0], "\n  (unset -v LAB && exec sleep 700) &\n")
+after = fresh()
+after.run("readonly LAB")
+after.run(". ~/plan.sh 1; wait")
+assert len(processes(after.pid)) == 1, after.output
+
+# It's left for review if no bash could.
+plain = Terminal("sim")
+plain.start("sleep 700", "sleep")
+expect(
+    record(plain, safe=["sleep"], **{"a.b": "1"}),
+    "  # REVIEW: It didn't have a.b, which forty has and bash can't unset.\n  # (exec sleep 700)\n",
+)
