@@ -1,6 +1,4 @@
-fn parsed(entries: [Str]) -> Environment {
-  environment.parse(entries.map(entry => copy entry.bytes)) else panic("an entry has no =")
-}
+import ./samples { parsed }
 
 fn changed(before: [Str], after: [Str]) -> List<Change> {
   between(parsed(before), parsed(after), secrets.find([parsed(before), parsed(after)], []))

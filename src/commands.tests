@@ -1,25 +1,18 @@
+import ./samples { parsed, plain_sighting }
+
 fn process(pid: Int) -> Process {
   Process { pid, name: "vim".bytes, parent: 10, group: 11, session: 10, foreground_group: 11 }
 }
 
-fn vim() -> Sighting {
-  Sighting {
-    process: process(11),
-    arguments: ["vim".bytes, "a.tex".bytes],
-    folder: "/t".bytes,
-    environment: environment.parse([]),
-    streams: Streams { input: :terminal, output: :terminal, error: :terminal },
-    program: :known(["vim".bytes]),
-  }
-}
+fn vim() -> Sighting { plain_sighting(process(11), ["vim", "a.tex"]) }
 
 fn context() -> Context {
   Context {
     shell: process(10),
-    baseline: environment.parse([]),
+    baseline: parsed([]),
     safe_list: safe_list.parse("less\nvim"),
     secrets: secrets.find([], []),
-    own_environment: environment.parse([]),
+    own_environment: parsed([]),
   }
 }
 
@@ -106,8 +99,8 @@ test "a job whose first program has ended is doubtful, even if no pipe shows it"
 }
 
 test "a command is doubtful if a new shell would give it a different secret" {
-  before = environment.parse(["DB_PASS=test".bytes]) else panic("it should parse")
-  after = environment.parse(["DB_PASS=live".bytes]) else panic("it should parse")
+  before = parsed(["DB_PASS=test"])
+  after = parsed(["DB_PASS=live"])
   sighting = Sighting { ..vim(), environment: after }
   around = Context {
     ..context(),
@@ -116,7 +109,7 @@ test "a command is doubtful if a new shell would give it a different secret" {
   }
 
   expect reviewed([sighting], around).doubts.is_empty()
-  own_environment = each(some(before), environment.parse([]))
+  own_environment = each(before, parsed([]))
   expect reviewed([sighting], Context { ..around, own_environment }).doubts
     == [:secret_unmatched("DB_PASS".bytes)]
   expect reviewed([sighting], Context { ..around, own_environment: none }).doubts
@@ -126,7 +119,7 @@ test "a command is doubtful if a new shell would give it a different secret" {
 }
 
 test "a secret is masked in the name of a process or of a redirected file" {
-  after = environment.parse(["KEY=hunter2".bytes]) else panic("it should parse")
+  after = parsed(["KEY=hunter2"])
   around = Context { ..context(), secrets: secrets.find([after], []) }
   named = Process { ..process(11), name: "hunter2".bytes }
   streams = Streams {
@@ -142,10 +135,6 @@ test "a secret is masked in the name of a process or of a redirected file" {
     == [:input_from("/dev/null".bytes), :output_to("/<KEY>.log".bytes)]
   expect command.doubts
     == [:unreadable("<KEY>".bytes), :redirected, :secret_in_arguments("KEY".bytes)]
-}
-
-fn parsed(entries: [Str]) -> Environment {
-  environment.parse(entries.map(entry => copy entry.bytes)) else panic("an entry has no =")
 }
 
 // Its shell started with just what it `had`, and this tool has the `fresh` ones.

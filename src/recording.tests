@@ -1,10 +1,9 @@
 // These tests follow a made-up survey all the way to the script, including its comments, which no
 // claim describes.
-import ./environment
 import ./notes
 import ./safe_list
+import ./samples { parsed_bytes, plain_sighting }
 import ./script
-import ./streams { Streams }
 
 // Where a secret variable is set.
 type Source = shell | command | helper | inner_shell | other_terminal | this_tool | note
@@ -28,10 +27,6 @@ fn process(pid: Int, name: [u8] = "vim") -> processes.Process {
   processes.Process { pid, name, parent: 1, group: pid, session: pid }
 }
 
-fn parsed(entries: [List<u8>]) -> Environment {
-  environment.parse(entries) else panic("an entry has no =")
-}
-
 fn idle(shell: Int, baseline: Environment) -> Observation {
   Observation {
     terminal: jobs.Terminal {
@@ -51,15 +46,8 @@ fn idle(shell: Int, baseline: Environment) -> Observation {
 }
 
 fn vim_with(copied: Copied, value: [u8], variables: [List<u8>]) -> Sighting {
-  var sighting = Sighting {
-    process: process(11),
-    arguments: ["vim".bytes],
-    folder: "/thesis".bytes,
-    environment: parsed(variables),
-    streams: Streams { input: :terminal, output: :terminal, error: :terminal },
-    program: :known(["vim".bytes]),
-  }
-
+  var sighting = plain_sighting(process(11), ["vim"])
+  sighting.environment = parsed_bytes(variables)
   match copied {
     :argument => sighting.arguments.push(concat(["--with=", value]))
     :unquoted_argument => sighting.arguments.extend(value.words().map(word => copy word))
@@ -67,11 +55,11 @@ fn vim_with(copied: Copied, value: [u8], variables: [List<u8>]) -> Sighting {
       sighting.arguments = [copy value]
       sighting.program = :known([copy value])
     }
-    :variable => sighting.environment = parsed(variables + [concat(["FLAGS=-p", value])])
+    :variable => sighting.environment = parsed_bytes(variables + [concat(["FLAGS=-p", value])])
     :redirected_file => sighting.streams.output = :file(concat(["/logs/", value]))
     :unreadable_name => sighting = Sighting {
       process: process(11, value),
-      environment: parsed(variables),
+      environment: parsed_bytes(variables),
     }
     :nowhere | :helper_name | :stray_name | :owner_name | :note_text | :noted_variable => {}
   }
@@ -108,7 +96,7 @@ fn script_with(source: Source, copied: Copied, value: [u8], exempt: [List<u8>] =
     helpers: if copied is :helper_name { [named] } else { [] },
   }
 
-  quiet = idle(10, parsed(set_in[Int(Source.shell)]))
+  quiet = idle(10, parsed_bytes(set_in[Int(Source.shell)]))
   busy = Observation {
     ..quiet,
     terminal: jobs.Terminal {
@@ -119,17 +107,17 @@ fn script_with(source: Source, copied: Copied, value: [u8], exempt: [List<u8>] =
     },
     by_job: [JobSighting { job, members: [vim] }],
     inner_shells: [
-      Sighting { process: process(13), environment: parsed(set_in[Int(Source.inner_shell)]) },
+      Sighting { process: process(13), environment: parsed_bytes(set_in[Int(Source.inner_shell)]) },
     ],
-    other_environments: [parsed(set_in[Int(Source.helper)])],
+    other_environments: [parsed_bytes(set_in[Int(Source.helper)])],
   }
 
-  var other = idle(20, parsed(set_in[Int(Source.other_terminal)]))
+  var other = idle(20, parsed_bytes(set_in[Int(Source.other_terminal)]))
   other.stored = note_with(source, copied, value)
   survey = Survey {
     observations: [busy, other],
     own_pid: 99,
-    own_environment: parsed(set_in[Int(Source.this_tool)]),
+    own_environment: parsed_bytes(set_in[Int(Source.this_tool)]),
   }
 
   policy = Policy {

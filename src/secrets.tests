@@ -1,6 +1,7 @@
+import ./samples { parsed }
+
 fn secrets_of(entries: [Str], declared: [List<u8>] = [], exempt: [List<u8>] = []) -> Secrets {
-  parsed = environment.parse(entries.map(entry => copy entry.bytes)) else panic("no =")
-  find([parsed], declared, exempt)
+  find([parsed(entries)], declared, exempt)
 }
 
 fn is_secret(entry: Str) -> Bool { not secrets_of([entry]).variables.is_empty() }

@@ -3,25 +3,21 @@ import ./environment
 import ./jobs { Job }
 import ./processes { Process }
 import ./safe_list
-import ./streams { Streams }
+import ./samples { parsed, plain_sighting }
 
 // Each member is its arguments with commas between, or "" if they're unknown. Only a lone `tail` is
 // enabled.
 fn job(members: [Str], is_foreground: Bool = false) -> Command {
   process = Process { pid: 11, name: [], parent: 10, group: 11, session: 10 }
-  sightings = members.map(member => Sighting {
-    process,
-    arguments: if member.is_empty() { [] } else { member.split(',').map(word => copy word.bytes) },
-    folder: "/sim".bytes,
-    environment: environment.parse([]),
-    streams: Streams { input: :terminal, output: :terminal, error: :terminal },
-    program: :known([member.cut(',').0.bytes]),
+  sightings = members.map(member => {
+    seen = plain_sighting(process, member.split(',').list())
+    if member.is_empty() { Sighting { ..seen, arguments: [] } } else { seen }
   })
 
   context = Context {
     shell: Process { ..process, pid: 10, foreground_group: if is_foreground { 11 } else { 10 } },
-    baseline: environment.parse([]),
-    own_environment: environment.parse([]),
+    baseline: parsed([]),
+    own_environment: parsed([]),
     safe_list: safe_list.parse("tail"),
     secrets: secrets.find([], []),
   }
