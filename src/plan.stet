@@ -17,18 +17,18 @@ pub data Terminal {
   pid: Int,
   folder: List<u8>?,  // none if it was removed, or can't be seen
   project_root: List<u8>?,
-  changes: Set<Change>?,  // none if nothing was running that would show them
+  changes: Set<Change>?,  // none if no process or note shows them
   commands: List<Command>,
   // What its prompt had besides. They're made last, since some command didn't have them.
   later_changes: List<Change>,
   strays: List<List<u8>>,  // the names of processes that belong to no command
-  reminder: Reminder? = none,
+  note: ShownNote? = none,
   note_fault: Fault? = none,      // why it's recorded without its note
   window_name: List<u8>? = none,  // none if it's left to tmux
 }
 
 // What it takes to show a terminal's note, and to make it again.
-pub data Reminder {
+pub data ShownNote {
   text: List<u8>,           // printable, and empty if only variables were noted
   options: List<List<u8>>,  // so that `forty note` finds the same variables secret
 }
@@ -38,7 +38,7 @@ pub fn Terminal.shares(self, change: Change) -> Bool { @changes is some(seen) an
 // Whether its restoration goes on after a foreground command.
 pub fn Terminal.outlasts_foreground(self) -> Bool {
   @commands.any(command => command.is_foreground)
-    and (@reminder is not none or not @later_changes.is_empty())
+    and (@note is not none or not @later_changes.is_empty())
 }
 
 // No secret's value is in anything that's recorded of it, apart from folders and variables' names.
@@ -51,7 +51,7 @@ pub spec fn Terminal.is_discreet(self, hidden: Secrets) -> Bool {
     commands: typed,
     later_changes,
     strays,
-    reminder,
+    note,
     note_fault: _,
     window_name,
   } = self
@@ -61,8 +61,8 @@ pub spec fn Terminal.is_discreet(self, hidden: Secrets) -> Bool {
   })
     and (every change in later_changes { changes.is_discreet(change, hidden) })
     and (every command in typed { command.is_discreet(hidden) })
-    and (if reminder is some(noted) { secrets.is_clean(noted.text, hidden) })
-    and windows.is_discreet(window_name, reminder?.text else [], typed, hidden)
+    and (if note is some(noted) { secrets.is_clean(noted.text, hidden) })
+    and windows.is_discreet(window_name, note?.text else [], typed, hidden)
     and every name in strays { secrets.is_clean(name, hidden) }
 }
 

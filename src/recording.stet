@@ -386,10 +386,10 @@ spec fn is_record_of(
   hers = seen.by_job.filter(each => every member in each.job.members { member.pid != own_pid })
   terminal.pid == seen.terminal.shell.pid
     and terminal.folder == seen.folder
-    and terminal.reminder?.text == seen.stored.note()?.shown(context.secrets)
+    and terminal.note?.text == seen.stored.note()?.shown(context.secrets)
     and terminal.note_fault == seen.stored.fault()
     and terminal.window_name == windows.name(
-      terminal.reminder?.text else [],
+      terminal.note?.text else [],
       terminal.commands,
       terminal.folder,
       context.secrets,
@@ -472,8 +472,8 @@ fn plan_terminal(
   }
 
   (shared, later) = exports(seen, own_pid, context)
-  reminder = seen.stored.note().map(note => reminder_of(note, context.secrets, policy))
-  window_name = windows.name(reminder?.text else [], reviewed, seen.folder, context.secrets)
+  note = seen.stored.note().map(found => shown_note(found, context.secrets, policy))
+  window_name = windows.name(note?.text else [], reviewed, seen.folder, context.secrets)
   plan.Terminal {
     pid: terminal.shell.pid,
     folder: seen.folder,
@@ -482,7 +482,7 @@ fn plan_terminal(
     commands: reviewed,
     later_changes: later,
     strays: terminal.strays.map(stray => context.secrets.mask(stray.name)),
-    reminder,
+    note,
     note_fault: seen.stored.fault(),
     window_name,
   }
@@ -511,13 +511,13 @@ fn exports(
   (shared, (at_prompt?.keys() else []).filter(change => not shared.has(change)))
 }
 
-fn reminder_of(note: Note, hidden: Secrets, policy: Policy) -> plan.Reminder {
+fn shown_note(note: Note, hidden: Secrets, policy: Policy) -> plan.ShownNote {
   claim result.text == note.shown(hidden)
 
   // A recording's --not-secret takes back nothing that she told the note.
   secret_names = note.secret_names_with(policy.secret_names, [])
   exempt_names = note.exempt_names_with(policy.exempt_names, secret_names)
-  plan.Reminder {
+  plan.ShownNote {
     text: note.shown(hidden),
     options: secret_names.map(name => concat(["--secret=", name]))
       + exempt_names.map(name => concat(["--not-secret=", name])),

@@ -79,12 +79,12 @@ pub spec fn terminal_function(number: Int, terminal: Terminal) -> [[Token]] {
 
 pub spec fn beginning(number: Int, terminal: Terminal) -> [[Token]] {
   opaque
-  [function_start("terminal_" + signed_decimal(number))] + reminder(terminal) + setup(terminal)
+  [function_start("terminal_" + signed_decimal(number))] + open_note(terminal) + setup(terminal)
 }
 
 // Whatever is in a note's text, it's one word, which is given to the launcher.
-pub spec fn reminder(terminal: Terminal) -> [[Token]] {
-  noted = terminal.reminder else return []
+pub spec fn open_note(terminal: Terminal) -> [[Token]] {
+  noted = terminal.note else return []
   [[:word("forty_open_note"), :word(noted.text)] + word_tokens(noted.options)]
     + if terminal.folder is some(folder) {
       [[:word("forty_note_if_gone"), :word(folder)]]
@@ -104,7 +104,7 @@ pub spec fn foreground(terminal: Terminal) -> [[Token]] {
 }
 
 pub spec fn note_ahead(terminal: Terminal) -> [[Token]] {
-  if terminal.reminder is none { return [] }
+  if terminal.note is none { return [] }
   [[:word("forty_note_ahead")] + terminal.later_changes.flat_map(change => assignment(change))]
 }
 
@@ -115,7 +115,7 @@ pub spec fn assignment(change: Change) -> [Token] {
 pub spec fn ending(terminal: Terminal) -> [[Token]] {
   opaque
   terminal.later_changes.flat_map(change => change_statements(change))
-    + (if terminal.reminder is none { [] } else { [[Token.word("forty_note")]] })
+    + (if terminal.note is none { [] } else { [[Token.word("forty_note")]] })
     + [[:operator(`}`)]]
 }
 

@@ -200,7 +200,7 @@ fn terminal_function(number: Int, terminal: Terminal) -> Lines {
 fn start_lines(number: Int, terminal: Terminal) -> Lines {
   claim statements_in(result) == restoration.beginning(number, terminal)
 
-  function_start_lines(number, terminal.pid) + reminder_lines(terminal) + setup_lines(terminal)
+  function_start_lines(number, terminal.pid) + open_note_lines(terminal) + setup_lines(terminal)
 }
 
 fn foreground_lines(terminal: Terminal) -> Lines {
@@ -218,7 +218,7 @@ fn foreground_lines(terminal: Terminal) -> Lines {
 fn note_ahead_lines(terminal: Terminal) -> Lines {
   claim statements_in(result) == restoration.note_ahead(terminal)
 
-  if terminal.reminder is none { return [] }
+  if terminal.note is none { return [] }
   var assignments = code.empty()
   for at, change in terminal.later_changes {
     invariant assignments.tokens()
@@ -236,7 +236,7 @@ fn later_lines(later: [Change]) -> Lines {
   claim statements_in(result) == later.flat_map(change => restoration.change_statements(change))
 
   if later.is_empty() { return [] }
-  heading = [code.blank_line()] + note("For its prompt, since not every command had these")
+  heading = [code.blank_line()] + comment_lines("For its prompt, since not every command had these")
   heading + export_lines(later)
 }
 
@@ -244,7 +244,7 @@ fn end_lines(terminal: Terminal) -> Lines {
   claim statements_in(result) == restoration.ending(terminal)
 
   var lines = later_lines(terminal.later_changes)
-  if terminal.reminder is not none { lines.push(word("forty_note").line(:in_function)) }
+  if terminal.note is not none { lines.push(word("forty_note").line(:in_function)) }
   lines.push(operator(:end).line(:top))
   lines
 }
@@ -257,17 +257,18 @@ fn function_start_lines(number: Int, shell: Int) -> Lines {
 }
 
 // These come before the `cd`, which ends the function if the folder is gone.
-fn reminder_lines(terminal: Terminal) -> Lines {
-  claim statements_in(result) == restoration.reminder(terminal)
+fn open_note_lines(terminal: Terminal) -> Lines {
+  claim statements_in(result) == restoration.open_note(terminal)
 
   var lines: Lines = []
   if terminal.note_fault is some(fault) {
-    lines.extend(note("NOT RECORDED: its note {fault.message}."))
+    lines.extend(comment_lines("NOT RECORDED: its note {fault.message}."))
   }
 
-  reminder = terminal.reminder else return lines
-  if not reminder.text.is_empty() { lines.extend(note(concat(["Note: ", reminder.text]))) }
-  opening = word("forty_open_note").then(word(reminder.text)).then(code.words(reminder.options))
+  note = terminal.note else return lines
+  if not note.text.is_empty() { lines.extend(comment_lines(concat(["Note: ", note.text]))) }
+
+  opening = word("forty_open_note").then(word(note.text)).then(code.words(note.options))
   lines.push(opening.line(:in_function))
   if terminal.folder is some(folder) {
     lines.push(word("forty_note_if_gone").then(word(folder)).line(:in_function))
@@ -282,11 +283,11 @@ fn setup_lines(terminal: Terminal) -> Lines {
   var lines: Lines = [entry_line(terminal)]
   match terminal.changes {
     some(seen) => lines.extend(export_lines(seen.keys()))
-    none => lines.extend(note("Changes to its environment couldn't be seen."))
+    none => lines.extend(comment_lines("Changes to its environment couldn't be seen."))
   }
 
   if not terminal.strays.is_empty() {
-    lines.extend(note("Part of no command, so not restarted: {tally(terminal.strays)}"))
+    lines.extend(comment_lines("Part of no command, so not restarted: {tally(terminal.strays)}"))
   }
 
   lines
@@ -317,8 +318,8 @@ fn change_lines(change: Change) -> Lines {
   match change {
     :set(variable) => [export_code(variable).line(:in_function)]
     :unset(name) => [unset_code(name).line(:in_function)]
-    :secret(name) => note("Left out, as it may be secret: {shown(name)}")
-    :unsupported(name) => note("Left out, as it can't be exported: {shown(name)}")
+    :secret(name) => comment_lines("Left out, as it may be secret: {shown(name)}")
+    :unsupported(name) => comment_lines("Left out, as it can't be exported: {shown(name)}")
   }
 }
 
@@ -331,7 +332,7 @@ fn job_lines(all: [Command], terminal: Terminal) -> Lines {
     invariant statements_in(lines) == restoration.enabled(all[..at], terminal)
 
     lines.push(code.blank_line())
-    lines.extend(command_notes(command, terminal))
+    lines.extend(command_comments(command, terminal))
     line = command_code(command, terminal)
     lines.push(
       if command.doubts.is_empty() { line.line(:in_function) } else { line.disabled_line() }
@@ -341,12 +342,13 @@ fn job_lines(all: [Command], terminal: Terminal) -> Lines {
   lines
 }
 
-fn command_notes(command: Command, terminal: Terminal) -> Lines {
+fn command_comments(command: Command, terminal: Terminal) -> Lines {
   claim statements_in(result) == []
 
-  var lines = note(if command.is_foreground { "In the foreground" } else { "Background job" })
+  var lines =
+    comment_lines(if command.is_foreground { "In the foreground" } else { "Background job" })
   if not command.helpers.is_empty() {
-    lines.extend(note("Its helpers, which aren't restarted: {tally(command.helpers)}"))
+    lines.extend(comment_lines("Its helpers, which aren't restarted: {tally(command.helpers)}"))
   }
 
   for change in Set.of(command.stages.flat_map(stage => stage.changes)) {
@@ -355,7 +357,7 @@ fn command_notes(command: Command, terminal: Terminal) -> Lines {
     }
   }
 
-  for doubt in Set.of(command.doubts) { lines.extend(note("REVIEW: {explain(doubt)}")) }
+  for doubt in Set.of(command.doubts) { lines.extend(comment_lines("REVIEW: {explain(doubt)}")) }
   lines
 }
 
@@ -523,4 +525,4 @@ fn shown(name: [u8]) -> Text {
   quote(name).into_text() else panic("a quoted word is valid text")
 }
 
-fn note(text: [u8]) -> Lines { comment(:in_function, text) }
+fn comment_lines(text: [u8]) -> Lines { comment(:in_function, text) }
