@@ -151,7 +151,7 @@ pub spec fn is_discreet(change: Change, hidden: Secrets) -> Bool {
   }
 }
 
-pub spec fn omits(change: Change, names: [List<u8>]) -> Bool {
+pub spec fn sets_none_of(change: Change, names: [List<u8>]) -> Bool {
   if change is :set(variable) { not names.has(variable.name) }
 }
 
@@ -208,7 +208,7 @@ pub fn shared(by_command: [Set<Change>]) -> Set<Change> {
 }
 
 pub spec fn is_for_terminal(change: Change) -> Bool {
-  change is not :unset(_) and omits(change, ["DISPLAY".bytes, "PROMPT".bytes])
+  change is not :unset(_) and sets_none_of(change, ["DISPLAY".bytes, "PROMPT".bytes])
 }
 
 fn may_share(change: Change) -> Bool {

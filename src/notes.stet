@@ -176,8 +176,7 @@ fn is_masked(argument: [u8]) -> Bool {
   label == name or label.all(byte => byte is 'A'..='Z' | '0'..='9' | '_')
 }
 
-// It has no value for this variable.
-pub spec fn Note.omits(self, name: [u8]) -> Bool {
+pub spec fn Note.has_no_value_for(self, name: [u8]) -> Bool {
   if @variables is some(noted) {
     every change in noted.changes {
       if change is :set(variable) { variable.name != name }

@@ -52,7 +52,7 @@ pub fn make(request: Request) {
 
   // That goes for a name that she gave to an earlier note too, unless she's now taking it back.
   claim before note_files.save(_, note) {
-    every name in note.secret_names { note.omits(name) }
+    every name in note.secret_names { note.has_no_value_for(name) }
   }
 
   claim before note_files.save(_, note) {

@@ -66,18 +66,18 @@ pub spec fn Terminal.is_discreet(self, hidden: Secrets) -> Bool {
     and every name in strays { secrets.is_clean(name, hidden) }
 }
 
-// It exports none of these variables for the whole terminal.
-pub spec fn Terminal.leaves_alone(self, names: [List<u8>]) -> Bool {
+// This is about what's exported for the whole terminal, before or after its commands start.
+pub spec fn Terminal.exports_none_of(self, names: [List<u8>]) -> Bool {
   (if @changes is some(shared) {
-    every change in shared { changes.omits(change, names) }
-  }) and every change in @later_changes { changes.omits(change, names) }
+    every change in shared { changes.sets_none_of(change, names) }
+  }) and every change in @later_changes { changes.sets_none_of(change, names) }
 }
 
-// Nor does it set them for a command.
-pub spec fn Terminal.omits(self, names: [List<u8>]) -> Bool {
-  @leaves_alone(names) and every command in @commands {
+// This covers each command's own line too.
+pub spec fn Terminal.sets_none_of(self, names: [List<u8>]) -> Bool {
+  @exports_none_of(names) and every command in @commands {
     every stage in command.stages {
-      every change in stage.changes { changes.omits(change, names) }
+      every change in stage.changes { changes.sets_none_of(change, names) }
     }
   }
 }

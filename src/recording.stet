@@ -49,7 +49,7 @@ pub fn record(pids: [Int], policy: Policy) -> Plan {
       and (every pid in pids {
         is_planned(pid, result, tree) or result.skipped.any(each => each.pid == pid)
       })
-      and every each in result.skipped { pids.has(each.pid) and is_true(each, tree) }
+      and every each in result.skipped { pids.has(each.pid) and has_true_reason(each, tree) }
   }
 
   claim if succeeds {
@@ -59,7 +59,7 @@ pub fn record(pids: [Int], policy: Policy) -> Plan {
   // The harm: a variable that she named by --secret is written with its value.
   claim if succeeds {
     every project in result.projects {
-      every terminal in project.terminals { terminal.omits(policy.secret_names) }
+      every terminal in project.terminals { terminal.sets_none_of(policy.secret_names) }
     }
   }
 
@@ -81,7 +81,7 @@ spec fn is_shell_of(shell: Int, pid: Int, tree: jobs.Tree) -> Bool {
     and process.session == leader.session
 }
 
-spec fn is_true(skipped: Skipped, tree: jobs.Tree) -> Bool {
+spec fn has_true_reason(skipped: Skipped, tree: jobs.Tree) -> Bool {
   match skipped.reason {
     :not_running => tree.find(skipped.pid) is none
     :no_shell => tree.find(skipped.pid) is some(process) and not tree.has_shell(process.session)
@@ -144,15 +144,17 @@ fn decide(survey: Survey, policy: Policy) -> List<plan.Project> {
   }
 
   claim every project in result {
-    every terminal in project.terminals { terminal.omits(policy.secret_names) }
+    every terminal in project.terminals { terminal.sets_none_of(policy.secret_names) }
   }
 
   hidden = survey.secrets(policy)
   terminals = survey.observations.map(
     seen => plan_terminal(seen, survey.own_pid, survey.context(seen, hidden, policy), policy)
   )
-  prove every at, seen in survey.observations { terminals[at].omits(policy.secret_names) } by {
-    terminal_omits(
+  prove every at, seen in survey.observations {
+    terminals[at].sets_none_of(policy.secret_names)
+  } by {
+    secret_names_are_never_set(
       terminals[at],
       seen,
       survey.own_pid,
@@ -262,7 +264,7 @@ fn find_terminals(tree: jobs.Tree, pids: [Int]) -> (List<jobs.Terminal>, List<Sk
   }
 
   claim result.0.all_distinct(terminal => terminal.shell.session)
-  claim every each in result.1 { pids.has(each.pid) and is_true(each, tree) }
+  claim every each in result.1 { pids.has(each.pid) and has_true_reason(each, tree) }
 
   var found = List<jobs.Terminal>(), skipped = List<Skipped>()
   distinct = Set.of(pids).keys()
@@ -395,7 +397,7 @@ spec fn is_record_of(
       context.secrets,
     )
     and are_exports_of(terminal.changes, terminal.later_changes, seen, own_pid, context)
-    and terminal.leaves_alone(["DISPLAY".bytes, "PROMPT".bytes])
+    and terminal.exports_none_of(["DISPLAY".bytes, "PROMPT".bytes])
     and terminal.commands.size == hers.size
     and every at, each in hers {
       terminal.commands[at].is_record_of(each.job, each.members, context)
@@ -730,7 +732,7 @@ fn shared_changes(witnesses: [Sighting], context: commands.Context) -> Set<chang
 
 // Whatever a terminal sets was seen in one of its environments, where it would have been found
 // secret.
-proof fn terminal_omits(
+proof fn secret_names_are_never_set(
   terminal: plan.Terminal,
   seen: Observation,
   own_pid: Int,
@@ -744,34 +746,40 @@ proof fn terminal_omits(
   }
 
   require if seen.stored is :found(note) { note.is_covered(context.secrets, names, exempt) }
-  claim terminal.omits(names)
+  claim terminal.sets_none_of(names)
 
   prove every sighting in seen.members() + seen.inner_shells {
-    sighting_omits(sighting, context, names)
+    shows_no_value_for(sighting, context, names)
   }
 
   prove every each in seen.by_job {
-    every sighting in each.members { sighting_omits(sighting, context, names) }
+    every sighting in each.members { shows_no_value_for(sighting, context, names) }
   }
 
   prove if seen.noted(own_pid, context.secrets) is some(noted) {
-    every change in noted.changes { changes.omits(change, names) }
+    every change in noted.changes { changes.sets_none_of(change, names) }
   }
 
   prove if prompt_changes(seen, own_pid, context) is some(all) {
-    every change in all { changes.omits(change, names) }
+    every change in all { changes.sets_none_of(change, names) }
   }
 
-  prove terminal.leaves_alone(names)
+  prove terminal.exports_none_of(names)
   prove every each in seen.by_job {
     every sighting in each.members {
-      every change in commands.line_changes(sighting, context) { changes.omits(change, names) }
+      every change in commands.line_changes(sighting, context) {
+        changes.sets_none_of(change, names)
+      }
     }
   }
 }
 
-spec fn sighting_omits(sighting: Sighting, context: commands.Context, names: [List<u8>]) -> Bool {
+spec fn shows_no_value_for(
+  sighting: Sighting,
+  context: commands.Context,
+  names: [List<u8>],
+) -> Bool {
   if commands.changes_seen(sighting, context) is some(found) {
-    every change in found { changes.omits(change, names) }
+    every change in found { changes.sets_none_of(change, names) }
   }
 }
