@@ -58,19 +58,8 @@ pub fn sight(process: Process) -> Sighting {
     },
   }
 
-  // A program such as `make -C` changes folder, but its arguments go with the one it started in.
-  // The present one is the better guess if that name leads nowhere, as after a rename, or if it
-  // goes through a link that may have been pointed elsewhere, and the shell is in the present one
-  // too.
-  if sighting.folder is some(current)
-      and sighting.environment?.get("PWD") is some(name)
-      and name.starts_with("/") {
-    start = files.real_path(name)
-    if start != current {
-      sighting.displacement = Displacement { old_name: name, present: current }
-      may_be_relinked = files.has_link(name) and folder(process.parent) == current
-      if start is not none and not may_be_relinked { sighting.folder = start }
-    }
+  if sighting.folder is some(present) and sighting.environment?.get("PWD") is some(old_name) {
+    (sighting.folder, sighting.displacement) = start_folder(process, old_name, present)
   }
 
   if not sighting.arguments.is_empty() and sighting.folder is some(found) {
@@ -82,6 +71,25 @@ pub fn sight(process: Process) -> Sighting {
   // If it has ended since it was listed, some of that may be about its number's next owner.
   is_same = read_process(process.pid) is some(now) and now.start_time == process.start_time
   if is_same { sighting } else { Sighting { process } }
+}
+
+// Returns the folder to start a process in again, and its displacement if the name that it started
+// under doesn't lead to the folder where it is now.
+fn start_folder(process: Process, old_name: [u8], present: [u8]) -> (List<u8>, Displacement?) {
+  if not old_name.starts_with("/") { return (present, none) }
+  named = files.real_path(old_name)
+  if named == present { return (present, none) }
+  displacement = Displacement { old_name, present }
+
+  // The name leads nowhere after a rename.
+  start = named else return (present, displacement)
+
+  // A link may have been pointed elsewhere. That's likelier if its shell is in the same folder.
+  may_be_relinked = files.has_link(old_name) and folder(process.parent) == present
+  if may_be_relinked { return (present, displacement) }
+
+  // A program such as `make -C` changes folder, but its arguments go with the one it started in.
+  (start, displacement)
 }
 
 fn stream(process: Process, number: Int) -> Stream {
