@@ -27,59 +27,83 @@ const transient_names = """
   SHELLOPTS BASHOPTS BASHPID PPID UID EUID RANDOM SRANDOM SECONDS OPTIND HISTCMD MAILCHECK
   """
 
-// `has_zsh_prompt` says that any PROMPT in `after` is a zsh's own. The `carried` names count as
-// changed even if they have the same value in `before`, which got them by way of an `exec`.
-pub fn between(
-  before: Environment,
-  after: Environment,
-  hidden: Secrets,
-  has_zsh_prompt: Bool = false,
-  carried: Set<List<u8>> = Set(),
-) -> List<Change> {
+// All that it takes to say which of a process's variables count as changed.
+pub data Comparison {
+  before: read Environment,  // what its terminal's outermost shell started with
+  after: read Environment,   // what it started with itself
+  // These count even if they have the same value in `before`, which got them by way of an `exec`.
+  carried_names: read Set<List<u8>>,
+  has_zsh_prompt: Bool,  // Any PROMPT in `after` is a zsh's own, and doesn't count.
+}
+
+pub fn Comparison.changes(self, hidden: Secrets) -> List<Change> {
   claim every change in result { is_discreet(change, hidden) }
 
   // Nothing is made up, and nothing is lost.
-  claim every change in result { is_real(change, before, after, hidden, carried) }
+  claim every change in result { @is_real(change, hidden) }
   claim every change in result {
     if change is :secret(name) | :unsupported(name) {
-      any variable in after.variables() {
-        variable.name == name and is_change(variable, before, has_zsh_prompt, carried)
-      }
+      any variable in @after.variables() { variable.name == name and @is_change(variable) }
     }
   }
 
-  claim every variable in after.variables() {
-    if is_change(variable, before, has_zsh_prompt, carried) {
+  claim every variable in @after.variables() {
+    if @is_change(variable) {
       result.has(:set(variable))
         or result.has(:secret(variable.name))
         or result.has(:unsupported(variable.name))
     }
   }
 
-  claim every variable in before.variables() {
+  claim every variable in @before.variables() {
     name = variable.name
-    if after.get(name) is none and is_shell_name(name) and not is_transient(name) {
+    if @after.get(name) is none and is_shell_name(name) and not is_transient(name) {
       result.has(:unset(name))
     }
   }
 
   var found = List<Change>()
-  for variable in after.variables() {
-    if before.get(variable.name) == variable.value and not carried.has(variable.name) { continue }
-    if has_zsh_prompt and variable.name == "PROMPT".bytes { continue }
-    if is_for_one_command(variable.name) or not is_transient(variable.name) {
-      found.push(setting(variable, hidden))
-    }
+  for variable in @after.variables() {
+    name = variable.name
+    if @before.get(name) == variable.value and not @carried_names.has(name) { continue }
+    if @has_zsh_prompt and name == "PROMPT".bytes { continue }
+    if is_for_one_command(name) or not is_transient(name) { found.push(setting(variable, hidden)) }
   }
 
-  for variable in before.variables() {
+  for variable in @before.variables() {
     name = variable.name
-    if after.get(name) is none and is_shell_name(name) and not is_transient(name) {
+    if @after.get(name) is none and is_shell_name(name) and not is_transient(name) {
       found.push(:unset(name))
     }
   }
 
   found
+}
+
+pub spec fn Comparison.is_change(self, variable: Variable) -> Bool {
+  (@before.get(variable.name) != variable.value or @carried_names.has(variable.name))
+    and if variable.name == "PROMPT".bytes {
+      not @has_zsh_prompt
+    } else {
+      variable.name == "DISPLAY".bytes or not is_transient(variable.name)
+    }
+}
+
+// The environments do differ in this way, and a value is only left out for the reason that's given.
+spec fn Comparison.is_real(self, change: Change, hidden: Secrets) -> Bool {
+  match change {
+    :set(variable) => is_shell_name(variable.name)
+      and @after.variables().has(variable)
+      and @after.get(variable.name) == variable.value
+      and (@before.get(variable.name) != variable.value or @carried_names.has(variable.name))
+    :unset(name) =>
+      is_shell_name(name) and @before.get(name) is not none and @after.get(name) is none
+    :secret(name) => is_shell_name(name)
+      and @after.get(name) is some(value)
+      and (@before.get(name) != value or @carried_names.has(name))
+      and not is_discreet(:set(Variable { name, value }), hidden)
+    :unsupported(name) => not is_shell_name(name) and @after.get(name) is not none
+  }
 }
 
 // What a command that `had` these has to change in a new terminal, which has the `fresh` ones.
@@ -128,20 +152,6 @@ pub fn function_in(name: [u8]) -> List<u8>? {
   copy try name.strip_prefix("BASH_FUNC_")?.strip_suffix("%%")
 }
 
-pub spec fn is_change(
-  variable: Variable,
-  before: Environment,
-  has_zsh_prompt: Bool,
-  carried: Set<List<u8>>,
-) -> Bool {
-  (before.get(variable.name) != variable.value or carried.has(variable.name))
-    and if variable.name == "PROMPT".bytes {
-      not has_zsh_prompt
-    } else {
-      variable.name == "DISPLAY".bytes or not is_transient(variable.name)
-    }
-}
-
 // It isn't a secret variable, and doesn't hold a copy of one.
 pub spec fn is_discreet(change: Change, hidden: Secrets) -> Bool {
   if change is :set(variable) {
@@ -153,28 +163,6 @@ pub spec fn is_discreet(change: Change, hidden: Secrets) -> Bool {
 
 pub spec fn sets_none_of(change: Change, names: [List<u8>]) -> Bool {
   if change is :set(variable) { not names.has(variable.name) }
-}
-
-// The environments do differ in this way, and a value is only left out for the reason that's given.
-pub spec fn is_real(
-  change: Change,
-  before: Environment,
-  after: Environment,
-  hidden: Secrets,
-  carried: Set<List<u8>>,
-) -> Bool {
-  match change {
-    :set(variable) => is_shell_name(variable.name)
-      and after.variables().has(variable)
-      and after.get(variable.name) == variable.value
-      and (before.get(variable.name) != variable.value or carried.has(variable.name))
-    :unset(name) => is_shell_name(name) and before.get(name) is not none and after.get(name) is none
-    :secret(name) => is_shell_name(name)
-      and after.get(name) is some(value)
-      and (before.get(name) != value or carried.has(name))
-      and not is_discreet(:set(Variable { name, value }), hidden)
-    :unsupported(name) => not is_shell_name(name) and after.get(name) is not none
-  }
 }
 
 // Returns what every command saw, which she probably exported. The rest was probably typed before

@@ -1,7 +1,10 @@
 import ./samples { parsed }
 
 fn changed(before: [Str], after: [Str]) -> List<Change> {
-  between(parsed(before), parsed(after), secrets.find([parsed(before), parsed(after)], []))
+  (first, last, carried_names) = (parsed(before), parsed(after), Set<List<u8>>())
+  Comparison { before: first, after: last, carried_names, has_zsh_prompt: false }.changes(
+    secrets.find([first, last], [])
+  )
 }
 
 fn set(name: Str, value: Str) -> Change { :set(Variable { name: name.bytes, value: value.bytes }) }

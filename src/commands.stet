@@ -1,5 +1,5 @@
 // Decides how a job would be started again, and whether that's sure enough to do unasked.
-import ./changes { Change }
+import ./changes { Change, Comparison }
 import ./environment { Environment, Variable }
 import ./jobs { Job }
 import ./processes { Process }
@@ -247,24 +247,34 @@ spec fn Doubt.is_discreet(self, hidden: Secrets) -> Bool {
 
 // Returns none if there's no telling. A subshell only shows what its shell started with.
 pub fn changes_seen(sighting: Sighting, context: Context) -> List<Change>? {
-  claim if not sighting.process.is_fork
-      and context.baseline is some(before)
-      and sighting.environment is some(after) {
-    result == changes.between(
-      before,
-      after,
-      context.secrets,
-      has_zsh_prompt(sighting, context),
-      context.carried_names,
-    )
+  claim if not sighting.process.is_fork and compare(sighting, context) is some(comparison) {
+    result == comparison.changes(context.secrets)
   } else {
     result is none
   }
 
   if sighting.process.is_fork { return none }
-  is_zshs = has_zsh_prompt(sighting, context)
-  (before, after) = (try context.baseline, try sighting.environment)
-  changes.between(before, after, context.secrets, is_zshs, context.carried_names)
+  compare(sighting, context)?.changes(context.secrets)
+}
+
+// Returns none if its environment or its shell's couldn't be read.
+fn compare(sighting: Sighting, context: Context) -> Comparison? {
+  claim if context.baseline is some(before) and sighting.environment is some(after) {
+    result is some(found)
+      and identical(found.before, before)
+      and identical(found.after, after)
+      and identical(found.carried_names, context.carried_names)
+      and found.has_zsh_prompt == has_zsh_prompt(sighting, context)
+  } else {
+    result is none
+  }
+
+  Comparison {
+    before: try context.baseline,
+    after: try sighting.environment,
+    carried_names: context.carried_names,
+    has_zsh_prompt: has_zsh_prompt(sighting, context),
+  }
 }
 
 // Returns what its own line has to change. The corrections are never exported for its terminal.
@@ -312,15 +322,10 @@ spec fn is_listed(sighting: Sighting, safe: SafeList) -> Bool {
 
 // This tool was started with each of its changed variables that the plan can't hold.
 spec fn has_only_own_secrets(sighting: Sighting, context: Context) -> Bool {
-  context.baseline is some(before)
-    and sighting.environment is some(after)
-    and every variable in after.variables() {
-      if changes.is_change(
-        variable,
-        before,
-        has_zsh_prompt(sighting, context),
-        context.carried_names,
-      ) and not changes.is_discreet(:set(variable), context.secrets) {
+  compare(sighting, context) is some(comparison)
+    and every variable in comparison.after.variables() {
+      if comparison.is_change(variable)
+          and not changes.is_discreet(:set(variable), context.secrets) {
         context.own_environment?.get(variable.name) == variable.value
       }
     }
@@ -388,17 +393,10 @@ spec fn is_only_spaces(argument: [u8]) -> Bool {
 
 // Both environments were read, and no value that's left out had replaced one of the shell's.
 spec fn has_repeatable_environment(sighting: Sighting, context: Context) -> Bool {
-  context.baseline is some(before)
-    and sighting.environment is some(after)
-    and every change in changes.between(
-      before,
-      after,
-      context.secrets,
-      has_zsh_prompt(sighting, context),
-      context.carried_names,
-    ) {
-      if change is :secret(name) {
-        before.get(name) is none or before.get(name) == after.get(name)
+  compare(sighting, context) is some(comparison)
+    and every change in comparison.changes(context.secrets) {
+      if change is :secret(name) and comparison.before.get(name) is some(first) {
+        comparison.after.get(name) == first
       }
     }
 }

@@ -125,7 +125,14 @@ fn take_variables(
 
   own_pid = Process.pid()
   baseline = try proc.start_environment(terminal.shell.pid)
-  found = changes.between(baseline, try own, hidden, carried: carried)
+  comparison = changes.Comparison {
+    before: baseline,
+    after: try own,
+    carried_names: carried,
+    has_zsh_prompt: false,  // Whichever shell set it, a PROMPT's value isn't kept for a terminal.
+  }
+
+  found = comparison.changes(hidden)
   running = terminal.shells() + terminal.jobs.flat_map(job => job.members)
   Variables {
     changes: changes.shared([Set.of(found)]).keys(),
