@@ -180,19 +180,17 @@ pub fn shared(by_command: [Set<Change>]) -> Set<Change> {
     result.is_empty()
   }
 
-  claim if by_command is [only] {
-    every change in only {
-      if is_for_terminal(change) { result.has(change) }
-    }
-  }
-
   first = by_command.first() else return Set()
-  var common = Set<Change>()
-  for change in first {
-    if may_share(change) and by_command.all(each => each.has(change)) { _ = common.add(change) }
+  for_terminal(first.keys().filter(change => by_command.all(each => each.has(change))))
+}
+
+// Returns those that a prompt may be given, each once. The rest only belong on a command's line.
+pub fn for_terminal(all: [Change]) -> Set<Change> {
+  claim every change: Change {
+    result.has(change) == (all.has(change) and is_for_terminal(change))
   }
 
-  common
+  Set.of(all.filter(change => may_share(change)))
 }
 
 pub spec fn is_for_terminal(change: Change) -> Bool {

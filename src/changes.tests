@@ -23,6 +23,7 @@ test "DISPLAY and PROMPT count when they're set, and not when they're missing" {
   name = each("DISPLAY", "PROMPT")
   expect changed(["{name}=a"], ["{name}=b"]) == [set(name, "b")]
   expect changed(["{name}=a"], []) == []
+  expect for_terminal([set(name, "b")]).is_empty()
   expect shared([Set.of([set(name, "b")])]).is_empty()
 }
 

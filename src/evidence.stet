@@ -63,7 +63,7 @@ pub fn weigh(
   newer = witnesses.filter(each => is_newer(each, older))
   kept = noted.changes.filter(change => newer.all(each => may_have(each, change)))
   discreet = kept.map(change => changes.without_secret(change, hidden))
-  Evidence { changes: changes.shared([Set.of(discreet)]), older }
+  Evidence { changes: changes.for_terminal(discreet), older }
 }
 
 // Whether it shows the variables of some time after the note. A subshell only shows its shell's.

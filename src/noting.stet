@@ -132,10 +132,9 @@ fn take_variables(
     has_zsh_prompt: false,  // Whichever shell set it, a PROMPT's value isn't kept for a terminal.
   }
 
-  found = comparison.changes(hidden)
   running = terminal.shells() + terminal.jobs.flat_map(job => job.members)
   Variables {
-    changes: changes.shared([Set.of(found)]).keys(),
+    changes: changes.for_terminal(comparison.changes(hidden)).keys(),
     shell: shell.identity(),
     stack_address: shell.stack_address,
     outer_stack_address: terminal.shell.stack_address,
