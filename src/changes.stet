@@ -1,4 +1,5 @@
-// How a command's environment differs from the one that its shell started with.
+// How a process's environment differs from the one that its shell started with, and which of those
+// changes a terminal's prompt may be given.
 import ./environment { Environment, Variable }
 import ./secrets { Secrets }
 
@@ -106,44 +107,6 @@ spec fn Comparison.is_real(self, change: Change, hidden: Secrets) -> Bool {
   }
 }
 
-// What a command that `had` these has to change in a new terminal, which has the `fresh` ones.
-pub fn corrections(fresh: Environment, had: Environment, hidden: Secrets) -> List<Change> {
-  claim every change in result { is_discreet(change, hidden) }
-  claim every change in result {
-    if change is :set(variable) { had.variables().has(variable) }
-  }
-
-  claim every name in lacked(fresh, had) {
-    if can_unset(name) { result.has(:unset(name)) }
-  }
-
-  claim if own_path(fresh, had) is some(path) and is_discreet(:set(path), hidden) {
-    result.has(:set(path))
-  }
-
-  var found = lacked(fresh, had).filter(name => can_unset(name)).map(name => Change.unset(name))
-  if own_path(fresh, had) is some(path) { found.push(setting(path, hidden)) }
-  found
-}
-
-// Returns the names that are only in `fresh`, apart from the new login's and the plan's own.
-pub fn lacked(fresh: Environment, had: Environment) -> List<List<u8>> {
-  claim every name in result { had.get(name) is none }
-  claim every variable in fresh.variables() {
-    had.get(variable.name) is not none or is_transient(variable.name) or result.has(variable.name)
-  }
-
-  fresh.variables()
-    .map(variable => variable.name)
-    .filter(name => had.get(name) is none and not is_transient(name))
-}
-
-// Returns none if it had no PATH, or the same one.
-pub fn own_path(fresh: Environment, had: Environment) -> Variable? {
-  value = try had.get("PATH")
-  if fresh.get("PATH") == value { none } else { Variable { name: "PATH".bytes, value } }
-}
-
 // Bash passes on a variable with any other name, such as a.b, and has no way to remove it.
 pub fn can_unset(name: [u8]) -> Bool { is_shell_name(name) or function_in(name) is not none }
 
@@ -213,7 +176,8 @@ pub fn without_secret(change: Change, hidden: Secrets) -> Change {
   if is_secret(variable, hidden) { :secret(variable.name) } else { change }
 }
 
-fn setting(variable: Variable, hidden: Secrets) -> Change {
+// Returns the change that sets it, or that only names it if a plan can't.
+pub fn setting(variable: Variable, hidden: Secrets) -> Change {
   if not is_shell_name(variable.name) { return :unsupported(variable.name) }
   if is_secret(variable, hidden) { :secret(variable.name) } else { :set(variable) }
 }

@@ -1,5 +1,6 @@
 // Decides how a job would be started again, and whether that's sure enough to do unasked.
 import ./changes { Change, Comparison }
+import ./corrections
 import ./environment { Environment, Variable }
 import ./jobs { Job }
 import ./processes { Process }
@@ -282,16 +283,16 @@ pub fn line_changes(sighting: Sighting, context: Context) -> List<Change> {
   claim every change: Change {
     result.has(change)
       == (changes_seen(sighting, context) is some(seen)
-        and (seen.has(change) or corrections(sighting, context).has(change)))
+        and (seen.has(change) or corrections_of(sighting, context).has(change)))
   }
 
   seen = changes_seen(sighting, context) else return []
-  Set.of(seen + corrections(sighting, context)).keys()
+  Set.of(seen + corrections_of(sighting, context)).keys()
 }
 
-fn corrections(sighting: Sighting, context: Context) -> List<Change> {
+fn corrections_of(sighting: Sighting, context: Context) -> List<Change> {
   (some(fresh), some(had)) = (context.own_environment, sighting.environment) else return []
-  changes.corrections(fresh, had, context.secrets)
+  corrections.needed(fresh, had, context.secrets)
 }
 
 // In zsh, PROMPT is the shell's own prompt. A bash that's started from there passes it on.
@@ -380,8 +381,8 @@ spec fn is_certain(sighting: Sighting, context: Context) -> Bool {
 spec fn is_correctable(sighting: Sighting, context: Context) -> Bool {
   context.own_environment is some(fresh)
     and if sighting.environment is some(had) {
-      (every name in changes.lacked(fresh, had) { changes.can_unset(name) })
-        and if changes.own_path(fresh, had) is some(path) {
+      (every name in corrections.lacked(fresh, had) { changes.can_unset(name) })
+        and if corrections.own_path(fresh, had) is some(path) {
           changes.is_discreet(:set(path), context.secrets)
         }
     }
@@ -489,9 +490,9 @@ fn correction_doubts(sighting: Sighting, context: Context) -> List<Doubt> {
 
   fresh = context.own_environment else return [:no_own_environment]
   had = sighting.environment else return []
-  stuck = changes.lacked(fresh, had).filter(name => not changes.can_unset(name))
+  stuck = corrections.lacked(fresh, had).filter(name => not changes.can_unset(name))
   var doubts = stuck.map(name => Doubt.cannot_unset(name))
-  if changes.own_path(fresh, had) is some(path) and changes.is_secret(path, context.secrets) {
+  if corrections.own_path(fresh, had) is some(path) and changes.is_secret(path, context.secrets) {
     doubts.push(:secret_unmatched(path.name))
   }
 
