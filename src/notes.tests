@@ -51,3 +51,26 @@ test "a note in the first layout keeps both kinds of name" {
     },
   }
 }
+
+test "a note is saved in the second layout, byte for byte" {
+  shell = Identity { pid: 10, start_time: 5 }
+  note = Note {
+    words: ["one".bytes],
+    secret_names: ["SITE".bytes],
+    exempt_names: ["MAX_TOKENS".bytes],
+    variables: Variables {
+      changes: [:set(environment.Variable { name: "MAX_TOKENS".bytes, value: "9".bytes })],
+      shell,
+      stack_address: 7,
+      outer_stack_address: 8,
+      older: [shell],
+      awaits_job: true,
+    },
+    carried_names: ["SEED".bytes],
+  }
+
+  hex = "610d68c5860000694b8953f380558e3df602861d0e0154b36d267b63ece0eda1026294cade0a0501080761c1"
+    + "24c182df3094914a4d41585f544f4b454e534139826294cade0a05614453454544614453495445614a4d4158"
+    + "5f544f4b454e5361436f6e65"
+  expect codec.hex(encode(note)) == hex
+}
