@@ -3,6 +3,7 @@ import file_details
 import io
 import settings
 import ./jobs { Terminal }
+import ./note_format
 import ./notes { Note }
 
 pub type Stored = absent | found(Note) | faulty(Fault)
@@ -24,7 +25,7 @@ pub fn read(terminal: Terminal) -> Stored {
   claim never uses files except [files.read]
 
   saved = contents(terminal) catch _ { return :faulty(:unreadable) }
-  note = notes.decode(saved else return :absent) else return :faulty(:damaged)
+  note = note_format.decode(saved else return :absent) else return :faulty(:damaged)
   :found(note)
 }
 
@@ -57,7 +58,7 @@ pub fn save(terminal: Terminal, note: Note) {
     io.remove_tree(file)
   }
 
-  io.save_private(file, notes.encode(note))
+  io.save_private(file, note_format.encode(note))
 }
 
 pub fn remove(terminal: Terminal) { io.remove_tree(file_in(needed_folder(), terminal)) }

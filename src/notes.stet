@@ -1,6 +1,4 @@
 // What she has noted about a terminal.
-import bytes { Bytes }
-import crc
 import ./changes { Change }
 import ./environment { Environment }
 import ./jobs { Job }
@@ -31,44 +29,6 @@ pub data Variables {
   awaits_job: Bool = false,
 }
 
-pub Note is Bytes {
-  is_saved = true
-  version = 2
-
-  fn upgrade(take old: NoteV1) -> Note {
-    Note {
-      words: old.words,
-      secret_names: old.secret_names,
-      exempt_names: old.variables?.exempt_names else [],
-      variables: old.variables.map(noted => Variables {
-        changes: noted.changes,
-        shell: noted.shell,
-        stack_address: noted.stack_address,
-        older: noted.older,
-        awaits_job: noted.awaits_job,
-      }),
-    }
-  }
-}
-
-// The first layout kept the --not-secret names with the variables.
-data NoteV1 {
-  words: List<List<u8>> = [],
-  secret_names: List<List<u8>> = [],
-  variables: VariablesV1? = none,
-}
-
-data VariablesV1 {
-  changes: List<Change>,
-  exempt_names: List<List<u8>>,
-  shell: Identity,
-  stack_address: Int,
-  older: List<Identity>,
-  awaits_job: Bool = false,
-}
-
-pub NoteV1 is Bytes
-
 pub fn Note.text(self) -> List<u8> { @words.join(" ") }
 
 // Counts the job that it was waiting for, if any, as older. The jobs are in order of age.
@@ -97,19 +57,6 @@ pub fn Note.carried_into(self, outer: Process) -> Set<List<u8>> {
 fn Variables.predates(self, outer: Process) -> Bool {
   if @shell == outer.identity() { return @stack_address != outer.stack_address }
   @outer_stack_address is some(address) and address != outer.stack_address
-}
-
-// A checksum comes first, so that a changed byte is noticed as well as a missing one.
-pub fn encode(note: Note) -> List<u8> {
-  body = bytes.encode(note)
-  concat([crc.crc32(0, body).be_bytes(), body])
-}
-
-// Returns none if it's damaged.
-pub fn decode(saved: [u8]) -> Note? {
-  checksum = try saved.be32(0)
-  if checksum != crc.crc32(0, saved[4..]) { return none }
-  bytes.try_decode<Note>(saved[4..])
 }
 
 // Returns these names and its own, apart from any that she has now exempted.
