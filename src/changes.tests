@@ -3,7 +3,7 @@ import ./samples { parsed }
 fn changed(before: [Str], after: [Str]) -> List<Change> {
   (first, last, carried_names) = (parsed(before), parsed(after), Set<List<u8>>())
   Comparison { before: first, after: last, carried_names, has_zsh_prompt: false }.changes(
-    secrets.find([first, last], [])
+    secrets.find([first, last])
   )
 }
 

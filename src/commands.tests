@@ -11,7 +11,7 @@ fn context() -> Context {
     shell: process(10),
     baseline: parsed([]),
     safe_list: safe_list.parse("less\nvim"),
-    secrets: secrets.find([], []),
+    secrets: secrets.find([]),
     own_environment: parsed([]),
   }
 }
@@ -102,11 +102,7 @@ test "a command is doubtful if a new shell would give it a different secret" {
   before = parsed(["DB_PASS=test"])
   after = parsed(["DB_PASS=live"])
   sighting = Sighting { ..vim(), environment: after }
-  around = Context {
-    ..context(),
-    secrets: secrets.find([before, after], []),
-    own_environment: after,
-  }
+  around = Context { ..context(), secrets: secrets.find([before, after]), own_environment: after }
 
   expect reviewed([sighting], around).doubts.is_empty()
   own_environment = each(before, parsed([]))
@@ -120,7 +116,7 @@ test "a command is doubtful if a new shell would give it a different secret" {
 
 test "a secret is masked in the name of a process or of a redirected file" {
   after = parsed(["KEY=hunter2"])
-  around = Context { ..context(), secrets: secrets.find([after], []) }
+  around = Context { ..context(), secrets: secrets.find([after]) }
   named = Process { ..process(11), name: "hunter2".bytes }
   streams = Streams {
     ..vim().streams,
@@ -142,7 +138,7 @@ fn reviewed_beside(fresh: [Str], had: [Str]) -> Command {
   around = Context {
     ..context(),
     baseline: parsed(had),
-    secrets: secrets.find([parsed(fresh), parsed(had)], []),
+    secrets: secrets.find([parsed(fresh), parsed(had)]),
     own_environment: parsed(fresh),
   }
 

@@ -12,6 +12,7 @@ import system
 import ./files
 import ./note_files { Fault }
 import ./noting
+import ./overrides { Overrides }
 import ./plan { Plan }
 import ./processes { Pid }
 import ./quoting
@@ -21,11 +22,11 @@ import ./script
 
 // Records what's running in your terminals, and writes a script that reopens them.
 data Options {
-  pids: List<Pid>,      // the process numbers of the terminals' shells
-  output: cli.File?,    // save the script in this new file, in place of printing it
-  safe: cli.File?,      // the programs to enable, one on each line (default: ~/.config/forty/safe)
-  secrets: List<Text>,  // leave this variable out, as well as those that look secret
-  exempt: List<Text>,   // keep this variable, even if it looks secret
+  pids: List<Pid>,     // the process numbers of the terminals' shells
+  output: cli.File?,   // save the script in this new file, in place of printing it
+  safe: cli.File?,     // the programs to enable, one on each line (default: ~/.config/forty/safe)
+  secret: List<Text>,  // leave this variable out, as well as those that look secret
+  exempt: List<Text>,  // keep this variable, even if it looks secret
   command: Command?,
 }
 
@@ -33,7 +34,7 @@ Options is cli.Cli {
   pids as "PID",
   output as "-o --output FILE",
   safe as "--safe FILE",
-  secrets as "--secret NAME",
+  secret as "--secret NAME",
   exempt as "--not-secret NAME",
   command as "COMMAND"
 }
@@ -86,9 +87,13 @@ fn Options.misuse(self) -> LogLine? {
 
   match command {
     :note(text, given) if given.clear and not text.is_empty() => "--clear takes no text"
-    :notes if not @secrets.is_empty() or not @exempt.is_empty() => "notes takes no options"
+    :notes if not @secret.is_empty() or not @exempt.is_empty() => "notes takes no options"
     else => none
   }
+}
+
+fn Options.overrides(self) -> Overrides {
+  Overrides { secret: raw_bytes(@secret), exempt: raw_bytes(@exempt) }
 }
 
 fn raw_bytes(arguments: [Text]) -> List<List<u8>> {
@@ -141,15 +146,17 @@ fn run(options: Options) -> u8 {
   // The recording is of what she asked for.
   claim before recording.record(pids, policy) {
     pids == options.pids.map(pid => Int(pid))
-      and (every name in options.secrets { policy.secret_names.has(system.raw_name_bytes(name)) })
-      and policy.exempt_names == options.exempt.map(name => system.raw_name_bytes(name))
+      and (every name in options.secret {
+        policy.overrides.secret.has(system.raw_name_bytes(name))
+      })
+      and policy.overrides.exempt == options.exempt.map(name => system.raw_name_bytes(name))
       and last read_safe_list returned safe
       and policy.safe_list == safe
   }
 
   // Nothing is recorded if she has said both that a name is secret and that it isn't.
   claim before recording.record(_, _) {
-    every name in options.exempt { not options.secrets.has(name) }
+    every name in options.exempt { not options.secret.has(name) }
   }
 
   // What's saved or printed is the script for that recording.
@@ -169,14 +176,13 @@ fn run(options: Options) -> u8 {
       and recorded.terminals().all(terminal => terminal.note_fault is none)
   }
 
-  if options.exempt.first_where(name => options.secrets.has(name)) is some(name) {
+  if options.exempt.first_where(name => options.secret.has(name)) is some(name) {
     return report_clash(name)
   }
 
   policy = recording.Policy {
     safe_list: read_safe_list(options.safe),
-    secret_names: raw_bytes(options.secrets),
-    exempt_names: raw_bytes(options.exempt),
+    overrides: options.overrides(),
     home: home_folder(),
   }
 
@@ -203,7 +209,7 @@ fn run(options: Options) -> u8 {
 }
 
 fn run_note(text: [Text], given: NoteOptions, options: Options) -> u8 {
-  if options.exempt.first_where(name => options.secrets.has(name)) is some(name) {
+  if options.exempt.first_where(name => options.secret.has(name)) is some(name) {
     return report_clash(name)
   }
 
@@ -216,8 +222,7 @@ fn run_note(text: [Text], given: NoteOptions, options: Options) -> u8 {
   noting.make(noting.Request {
     target,
     words: raw_bytes(text),
-    secret_names: raw_bytes(options.secrets),
-    exempt_names: raw_bytes(options.exempt),
+    overrides: options.overrides(),
     awaits_job: given.ahead,
   })
 

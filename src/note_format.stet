@@ -4,11 +4,13 @@ import bytes { Bytes }
 import crc
 import ./changes { Change }
 import ./notes { Note, Variables }
+import ./overrides { Overrides }
 import ./processes { Identity }
 
 // A checksum comes first, so that a changed byte is noticed as well as a missing one.
 pub fn encode(note: Note) -> List<u8> {
-  Note { words, secret_names, exempt_names, variables, carried_names } = note
+  Note { words, overrides, variables, carried_names } = note
+  Overrides { secret: secret_names, exempt: exempt_names } = overrides
   body = bytes.encode(NoteV2 { words, secret_names, exempt_names, variables, carried_names })
   concat([crc.crc32(0, body).be_bytes(), body])
 }
@@ -19,7 +21,8 @@ pub fn decode(saved: [u8]) -> Note? {
   if checksum != crc.crc32(0, saved[4..]) { return none }
   NoteV2 { words, secret_names, exempt_names, variables, carried_names } =
     try bytes.try_decode<NoteV2>(saved[4..])
-  Note { words, secret_names, exempt_names, variables, carried_names }
+  overrides = Overrides { secret: secret_names, exempt: exempt_names }
+  Note { words, overrides, variables, carried_names }
 }
 
 data NoteV2 {

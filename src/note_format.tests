@@ -17,8 +17,7 @@ test "a note in the first layout keeps both kinds of name" {
   shell = Identity { pid: 10, start_time: 5 }
   expect decode(codec.from_hex(hex) else panic("it's hex")) == Note {
     words: ["one".bytes],
-    secret_names: ["SITE".bytes],
-    exempt_names: ["MAX_TOKENS".bytes],
+    overrides: Overrides { secret: ["SITE".bytes], exempt: ["MAX_TOKENS".bytes] },
     variables: Variables {
       changes: [:set(Variable { name: "MAX_TOKENS".bytes, value: "9".bytes })],
       shell,
@@ -33,8 +32,7 @@ test "a note is saved in the second layout, byte for byte" {
   shell = Identity { pid: 10, start_time: 5 }
   note = Note {
     words: ["one".bytes],
-    secret_names: ["SITE".bytes],
-    exempt_names: ["MAX_TOKENS".bytes],
+    overrides: Overrides { secret: ["SITE".bytes], exempt: ["MAX_TOKENS".bytes] },
     variables: Variables {
       changes: [:set(Variable { name: "MAX_TOKENS".bytes, value: "9".bytes })],
       shell,

@@ -2,14 +2,14 @@
 import ./changes { Change }
 import ./environment { Environment }
 import ./jobs { Job }
+import ./overrides { Overrides }
 import ./processes { Identity, Process }
 import ./quoting
 import ./secrets { Secrets }
 
 pub data Note {
-  words: List<List<u8>> = [],         // kept apart, since a secret is found in them as in arguments
-  secret_names: List<List<u8>> = [],  // those that she gave it by --secret
-  exempt_names: List<List<u8>> = [],  // and by --not-secret
+  words: List<List<u8>> = [],  // kept apart, since a secret is found in them as in arguments
+  overrides: Overrides = Overrides {},
   variables: Variables? = none,
   // Those that were noted before an `exec` replaced the outermost shell. They outlast the
   // variables, since a command may still have one that the prompt has lost.
@@ -59,30 +59,13 @@ fn Variables.predates(self, outer: Process) -> Bool {
   @outer_stack_address is some(address) and address != outer.stack_address
 }
 
-// Returns these names and its own, apart from any that she has now exempted.
-pub fn Note.secret_names_with(self, declared: [List<u8>], exempt: [List<u8>]) -> List<List<u8>> {
-  claim every name in declared { result.has(name) }
-  claim every name in @secret_names { exempt.has(name) or result.has(name) }
-
-  Set.of(@secret_names.filter(name => not exempt.has(name)) + declared).keys()
-}
-
-// Returns these names and its own, apart from any that are to be secret.
-pub fn Note.exempt_names_with(self, exempt: [List<u8>], secret: [List<u8>]) -> List<List<u8>> {
-  claim every name: List<u8> {
-    result.has(name) == ((@exempt_names.has(name) or exempt.has(name)) and not secret.has(name))
-  }
-
-  Set.of(@exempt_names + exempt).keys().filter(name => not secret.has(name))
-}
-
 // Returns the variables that it shows, to be searched for secrets.
-pub fn Note.environments(self, declared: [List<u8>]) -> List<Environment> {
+pub fn Note.environments(self, given: Overrides) -> List<Environment> {
   claim @is_among(result)
 
   // It makes no difference to the text whether she put quotes around it.
   arguments = (@words + @text().words().map(word => copy word)).filter(each => not is_masked(each))
-  var found = arguments.filter_map(each => secrets.assignment(each, declared))
+  var found = arguments.filter_map(each => secrets.assignment(each, given))
   for change in @variables?.changes else [] {
     if change is :set(variable) { found.push(environment.only(variable)) }
   }
@@ -101,15 +84,10 @@ pub spec fn Note.is_among(self, all: [Environment]) -> Bool {
 }
 
 // Each of its variables that's secret by these options has been found.
-pub spec fn Note.is_covered(
-  self,
-  hidden: Secrets,
-  declared: [List<u8>],
-  exempt: [List<u8>],
-) -> Bool {
+pub spec fn Note.is_covered(self, hidden: Secrets, given: Overrides) -> Bool {
   if @variables is some(noted) {
     every change in noted.changes {
-      if change is :set(variable) and secrets.is_secret_itself(variable, declared, exempt) {
+      if change is :set(variable) and secrets.is_secret_itself(variable, given) {
         hidden.variables.has(variable)
       }
     }
@@ -132,7 +110,7 @@ pub spec fn Note.has_no_value_for(self, name: [u8]) -> Bool {
 }
 
 pub spec fn Note.is_discreet(self, hidden: Secrets) -> Bool {
-  Note { words, secret_names: _, exempt_names: _, variables, carried_names: _ } = self
+  Note { words, overrides: _, variables, carried_names: _ } = self
   secrets.are_clean(words, hidden)
     and if variables is some(noted) {
       every change in noted.changes { changes.is_discreet(change, hidden) }
@@ -141,7 +119,7 @@ pub spec fn Note.is_discreet(self, hidden: Secrets) -> Bool {
 
 pub fn Note.without_secrets(self, hidden: Secrets) -> Note {
   claim result.is_discreet(hidden)
-  claim result.secret_names == @secret_names and result.exempt_names == @exempt_names
+  claim result.overrides == @overrides
   claim if result.variables is some(after) {
     @variables is some(before) and every change in after.changes {
       if change is :set(_) { before.changes.has(change) }

@@ -1,6 +1,7 @@
-fn masked(words: [Str], declared: [List<u8>] = []) -> Text {
+fn masked(words: [Str], secret: [List<u8>] = []) -> Text {
+  given = Overrides { secret }
   note = Note { words: words.map(word => copy word.bytes) }
-  note.without_secrets(secrets.find(note.environments(declared), declared)).text().utf8_lossy()
+  note.without_secrets(secrets.find(note.environments(given), given)).text().utf8_lossy()
 }
 
 test "a secret that's only in the text is hidden, with or without quotes" {
@@ -19,5 +20,5 @@ test "a secret is hidden whether it's the text or its escapes that spell it" {
   note = Note { words: ["a one\ttwo b".bytes] }
   (value, expected) = each(("one\ttwo", "a <KEY> b"), (`one\ttwo`, "<...>"))
   key = environment.only(environment.Variable { name: "KEY".bytes, value: value.bytes })
-  expect note.shown(secrets.find([key], [])).utf8_lossy() == expected
+  expect note.shown(secrets.find([key])).utf8_lossy() == expected
 }

@@ -5,6 +5,7 @@ import ./environment { Environment }
 import ./jobs { Terminal }
 import ./note_files { Stored }
 import ./notes { Note, Variables }
+import ./overrides { Overrides }
 import ./plan { SkipReason }
 import ./proc
 import ./processes
@@ -14,8 +15,7 @@ import ./secrets { Secrets }
 pub data Request {
   target: Int?,           // a process in the terminal, unless that's the one where this was typed
   words: List<List<u8>>,  // with none, the text stays
-  secret_names: List<List<u8>>,
-  exempt_names: List<List<u8>>,
+  overrides: Overrides,
   awaits_job: Bool,
 }
 
@@ -44,7 +44,8 @@ pub fn make(request: Request) {
     if note.variables is some(noted) {
       every change in noted.changes {
         if change is :set(variable) {
-          not secrets.is_secret_itself(variable, request.secret_names, note.exempt_names)
+          not request.overrides.secret.has(variable.name)
+            and not secrets.is_secret_itself(variable, note.overrides)
         }
       }
     }
@@ -52,11 +53,11 @@ pub fn make(request: Request) {
 
   // That goes for a name that she gave to an earlier note too, unless she's now taking it back.
   claim before note_files.save(_, note) {
-    every name in note.secret_names { note.has_no_value_for(name) }
+    every name in note.overrides.secret { note.has_no_value_for(name) }
   }
 
   claim before note_files.save(_, note) {
-    last earlier_note returned earlier and keeps_names(note, earlier, request)
+    last earlier_note returned earlier and keeps_names(note, earlier, request.overrides)
   }
 
   // Another terminal isn't given this one's variables.
@@ -76,12 +77,11 @@ pub fn make(request: Request) {
   // Variables that are about to be replaced may still show a secret that's in the text.
   var draft = copy earlier else Note {}
   if not request.words.is_empty() { draft.words = request.words }
-  draft.secret_names = draft.secret_names_with(request.secret_names, request.exempt_names)
-  draft.exempt_names = draft.exempt_names_with(request.exempt_names, draft.secret_names)
+  draft.overrides = draft.overrides.updated_by(request.overrides)
   carried = draft.carried_into(terminal.shell)
   draft.carried_names = carried.keys()
   own = proc.start_environment(Process.pid())
-  hidden = recording.secrets_beside(terminal, draft, own, draft.secret_names, draft.exempt_names)
+  hidden = recording.secrets_beside(terminal, draft, own)
   if shell is some(found) {
     draft.variables = take_variables(terminal, found, own, carried, request, hidden)
   }
@@ -93,14 +93,13 @@ pub fn make(request: Request) {
 }
 
 // Each name lasts until she gives it to the other option, and the note has no others.
-spec fn keeps_names(note: Note, earlier: Note?, request: Request) -> Bool {
+spec fn keeps_names(note: Note, earlier: Note?, given: Overrides) -> Bool {
   every name: List<u8> {
-    was_secret = earlier is some(kept) and kept.secret_names.has(name)
-    was_exempt = earlier is some(kept) and kept.exempt_names.has(name)
-    is_secret =
-      request.secret_names.has(name) or (was_secret and not request.exempt_names.has(name))
-    is_exempt = not is_secret and (request.exempt_names.has(name) or was_exempt)
-    note.secret_names.has(name) == is_secret and note.exempt_names.has(name) == is_exempt
+    was_secret = earlier is some(kept) and kept.overrides.secret.has(name)
+    was_exempt = earlier is some(kept) and kept.overrides.exempt.has(name)
+    is_secret = given.secret.has(name) or (was_secret and not given.exempt.has(name))
+    is_exempt = not is_secret and (given.exempt.has(name) or was_exempt)
+    note.overrides.secret.has(name) == is_secret and note.overrides.exempt.has(name) == is_exempt
   }
 }
 

@@ -7,6 +7,7 @@ import ./evidence { Evidence }
 import ./jobs
 import ./note_files { Stored }
 import ./notes { Note }
+import ./overrides { Overrides }
 import ./plan { Plan, Skipped }
 import ./proc
 import ./processes
@@ -15,12 +16,7 @@ import ./safe_list { SafeList }
 import ./secrets { Secrets }
 import ./windows
 
-pub data Policy {
-  safe_list: SafeList,
-  secret_names: List<List<u8>>,
-  exempt_names: List<List<u8>> = [],  // those that she has said aren't secret
-  home: List<u8>?,
-}
+pub data Policy { safe_list: SafeList, overrides: Overrides, home: List<u8>? }
 
 // What could be seen of a terminal, before anything is decided.
 type Observation {
@@ -59,7 +55,7 @@ pub fn record(pids: [Int], policy: Policy) -> Plan {
   // The harm: a variable that she named by --secret is written with its value.
   claim if succeeds {
     every project in result.projects {
-      every terminal in project.terminals { terminal.sets_none_of(policy.secret_names) }
+      every terminal in project.terminals { terminal.sets_none_of(policy.overrides.secret) }
     }
   }
 
@@ -102,21 +98,16 @@ pub fn secrets_beside(
   terminal: jobs.Terminal,
   note: Note,
   own_environment: Environment?,
-  secret_names: [List<u8>],
-  exempt_names: [List<u8>],
 ) -> Secrets {
-  claim if succeeds { note.is_covered(result, secret_names, exempt_names) }
-  claim if succeeds and own_environment is some(own) {
-    result.covers(own, secret_names, exempt_names)
-  }
+  claim if succeeds { note.is_covered(result, note.overrides) }
+  claim if succeeds and own_environment is some(own) { result.covers(own, note.overrides) }
 
   // This tool's arguments are the note's words, which the note knows how to read.
   own_pid = Process.pid()
   hers = terminal.jobs.filter(job => job.members.any(member => member.pid != own_pid))
   var seen = observe(jobs.Terminal { ..terminal, jobs: hers }, none)
   seen.stored = :found(note)
-  policy = Policy { safe_list: SafeList {}, secret_names, exempt_names, home: none }
-  Survey { observations: [seen], own_pid, own_environment }.secrets(policy)
+  Survey { observations: [seen], own_pid, own_environment }.secrets(note.overrides)
 }
 
 fn decide(survey: Survey, policy: Policy) -> List<plan.Project> {
@@ -132,7 +123,7 @@ fn decide(survey: Survey, policy: Policy) -> List<plan.Project> {
           terminal,
           seen,
           survey.own_pid,
-          survey.context(seen, survey.secrets(policy), policy),
+          survey.context(seen, survey.secrets(policy.overrides), policy),
         )
       }
     }
@@ -140,27 +131,26 @@ fn decide(survey: Survey, policy: Policy) -> List<plan.Project> {
 
   // A secret that's seen in any terminal is in none of them.
   claim every project in result {
-    every terminal in project.terminals { terminal.is_discreet(survey.secrets(policy)) }
+    every terminal in project.terminals { terminal.is_discreet(survey.secrets(policy.overrides)) }
   }
 
   claim every project in result {
-    every terminal in project.terminals { terminal.sets_none_of(policy.secret_names) }
+    every terminal in project.terminals { terminal.sets_none_of(policy.overrides.secret) }
   }
 
-  hidden = survey.secrets(policy)
+  hidden = survey.secrets(policy.overrides)
   terminals = survey.observations.map(
     seen => plan_terminal(seen, survey.own_pid, survey.context(seen, hidden, policy), policy)
   )
   prove every at, seen in survey.observations {
-    terminals[at].sets_none_of(policy.secret_names)
+    terminals[at].sets_none_of(policy.overrides.secret)
   } by {
     secret_names_are_never_set(
       terminals[at],
       seen,
       survey.own_pid,
       survey.context(seen, hidden, policy),
-      policy.secret_names,
-      policy.exempt_names,
+      policy.overrides,
     )
   }
 
@@ -175,58 +165,52 @@ fn decide(survey: Survey, policy: Policy) -> List<plan.Project> {
 
 // A secret that shows in one place is hidden everywhere. It may be an argument of a command such
 // as sudo, whose own environment can't be read.
-fn Survey.secrets(self, policy: Policy) -> Secrets {
-  claim if @own_environment is some(own) {
-    result.covers(own, policy.secret_names, policy.exempt_names)
-  }
+fn Survey.secrets(self, given: Overrides) -> Secrets {
+  claim if @own_environment is some(own) { result.covers(own, given) }
 
   claim every seen in @observations {
-    every found in seen.environments() {
-      result.covers(found, policy.secret_names, policy.exempt_names)
-    }
+    every found in seen.environments() { result.covers(found, given) }
   }
 
   // A variable that she named is just as secret when it's an argument, as in `sudo KEY=x cmd`.
   claim every argument in @arguments() {
-    if argument.cut('=') is (name, some(value)) and policy.secret_names.has(name) {
+    if argument.cut('=') is (name, some(value)) and given.secret.has(name) {
       result.variables.has(Variable { name, value })
     }
   }
 
   // Or when it's in a note.
   claim every seen in @observations {
-    if seen.stored is :found(note) {
-      note.is_covered(result, policy.secret_names, policy.exempt_names)
-    }
+    if seen.stored is :found(note) { note.is_covered(result, given) }
   }
 
-  assigned = @arguments().filter_map(each => secrets.assignment(each, policy.secret_names))
-  noted = @note_environments(policy.secret_names)
-  known = @observations.flat_map(seen => seen.left_out_by_note(policy.exempt_names))
-  secrets.find(@environments() + assigned + noted, policy.secret_names, policy.exempt_names, known)
+  assigned = @arguments().filter_map(each => secrets.assignment(each, given))
+  noted = @note_environments(given)
+  known = @observations.flat_map(seen => seen.left_out_by_note(given))
+  secrets.find(@environments() + assigned + noted, given, known)
 }
 
-fn Survey.note_environments(self, declared: [List<u8>]) -> List<Environment> {
+fn Survey.note_environments(self, given: Overrides) -> List<Environment> {
   claim every seen in @observations {
     if seen.stored is :found(note) { note.is_among(result) }
   }
 
   var all = List<Environment>()
   for seen in @observations {
-    if seen.stored is :found(note) { all += note.environments(declared) }
+    if seen.stored is :found(note) { all += note.environments(given) }
   }
 
   all
 }
 
 // What a note's --secret left out mustn't come back by way of a command in that terminal.
-fn Observation.left_out_by_note(self, exempt_names: [List<u8>]) -> List<Variable> {
-  names = @stored.note()?.secret_names_with([], exempt_names) else []
-  if names.is_empty() { return [] }
+fn Observation.left_out_by_note(self, given: Overrides) -> List<Variable> {
+  standing = @stored.note()?.overrides.yielding_to(given) else return []
+  if standing.secret.is_empty() { return [] }
   arguments = @members().flat_map(member => member.arguments)
-  (@environments() + arguments.filter_map(each => secrets.assignment(each, names)))
+  (@environments() + arguments.filter_map(each => secrets.assignment(each, standing)))
     .flat_map(found => found.variables())
-    .filter(variable => names.has(variable.name))
+    .filter(variable => standing.secret.has(variable.name))
 }
 
 fn Survey.environments(self) -> List<Environment> {
@@ -474,7 +458,7 @@ fn plan_terminal(
   }
 
   (shared, later) = exports(seen, own_pid, context)
-  note = seen.stored.note().map(found => shown_note(found, context.secrets, policy))
+  note = seen.stored.note().map(found => shown_note(found, context.secrets, policy.overrides))
   window_name = windows.name(note?.text else [], reviewed, seen.folder, context.secrets)
   plan.Terminal {
     pid: terminal.shell.pid,
@@ -513,16 +497,15 @@ fn exports(
   (shared, (at_prompt?.keys() else []).filter(change => not shared.has(change)))
 }
 
-fn shown_note(note: Note, hidden: Secrets, policy: Policy) -> plan.ShownNote {
+fn shown_note(note: Note, hidden: Secrets, given: Overrides) -> plan.ShownNote {
   claim result.text == note.shown(hidden)
 
   // A recording's --not-secret takes back nothing that she told the note.
-  secret_names = note.secret_names_with(policy.secret_names, [])
-  exempt_names = note.exempt_names_with(policy.exempt_names, secret_names)
+  both = note.overrides.joined_with(given)
   plan.ShownNote {
     text: note.shown(hidden),
-    options: secret_names.map(name => concat(["--secret=", name]))
-      + exempt_names.map(name => concat(["--not-secret=", name])),
+    options: both.secret.map(name => concat(["--secret=", name]))
+      + both.exempt.map(name => concat(["--not-secret=", name])),
   }
 }
 
@@ -737,17 +720,17 @@ proof fn secret_names_are_never_set(
   seen: Observation,
   own_pid: Int,
   context: commands.Context,
-  names: [List<u8>],
-  exempt: [List<u8>],
+  given: Overrides,
 ) {
   require is_record_of(terminal, seen, own_pid, context)
   require every sighting in seen.members() + seen.inner_shells {
-    if sighting.environment is some(found) { context.secrets.covers(found, names, exempt) }
+    if sighting.environment is some(found) { context.secrets.covers(found, given) }
   }
 
-  require if seen.stored is :found(note) { note.is_covered(context.secrets, names, exempt) }
-  claim terminal.sets_none_of(names)
+  require if seen.stored is :found(note) { note.is_covered(context.secrets, given) }
+  claim terminal.sets_none_of(given.secret)
 
+  names = given.secret
   prove every sighting in seen.members() + seen.inner_shells {
     shows_no_value_for(sighting, context, names)
   }

@@ -122,8 +122,7 @@ fn script_with(source: Source, copied: Copied, value: [u8], exempt: [List<u8>] =
 
   policy = Policy {
     safe_list: safe_list.parse("vim"),
-    secret_names: ["LAB".bytes],
-    exempt_names: exempt,
+    overrides: Overrides { secret: ["LAB".bytes], exempt },
     home: none,
   }
 

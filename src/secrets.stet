@@ -1,6 +1,7 @@
 // Decides which variables are secret. It leans toward secrecy, since the plan names what it leaves
 // out, and she can put that back.
 import ./environment { Environment, Variable }
+import ./overrides { Overrides }
 
 // A shorter value, such as "1" or "false", would be found inside all sorts of harmless text.
 const min_traced_size = 6
@@ -38,36 +39,35 @@ const non_letters = ascii_set_where(c => c is not 'A'..='Z')
 // A value with whitespace is here twice: as it is, and as a shell would split it.
 pub type Secrets { pub readonly variables: List<Variable> }
 
-// `declared` has the names that she has said are secret, and `exempt` those that she has said
-// aren't. `known` are secret already.
+// `known` are secret already.
 pub fn find(
   environments: [Environment],
-  declared: [List<u8>],
-  exempt: [List<u8>] = [],
+  given: Overrides = Overrides {},
   known: [Variable] = [],
 ) -> Secrets {
   claim every variable in known { result.variables.has(variable) }
-  claim every each in environments { result.covers(each, declared, exempt) }
+  claim every each in environments { result.covers(each, given) }
 
   // Nothing else is kept from her.
   claim every secret in result.variables {
     (any variable in known { secret == variable or secret == as_unquoted(variable) })
       or any each in environments {
         any variable in each.variables() {
-          (is_secret_itself(variable, declared, exempt)
+          (is_secret_itself(variable, given)
               or (looks_secret(variable) and holds_short_secret(variable, result.variables)))
             and (secret == variable or secret == as_unquoted(variable))
         }
       }
   }
 
-  suspects = suspects_in(environments, declared)
-  certain = suspects.filter(each => declared.has(each.name) or not exempt.has(each.name)) + known
+  suspects = suspects_in(environments, given)
+  certain =
+    suspects.filter(each => given.secret.has(each.name) or not given.exempt.has(each.name)) + known
 
   // Masking would miss a short secret, so an exempt variable that holds one stays hidden itself.
   short = with_unquoted(certain).filter(secret => not is_traced(secret))
   holders = suspects.filter(each => {
-    exempt.has(each.name) and short.any(secret => has_word(each.value, secret.value))
+    given.exempt.has(each.name) and short.any(secret => has_word(each.value, secret.value))
   })
 
   hidden = certain + holders
@@ -78,7 +78,7 @@ pub fn find(
   prove every each in hidden {
     known.has(each)
       or (suspects.has(each)
-        and (is_secret_itself(each, declared, exempt)
+        and (is_secret_itself(each, given)
           or (looks_secret(each) and holds_short_secret(each, variables))))
   }
 
@@ -86,13 +86,13 @@ pub fn find(
 }
 
 // Returns the variable that an argument may set, as in `sudo KEY=x cmd` or `docker run -e KEY=x`.
-pub fn assignment(argument: [u8], declared: [List<u8>]) -> Environment? {
-  claim if argument.cut('=') is (name, some(value)) and declared.has(name) {
+pub fn assignment(argument: [u8], given: Overrides) -> Environment? {
+  claim if argument.cut('=') is (name, some(value)) and given.secret.has(name) {
     result is some(found) and found.variables().has(Variable { name, value })
   }
 
   (name, some(value)) = argument.cut('=') else return none
-  if declared.has(name) { return environment.only(Variable { name, value }) }
+  if given.secret.has(name) { return environment.only(Variable { name, value }) }
 
   // A name with small letters is more often a program's own option, such as sort_key=date.
   if name.is_empty() or not name.all(byte => byte is 'A'..='Z' | '0'..='9' | '_') { return none }
@@ -101,20 +101,16 @@ pub fn assignment(argument: [u8], declared: [List<u8>]) -> Environment? {
   environment.only(Variable { name, value: value.cut(' ').0 })
 }
 
-pub spec fn Secrets.covers(
-  self,
-  found: Environment,
-  declared: [List<u8>],
-  exempt: [List<u8>],
-) -> Bool {
+pub spec fn Secrets.covers(self, found: Environment, given: Overrides) -> Bool {
   every variable in found.variables() {
-    if is_secret_itself(variable, declared, exempt) { @variables.has(variable) }
+    if is_secret_itself(variable, given) { @variables.has(variable) }
   }
 }
 
 // Only its own name can exempt it, whichever other variables have the same value.
-pub spec fn is_secret_itself(variable: Variable, declared: [List<u8>], exempt: [List<u8>]) -> Bool {
-  declared.has(variable.name) or (looks_secret(variable) and not exempt.has(variable.name))
+pub spec fn is_secret_itself(variable: Variable, given: Overrides) -> Bool {
+  given.secret.has(variable.name)
+    or (looks_secret(variable) and not given.exempt.has(variable.name))
 }
 
 spec fn holds_short_secret(variable: Variable, all: [Variable]) -> Bool {
@@ -143,22 +139,24 @@ fn is_boundary(text: [u8], at: Int) -> Bool {
   not (before.is_digit() and after.is_digit()) and not (before.is_letter() and after.is_letter())
 }
 
-fn suspects_in(environments: [Environment], declared: [List<u8>]) -> List<Variable> {
+fn suspects_in(environments: [Environment], given: Overrides) -> List<Variable> {
   claim every each in environments {
     every variable in each.variables() {
-      if declared.has(variable.name) or looks_secret(variable) { result.has(variable) }
+      if given.secret.has(variable.name) or looks_secret(variable) { result.has(variable) }
     }
   }
 
   claim every variable in result {
-    (declared.has(variable.name) or looks_secret(variable))
+    (given.secret.has(variable.name) or looks_secret(variable))
       and any each in environments { each.variables().has(variable) }
   }
 
   var suspects = List<Variable>()
   for each in environments {
     for variable in each.variables() {
-      if declared.has(variable.name) or looks_secret(variable) { suspects.push_unique(variable) }
+      if given.secret.has(variable.name) or looks_secret(variable) {
+        suspects.push_unique(variable)
+      }
     }
   }
 

@@ -1,7 +1,7 @@
 import ./samples { parsed }
 
-fn secrets_of(entries: [Str], declared: [List<u8>] = [], exempt: [List<u8>] = []) -> Secrets {
-  find([parsed(entries)], declared, exempt)
+fn secrets_of(entries: [Str], secret: [List<u8>] = [], exempt: [List<u8>] = []) -> Secrets {
+  find([parsed(entries)], Overrides { secret, exempt })
 }
 
 fn is_secret(entry: Str) -> Bool { not secrets_of([entry]).variables.is_empty() }
@@ -55,7 +55,7 @@ test "ordinary variables aren't secret" {
 }
 
 test "she can name more" {
-  expect secrets_of(["LAB=x", "A=y"], ["LAB".bytes]).variables.map(each => each.name)
+  expect secrets_of(["LAB=x", "A=y"], secret: ["LAB".bytes]).variables.map(each => each.name)
     == ["LAB".bytes]
 }
 
@@ -85,11 +85,11 @@ test "but not if that's only part of a longer number or word" {
 }
 
 test "an argument sets a variable if its name is in capitals, or she has named it" {
-  declared: List<List<u8>> = ["lab".bytes]
-  expect assignment("API_KEY2=a=b", declared)?.get("API_KEY2") == "a=b".bytes
-  expect assignment("KEY=x make all", declared)?.get("KEY") == "x".bytes
-  expect assignment("lab=x y", declared)?.get("lab") == "x y".bytes
-  expect assignment(each("sort_key=date", "--KEY=x", "KEY", "=x", ""), declared) is none
+  given = Overrides { secret: ["lab".bytes] }
+  expect assignment("API_KEY2=a=b", given)?.get("API_KEY2") == "a=b".bytes
+  expect assignment("KEY=x make all", given)?.get("KEY") == "x".bytes
+  expect assignment("lab=x y", given)?.get("lab") == "x y".bytes
+  expect assignment(each("sort_key=date", "--KEY=x", "KEY", "=x", ""), given) is none
 }
 
 test "a secret's value is masked wherever it is, unless it's very short" {

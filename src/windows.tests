@@ -19,7 +19,7 @@ fn job(members: [Str], is_foreground: Bool = false) -> Command {
     baseline: parsed([]),
     own_environment: parsed([]),
     safe_list: safe_list.parse("tail"),
-    secrets: secrets.find([], []),
+    secrets: secrets.find([]),
   }
 
   commands.review(
@@ -36,7 +36,7 @@ fn named(
   secret: Str = "",
 ) -> Text {
   key = environment.only(environment.Variable { name: "KEY".bytes, value: secret.bytes })
-  found = name(note, all, copy folder, secrets.find([key], [])) else panic("it has a folder")
+  found = name(note, all, copy folder, secrets.find([key])) else panic("it has a folder")
   found.into_text() else panic("a name is valid text")
 }
 
@@ -50,7 +50,7 @@ test "a note comes first, then the foreground command, the first job and the fol
 
 test "with none of those there's no name" {
   all = List.filled(each(0, 1), job([""]))
-  expect name("", all, none, secrets.find([], [])) is none
+  expect name("", all, none, secrets.find([])) is none
 }
 
 test "only a program loses its folder, and nothing is quoted" {
