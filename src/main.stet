@@ -92,16 +92,15 @@ fn Options.misuse(self) -> LogLine? {
   }
 }
 
+// Returns a name that she has said both is and isn't secret.
+fn Options.clash(self) -> Text? { @exempt.first_where(name => @secret.has(name)) }
+
 fn Options.overrides(self) -> Overrides {
   Overrides { secret: raw_bytes(@secret), exempt: raw_bytes(@exempt) }
 }
 
 fn raw_bytes(arguments: [Text]) -> List<List<u8>> {
   arguments.map(argument => system.raw_name_bytes(argument))
-}
-
-fn report_clash(name: Str) -> u8 {
-  io.report(2, "forty: {name} is named by both --secret and --not-secret")
 }
 
 fn read_safe_list(given: cli.File?) -> SafeList {
@@ -140,6 +139,8 @@ fn print_summary(recorded: Plan) {
 }
 
 fn run(options: Options) -> u8 {
+  proved require options.clash() is none
+
   // Recording disturbs nothing.
   claim never uses files except [files.read, io.save_new_private]
 
@@ -176,10 +177,6 @@ fn run(options: Options) -> u8 {
       and recorded.terminals().all(terminal => terminal.note_fault is none)
   }
 
-  if options.exempt.first_where(name => options.secret.has(name)) is some(name) {
-    return report_clash(name)
-  }
-
   policy = recording.Policy {
     safe_list: read_safe_list(options.safe),
     overrides: options.overrides(),
@@ -209,10 +206,6 @@ fn run(options: Options) -> u8 {
 }
 
 fn run_note(text: [Text], given: NoteOptions, options: Options) -> u8 {
-  if options.exempt.first_where(name => options.secret.has(name)) is some(name) {
-    return report_clash(name)
-  }
-
   target = given.target.map(pid => Int(pid))
   if given.clear {
     noting.clear(target)
@@ -258,6 +251,10 @@ fn main() -> u8 {
 
   options = cli.read<Options>("forty") catch e { return cli.report(e) }
   if options.misuse() is some(reason) { return cli.report(cli.invalid("forty", reason)) }
+  if options.clash() is some(name) {
+    return io.report(2, "forty: {name} is named by both --secret and --not-secret")
+  }
+
   match options.command {
     none => run(options)
     some(:note(text, given)) => run_note(text, given, options)
