@@ -14,29 +14,10 @@ import ./processes
 import ./projects
 import ./safe_list { SafeList }
 import ./secrets { Secrets }
+import ./surveys { Observation, Survey }
 import ./windows
 
 pub data Policy { safe_list: SafeList, overrides: Overrides, home: List<u8>? }
-
-// What could be seen of a terminal, before anything is decided.
-type Observation {
-  terminal: jobs.Terminal,
-  folder: List<u8>?,
-  project_root: List<u8>?,
-  baseline: Environment?,
-  by_job: List<JobSighting>,
-  inner_shells: List<Sighting>,
-  // One for each variable of its helpers and strays. They're only searched for secrets.
-  other_environments: List<Environment>,
-  stored: Stored = :absent,  // its note
-}
-  claim @by_job.map(seen => seen.job) == @terminal.jobs
-
-type JobSighting { job: jobs.Job, members: List<Sighting> }
-  claim @members.map(member => member.process) == @job.members
-
-// All that was read from the machine.
-data Survey { observations: List<Observation>, own_pid: Int, own_environment: Environment? }
 
 pub fn record(pids: [Int], policy: Policy) -> Plan {
   // Every terminal that she names is in the plan once, or the plan has the reason why it isn't.
@@ -49,7 +30,7 @@ pub fn record(pids: [Int], policy: Policy) -> Plan {
   }
 
   claim if succeeds {
-    last take_survey returned survey and identical(result.projects, decide(survey, policy))
+    last surveys.take_survey returned survey and identical(result.projects, decide(survey, policy))
   }
 
   // The harm: a variable that she named by --secret is written with its value.
@@ -61,7 +42,7 @@ pub fn record(pids: [Int], policy: Policy) -> Plan {
 
   tree = jobs.Tree(proc.list_processes())
   (found, skipped) = find_terminals(tree, pids)
-  Plan { projects: decide(take_survey(found, policy.home), policy), skipped }
+  Plan { projects: decide(surveys.take_survey(found, policy.home), policy), skipped }
 }
 
 spec fn is_planned(pid: Int, recorded: Plan, tree: jobs.Tree) -> Bool {
@@ -84,15 +65,6 @@ spec fn has_true_reason(skipped: Skipped, tree: jobs.Tree) -> Bool {
   }
 }
 
-fn take_survey(found: [jobs.Terminal], home: List<u8>?) -> Survey {
-  claim if succeeds { result.observations.map(seen => seen.terminal) == found }
-
-  var observations = List<Observation>()
-  for terminal in found { observations.push(observe(terminal, home)) }
-  own_pid = Process.pid()
-  Survey { observations, own_pid, own_environment: proc.start_environment(own_pid) }
-}
-
 // Returns the secrets that a recording of just this terminal would find, if it had this note.
 pub fn secrets_beside(
   terminal: jobs.Terminal,
@@ -105,9 +77,9 @@ pub fn secrets_beside(
   // This tool's arguments are the note's words, which the note knows how to read.
   own_pid = Process.pid()
   hers = terminal.jobs.filter(job => job.members.any(member => member.pid != own_pid))
-  var seen = observe(jobs.Terminal { ..terminal, jobs: hers }, none)
+  var seen = surveys.observe(jobs.Terminal { ..terminal, jobs: hers }, none)
   seen.stored = :found(note)
-  Survey { observations: [seen], own_pid, own_environment }.secrets(note.overrides)
+  secrets_in(Survey { observations: [seen], own_pid, own_environment }, note.overrides)
 }
 
 fn decide(survey: Survey, policy: Policy) -> List<plan.Project> {
@@ -123,7 +95,7 @@ fn decide(survey: Survey, policy: Policy) -> List<plan.Project> {
           terminal,
           seen,
           survey.own_pid,
-          survey.context(seen, survey.secrets(policy.overrides), policy),
+          context_of(survey, seen, secrets_in(survey, policy.overrides), policy),
         )
       }
     }
@@ -131,16 +103,18 @@ fn decide(survey: Survey, policy: Policy) -> List<plan.Project> {
 
   // A secret that's seen in any terminal is in none of them.
   claim every project in result {
-    every terminal in project.terminals { terminal.is_discreet(survey.secrets(policy.overrides)) }
+    every terminal in project.terminals {
+      terminal.is_discreet(secrets_in(survey, policy.overrides))
+    }
   }
 
   claim every project in result {
     every terminal in project.terminals { terminal.sets_none_of(policy.overrides.secret) }
   }
 
-  hidden = survey.secrets(policy.overrides)
+  hidden = secrets_in(survey, policy.overrides)
   terminals = survey.observations.map(
-    seen => plan_terminal(seen, survey.own_pid, survey.context(seen, hidden, policy), policy)
+    seen => plan_terminal(seen, survey.own_pid, context_of(survey, seen, hidden, policy), policy)
   )
   prove every at, seen in survey.observations {
     terminals[at].sets_none_of(policy.overrides.secret)
@@ -149,14 +123,14 @@ fn decide(survey: Survey, policy: Policy) -> List<plan.Project> {
       terminals[at],
       seen,
       survey.own_pid,
-      survey.context(seen, hidden, policy),
+      context_of(survey, seen, hidden, policy),
       policy.overrides,
     )
   }
 
   prove every terminal in terminals {
     any seen in survey.observations {
-      is_record_of(terminal, seen, survey.own_pid, survey.context(seen, hidden, policy))
+      is_record_of(terminal, seen, survey.own_pid, context_of(survey, seen, hidden, policy))
     }
   }
 
@@ -165,38 +139,38 @@ fn decide(survey: Survey, policy: Policy) -> List<plan.Project> {
 
 // A secret that shows in one place is hidden everywhere. It may be an argument of a command such
 // as sudo, whose own environment can't be read.
-fn Survey.secrets(self, given: Overrides) -> Secrets {
-  claim if @own_environment is some(own) { result.covers(own, given) }
+fn secrets_in(survey: Survey, given: Overrides) -> Secrets {
+  claim if survey.own_environment is some(own) { result.covers(own, given) }
 
-  claim every seen in @observations {
+  claim every seen in survey.observations {
     every found in seen.environments() { result.covers(found, given) }
   }
 
   // A variable that she named is just as secret when it's an argument, as in `sudo KEY=x cmd`.
-  claim every argument in @arguments() {
+  claim every argument in survey.arguments() {
     if argument.cut('=') is (name, some(value)) and given.secret.has(name) {
       result.variables.has(Variable { name, value })
     }
   }
 
   // Or when it's in a note.
-  claim every seen in @observations {
+  claim every seen in survey.observations {
     if seen.stored is :found(note) { note.is_covered(result, given) }
   }
 
-  assigned = @arguments().filter_map(each => secrets.assignment(each, given))
-  noted = @note_environments(given)
-  known = @observations.flat_map(seen => seen.left_out_by_note(given))
-  secrets.find(@environments() + assigned + noted, given, known)
+  assigned = survey.arguments().filter_map(each => secrets.assignment(each, given))
+  noted = note_environments(survey, given)
+  known = survey.observations.flat_map(seen => left_out_by_note(seen, given))
+  secrets.find(survey.environments() + assigned + noted, given, known)
 }
 
-fn Survey.note_environments(self, given: Overrides) -> List<Environment> {
-  claim every seen in @observations {
+fn note_environments(survey: Survey, given: Overrides) -> List<Environment> {
+  claim every seen in survey.observations {
     if seen.stored is :found(note) { note.is_among(result) }
   }
 
   var all = List<Environment>()
-  for seen in @observations {
+  for seen in survey.observations {
     if seen.stored is :found(note) { all += note.environments(given) }
   }
 
@@ -204,35 +178,13 @@ fn Survey.note_environments(self, given: Overrides) -> List<Environment> {
 }
 
 // What a note's --secret left out mustn't come back by way of a command in that terminal.
-fn Observation.left_out_by_note(self, given: Overrides) -> List<Variable> {
-  standing = @stored.note()?.overrides.yielding_to(given) else return []
+fn left_out_by_note(seen: Observation, given: Overrides) -> List<Variable> {
+  standing = seen.stored.note()?.overrides.yielding_to(given) else return []
   if standing.secret.is_empty() { return [] }
-  arguments = @members().flat_map(member => member.arguments)
-  (@environments() + arguments.filter_map(each => secrets.assignment(each, standing)))
+  arguments = seen.members().flat_map(member => member.arguments)
+  (seen.environments() + arguments.filter_map(each => secrets.assignment(each, standing)))
     .flat_map(found => found.variables())
     .filter(variable => standing.secret.has(variable.name))
-}
-
-fn Survey.environments(self) -> List<Environment> {
-  claim if @own_environment is some(own) { result.any(each => identical(each, own)) }
-  claim every seen in @observations {
-    every found in seen.environments() { result.any(each => identical(each, found)) }
-  }
-
-  var all = @observations.flat_map(seen => seen.environments())
-  if @own_environment is some(own) { all.push(own) }
-  all
-}
-
-// Those of every command, in every terminal.
-fn Survey.arguments(self) -> List<List<u8>> {
-  claim every seen in @observations {
-    every member in seen.members() {
-      every argument in member.arguments { result.has(argument) }
-    }
-  }
-
-  @observations.flat_map(seen => seen.members()).flat_map(member => member.arguments)
 }
 
 // Any process stands for its whole terminal. So `pgrep bash`, which also finds scripts and inner
@@ -277,75 +229,26 @@ fn find_terminals(tree: jobs.Tree, pids: [Int]) -> (List<jobs.Terminal>, List<Sk
   (found, skipped)
 }
 
-fn observe(terminal: jobs.Terminal, home: List<u8>?) -> Observation {
-  claim if succeeds { result.terminal == terminal }
-  claim if succeeds {
-    last note_files.read(terminal) returned stored and result.stored == stored
-  }
-
-  folder = proc.folder(terminal.current_shell().pid)
-  var by_job = List<JobSighting>()
-  for job in terminal.jobs { by_job.push(sight_job(job)) }
-  others = terminal.jobs.flat_map(job => job.helpers) + terminal.strays
-  Observation {
-    terminal,
-    folder,
-    project_root: folder.map(found => projects.find_root(found, home)),
-    baseline: proc.start_environment(terminal.shell.pid),
-    by_job,
-    inner_shells: terminal.inner_shells.map(shell => proc.sight(shell)),
-    other_environments: distinct_variables(others).map(variable => environment.only(variable)),
-    stored: note_files.read(terminal),
-  }
-}
-
-// A crowd of helpers mostly has the same ones, so keeping each one's environment would waste
-// memory.
-fn distinct_variables(all: [processes.Process]) -> Set<Variable> {
-  var found = Set<Variable>()
-  for process in all {
-    if proc.start_environment(process.pid) is some(started) { found.extend(started.variables()) }
-  }
-
-  found
-}
-
-fn sight_job(job: jobs.Job) -> JobSighting {
-  claim if succeeds { result.job == job }
-
-  var members = List<Sighting>()
-  for member in job.members { members.push(proc.sight(member)) }
-  JobSighting { job, members }
-}
-
-fn Observation.members(self) -> List<Sighting> { @by_job.flat_map(seen => seen.members) }
-
-fn Observation.environments(self) -> List<Environment> {
-  claim if @baseline is some(found) { result.any(each => identical(each, found)) }
-  claim every found in @other_environments { result.any(each => identical(each, found)) }
-  claim every sighting in @members() + @inner_shells {
-    if sighting.environment is some(found) { result.any(each => identical(each, found)) }
-  }
-
-  var all = (@members() + @inner_shells).filter_map(sighting => sighting.environment)
-  if @baseline is some(found) { all.push(found) }
-  all + @other_environments
-}
-
-fn Survey.context(self, seen: Observation, hidden: Secrets, policy: Policy) -> commands.Context {
+fn context_of(
+  survey: Survey,
+  seen: Observation,
+  hidden: Secrets,
+  policy: Policy,
+) -> commands.Context {
   claim result.safe_list == policy.safe_list and result.shell == seen.terminal.shell
   claim identical(result.secrets, hidden) and identical(result.baseline, seen.baseline)
-  claim identical(result.own_environment, @own_environment) and result.owner == seen.terminal.owner
+  claim identical(result.own_environment, survey.own_environment)
+    and result.owner == seen.terminal.owner
   claim if seen.stored is :found(note) {
     identical(result.carried_names, note.carried_into(seen.terminal.shell))
   }
 
-  claim (result.opener is none) == every other in @observations {
+  claim (result.opener is none) == every other in survey.observations {
     not seen.terminal.outer_sessions.has(other.terminal.shell.session)
   }
 
   outer = seen.terminal.outer_sessions
-  opener = @observations.first_where(other => outer.has(other.terminal.shell.session))
+  opener = survey.observations.first_where(other => outer.has(other.terminal.shell.session))
   commands.Context {
     shell: seen.terminal.shell,
     baseline: seen.baseline,
@@ -353,7 +256,7 @@ fn Survey.context(self, seen: Observation, hidden: Secrets, policy: Policy) -> c
     inner_shells: seen.inner_shells,
     safe_list: policy.safe_list,
     secrets: hidden,
-    own_environment: @own_environment,
+    own_environment: survey.own_environment,
     opener: opener?.terminal.shell.pid,
     owner: seen.terminal.owner,
   }
@@ -492,7 +395,7 @@ fn exports(
   }
 
   at_prompt = prompt_changes(seen, own_pid, context)
-  noted = seen.noted(own_pid, context.secrets)
+  noted = noted_evidence(seen, own_pid, context.secrets)
   shared = lasting_changes(seen.members(), noted, context) else return (at_prompt, [])
   (shared, (at_prompt?.keys() else []).filter(change => not shared.has(change)))
 }
@@ -519,7 +422,7 @@ fn prompt_changes(
     every change in all {
       changes.is_discreet(change, context.secrets)
         and changes.is_for_terminal(change)
-        and (is_noted(change, seen.noted(own_pid, context.secrets))
+        and (is_noted(change, noted_evidence(seen, own_pid, context.secrets))
           or any witness in seen.members() + seen.inner_shells {
             commands.changes_seen(witness, context) is some(found) and found.has(change)
           })
@@ -539,7 +442,8 @@ fn prompt_changes(
   claim if seen.members().all(member => member.process.pid != own_pid)
       and seen.inner_shells.last() is some(inner)
       and commands.changes_seen(inner, context) is some(started)
-      and not (seen.noted(own_pid, context.secrets) is some(noted) and noted.outdates([inner])) {
+      and not (noted_evidence(seen, own_pid, context.secrets) is some(noted)
+        and noted.outdates([inner])) {
     result is some(all) and every change in started {
       if changes.is_for_terminal(change) and is_still_had(change, inner, seen, context) {
         all.has(change)
@@ -548,12 +452,12 @@ fn prompt_changes(
   }
 
   // Nor is what's left of its note.
-  claim if seen.noted(own_pid, context.secrets) is some(noted) {
+  claim if noted_evidence(seen, own_pid, context.secrets) is some(noted) {
     result is some(all) and every change in noted.changes { all.has(change) }
   }
 
-  noted = seen.noted(own_pid, context.secrets)
-  witnessed = lasting_changes(seen.prompt_witnesses(own_pid), noted, context)
+  noted = noted_evidence(seen, own_pid, context.secrets)
+  witnessed = lasting_changes(prompt_witnesses(seen, own_pid), noted, context)
   prove if witnessed is some(all) {
     every change in all {
       any witness in seen.members() + seen.inner_shells {
@@ -570,21 +474,23 @@ spec fn is_noted(change: changes.Change, noted: Evidence?) -> Bool {
   noted is some(found) and found.changes.has(change)
 }
 
-spec fn Observation.has_noted(self, variable: Variable) -> Bool {
-  @stored is :found(note) and note.variables is some(noted) and noted.changes.has(:set(variable))
+spec fn has_noted(seen: Observation, variable: Variable) -> Bool {
+  seen.stored is :found(note)
+    and note.variables is some(noted)
+    and noted.changes.has(:set(variable))
 }
 
 // Returns none if it has no noted variables, or they're all out of date.
-fn Observation.noted(self, own_pid: Int, hidden: Secrets) -> Evidence? {
+fn noted_evidence(seen: Observation, own_pid: Int, hidden: Secrets) -> Evidence? {
   claim (result is not none)
-    == (@members().all(member => member.process.pid != own_pid)
-      and not @terminal.has_helper(own_pid)
-      and @stored.note()?.variables is some(noted)
-      and any shell in @terminal.shells() { shell.identity() == noted.shell })
+    == (seen.members().all(member => member.process.pid != own_pid)
+      and not seen.terminal.has_helper(own_pid)
+      and seen.stored.note()?.variables is some(noted)
+      and any shell in seen.terminal.shells() { shell.identity() == noted.shell })
 
   // No command or inner shell is overlooked.
   claim if result is some(found) {
-    every witness in @members() + @inner_shells {
+    every witness in seen.members() + seen.inner_shells {
       if not found.older.has(witness.process.identity())
           and not witness.process.is_fork
           and witness.environment is some(later) {
@@ -599,15 +505,20 @@ fn Observation.noted(self, own_pid: Int, hidden: Secrets) -> Evidence? {
     every change in found.changes {
       changes.is_discreet(change, hidden)
         and changes.is_for_terminal(change)
-        and if change is :set(variable) { @has_noted(variable) }
+        and if change is :set(variable) { has_noted(seen, variable) }
     }
   }
 
-  is_typed_here = @members().any(member => member.process.pid == own_pid)
-  if is_typed_here or @terminal.has_helper(own_pid) { return none }
-  variables = (try @stored.note()?.variables).with_awaited(@terminal.jobs)
-  outer = Sighting { process: @terminal.shell, environment: @baseline }
-  evidence.weigh(variables, @terminal.shells(), [outer] + @inner_shells + @members(), hidden)
+  is_typed_here = seen.members().any(member => member.process.pid == own_pid)
+  if is_typed_here or seen.terminal.has_helper(own_pid) { return none }
+  variables = (try seen.stored.note()?.variables).with_awaited(seen.terminal.jobs)
+  outer = Sighting { process: seen.terminal.shell, environment: seen.baseline }
+  evidence.weigh(
+    variables,
+    seen.terminal.shells(),
+    [outer] + seen.inner_shells + seen.members(),
+    hidden,
+  )
 }
 
 // Returns what the witnesses share, apart from what a later note shows that the prompt has lost.
@@ -658,19 +569,20 @@ spec fn is_still_had(
 
 // This tool has just been typed there. Failing that, an inner shell shows what it started with,
 // and the commands that she typed in it show how much of that it still has.
-fn Observation.prompt_witnesses(self, own_pid: Int) -> List<Sighting> {
-  claim every witness in result { (@members() + @inner_shells).has(witness) }
-  claim if @members().first_where(member => member.process.pid == own_pid) is some(own) {
+fn prompt_witnesses(seen: Observation, own_pid: Int) -> List<Sighting> {
+  claim every witness in result { (seen.members() + seen.inner_shells).has(witness) }
+  claim if seen.members().first_where(member => member.process.pid == own_pid) is some(own) {
     result == [own]
-  } else if @inner_shells.last() is some(inner) and inner.environment is not none {
+  } else if seen.inner_shells.last() is some(inner) and inner.environment is not none {
     result.has(inner) and every witness in result {
-      witness == inner or (@members().has(witness) and witness.process.parent == inner.process.pid)
+      witness == inner
+        or (seen.members().has(witness) and witness.process.parent == inner.process.pid)
     }
   }
 
-  members = @members()
+  members = seen.members()
   if members.first_where(member => member.process.pid == own_pid) is some(own) { return [own] }
-  inner = @inner_shells.last() else return []
+  inner = seen.inner_shells.last() else return []
   if inner.environment is none { return [] }
   [inner] + members.filter(member => member.process.parent == inner.process.pid)
 }
@@ -739,7 +651,7 @@ proof fn secret_names_are_never_set(
     every sighting in each.members { shows_no_value_for(sighting, context, names) }
   }
 
-  prove if seen.noted(own_pid, context.secrets) is some(noted) {
+  prove if noted_evidence(seen, own_pid, context.secrets) is some(noted) {
     every change in noted.changes { changes.sets_none_of(change, names) }
   }
 

@@ -27,21 +27,13 @@ fn process(pid: Int, name: [u8] = "vim") -> processes.Process {
   processes.Process { pid, name, parent: 1, group: pid, session: pid }
 }
 
-fn idle(shell: Int, baseline: Environment) -> Observation {
-  Observation {
-    terminal: jobs.Terminal {
-      shell: process(shell),
-      inner_shells: [],
-      jobs: [],
-      strays: [],
-      outer_sessions: [],
-    },
-    folder: "/thesis".bytes,
-    project_root: "/thesis".bytes,
-    baseline,
-    by_job: [],
+fn idle(shell: Int) -> jobs.Terminal {
+  jobs.Terminal {
+    shell: process(shell),
     inner_shells: [],
-    other_environments: [],
+    jobs: [],
+    strays: [],
+    outer_sessions: [],
   }
 }
 
@@ -96,23 +88,20 @@ fn script_with(source: Source, copied: Copied, value: [u8], exempt: [List<u8>] =
     helpers: if copied is :helper_name { [named] } else { [] },
   }
 
-  quiet = idle(10, parsed_bytes(set_in[Int(Source.shell)]))
-  busy = Observation {
-    ..quiet,
-    terminal: jobs.Terminal {
-      ..quiet.terminal,
-      jobs: [job],
-      strays: if copied is :stray_name { [named] } else { [] },
-      owner: if copied is :owner_name { named } else { none },
-    },
-    by_job: [JobSighting { job, members: [vim] }],
-    inner_shells: [
-      Sighting { process: process(13), environment: parsed_bytes(set_in[Int(Source.inner_shell)]) },
-    ],
-    other_environments: [parsed_bytes(set_in[Int(Source.helper)])],
+  terminal = jobs.Terminal {
+    ..idle(10),
+    jobs: [job],
+    strays: if copied is :stray_name { [named] } else { [] },
+    owner: if copied is :owner_name { named } else { none },
   }
 
-  var other = idle(20, parsed_bytes(set_in[Int(Source.other_terminal)]))
+  var busy = surveys.made_up(terminal, parsed_bytes(set_in[Int(Source.shell)]), [vim])
+  busy.inner_shells = [
+    Sighting { process: process(13), environment: parsed_bytes(set_in[Int(Source.inner_shell)]) },
+  ]
+  busy.other_environments = [parsed_bytes(set_in[Int(Source.helper)])]
+
+  var other = surveys.made_up(idle(20), parsed_bytes(set_in[Int(Source.other_terminal)]), [])
   other.stored = note_with(source, copied, value)
   survey = Survey {
     observations: [busy, other],
