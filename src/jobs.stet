@@ -11,6 +11,8 @@ pub fn Job.has_group(self, group: Int) -> Bool {
   (@members + @helpers).any(process => process.group == group)
 }
 
+pub fn Job.is_only(self, pid: Int) -> Bool { @members.all(member => member.pid == pid) }
+
 pub data Terminal {
   shell: Process,
   // Shells that she started by typing their names, each from the one before, such as by `zsh`.

@@ -9,7 +9,7 @@ import ./overrides { Overrides }
 import ./plan { SkipReason }
 import ./proc
 import ./processes
-import ./recording
+import ./secret_search
 import ./secrets { Secrets }
 
 pub data Request {
@@ -35,7 +35,7 @@ pub fn make(request: Request) {
   claim before note_files.save(terminal, note) {
     last find_terminal returned found
       and terminal == found
-      and last recording.secrets_beside returned hidden
+      and last secret_search.beside returned hidden
       and note.is_discreet(hidden)
   }
 
@@ -81,7 +81,7 @@ pub fn make(request: Request) {
   carried = draft.carried_into(terminal.shell)
   draft.carried_names = carried.keys()
   own = proc.start_environment(Process.pid())
-  hidden = recording.secrets_beside(terminal, draft, own)
+  hidden = secret_search.beside(terminal, draft, own)
   if shell is some(found) {
     draft.variables = take_variables(terminal, found, own, carried, request, hidden)
   }

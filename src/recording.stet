@@ -1,5 +1,4 @@
 // Makes a plan from what's running now.
-import unix { Process }
 import ./changes
 import ./commands { Sighting }
 import ./environment { Environment, Variable }
@@ -13,6 +12,7 @@ import ./proc
 import ./processes
 import ./projects
 import ./safe_list { SafeList }
+import ./secret_search
 import ./secrets { Secrets }
 import ./surveys { Observation, Survey }
 import ./windows
@@ -65,23 +65,6 @@ spec fn has_true_reason(skipped: Skipped, tree: jobs.Tree) -> Bool {
   }
 }
 
-// Returns the secrets that a recording of just this terminal would find, if it had this note.
-pub fn secrets_beside(
-  terminal: jobs.Terminal,
-  note: Note,
-  own_environment: Environment?,
-) -> Secrets {
-  claim if succeeds { note.is_covered(result, note.overrides) }
-  claim if succeeds and own_environment is some(own) { result.covers(own, note.overrides) }
-
-  // This tool's arguments are the note's words, which the note knows how to read.
-  own_pid = Process.pid()
-  hers = terminal.jobs.filter(job => job.members.any(member => member.pid != own_pid))
-  var seen = surveys.observe(jobs.Terminal { ..terminal, jobs: hers }, none)
-  seen.stored = :found(note)
-  secrets_in(Survey { observations: [seen], own_pid, own_environment }, note.overrides)
-}
-
 fn decide(survey: Survey, policy: Policy) -> List<plan.Project> {
   claim every shell: Int {
     plan.times_in(result, shell)
@@ -95,7 +78,7 @@ fn decide(survey: Survey, policy: Policy) -> List<plan.Project> {
           terminal,
           seen,
           survey.own_pid,
-          context_of(survey, seen, secrets_in(survey, policy.overrides), policy),
+          context_of(survey, seen, secret_search.in_survey(survey, policy.overrides), policy),
         )
       }
     }
@@ -104,7 +87,7 @@ fn decide(survey: Survey, policy: Policy) -> List<plan.Project> {
   // A secret that's seen in any terminal is in none of them.
   claim every project in result {
     every terminal in project.terminals {
-      terminal.is_discreet(secrets_in(survey, policy.overrides))
+      terminal.is_discreet(secret_search.in_survey(survey, policy.overrides))
     }
   }
 
@@ -112,7 +95,7 @@ fn decide(survey: Survey, policy: Policy) -> List<plan.Project> {
     every terminal in project.terminals { terminal.sets_none_of(policy.overrides.secret) }
   }
 
-  hidden = secrets_in(survey, policy.overrides)
+  hidden = secret_search.in_survey(survey, policy.overrides)
   terminals = survey.observations.map(
     seen => plan_terminal(seen, survey.own_pid, context_of(survey, seen, hidden, policy), policy)
   )
@@ -135,56 +118,6 @@ fn decide(survey: Survey, policy: Policy) -> List<plan.Project> {
   }
 
   projects.group(terminals)
-}
-
-// A secret that shows in one place is hidden everywhere. It may be an argument of a command such
-// as sudo, whose own environment can't be read.
-fn secrets_in(survey: Survey, given: Overrides) -> Secrets {
-  claim if survey.own_environment is some(own) { result.covers(own, given) }
-
-  claim every seen in survey.observations {
-    every found in seen.environments() { result.covers(found, given) }
-  }
-
-  // A variable that she named is just as secret when it's an argument, as in `sudo KEY=x cmd`.
-  claim every argument in survey.arguments() {
-    if argument.cut('=') is (name, some(value)) and given.secret.has(name) {
-      result.variables.has(Variable { name, value })
-    }
-  }
-
-  // Or when it's in a note.
-  claim every seen in survey.observations {
-    if seen.stored is :found(note) { note.is_covered(result, given) }
-  }
-
-  assigned = survey.arguments().filter_map(each => secrets.assignment(each, given))
-  noted = note_environments(survey, given)
-  known = survey.observations.flat_map(seen => left_out_by_note(seen, given))
-  secrets.find(survey.environments() + assigned + noted, given, known)
-}
-
-fn note_environments(survey: Survey, given: Overrides) -> List<Environment> {
-  claim every seen in survey.observations {
-    if seen.stored is :found(note) { note.is_among(result) }
-  }
-
-  var all = List<Environment>()
-  for seen in survey.observations {
-    if seen.stored is :found(note) { all += note.environments(given) }
-  }
-
-  all
-}
-
-// What a note's --secret left out mustn't come back by way of a command in that terminal.
-fn left_out_by_note(seen: Observation, given: Overrides) -> List<Variable> {
-  standing = seen.stored.note()?.overrides.yielding_to(given) else return []
-  if standing.secret.is_empty() { return [] }
-  arguments = seen.members().flat_map(member => member.arguments)
-  (seen.environments() + arguments.filter_map(each => secrets.assignment(each, standing)))
-    .flat_map(found => found.variables())
-    .filter(variable => standing.secret.has(variable.name))
 }
 
 // Any process stands for its whole terminal. So `pgrep bash`, which also finds scripts and inner
