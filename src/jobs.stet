@@ -11,6 +11,7 @@ pub fn Job.has_group(self, group: Int) -> Bool {
   (@members + @helpers).any(process => process.group == group)
 }
 
+pub fn Job.has_member(self, pid: Int) -> Bool { @members.any(member => member.pid == pid) }
 pub fn Job.is_only(self, pid: Int) -> Bool { @members.all(member => member.pid == pid) }
 
 pub data Terminal {

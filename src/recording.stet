@@ -19,6 +19,9 @@ import ./windows
 
 pub data Policy { safe_list: SafeList, overrides: Overrides, home: List<u8>? }
 
+// One terminal of a survey, together with what the rest of the recording says about it.
+data Scene { seen: read Observation, own_pid: Int, context: commands.Context }
+
 pub fn record(pids: [Int], policy: Policy) -> Plan {
   // Every terminal that she names is in the plan once, or the plan has the reason why it isn't.
   claim if succeeds {
@@ -72,48 +75,35 @@ fn decide(survey: Survey, policy: Policy) -> List<plan.Project> {
   }
 
   claim every project in result {
+    found = secret_search.in_survey(survey, policy.overrides)
     every terminal in project.terminals {
       any seen in survey.observations {
-        is_record_of(
-          terminal,
-          seen,
-          survey.own_pid,
-          context_of(survey, seen, secret_search.in_survey(survey, policy.overrides), policy),
-        )
+        is_record_of(terminal, scene_of(survey, seen, found, policy.safe_list))
       }
     }
   }
 
   // A secret that's seen in any terminal is in none of them.
   claim every project in result {
-    every terminal in project.terminals {
-      terminal.is_discreet(secret_search.in_survey(survey, policy.overrides))
-    }
+    found = secret_search.in_survey(survey, policy.overrides)
+    every terminal in project.terminals { terminal.is_discreet(found) }
   }
 
   claim every project in result {
     every terminal in project.terminals { terminal.sets_none_of(policy.overrides.secret) }
   }
 
-  hidden = secret_search.in_survey(survey, policy.overrides)
-  terminals = survey.observations.map(
-    seen => plan_terminal(seen, survey.own_pid, context_of(survey, seen, hidden, policy), policy)
-  )
-  prove every at, seen in survey.observations {
-    terminals[at].sets_none_of(policy.overrides.secret)
-  } by {
-    secret_names_are_never_set(
-      terminals[at],
-      seen,
-      survey.own_pid,
-      context_of(survey, seen, hidden, policy),
-      policy.overrides,
-    )
+  Policy { safe_list, overrides: given, home: _ } = policy
+  hidden = secret_search.in_survey(survey, given)
+  terminals =
+    survey.observations.map(seen => plan_terminal(scene_of(survey, seen, hidden, safe_list), given))
+  prove every at, seen in survey.observations { terminals[at].sets_none_of(given.secret) } by {
+    secret_names_are_never_set(terminals[at], scene_of(survey, seen, hidden, safe_list), given)
   }
 
   prove every terminal in terminals {
     any seen in survey.observations {
-      is_record_of(terminal, seen, survey.own_pid, context_of(survey, seen, hidden, policy))
+      is_record_of(terminal, scene_of(survey, seen, hidden, safe_list))
     }
   }
 
@@ -162,13 +152,17 @@ fn find_terminals(tree: jobs.Tree, pids: [Int]) -> (List<jobs.Terminal>, List<Sk
   (found, skipped)
 }
 
+fn scene_of(survey: Survey, seen: Observation, hidden: Secrets, safe_list: SafeList) -> Scene {
+  Scene { seen, own_pid: survey.own_pid, context: context_of(survey, seen, hidden, safe_list) }
+}
+
 fn context_of(
   survey: Survey,
   seen: Observation,
   hidden: Secrets,
-  policy: Policy,
+  safe_list: SafeList,
 ) -> commands.Context {
-  claim result.safe_list == policy.safe_list and result.shell == seen.terminal.shell
+  claim result.safe_list == safe_list and result.shell == seen.terminal.shell
   claim identical(result.secrets, hidden) and identical(result.baseline, seen.baseline)
   claim identical(result.own_environment, survey.own_environment)
     and result.owner == seen.terminal.owner
@@ -187,7 +181,7 @@ fn context_of(
     baseline: seen.baseline,
     carried_names: seen.stored.note()?.carried_into(seen.terminal.shell) else Set(),
     inner_shells: seen.inner_shells,
-    safe_list: policy.safe_list,
+    safe_list,
     secrets: hidden,
     own_environment: survey.own_environment,
     opener: opener?.terminal.shell.pid,
@@ -195,17 +189,11 @@ fn context_of(
   }
 }
 
-// It has the shell's folder, what was seen of its prompt's variables, and one command for each job
-// but the one that this tool is part of. Its window is named after its own note, commands and
-// folder.
-spec fn is_record_of(
-  terminal: plan.Terminal,
-  seen: Observation,
-  own_pid: Int,
-  context: commands.Context,
-) -> Bool {
+// It has the shell's folder, what was seen of its prompt's variables, and its commands. Its window
+// is named after its own note, commands and folder.
+spec fn is_record_of(terminal: plan.Terminal, scene: Scene) -> Bool {
   opaque
-  hers = seen.by_job.filter(each => every member in each.job.members { member.pid != own_pid })
+  Scene { seen, own_pid: _, context } = scene
   terminal.pid == seen.terminal.shell.pid
     and terminal.folder == seen.folder
     and terminal.note?.text == seen.stored.note()?.shown(context.secrets)
@@ -216,73 +204,50 @@ spec fn is_record_of(
       terminal.folder,
       context.secrets,
     )
-    and are_exports_of(terminal.changes, terminal.later_changes, seen, own_pid, context)
+    and scene.has_exports(terminal.changes, terminal.later_changes)
     and terminal.exports_none_of(["DISPLAY".bytes, "PROMPT".bytes])
-    and terminal.commands.size == hers.size
-    and every at, each in hers {
-      terminal.commands[at].is_record_of(each.job, each.members, context)
-    }
+    and are_commands_of(terminal.commands, scene)
 }
 
-// Its prompt ends up with all that was seen there, and with nothing that wasn't seen.
-spec fn are_exports_of(
-  first: Set<changes.Change>?,
-  later: [changes.Change],
-  seen: Observation,
-  own_pid: Int,
-  context: commands.Context,
-) -> Bool {
+// There's one for each job but the one that this tool is part of.
+spec fn are_commands_of(all: [commands.Command], scene: Scene) -> Bool {
   opaque
-  at_prompt = prompt_changes(seen, own_pid, context)
-  (if first is some(shared) {
-    every change in shared { was_shared(change, seen, own_pid, context) }
-  })
-    and (first is none)
-      == (at_prompt is none
-        and every member in seen.members() { commands.changes_seen(member, context) is none })
-    and (every change in later { at_prompt is some(all) and all.has(change) })
-    and if at_prompt is some(all) {
-      every change in all {
-        (first is some(shared) and shared.has(change)) or later.has(change)
-      }
-    }
+  Scene { seen, own_pid, context } = scene
+  hers = seen.by_job.filter(each => every member in each.job.members { member.pid != own_pid })
+  all.size == hers.size
+    and every at, each in hers { all[at].is_record_of(each.job, each.members, context) }
 }
 
-// A command or the prompt had it, and no command is given a change that it didn't have.
-spec fn was_shared(
-  change: changes.Change,
-  seen: Observation,
-  own_pid: Int,
-  context: commands.Context,
-) -> Bool {
-  is_attested(change, seen.members(), context)
-    or (prompt_changes(seen, own_pid, context) is some(all)
-      and all.has(change)
-      and every member in seen.members() { commands.changes_seen(member, context) is none })
+fn plan_terminal(scene: Scene, given: Overrides) -> plan.Terminal {
+  claim result.pid == scene.seen.terminal.shell.pid and is_record_of(result, scene)
+  claim result.is_discreet(scene.context.secrets)
+
+  Scene { seen, own_pid: _, context } = scene
+  reviewed = review_jobs(scene)
+  (shared, later) = scene.exports()
+  note = seen.stored.note().map(found => shown_note(found, context.secrets, given))
+  window_name = windows.name(note?.text else [], reviewed, seen.folder, context.secrets)
+  plan.Terminal {
+    pid: seen.terminal.shell.pid,
+    folder: seen.folder,
+    project_root: seen.project_root,
+    changes: shared,
+    commands: reviewed,
+    later_changes: later,
+    strays: seen.terminal.strays.map(stray => context.secrets.mask(stray.name)),
+    note,
+    note_fault: seen.stored.fault(),
+    window_name,
+  }
 }
 
-spec fn is_attested(
-  change: changes.Change,
-  witnesses: [Sighting],
-  context: commands.Context,
-) -> Bool {
-  (any witness in witnesses { commands.changes_seen(witness, context) is not none })
-    and every witness in witnesses {
-      if commands.changes_seen(witness, context) is some(found) { found.has(change) }
-    }
-}
+fn review_jobs(scene: Scene) -> List<commands.Command> {
+  claim are_commands_of(result, scene)
+  claim every command in result { command.is_discreet(scene.context.secrets) }
 
-fn plan_terminal(
-  seen: Observation,
-  own_pid: Int,
-  context: commands.Context,
-  policy: Policy,
-) -> plan.Terminal {
-  claim result.pid == seen.terminal.shell.pid and is_record_of(result, seen, own_pid, context)
-  claim result.is_discreet(context.secrets)
-
-  terminal = seen.terminal
-  hers = seen.by_job.filter(each => each.job.members.all(member => member.pid != own_pid))
+  // All of this tool's pipeline is left out, such as a `tee`, since it's only there for the plan.
+  Scene { seen, own_pid, context } = scene
+  hers = seen.by_job.filter(each => not each.job.has_member(own_pid))
   var reviewed = List<commands.Command>()
   for at, each in hers {
     invariant reviewed.size == at
@@ -293,44 +258,7 @@ fn plan_terminal(
     reviewed.push(commands.review(each.job, each.members, context))
   }
 
-  (shared, later) = exports(seen, own_pid, context)
-  note = seen.stored.note().map(found => shown_note(found, context.secrets, policy.overrides))
-  window_name = windows.name(note?.text else [], reviewed, seen.folder, context.secrets)
-  plan.Terminal {
-    pid: terminal.shell.pid,
-    folder: seen.folder,
-    project_root: seen.project_root,
-    changes: shared,
-    commands: reviewed,
-    later_changes: later,
-    strays: terminal.strays.map(stray => context.secrets.mask(stray.name)),
-    note,
-    note_fault: seen.stored.fault(),
-    window_name,
-  }
-}
-
-// Returns what's exported before its commands start, and what's exported after.
-fn exports(
-  seen: Observation,
-  own_pid: Int,
-  context: commands.Context,
-) -> (Set<changes.Change>?, List<changes.Change>) {
-  claim are_exports_of(result.0, result.1, seen, own_pid, context)
-  claim if result.0 is some(shared) {
-    every change in shared {
-      changes.is_discreet(change, context.secrets) and changes.is_for_terminal(change)
-    }
-  }
-
-  claim every change in result.1 {
-    changes.is_discreet(change, context.secrets) and changes.is_for_terminal(change)
-  }
-
-  at_prompt = prompt_changes(seen, own_pid, context)
-  noted = noted_evidence(seen, own_pid, context.secrets)
-  shared = lasting_changes(seen.members(), noted, context) else return (at_prompt, [])
-  (shared, (at_prompt?.keys() else []).filter(change => not shared.has(change)))
+  reviewed
 }
 
 fn shown_note(note: Note, hidden: Secrets, given: Overrides) -> plan.ShownNote {
@@ -345,26 +273,87 @@ fn shown_note(note: Note, hidden: Secrets, given: Overrides) -> plan.ShownNote {
   }
 }
 
-// Returns what can be seen of its prompt's variables, apart from what the plan's commands show.
-fn prompt_changes(
-  seen: Observation,
-  own_pid: Int,
+// Returns this tool, if it was typed in this terminal.
+fn Scene.own_sighting(self) -> Sighting? {
+  claim match result {
+    some(own) => @seen.members().has(own) and own.process.pid == @own_pid
+    none => every member in @seen.members() { member.process.pid != @own_pid }
+  }
+
+  @seen.members().first_where(member => member.process.pid == @own_pid)
+}
+
+// Its prompt ends up with all that was seen there, and with nothing that wasn't seen.
+spec fn Scene.has_exports(self, first: Set<changes.Change>?, later: [changes.Change]) -> Bool {
+  opaque
+  at_prompt = @prompt_changes()
+  (if first is some(shared) {
+    every change in shared { @was_shared(change) }
+  })
+    and (first is none)
+      == (at_prompt is none
+        and every member in @seen.members() { commands.changes_seen(member, @context) is none })
+    and (every change in later { at_prompt is some(all) and all.has(change) })
+    and if at_prompt is some(all) {
+      every change in all {
+        (first is some(shared) and shared.has(change)) or later.has(change)
+      }
+    }
+}
+
+// A command or the prompt had it, and no command is given a change that it didn't have.
+spec fn Scene.was_shared(self, change: changes.Change) -> Bool {
+  is_attested(change, @seen.members(), @context)
+    or (@prompt_changes() is some(all)
+      and all.has(change)
+      and every member in @seen.members() { commands.changes_seen(member, @context) is none })
+}
+
+spec fn is_attested(
+  change: changes.Change,
+  witnesses: [Sighting],
   context: commands.Context,
-) -> Set<changes.Change>? {
+) -> Bool {
+  (any witness in witnesses { commands.changes_seen(witness, context) is not none })
+    and every witness in witnesses {
+      if commands.changes_seen(witness, context) is some(found) { found.has(change) }
+    }
+}
+
+// Returns what's exported before its commands start, and what's exported after.
+fn Scene.exports(self) -> (Set<changes.Change>?, List<changes.Change>) {
+  claim @has_exports(result.0, result.1)
+  claim if result.0 is some(shared) {
+    every change in shared {
+      changes.is_discreet(change, @context.secrets) and changes.is_for_terminal(change)
+    }
+  }
+
+  claim every change in result.1 {
+    changes.is_discreet(change, @context.secrets) and changes.is_for_terminal(change)
+  }
+
+  at_prompt = @prompt_changes()
+  noted = @noted_evidence()
+  shared = lasting_changes(@seen.members(), noted, @context) else return (at_prompt, [])
+  (shared, (at_prompt?.keys() else []).filter(change => not shared.has(change)))
+}
+
+// Returns what can be seen of its prompt's variables, apart from what the plan's commands show.
+fn Scene.prompt_changes(self) -> Set<changes.Change>? {
   claim if result is some(all) {
     every change in all {
-      changes.is_discreet(change, context.secrets)
+      changes.is_discreet(change, @context.secrets)
         and changes.is_for_terminal(change)
-        and (is_noted(change, noted_evidence(seen, own_pid, context.secrets))
-          or any witness in seen.members() + seen.inner_shells {
-            commands.changes_seen(witness, context) is some(found) and found.has(change)
+        and (is_noted(change, @noted_evidence())
+          or any witness in @seen.members() + @seen.inner_shells {
+            commands.changes_seen(witness, @context) is some(found) and found.has(change)
           })
     }
   }
 
   // What this tool shows of the prompt where it was typed isn't lost.
-  claim if seen.members().first_where(member => member.process.pid == own_pid) is some(own)
-      and commands.changes_seen(own, context) is some(found) {
+  claim if @own_sighting() is some(own) and commands.changes_seen(own, @context) is some(found) {
     result is some(all) and every change in found {
       if changes.is_for_terminal(change) { all.has(change) }
     }
@@ -372,29 +361,26 @@ fn prompt_changes(
 
   // Elsewhere, nor is what the innermost shell started with, if all of its commands still have it,
   // unless a note has shown that prompt since.
-  claim if seen.members().all(member => member.process.pid != own_pid)
-      and seen.inner_shells.last() is some(inner)
-      and commands.changes_seen(inner, context) is some(started)
-      and not (noted_evidence(seen, own_pid, context.secrets) is some(noted)
-        and noted.outdates([inner])) {
+  claim if @own_sighting() is none
+      and @seen.inner_shells.last() is some(inner)
+      and commands.changes_seen(inner, @context) is some(started)
+      and not (@noted_evidence() is some(noted) and noted.outdates([inner])) {
     result is some(all) and every change in started {
-      if changes.is_for_terminal(change) and is_still_had(change, inner, seen, context) {
-        all.has(change)
-      }
+      if changes.is_for_terminal(change) and @is_still_had(change, inner) { all.has(change) }
     }
   }
 
   // Nor is what's left of its note.
-  claim if noted_evidence(seen, own_pid, context.secrets) is some(noted) {
+  claim if @noted_evidence() is some(noted) {
     result is some(all) and every change in noted.changes { all.has(change) }
   }
 
-  noted = noted_evidence(seen, own_pid, context.secrets)
-  witnessed = lasting_changes(prompt_witnesses(seen, own_pid), noted, context)
+  noted = @noted_evidence()
+  witnessed = lasting_changes(@prompt_witnesses(), noted, @context)
   prove if witnessed is some(all) {
     every change in all {
-      any witness in seen.members() + seen.inner_shells {
-        commands.changes_seen(witness, context) is some(found) and found.has(change)
+      any witness in @seen.members() + @seen.inner_shells {
+        commands.changes_seen(witness, @context) is some(found) and found.has(change)
       }
     }
   }
@@ -407,23 +393,23 @@ spec fn is_noted(change: changes.Change, noted: Evidence?) -> Bool {
   noted is some(found) and found.changes.has(change)
 }
 
-spec fn has_noted(seen: Observation, variable: Variable) -> Bool {
-  seen.stored is :found(note)
+spec fn Scene.has_noted(self, variable: Variable) -> Bool {
+  @seen.stored is :found(note)
     and note.variables is some(noted)
     and noted.changes.has(:set(variable))
 }
 
 // Returns none if it has no noted variables, or they're all out of date.
-fn noted_evidence(seen: Observation, own_pid: Int, hidden: Secrets) -> Evidence? {
+fn Scene.noted_evidence(self) -> Evidence? {
   claim (result is not none)
-    == (seen.members().all(member => member.process.pid != own_pid)
-      and not seen.terminal.has_helper(own_pid)
-      and seen.stored.note()?.variables is some(noted)
-      and any shell in seen.terminal.shells() { shell.identity() == noted.shell })
+    == (@own_sighting() is none
+      and not @seen.terminal.has_helper(@own_pid)
+      and @seen.stored.note()?.variables is some(noted)
+      and any shell in @seen.terminal.shells() { shell.identity() == noted.shell })
 
   // No command or inner shell is overlooked.
   claim if result is some(found) {
-    every witness in seen.members() + seen.inner_shells {
+    every witness in @seen.members() + @seen.inner_shells {
       if not found.older.has(witness.process.identity())
           and not witness.process.is_fork
           and witness.environment is some(later) {
@@ -436,21 +422,21 @@ fn noted_evidence(seen: Observation, own_pid: Int, hidden: Secrets) -> Evidence?
 
   claim if result is some(found) {
     every change in found.changes {
-      changes.is_discreet(change, hidden)
+      changes.is_discreet(change, @context.secrets)
         and changes.is_for_terminal(change)
-        and if change is :set(variable) { has_noted(seen, variable) }
+        and if change is :set(variable) { @has_noted(variable) }
     }
   }
 
-  is_typed_here = seen.members().any(member => member.process.pid == own_pid)
-  if is_typed_here or seen.terminal.has_helper(own_pid) { return none }
-  variables = (try seen.stored.note()?.variables).with_awaited(seen.terminal.jobs)
-  outer = Sighting { process: seen.terminal.shell, environment: seen.baseline }
+  if @own_sighting() is not none or @seen.terminal.has_helper(@own_pid) { return none }
+
+  variables = (try @seen.stored.note()?.variables).with_awaited(@seen.terminal.jobs)
+  outer = Sighting { process: @seen.terminal.shell, environment: @seen.baseline }
   evidence.weigh(
     variables,
-    seen.terminal.shells(),
-    [outer] + seen.inner_shells + seen.members(),
-    hidden,
+    @seen.terminal.shells(),
+    [outer] + @seen.inner_shells + @seen.members(),
+    @context.secrets,
   )
 }
 
@@ -486,15 +472,10 @@ fn lasting_changes(
   }
 }
 
-spec fn is_still_had(
-  change: changes.Change,
-  shell: Sighting,
-  seen: Observation,
-  context: commands.Context,
-) -> Bool {
-  every member in seen.members() {
+spec fn Scene.is_still_had(self, change: changes.Change, shell: Sighting) -> Bool {
+  every member in @seen.members() {
     if member.process.parent == shell.process.pid
-        and commands.changes_seen(member, context) is some(found) {
+        and commands.changes_seen(member, @context) is some(found) {
       found.has(change)
     }
   }
@@ -502,22 +483,22 @@ spec fn is_still_had(
 
 // This tool has just been typed there. Failing that, an inner shell shows what it started with,
 // and the commands that she typed in it show how much of that it still has.
-fn prompt_witnesses(seen: Observation, own_pid: Int) -> List<Sighting> {
-  claim every witness in result { (seen.members() + seen.inner_shells).has(witness) }
-  claim if seen.members().first_where(member => member.process.pid == own_pid) is some(own) {
+fn Scene.prompt_witnesses(self) -> List<Sighting> {
+  claim every witness in result { (@seen.members() + @seen.inner_shells).has(witness) }
+
+  claim if @own_sighting() is some(own) {
     result == [own]
-  } else if seen.inner_shells.last() is some(inner) and inner.environment is not none {
+  } else if @seen.inner_shells.last() is some(inner) and inner.environment is not none {
     result.has(inner) and every witness in result {
       witness == inner
-        or (seen.members().has(witness) and witness.process.parent == inner.process.pid)
+        or (@seen.members().has(witness) and witness.process.parent == inner.process.pid)
     }
   }
 
-  members = seen.members()
-  if members.first_where(member => member.process.pid == own_pid) is some(own) { return [own] }
-  inner = seen.inner_shells.last() else return []
+  if @own_sighting() is some(own) { return [own] }
+  inner = @seen.inner_shells.last() else return []
   if inner.environment is none { return [] }
-  [inner] + members.filter(member => member.process.parent == inner.process.pid)
+  [inner] + @seen.members().filter(member => member.process.parent == inner.process.pid)
 }
 
 // Linux doesn't show a shell's present environment, so that's inferred from what it has started.
@@ -560,42 +541,36 @@ fn shared_changes(witnesses: [Sighting], context: commands.Context) -> Set<chang
 
 // Whatever a terminal sets was seen in one of its environments, where it would have been found
 // secret.
-proof fn secret_names_are_never_set(
-  terminal: plan.Terminal,
-  seen: Observation,
-  own_pid: Int,
-  context: commands.Context,
-  given: Overrides,
-) {
-  require is_record_of(terminal, seen, own_pid, context)
-  require every sighting in seen.members() + seen.inner_shells {
-    if sighting.environment is some(found) { context.secrets.covers(found, given) }
+proof fn secret_names_are_never_set(terminal: plan.Terminal, scene: Scene, given: Overrides) {
+  require is_record_of(terminal, scene)
+  require every sighting in scene.seen.members() + scene.seen.inner_shells {
+    if sighting.environment is some(found) { scene.context.secrets.covers(found, given) }
   }
 
-  require if seen.stored is :found(note) { note.is_covered(context.secrets, given) }
+  require if scene.seen.stored is :found(note) { note.is_covered(scene.context.secrets, given) }
   claim terminal.sets_none_of(given.secret)
 
   names = given.secret
-  prove every sighting in seen.members() + seen.inner_shells {
-    shows_no_value_for(sighting, context, names)
+  prove every sighting in scene.seen.members() + scene.seen.inner_shells {
+    shows_no_value_for(sighting, scene.context, names)
   }
 
-  prove every each in seen.by_job {
-    every sighting in each.members { shows_no_value_for(sighting, context, names) }
+  prove every each in scene.seen.by_job {
+    every sighting in each.members { shows_no_value_for(sighting, scene.context, names) }
   }
 
-  prove if noted_evidence(seen, own_pid, context.secrets) is some(noted) {
+  prove if scene.noted_evidence() is some(noted) {
     every change in noted.changes { changes.sets_none_of(change, names) }
   }
 
-  prove if prompt_changes(seen, own_pid, context) is some(all) {
+  prove if scene.prompt_changes() is some(all) {
     every change in all { changes.sets_none_of(change, names) }
   }
 
   prove terminal.exports_none_of(names)
-  prove every each in seen.by_job {
+  prove every each in scene.seen.by_job {
     every sighting in each.members {
-      every change in commands.line_changes(sighting, context) {
+      every change in commands.line_changes(sighting, scene.context) {
         changes.sets_none_of(change, names)
       }
     }
