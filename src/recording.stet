@@ -1,16 +1,14 @@
-// Makes a plan from what's running now.
+// Makes a plan from what's running now: finds the terminals that she names, has them surveyed and
+// searched for secrets, and assembles what's decided about each.
 import ./changes
 import ./commands { Sighting }
-import ./environment { Environment, Variable }
-import ./evidence { Evidence }
 import ./jobs
-import ./note_files { Stored }
 import ./notes { Note }
 import ./overrides { Overrides }
 import ./plan { Plan, Skipped }
 import ./proc
-import ./processes
 import ./projects
+import ./prompts { Scene }
 import ./safe_list { SafeList }
 import ./secret_search
 import ./secrets { Secrets }
@@ -18,9 +16,6 @@ import ./surveys { Observation, Survey }
 import ./windows
 
 pub data Policy { safe_list: SafeList, overrides: Overrides, home: List<u8>? }
-
-// One terminal of a survey, together with what the rest of the recording says about it.
-data Scene { seen: read Observation, own_pid: Int, context: commands.Context }
 
 pub fn record(pids: [Int], policy: Policy) -> Plan {
   // Every terminal that she names is in the plan once, or the plan has the reason why it isn't.
@@ -271,272 +266,6 @@ fn shown_note(note: Note, hidden: Secrets, given: Overrides) -> plan.ShownNote {
     options: both.secret.map(name => concat(["--secret=", name]))
       + both.exempt.map(name => concat(["--not-secret=", name])),
   }
-}
-
-// Returns this tool, if it was typed in this terminal.
-fn Scene.own_sighting(self) -> Sighting? {
-  claim match result {
-    some(own) => @seen.members().has(own) and own.process.pid == @own_pid
-    none => every member in @seen.members() { member.process.pid != @own_pid }
-  }
-
-  @seen.members().first_where(member => member.process.pid == @own_pid)
-}
-
-// Its prompt ends up with all that was seen there, and with nothing that wasn't seen.
-spec fn Scene.has_exports(self, first: Set<changes.Change>?, later: [changes.Change]) -> Bool {
-  opaque
-  at_prompt = @prompt_changes()
-  (if first is some(shared) {
-    every change in shared { @was_shared(change) }
-  })
-    and (first is none)
-      == (at_prompt is none
-        and every member in @seen.members() { commands.changes_seen(member, @context) is none })
-    and (every change in later { at_prompt is some(all) and all.has(change) })
-    and if at_prompt is some(all) {
-      every change in all {
-        (first is some(shared) and shared.has(change)) or later.has(change)
-      }
-    }
-}
-
-// A command or the prompt had it, and no command is given a change that it didn't have.
-spec fn Scene.was_shared(self, change: changes.Change) -> Bool {
-  is_attested(change, @seen.members(), @context)
-    or (@prompt_changes() is some(all)
-      and all.has(change)
-      and every member in @seen.members() { commands.changes_seen(member, @context) is none })
-}
-
-spec fn is_attested(
-  change: changes.Change,
-  witnesses: [Sighting],
-  context: commands.Context,
-) -> Bool {
-  (any witness in witnesses { commands.changes_seen(witness, context) is not none })
-    and every witness in witnesses {
-      if commands.changes_seen(witness, context) is some(found) { found.has(change) }
-    }
-}
-
-// Returns what's exported before its commands start, and what's exported after.
-fn Scene.exports(self) -> (Set<changes.Change>?, List<changes.Change>) {
-  claim @has_exports(result.0, result.1)
-  claim if result.0 is some(shared) {
-    every change in shared {
-      changes.is_discreet(change, @context.secrets) and changes.is_for_terminal(change)
-    }
-  }
-
-  claim every change in result.1 {
-    changes.is_discreet(change, @context.secrets) and changes.is_for_terminal(change)
-  }
-
-  at_prompt = @prompt_changes()
-  noted = @noted_evidence()
-  shared = lasting_changes(@seen.members(), noted, @context) else return (at_prompt, [])
-  (shared, (at_prompt?.keys() else []).filter(change => not shared.has(change)))
-}
-
-// Returns what can be seen of its prompt's variables, apart from what the plan's commands show.
-fn Scene.prompt_changes(self) -> Set<changes.Change>? {
-  claim if result is some(all) {
-    every change in all {
-      changes.is_discreet(change, @context.secrets)
-        and changes.is_for_terminal(change)
-        and (is_noted(change, @noted_evidence())
-          or any witness in @seen.members() + @seen.inner_shells {
-            commands.changes_seen(witness, @context) is some(found) and found.has(change)
-          })
-    }
-  }
-
-  // What this tool shows of the prompt where it was typed isn't lost.
-  claim if @own_sighting() is some(own) and commands.changes_seen(own, @context) is some(found) {
-    result is some(all) and every change in found {
-      if changes.is_for_terminal(change) { all.has(change) }
-    }
-  }
-
-  // Elsewhere, nor is what the innermost shell started with, if all of its commands still have it,
-  // unless a note has shown that prompt since.
-  claim if @own_sighting() is none
-      and @seen.inner_shells.last() is some(inner)
-      and commands.changes_seen(inner, @context) is some(started)
-      and not (@noted_evidence() is some(noted) and noted.outdates([inner])) {
-    result is some(all) and every change in started {
-      if changes.is_for_terminal(change) and @is_still_had(change, inner) { all.has(change) }
-    }
-  }
-
-  // Nor is what's left of its note.
-  claim if @noted_evidence() is some(noted) {
-    result is some(all) and every change in noted.changes { all.has(change) }
-  }
-
-  noted = @noted_evidence()
-  witnessed = lasting_changes(@prompt_witnesses(), noted, @context)
-  prove if witnessed is some(all) {
-    every change in all {
-      any witness in @seen.members() + @seen.inner_shells {
-        commands.changes_seen(witness, @context) is some(found) and found.has(change)
-      }
-    }
-  }
-
-  left = noted?.changes else return witnessed
-  if witnessed is some(all) { all.union(left) } else { left }
-}
-
-spec fn is_noted(change: changes.Change, noted: Evidence?) -> Bool {
-  noted is some(found) and found.changes.has(change)
-}
-
-spec fn Scene.has_noted(self, variable: Variable) -> Bool {
-  @seen.stored is :found(note)
-    and note.variables is some(noted)
-    and noted.changes.has(:set(variable))
-}
-
-// Returns none if it has no noted variables, or they're all out of date.
-fn Scene.noted_evidence(self) -> Evidence? {
-  claim (result is not none)
-    == (@own_sighting() is none
-      and not @seen.terminal.has_helper(@own_pid)
-      and @seen.stored.note()?.variables is some(noted)
-      and any shell in @seen.terminal.shells() { shell.identity() == noted.shell })
-
-  // No command or inner shell is overlooked.
-  claim if result is some(found) {
-    every witness in @seen.members() + @seen.inner_shells {
-      if not found.older.has(witness.process.identity())
-          and not witness.process.is_fork
-          and witness.environment is some(later) {
-        every change in found.changes {
-          if change is :set(variable) { later.get(variable.name) == variable.value }
-        }
-      }
-    }
-  }
-
-  claim if result is some(found) {
-    every change in found.changes {
-      changes.is_discreet(change, @context.secrets)
-        and changes.is_for_terminal(change)
-        and if change is :set(variable) { @has_noted(variable) }
-    }
-  }
-
-  if @own_sighting() is not none or @seen.terminal.has_helper(@own_pid) { return none }
-
-  variables = (try @seen.stored.note()?.variables).with_awaited(@seen.terminal.jobs)
-  outer = Sighting { process: @seen.terminal.shell, environment: @seen.baseline }
-  evidence.weigh(
-    variables,
-    @seen.terminal.shells(),
-    [outer] + @seen.inner_shells + @seen.members(),
-    @context.secrets,
-  )
-}
-
-// Returns what the witnesses share, apart from what a later note shows that the prompt has lost.
-fn lasting_changes(
-  witnesses: [Sighting],
-  noted: Evidence?,
-  context: commands.Context,
-) -> Set<changes.Change>? {
-  claim (result is none)
-    == every witness in witnesses { commands.changes_seen(witness, context) is none }
-  claim if result is some(lasting) {
-    every change in lasting {
-      is_attested(change, witnesses, context)
-        and changes.is_discreet(change, context.secrets)
-        and changes.is_for_terminal(change)
-    }
-  }
-
-  claim if noted is some(found) and found.outdates(witnesses) {
-    if result is some(lasting) {
-      every change in lasting { found.changes.has(change) }
-    }
-  } else {
-    identical(result, shared_changes(witnesses, context))
-  }
-
-  shared = try shared_changes(witnesses, context)
-  if noted is some(found) and found.outdates(witnesses) {
-    shared.intersection(found.changes)
-  } else {
-    shared
-  }
-}
-
-spec fn Scene.is_still_had(self, change: changes.Change, shell: Sighting) -> Bool {
-  every member in @seen.members() {
-    if member.process.parent == shell.process.pid
-        and commands.changes_seen(member, @context) is some(found) {
-      found.has(change)
-    }
-  }
-}
-
-// This tool has just been typed there. Failing that, an inner shell shows what it started with,
-// and the commands that she typed in it show how much of that it still has.
-fn Scene.prompt_witnesses(self) -> List<Sighting> {
-  claim every witness in result { (@seen.members() + @seen.inner_shells).has(witness) }
-
-  claim if @own_sighting() is some(own) {
-    result == [own]
-  } else if @seen.inner_shells.last() is some(inner) and inner.environment is not none {
-    result.has(inner) and every witness in result {
-      witness == inner
-        or (@seen.members().has(witness) and witness.process.parent == inner.process.pid)
-    }
-  }
-
-  if @own_sighting() is some(own) { return [own] }
-  inner = @seen.inner_shells.last() else return []
-  if inner.environment is none { return [] }
-  [inner] + @seen.members().filter(member => member.process.parent == inner.process.pid)
-}
-
-// Linux doesn't show a shell's present environment, so that's inferred from what it has started.
-fn shared_changes(witnesses: [Sighting], context: commands.Context) -> Set<changes.Change>? {
-  claim (result is none)
-    == every witness in witnesses { commands.changes_seen(witness, context) is none }
-  claim if result is some(shared) {
-    every change in shared {
-      is_attested(change, witnesses, context)
-        and changes.is_discreet(change, context.secrets)
-        and changes.is_for_terminal(change)
-    }
-  }
-
-  claim if result is some(shared) {
-    every change: changes.Change {
-      if changes.is_for_terminal(change) and is_attested(change, witnesses, context) {
-        shared.has(change)
-      }
-    }
-  }
-
-  seen = witnesses.filter_map(witness => commands.changes_seen(witness, context))
-  if seen.is_empty() { return none }
-  sets = seen.map(each => Set.of(each))
-  prove every change: changes.Change {
-    if is_attested(change, witnesses, context) {
-      every each in seen { each.has(change) }
-    }
-  }
-
-  prove every change: changes.Change {
-    if is_attested(change, witnesses, context) {
-      sets[0].has(change) and sets.all(each => each.has(change))
-    }
-  }
-
-  changes.shared(sets)
 }
 
 // Whatever a terminal sets was seen in one of its environments, where it would have been found

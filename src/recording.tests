@@ -1,6 +1,9 @@
 // These tests follow a made-up survey all the way to the script, including its comments, which no
 // claim describes.
+import ./environment { Variable }
+import ./note_files { Stored }
 import ./notes
+import ./processes
 import ./safe_list
 import ./samples { parsed_bytes, plain_sighting }
 import ./script
