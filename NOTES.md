@@ -3,7 +3,8 @@
 ## Rules that must always hold
 
 1. My arguments come back byte for byte, even empty ones and ones with newlines.
-2. A helper is never restarted separately from the command that owns it.
+2. A helper is never restarted separately from the command that owns it. What a script starts in a
+   tmux window can't be seen to be its helper, which is one of README.md's known limits.
 3. Only programs on my safe list are enabled, and never when the record of them is doubtful, as it is
    if a command had a changed secret whose value forty itself didn't have. A note enables nothing.
 4. A note's text runs nothing, whatever is in it. Nor does a disabled command, whatever is in its
@@ -64,7 +65,8 @@ A listed command is still disabled if:
   anything but /dev/null (output is written as `>>`, so enabling it never wipes a log);
 - one of those three is a file that's open for both reading and writing. A connected `ssh` does that
   to its own output, so it's written without the redirection, and always left for review;
-- its terminal was opened by a command in another recorded terminal, or its shell is process 1;
+- its terminal's shell descends from a command in another recorded terminal, as an xterm's does and
+  a tmux window's doesn't, or its shell is process 1;
 - its terminal's outermost shell was started by a program in that terminal other than `login` or a
   shell, even through those. They're known by their process names, so a script that's run by its
   `#!` line is such a program. It's also listed among the processes that aren't restarted;
@@ -113,7 +115,8 @@ Making a note:
   `--not-secret SITE`. So such a command may be left for review.
 - The notes of closed terminals aren't removed, though nothing reads them again. Their folder can be
   emptied after a reboot, before the plan is run.
-- A word of the text such as `API_KEY=…` counts as it does in an argument, even inside quotes.
+- A word of the text such as `API_KEY=…` counts as it does in an argument, even if she quoted the whole
+  text. It doesn't if a quote mark in the text comes right before it.
 - Notes are found by HOME, and XDG_STATE_HOME is ignored. So a terminal that has changed HOME keeps
   its note where other terminals don't look.
 - `forty notes` reports a damaged or unreadable note on standard error, and exits with 1.
@@ -134,8 +137,9 @@ Restoring:
 - If a terminal's folder is missing by then, none of its commands run. Its note is still made again.
 - A restored note is made by the forty that PATH finds before the plan exports anything. It's given
   the `--secret` and `--not-secret` names of both the recording and the note. If those disagree, the
-  name is secret. It holds the text as it was shown. Linux refuses a text of 128 KiB or more, so
-  that's printed, with an error, and the restored terminal has no note.
+  name is secret. It's made from the text as it was shown, which is searched for secrets again. Linux
+  refuses a text of 128 KiB or more, so that's printed, with an error, and the restored terminal has
+  no note.
 - A restored foreground command isn't newer evidence than its terminal's restored note. The plan says
   so by `forty note --ahead`, and renews the note's variables once that command has ended.
 - A restored shell exports FORTY_RESTORED, even if its folder is missing. So a shell that's started
