@@ -27,27 +27,23 @@
 
 Terminals and commands:
 
-- Any process number in a terminal stands for that whole terminal, which is recorded once.
 - A shell that she started by typing its name belongs to the same terminal, and what she types there
   is a command. A shell that a command started, as by `sudo -i` or vim's `:sh`, is a helper.
-- Helpers are listed only by name. So are the shell's own helpers, and processes whose owner ended.
+- The plan names the shell's own helpers, and processes whose owner ended, and doesn't restart them.
 - A program that leaves its job's process group, as `timeout` does in `a | timeout 9 b` or inside
   `<(…)`, is shown as a command of its own. Its loose pipe disables it.
-- The job that runs this tool is left out, though its environment counts as evidence. If another
-  command started the tool, as `xargs` would, that command is recorded like any other.
+- If another command started this tool, as `xargs` would, that command is recorded like any other.
 - A project is the nearest repository, or else the nearest folder with a build file, or else the
   terminal's own folder. The search stops below her home folder.
 
 The safe list:
 
-- It has one program on each line, and `#` begins a comment line. With no list, nothing is enabled.
+- `#` begins a comment line. With no list, nothing is enabled.
 - `vim` matches what PATH finds by that name, and not `./vim`. A line with a slash matches a command
   that's spelled that way, in any folder.
-- A script that's run by its `#!` line has to be listed itself. Listing `python3` enables
-  `python3 x.py`, but not `./x.py`. If that file has since been removed, lost its x bit or been
-  given another `#!` line, the command looks like `python3 ./x.py`, and is judged as that.
-- An sh script whose second line is `exec INTERPRETER "$0" "$@"`, as pip writes it, has to be listed
-  itself too.
+- Listing `python3` enables `python3 x.py`. It also enables `./x.py` if that file has since been
+  removed, lost its x bit or been given another `#!` line, since it then looks like `python3 ./x.py`.
+- A script counts as pip's if it's for sh, and its second line is `exec INTERPRETER "$0" "$@"`.
 
 A listed command is still disabled if:
 
@@ -77,25 +73,20 @@ A listed command is still disabled if:
 Variables:
 
 - If neither a process nor a note shows a terminal's variables, the plan and standard error say so.
-- A change is a difference from the environment that the shell started with, so exports from startup
-  files count. Changes that all of a terminal's commands share are exported there, and the rest go
-  with their own command. With only one command, `A=1 command` looks the same as `export A=1`.
-  An `unset` only ever goes with a command. So does a PATH that only differs from this tool's.
+- Changes that all of a terminal's commands share are exported there, and the rest go with their own
+  command. With only one command, `A=1 command` looks the same as `export A=1`. An `unset` only ever
+  goes with a command. So does a PATH that only differs from this tool's.
 - An exported function that this tool has and a command lacked is removed in that command's line.
 - A command doesn't start if a variable that its line unsets or sets is read-only in the new shell.
-- This tool's own variables, in the terminal where she types it, are exported too. Elsewhere, so are
-  the noted ones, and each that the innermost shell started with, if all of that shell's commands
-  still have it. That comes after any command that didn't have them has started, and for a foreground
-  one, once it ends or is suspended, even by Ctrl-C.
+- A prompt's other variables are exported after any command that didn't have them has started. For a
+  foreground command, that's once it ends or is suspended, even by Ctrl-C.
 - Variables that belong to the old shell or login, such as SHLVL, PS1 and SSH_AUTH_SOCK, are dropped
   without a comment in the plan. Exported functions are dropped too, and a comment names each.
 - DISPLAY and PROMPT stay in a command's own line if they're set to something that the outermost shell
-  didn't start with. They're never unset, and never exported for a terminal. PROMPT is dropped if the
-  command was typed in a zsh, or an inner shell got that value from one.
-- A secret's value is also hidden in other variables, in arguments, in the names of processes and
-  redirected files, and in a REVIEW line's old name for a folder, if it has six bytes or more. That
-  includes a value that the shell split at its whitespace. Where masking would still leave it showing,
-  the argument, or else the whole command, becomes `<...>`.
+  didn't start with. They're never unset. PROMPT is dropped if the command was typed in a zsh, or an
+  inner shell got that value from one.
+- A secret's value is also hidden in a REVIEW line's old name for a folder. Where masking would still
+  leave it showing in a command, the argument, or else the whole command, becomes `<...>`.
 - An argument such as `API_KEY=…`, as for `env`, `make` or `docker -e`, counts as a variable if its
   name is given by `--secret`. So does one whose name is in capitals, up to its first space.
 - A command that had a secret only starts if that variable is set again, as by a startup file.
@@ -109,14 +100,13 @@ Making a note:
 - An empty TEXT removes the text and renews the variables. Text that begins with a dash follows `--`.
 - The first `--` is never part of the text, wherever it is. A lone `-` and a negative number aren't
   options.
-- Whatever is kept of an earlier note is searched for secrets again. A damaged note's `--secret` and
-  `--not-secret` names are lost with it.
+- Whatever is kept of an earlier note is searched for secrets again.
 - A note's `--secret SITE` also hides the SITE of that terminal's commands, unless the recording has
   `--not-secret SITE`. So such a command may be left for review.
 - The notes of closed terminals aren't removed, though nothing reads them again. Their folder can be
   emptied after a reboot, before the plan is run.
-- A word of the text such as `API_KEY=…` counts as it does in an argument, even if she quoted the whole
-  text. It doesn't if a quote mark in the text comes right before it.
+- A word of the text such as `API_KEY=…` counts as it does in an argument, even if she quoted the
+  whole text when she typed it.
 - Notes are found by HOME, and XDG_STATE_HOME is ignored. So a terminal that has changed HOME keeps
   its note where other terminals don't look.
 - `forty notes` reports a damaged or unreadable note on standard error, and exits with 1.
@@ -145,8 +135,6 @@ Restoring:
 - A restored shell exports FORTY_RESTORED, even if its folder is missing. So a shell that's started
   from it isn't fresh either. That, FORTY_PLAN and FORTY_TERMINAL are the plan's own variables, which
   are never recorded.
-- While a tmux that a restored shell started is running, the whole plan is refused from any terminal,
-  even a new window. That tmux would give one terminal's variables to all, against rules 9 and 10.
 - A project whose name is already a tmux session is skipped, so a second run starts nothing twice.
 - Windows open in her `$SHELL` if that's bash or zsh, and otherwise in bash.
 - A bash window is restored just before its first prompt, after her own PROMPT_COMMAND. If that
@@ -155,10 +143,6 @@ Restoring:
 Windows' names:
 
 - After an UNKNOWN command, the next background job is tried, oldest first. A suspended job counts.
-- A window with nothing to be named after gets no `?`, even if a command was left for review.
 - A name's characters are Unicode code points, counted after escaping, so a cut may fall in an escape.
-- A note or a command is taken as the plan has it, with `<NAME>` for a secret. If joining, escaping,
-  cutting or marking it would spell a secret, the name is `<...>`, after any `? `, because of rule 5.
-  A folder's name is never hidden.
 - tmux expands nothing in a name, even one that she has edited. An empty one leaves it to tmux.
 - A named window has tmux's `allow-rename` turned off, so a program's output can't rename it.
