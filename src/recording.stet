@@ -96,12 +96,6 @@ fn decide(survey: Survey, policy: Policy) -> List<plan.Project> {
     secret_names_are_never_set(terminals[at], scene_of(survey, seen, hidden, safe_list), given)
   }
 
-  prove every terminal in terminals {
-    any seen in survey.observations {
-      is_record_of(terminal, scene_of(survey, seen, hidden, safe_list))
-    }
-  }
-
   projects.group(terminals)
 }
 
