@@ -24,7 +24,8 @@ expect(contents("plan.sh").decode(), shown.replace("8866", str(work.pid)).replac
 
 end_session(work.pid)
 Terminal(**{**tmux.environment, "TERM": "xterm"}).type(restoring)
-wait_until(lambda: tmux.sessions() and tmux.ask("list-clients", "-F", "#S") == "sim\n", "tmux to attach")
+wait_until(tmux.sessions, "the plan to open")
+wait_until(lambda: tmux.ask("list-clients", "-F", "#S") == "sim\n", "tmux to attach")
 [window] = tmux.windows()
 [tail] = wait_for(window.pid, "tail")
 assert arguments(tail) == [b"tail", b"-f", b"sim.log"] and variables(tail, "SEED") == ["4"]
